@@ -1,0 +1,47 @@
+// Cells, and rectangles of them.
+
+// A place on the map. x grows to the east and y to the south, from 0.
+pub data Cell { x: Int, y: Int }
+
+pub table Direction | dx: Int | dy: Int {
+  north             | 0       | -1
+  east              | 1       | 0
+  south             | 0       | 1
+  west              | -1      | 0
+}
+
+pub fn Cell.moved(self, direction: Direction) -> Cell {
+  Cell { x: @x + direction.dx, y: @y + direction.dy }
+}
+
+// The size of a map, in cells.
+pub data Extent { width: u16, height: u16 }
+
+pub fn Extent.area(self) -> Int { Int(@width) * @height }
+
+pub fn Extent.has(self, cell: Cell) -> Bool { 0 <= cell.x < @width and 0 <= cell.y < @height }
+
+// A value for each cell, in rows from the north.
+pub type Grid<T: Plain> { pub readonly extent: Extent, pub readonly items: List<T> }
+  where items.size == extent.area()
+
+pub fn Grid.filled(extent: Extent, item: T) -> Grid<T> {
+  Grid { extent, items: List.filled(extent.area(), item) }
+}
+
+// Returns none unless there's exactly one item for each cell.
+pub fn Grid.of(extent: Extent, items: [T]) -> Grid<T>? {
+  if items.size == extent.area() { Grid { extent, items } } else { none }
+}
+
+pub fn Grid.at(self, cell: Cell) -> T {
+  require @extent.has(cell)
+
+  @items[cell.y * @extent.width + cell.x]
+}
+
+pub fn Grid.set(edit self, cell: Cell, item: T) {
+  require @extent.has(cell)
+
+  @items[cell.y * @extent.width + cell.x] = item
+}
