@@ -22,8 +22,8 @@ fn drawn_tile(mark: u8) -> Tile {
   }
 }
 
-pub fn draw(extent: Extent, mark: fn(Cell) -> Str) -> Text {
-  rows = List.filled_by(extent.height, y => List.filled_by(extent.width, x => "{mark(cell(x, y))}"))
+pub fn draw(extent: Extent, mark: fn(Cell) -> Text) -> Text {
+  rows = List.filled_by(extent.height, y => List.filled_by(extent.width, x => mark(cell(x, y))))
   rows.map(row => row.join("")).join("\n")
 }
 

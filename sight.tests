@@ -1,0 +1,113 @@
+import ./map/drawn { cell, draw, drawn_terrain }
+import ./map/grid { Grid }
+import ./map/terrain { Ground }
+
+fn sight_from(terrain: Terrain, from: Cell, range: u8) -> Sight {
+  var sight = Sight.blind(terrain.extent)
+  sight.look_around(terrain, from, range)
+  sight
+}
+
+// `o` is watched, `t` shows only its ground, and `#` is hidden.
+fn seen(picture: Str, from: Cell = cell(0, 0), range: u8 = 20) -> Text {
+  terrain = drawn_terrain(picture)
+  sight = sight_from(terrain, from, range)
+  draw(terrain.extent, c => if sight.watched.has(c) {
+    "o"
+  } else if sight.ground.has(c) {
+    "t"
+  } else {
+    "#"
+  })
+}
+
+expect seen("...", range: 0) == "o##"
+expect seen(".~~~.") == "ooooo"
+
+test "a hill hides what's behind it, unless that's high enough" {
+  expect seen("..3...") == "ooo###"
+  expect seen("..3.19") == "ooo##o"
+}
+
+test "a scout sees over a rise that's no higher than its eyes" { expect seen("..2...") == "oooooo" }
+
+test "the brow of a hill hides its foot" {
+  expect seen("999.......") == "ooo######o"
+  expect seen("999.......", from: cell(2, 0)) == "oooooooooo"
+}
+
+test "trees hide what's behind them, except from high ground" {
+  expect seen("..TT..") == "oot###"
+  expect seen("9.TT......") == "oott##oooo"
+}
+
+test "a scout sees into a forest only from the next cell" {
+  expect seen(".TT") == "oo#"
+  expect seen("TTTT...", from: cell(3, 0)) == "##ooooo"
+}
+
+test "a wall can't be seen through, even at a glancing angle" {
+  expect seen("..........\n9999999999\n..........").lines()[2] == "##########"
+}
+
+test "on flat ground a scout sees a whole circle" {
+  range = each(u8(1), 2, 3, 7, 20, 255)
+  side = u16(range) * 2 + 3
+  terrain =
+    Grid<Tile>.filled(Extent { width: side, height: side }, Tile { height: 0, ground: :grass })
+  middle = Int(range) + 1
+  watched = sight_from(terrain, cell(middle, middle), range).watched
+  for y in 0..Int(side) {
+    for x in 0..Int(side) {
+      distance = F64((x - middle).pow(2) + (y - middle).pow(2)).sqrt()
+      expect watched.has(cell(x, y)) == (distance < F64(range) + 0.5)
+    }
+  }
+}
+
+type Coordinate = Int where 0 <= it < 9
+type Height = u8 where it < 12
+type Range = u8 where it < 10
+type Feature = (Coordinate, Coordinate, Height, Ground)
+
+const extent = Extent { width: 9, height: 9 }
+
+fn terrain_with(features: [Feature]) -> Terrain {
+  var terrain = Grid<Tile>.filled(extent, Tile { height: 0, ground: :grass })
+  for (x, y, height, ground) in features { terrain.set(cell(x, y), Tile { height, ground }) }
+  terrain
+}
+
+test "no direction is favored" (
+  features: List<Feature>,
+  x: Coordinate,
+  y: Coordinate,
+  range: Range,
+) {
+  sight = sight_from(terrain_with(features), cell(x, y), range)
+  flipped = sight_from(terrain_with(features.map(f => (f.1, f.0, f.2, f.3))), cell(y, x), range)
+  mirrored =
+    sight_from(terrain_with(features.map(f => (8 - f.0, f.1, f.2, f.3))), cell(8 - x, y), range)
+  picture = draw(extent, c => "{sight.ground.has(c)}")
+  expect draw(extent, c => "{flipped.ground.has(cell(c.y, c.x))}") == picture
+  expect draw(extent, c => "{mirrored.ground.has(cell(8 - c.x, c.y))}") == picture
+}
+
+test "ground that stays hidden casts no shadow" (
+  features: List<Feature>,
+  changes: List<Feature>,
+  x: Coordinate,
+  y: Coordinate,
+) {
+  var terrain = terrain_with(features)
+  before = sight_from(terrain, cell(x, y), 8)
+  for (changed_x, changed_y, height, ground) in changes {
+    changed = cell(changed_x, changed_y)
+    var other = copy terrain
+    other.set(changed, Tile { height, ground })
+    after = sight_from(other, cell(x, y), 8)
+    if before.ground.has(changed) or after.ground.has(changed) { continue }
+    expect after == before
+    terrain = other
+  }
+}
