@@ -1,3 +1,70 @@
 // Fog of war for scouts on hilly ground, for a game that's written in C.
 
 pub module
+
+import ./chart { Chart }
+import ./map/grid { Extent, Grid }
+import ./map/terrain { Terrain }
+import ./report { Report }
+import ./scout { Scout }
+import ./sight { Sight }
+
+pub type Cell = grid.Cell
+pub type Ground = terrain.Ground
+pub type Tile = terrain.Tile
+pub type Place = chart.Place
+pub type ScoutId = scout.ScoutId
+
+// Why a call was refused. A call that's refused changes nothing.
+pub type Problem = wrong_tile_count | no_such_side | number_in_use | off_the_map | in_water
+
+type Side { known: Chart }
+
+// One game: the real world, and what each side knows of it.
+pub type World { terrain: Terrain, scouts: Map<ScoutId, Scout>, sides: List<Side> }
+
+// Begins a game with no scouts. `tiles` has one for each cell, in rows from the north. The sides
+// are numbered from 0.
+export fn World.new(width: u16, height: u16, tiles: [Tile], side_count: u8) -> World fails Problem {
+  extent = Extent { width, height }
+  World {
+    terrain: Grid<Tile>.of(extent, tiles) else fail :wrong_tile_count,
+    scouts: Map(),
+    sides: List.filled(side_count, Side { known: Chart.blank(extent) }),
+  }
+}
+
+// Adds a scout that sees up to `sight_range` cells away. It appears in this cell at the next tick.
+export fn World.add_scout(edit self, id: ScoutId, cell: Cell, sight_range: u8) fails Problem {
+  @check_side(id.side)
+  if @scouts.has(id) { fail :number_in_use }
+  if not @terrain.extent.has(cell) { fail :off_the_map }
+  if @terrain.at(cell).ground == :water { fail :in_water }
+  @scouts[id] = Scout { cell, sight_range }
+}
+
+// Has every scout look around. No other call changes what a side knows.
+export fn World.tick(edit self) {
+  sights = @sights()
+  for number, edit side in @sides { side.known.advance(Report.of(sights[number], @terrain)) }
+}
+
+// Returns a side's map, with a place for each cell, in rows from the north.
+export fn World.map(self, side: u8) -> List<Place> fails Problem {
+  @check_side(side)
+  @sides[side].known.places()
+}
+
+fn World.check_side(self, side: u8) fails Problem {
+  if side >= @sides.size { fail :no_such_side }
+}
+
+// Returns what each side's own scouts can see.
+fn World.sights(self) -> List<Sight> {
+  var sights = List.filled(@sides.size, Sight.blind(@terrain.extent))
+  for id, scout in @scouts {
+    sights[id.side].look_around(@terrain, scout.cell, scout.sight_range)
+  }
+
+  sights
+}

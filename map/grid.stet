@@ -10,8 +10,8 @@ pub table Direction | dx: Int | dy: Int {
   west              | -1      | 0
 }
 
-pub fn Cell.moved(self, direction: Direction) -> Cell {
-  Cell { x: @x + direction.dx, y: @y + direction.dy }
+pub fn neighbor(cell: Cell, direction: Direction) -> Cell {
+  Cell { x: cell.x + direction.dx, y: cell.y + direction.dy }
 }
 
 // The size of a map, in cells.

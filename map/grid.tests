@@ -6,7 +6,7 @@ expect Grid<Int>.of(extent, [1, 2, 3]) is none
 
 test "a grid's items are in rows from the north" {
   var grid = Grid<Int>.filled(extent, 0)
-  grid.set(Cell { x: 0, y: 0 }.moved(:south), 7)
+  grid.set(neighbor(Cell { x: 0, y: 0 }, :south), 7)
   expect grid.items == [0, 0, 0, 7, 0, 0]
   expect grid.at(Cell { x: 0, y: 1 }) == 7
 }

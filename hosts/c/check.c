@@ -1,0 +1,64 @@
+// Calls each export from C, to check what crosses between the languages.
+#include <stdio.h>
+#include <stdlib.h>
+#include "fog.h"
+
+#define EXPECT(condition) \
+  do { \
+    if (!(condition)) { \
+      printf("%s:%d: failed: %s\n", __FILE__, __LINE__, #condition); \
+      exit(1); \
+    } \
+  } while (0)
+#define EXPECT_OK(call) EXPECT((call).kind == fog_NothingOrProblem_ok)
+#define EXPECT_REFUSED(call, problem) \
+  do { \
+    __typeof__(call) answer = (call); \
+    EXPECT(answer.kind == fog_NothingOrProblem_failed && answer.failed == (problem)); \
+  } while (0)
+
+enum { WIDTH = 8 };
+static const fog_ScoutId red = {.side = 0, .number = 7}, blue = {.side = 1, .number = 4000000000u};
+
+// The map is one row: grass, with a forest at x = 3 and water at x = 7.
+static fog_World new_world(void) {
+  fog_Tile tiles[WIDTH] = {[3] = {.height = 1, .ground = fog_Ground_forest}, [7] = {.ground = fog_Ground_water}};
+  fog_WorldOrProblem made = fog_World_new(WIDTH, 1, (fog_TileSlice){tiles, WIDTH}, 2);
+  EXPECT(made.kind == fog_WorldOrProblem_ok);
+  EXPECT_OK(fog_World_add_scout(&made.ok, &red, &(fog_Cell){.x = 0}, 6));
+  EXPECT_OK(fog_World_add_scout(&made.ok, &blue, &(fog_Cell){.x = 2}, 1));
+  fog_World_tick(&made.ok);
+  return made.ok;
+}
+
+static void check_map(void) {
+  fog_World world = new_world();
+  fog_PlaceListOrProblem map = fog_World_map(&world, red.side);
+  EXPECT(map.kind == fog_PlaceListOrProblem_ok && map.ok.size == WIDTH);
+  EXPECT(map.ok.data[2].kind == fog_Place_watched);
+  EXPECT(map.ok.data[3].kind == fog_Place_remembered);
+  EXPECT(map.ok.data[3].remembered.height == 1 && map.ok.data[3].remembered.ground == fog_Ground_forest);
+  EXPECT(map.ok.data[4].kind == fog_Place_unexplored);
+  fog_drop_PlaceList(&map.ok);
+  fog_drop_World(&world);
+}
+
+// Bad input has to come back as a value, since a panic would end the game's process.
+static void check_refusals(void) {
+  EXPECT_REFUSED(fog_World_new(65535, 65535, (fog_TileSlice){NULL, 0}, 2), fog_Problem_wrong_tile_count);
+
+  fog_World world = new_world();
+  fog_ScoutId spare = {.side = 0, .number = 8};
+  fog_Cell far = {.x = INT64_MAX, .y = INT64_MIN};
+  EXPECT_REFUSED(fog_World_add_scout(&world, &red, &(fog_Cell){.x = 1}, 1), fog_Problem_number_in_use);
+  EXPECT_REFUSED(fog_World_add_scout(&world, &spare, &far, 1), fog_Problem_off_the_map);
+  EXPECT_REFUSED(fog_World_add_scout(&world, &spare, &(fog_Cell){.x = 7}, 1), fog_Problem_in_water);
+  EXPECT_REFUSED(fog_World_map(&world, 255), fog_Problem_no_such_side);
+  fog_drop_World(&world);
+}
+
+int main(void) {
+  check_map();
+  check_refusals();
+  puts("The C checks passed.");
+}

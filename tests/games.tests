@@ -1,0 +1,29 @@
+// Helpers for tests that play a game through the library's exports.
+
+import fog { Place, ScoutId, World }
+import ../map/drawn { drawn_terrain }
+
+pub const red = ScoutId { side: 0, number: 1 }
+pub const blue = ScoutId { side: 1, number: 1 }
+pub const green = ScoutId { side: 2, number: 1 }
+
+// Begins a game of three sides, on a map that's drawn as for `drawn_terrain`.
+pub fn world_of(picture: Str) -> World {
+  terrain = drawn_terrain(picture)
+  World.new(terrain.extent.width, terrain.extent.height, terrain.items, 3)
+}
+
+pub fn run(edit world: World, ticks: Int) {
+  for _ in 0..ticks { world.tick() }
+}
+
+// Draws a side's map on one line. `o` is watched, `-` is remembered and `#` is unexplored.
+pub fn fog_of(world: World, side: u8) -> Text { world.map(side).map(mark_of).join("") }
+
+fn mark_of(place: Place) -> Str {
+  match place {
+    :unexplored => "#"
+    :remembered(_) => "-"
+    :watched(_) => "o"
+  }
+}

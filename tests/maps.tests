@@ -1,0 +1,43 @@
+import fog { ScoutId, Tile, World }
+import ../map/drawn { cell }
+import ./games { blue, fog_of, red, run, world_of }
+
+test "each side has a map of its own" {
+  var world = world_of("..T..3..")
+  world.add_scout(red, cell(0, 0), 9)
+  world.add_scout(blue, cell(7, 0), 9)
+  world.tick()
+  expect fog_of(world, 0) == "oo-#####"
+  expect fog_of(world, 1) == "##-##ooo"
+  expect fog_of(world, 2) == "########"
+  expect world.map(1)[5] == :watched(Tile { height: 3, ground: :grass })
+}
+
+test "a side sees through all of its scouts, from the tick after they're added" {
+  var world = world_of(".......")
+  world.add_scout(red, cell(0, 0), 1)
+  world.tick()
+  world.add_scout(ScoutId { side: 0, number: 2 }, cell(6, 0), 2)
+  expect fog_of(world, 0) == "oo#####"
+  world.tick()
+  expect fog_of(world, 0) == "oo##ooo"
+}
+
+test "a map may be empty" {
+  var world = World.new(0, each(u16(0), 5), [], 1)
+  run(edit world, 2)
+  expect world.map(0).is_empty()
+}
+
+test "bad input is refused" {
+  expect World.new(2, 2, [Tile { height: 0, ground: :grass }], 1) fails :wrong_tile_count
+  var world = world_of("..~")
+  world.add_scout(red, cell(0, 0), 1)
+  expect world.add_scout(red, cell(1, 0), 1) fails :number_in_use
+  expect world.add_scout(ScoutId { side: 3, number: 1 }, cell(0, 0), 1) fails :no_such_side
+  expect world.add_scout(blue, each(cell(3, 0), cell(0, Int.min_value())), 1) fails :off_the_map
+  expect world.add_scout(blue, cell(2, 0), 1) fails :in_water
+  expect world.map(3) fails :no_such_side
+  world.tick()
+  expect fog_of(world, 0) == "oo#" and fog_of(world, 1) == "###"
+}
