@@ -1,7 +1,7 @@
 // A side's remembered map of the ground.
 
-import ./map/grid { Cell, Extent, Grid }
-import ./map/terrain { Tile }
+import ./map/grid { Cell, Direction, Extent, Grid, neighbor }
+import ./map/terrain { Tile, can_walk }
 import ./report { Report }
 
 // A count of the calls of `tick`.
@@ -35,6 +35,29 @@ pub fn Chart.advance(edit self, report: Report) {
   @now += 1
   for (cell, tile) in report.ground { @tiles.set(cell, tile) }
   for cell in report.watched.cells() { @watched_at.set(cell, @now) }
+}
+
+pub fn Chart.extent(self) -> Extent { @tiles.extent }
+
+// Returns none for a cell that's unexplored, or off the map.
+pub fn Chart.tile(self, cell: Cell) -> Tile? {
+  if @extent().has(cell) { @tiles.at(cell) } else { none }
+}
+
+// Returns false only if the chart shows that this step is impossible.
+pub fn Chart.may_walk(self, from: Cell, direction: Direction) -> Bool {
+  to = neighbor(from, direction)
+  @extent().has(from) and @extent().has(to) and may_join(@tiles.at(from), @tiles.at(to))
+}
+
+// Returns true only if the chart shows that this step is possible.
+pub fn Chart.shows_way(self, from: Cell, direction: Direction) -> Bool {
+  @tile(from) is some(a) and @tile(neighbor(from, direction)) is some(b) and can_walk(a, b)
+}
+
+fn may_join(a: Tile?, b: Tile?) -> Bool {
+  if a is some(first) and b is some(second) { return can_walk(first, second) }
+  a?.ground != :water and b?.ground != :water
 }
 
 // Lists what's known of each cell, in rows from the north.

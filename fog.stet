@@ -16,7 +16,13 @@ pub type Place = chart.Place
 pub type ScoutId = scout.ScoutId
 
 // Why a call was refused. A call that's refused changes nothing.
-pub type Problem = wrong_tile_count | no_such_side | number_in_use | off_the_map | in_water
+pub type Problem =
+  | wrong_tile_count
+  | no_such_side
+  | no_such_scout
+  | number_in_use
+  | off_the_map
+  | in_water
 
 type Side { known: Chart }
 
@@ -34,17 +40,35 @@ export fn World.new(width: u16, height: u16, tiles: [Tile], side_count: u8) -> W
   }
 }
 
-// Adds a scout that sees up to `sight_range` cells away. It appears in this cell at the next tick.
+// Adds a scout that sees up to `sight_range` cells away. It looks around, and can be seen, from the
+// next tick.
 export fn World.add_scout(edit self, id: ScoutId, cell: Cell, sight_range: u8) fails Problem {
   @check_side(id.side)
   if @scouts.has(id) { fail :number_in_use }
   if not @terrain.extent.has(cell) { fail :off_the_map }
   if @terrain.at(cell).ground == :water { fail :in_water }
-  @scouts[id] = Scout { cell, sight_range }
+  @scouts[id] = Scout(cell, sight_range)
 }
 
-// Has every scout look around. No other call changes what a side knows.
+// Orders a scout to walk to a cell, in place of any earlier order. To halt it, send it to its own
+// cell. It takes a shortest route on its side's map, hoping that unexplored ground is walkable, and
+// gives up once that map shows there's no way.
+export fn World.order(edit self, id: ScoutId, goal: Cell) fails Problem {
+  edit scout = @scouts.get(id) else fail :no_such_scout
+  if not @terrain.extent.has(goal) { fail :off_the_map }
+  scout.send_to(goal)
+}
+
+// Returns where a scout is going, or none if it has arrived or given up. Only its own side should
+// be shown this.
+export fn World.goal(self, id: ScoutId) -> Cell? fails Problem {
+  (@scouts.get(id) else fail :no_such_scout).goal
+}
+
+// Moves each scout by up to one cell, and then has them all look around. No other call changes what
+// a side knows.
 export fn World.tick(edit self) {
+  for id, edit scout in @scouts { scout.walk(@sides[id.side].known) }
   sights = @sights()
   for number, edit side in @sides { side.known.advance(Report.of(sights[number], @terrain)) }
 }

@@ -10,6 +10,13 @@ pub table Direction | dx: Int | dy: Int {
   west              | -1      | 0
 }
 
+pub table opposite(direction: Direction) -> Direction {
+  :north => :south
+  :east  => :west
+  :south => :north
+  :west  => :east
+}
+
 pub fn neighbor(cell: Cell, direction: Direction) -> Cell {
   Cell { x: cell.x + direction.dx, y: cell.y + direction.dy }
 }

@@ -43,6 +43,17 @@ static void check_map(void) {
   fog_drop_World(&world);
 }
 
+static void check_orders(void) {
+  fog_World world = new_world();
+  EXPECT_OK(fog_World_order(&world, &blue, &(fog_Cell){.x = 4}));
+  fog_World_tick(&world);
+  fog_CellOrNoneOrProblem goal = fog_World_goal(&world, &blue);
+  EXPECT(goal.kind == fog_CellOrNoneOrProblem_ok && goal.ok.is_some && goal.ok.value.x == 4);
+  fog_World_tick(&world);
+  EXPECT(!fog_World_goal(&world, &blue).ok.is_some);
+  fog_drop_World(&world);
+}
+
 // Bad input has to come back as a value, since a panic would end the game's process.
 static void check_refusals(void) {
   EXPECT_REFUSED(fog_World_new(65535, 65535, (fog_TileSlice){NULL, 0}, 2), fog_Problem_wrong_tile_count);
@@ -53,12 +64,15 @@ static void check_refusals(void) {
   EXPECT_REFUSED(fog_World_add_scout(&world, &red, &(fog_Cell){.x = 1}, 1), fog_Problem_number_in_use);
   EXPECT_REFUSED(fog_World_add_scout(&world, &spare, &far, 1), fog_Problem_off_the_map);
   EXPECT_REFUSED(fog_World_add_scout(&world, &spare, &(fog_Cell){.x = 7}, 1), fog_Problem_in_water);
+  EXPECT_REFUSED(fog_World_order(&world, &red, &far), fog_Problem_off_the_map);
+  EXPECT_REFUSED(fog_World_order(&world, &spare, &(fog_Cell){.x = 1}), fog_Problem_no_such_scout);
   EXPECT_REFUSED(fog_World_map(&world, 255), fog_Problem_no_such_side);
   fog_drop_World(&world);
 }
 
 int main(void) {
   check_map();
+  check_orders();
   check_refusals();
   puts("The C checks passed.");
 }

@@ -1,0 +1,43 @@
+import ../map/drawn { cell }
+import ./games { blue, fog_of, red, run, world_of }
+
+test "a side remembers the ground that its scout has left behind" {
+  var world = world_of("........")
+  world.add_scout(red, cell(0, 0), 1)
+  world.order(red, cell(4, 0))
+  run(edit world, 4)
+  expect world.goal(red) == cell(4, 0)
+  run(edit world, 3)
+  expect world.goal(red) is none
+  expect fog_of(world, 0) == "---ooo##"
+}
+
+test "a new order replaces the last, and one to a scout's own cell halts it" {
+  var world = world_of("........")
+  world.add_scout(red, cell(3, 0), 1)
+  world.order(red, cell(7, 0))
+  run(edit world, 2)
+  world.order(red, cell(0, 0))
+  run(edit world, 2)
+  world.order(red, cell(2, 0))
+  run(edit world, 2)
+  expect fog_of(world, 0) == "#ooo--##"
+}
+
+test "an order into water that nobody has seen is accepted" {
+  var world = world_of(".....~")
+  world.add_scout(red, cell(0, 0), 1)
+  world.order(red, cell(5, 0))
+  run(edit world, 3)
+  expect world.goal(red) == cell(5, 0)
+}
+
+test "a bad order leaves the last one standing" {
+  var world = world_of("...")
+  world.add_scout(red, cell(0, 0), 1)
+  world.order(red, cell(2, 0))
+  expect world.order(red, cell(3, 0)) fails :off_the_map
+  expect world.order(blue, cell(1, 0)) fails :no_such_scout
+  expect world.goal(blue) fails :no_such_scout
+  expect world.goal(red) == cell(2, 0)
+}
