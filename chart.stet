@@ -44,6 +44,9 @@ pub fn Chart.tile(self, cell: Cell) -> Tile? {
   if @extent().has(cell) { @tiles.at(cell) } else { none }
 }
 
+// Returns 0 if the cell has never been watched.
+pub fn Chart.last_watched(self, cell: Cell) -> Tick { @watched_at.at(cell) }
+
 // Returns false only if the chart shows that this step is impossible.
 pub fn Chart.may_walk(self, from: Cell, direction: Direction) -> Bool {
   to = neighbor(from, direction)

@@ -2,18 +2,24 @@
 
 pub module
 
-import ./chart { Chart }
+import ./chart
 import ./map/grid { Extent, Grid }
 import ./map/terrain { Terrain }
+import ./memory { Memory }
 import ./report { Report }
 import ./scout { Scout }
 import ./sight { Sight }
+
+pub type Tick = chart.Tick
 
 pub type Cell = grid.Cell
 pub type Ground = terrain.Ground
 pub type Tile = terrain.Tile
 pub type Place = chart.Place
 pub type ScoutId = scout.ScoutId
+pub type Piece = report.Piece
+pub type Sighting = memory.Sighting
+pub type View = memory.View
 
 // Why a call was refused. A call that's refused changes nothing.
 pub type Problem =
@@ -24,7 +30,7 @@ pub type Problem =
   | off_the_map
   | in_water
 
-type Side { known: Chart }
+type Side { known: Memory }
 
 // One game: the real world, and what each side knows of it.
 pub type World { terrain: Terrain, scouts: Map<ScoutId, Scout>, sides: List<Side> }
@@ -36,7 +42,7 @@ export fn World.new(width: u16, height: u16, tiles: [Tile], side_count: u8) -> W
   World {
     terrain: Grid<Tile>.of(extent, tiles) else fail :wrong_tile_count,
     scouts: Map(),
-    sides: List.filled(side_count, Side { known: Chart.blank(extent) }),
+    sides: List.filled(side_count, Side { known: Memory.blank(extent) }),
   }
 }
 
@@ -68,15 +74,23 @@ export fn World.goal(self, id: ScoutId) -> Cell? fails Problem {
 // Moves each scout by up to one cell, and then has them all look around. No other call changes what
 // a side knows.
 export fn World.tick(edit self) {
-  for id, edit scout in @scouts { scout.walk(@sides[id.side].known) }
+  for id, edit scout in @scouts { scout.walk(@sides[id.side].known.chart) }
   sights = @sights()
-  for number, edit side in @sides { side.known.advance(Report.of(sights[number], @terrain)) }
+  for number, edit side in @sides {
+    side.known.advance(Report.of(sights[number], @terrain, @scouts))
+  }
 }
 
 // Returns a side's map, with a place for each cell, in rows from the north.
 export fn World.map(self, side: u8) -> List<Place> fails Problem {
   @check_side(side)
-  @sides[side].known.places()
+  @sides[side].known.chart.places()
+}
+
+// Returns the scouts that a side can see, and what it remembers of those that it has lost sight of.
+export fn World.view(self, side: u8) -> View fails Problem {
+  @check_side(side)
+  @sides[side].known.view()
 }
 
 fn World.check_side(self, side: u8) fails Problem {

@@ -7,7 +7,7 @@ import ./sight { Sight }
 fn look(edit chart: Chart, terrain: Terrain, from: Cell, range: u8) {
   var sight = Sight.blind(terrain.extent)
   sight.look_around(terrain, from, range)
-  chart.advance(Report.of(sight, terrain))
+  chart.advance(Report.of(sight, terrain, Map()))
 }
 
 // Returns each cell that a scout enters until it arrives or gives up. It sees only the next cells.

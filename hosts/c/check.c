@@ -54,6 +54,25 @@ static void check_orders(void) {
   fog_drop_World(&world);
 }
 
+static bool is_blue(fog_ScoutId id) { return id.side == blue.side && id.number == blue.number; }
+
+static void check_sightings(void) {
+  fog_World world = new_world();
+  fog_ViewOrProblem view = fog_World_view(&world, red.side);
+  EXPECT(view.kind == fog_ViewOrProblem_ok && view.ok.tick == 1 && view.ok.visible.size == 2);
+  EXPECT(is_blue(view.ok.visible.data[1].scout) && view.ok.visible.data[1].cell.x == 2);
+  fog_drop_View(&view.ok);
+
+  // Blue steps into the trees, and red sees its cell empty.
+  EXPECT_OK(fog_World_order(&world, &blue, &(fog_Cell){.x = 3}));
+  fog_World_tick(&world);
+  view = fog_World_view(&world, red.side);
+  EXPECT(view.ok.visible.size == 1 && view.ok.stale.size == 0);
+  EXPECT(view.ok.lost.size == 1 && is_blue(view.ok.lost.data[0]));
+  fog_drop_View(&view.ok);
+  fog_drop_World(&world);
+}
+
 // Bad input has to come back as a value, since a panic would end the game's process.
 static void check_refusals(void) {
   EXPECT_REFUSED(fog_World_new(65535, 65535, (fog_TileSlice){NULL, 0}, 2), fog_Problem_wrong_tile_count);
@@ -73,6 +92,7 @@ static void check_refusals(void) {
 int main(void) {
   check_map();
   check_orders();
+  check_sightings();
   check_refusals();
   puts("The C checks passed.");
 }

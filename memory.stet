@@ -1,0 +1,56 @@
+// All that a side knows. It's made from reports alone, so it can't depend on what they leave out.
+
+import ./chart { Chart, Tick }
+import ./map/grid { Cell, Extent }
+import ./report { Piece, Report }
+import ./scout { ScoutId }
+
+// Where and when a scout was last seen.
+pub data Sighting { scout: ScoutId, cell: Cell, tick: Tick }
+
+// The scouts that a side has ever seen. Each is in one of the lists, which are sorted by side and
+// then by number.
+pub data View {
+  tick: Tick,
+  // Those in sight now, including the side's own.
+  visible: List<Piece>,
+  // Stale markers, for those out of sight whose last known cell hasn't been seen into since.
+  stale: List<Sighting>,
+  // Those that have no marker, because their last known cell has been seen without them.
+  lost: List<ScoutId>,
+}
+
+// What's known of one scout.
+type Track { cell: Cell, tick: Tick }
+
+pub type Memory { pub readonly chart: Chart, tracks: Map<ScoutId, Track> }
+
+pub fn Memory.blank(extent: Extent) -> Memory {
+  Memory { chart: Chart.blank(extent), tracks: Map() }
+}
+
+// Moves on to the next tick, in which this was seen.
+pub fn Memory.advance(edit self, report: Report) {
+  @chart.advance(report)
+  for piece in report.pieces {
+    @tracks[piece.scout] = Track { cell: piece.cell, tick: @chart.now }
+  }
+}
+
+pub fn Memory.view(self) -> View {
+  var visible = List<Piece>(), stale = List<Sighting>(), lost = List<ScoutId>()
+
+  // Unsorted, the tracks would show the order in which the game added its scouts.
+  for scout in @tracks.keys().sorted_by(id => (id.side, id.number)) {
+    Track { cell, tick } = @tracks[scout]
+    if tick == @chart.now {
+      visible.push(Piece { scout, cell })
+    } else if @chart.last_watched(cell) > tick {
+      lost.push(scout)
+    } else {
+      stale.push(Sighting { scout, cell, tick })
+    }
+  }
+
+  View { tick: @chart.now, visible, stale, lost }
+}
