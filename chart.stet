@@ -1,6 +1,8 @@
 // A side's remembered map of the ground.
 
+import ./map/cell_set { CellSet }
 import ./map/grid { Cell, Direction, Extent, Grid, neighbor }
+import ./map/passages { Passages }
 import ./map/terrain { Tile, can_walk }
 import ./report { Report }
 
@@ -20,6 +22,9 @@ pub type Chart {
   tiles: Grid<Tile?>,
   // The last tick at which each cell was watched. Nothing is seen before tick 1, so 0 means never.
   watched_at: Grid<Tick>,
+  // These two follow from the tiles. A step is open until they rule it out.
+  pub readonly passages: Passages,
+  pub readonly water: CellSet,
 }
 
 pub fn Chart.blank(extent: Extent) -> Chart {
@@ -27,14 +32,29 @@ pub fn Chart.blank(extent: Extent) -> Chart {
     now: 0,
     tiles: Grid<Tile?>.filled(extent, none),
     watched_at: Grid<Tick>.filled(extent, 0),
+    passages: Passages.all(extent),
+    water: CellSet.empty(extent),
   }
 }
 
 // Moves on to the next tick, in which this was seen.
 pub fn Chart.advance(edit self, report: Report) {
   @now += 1
-  for (cell, tile) in report.ground { @tiles.set(cell, tile) }
+  for (cell, tile) in report.ground { @record(cell, tile) }
   for cell in report.watched.cells() { @watched_at.set(cell, @now) }
+}
+
+fn Chart.record(edit self, cell: Cell, tile: Tile) {
+  if @tiles.at(cell) is not none { return }
+  @tiles.set(cell, tile)
+  if tile.ground == :water { @water.add(cell) }
+  for direction in Direction.all {
+    if is_blocked(tile, @tile(neighbor(cell, direction))) { @passages.close(cell, direction) }
+  }
+}
+
+fn is_blocked(from: Tile, to: Tile?) -> Bool {
+  if to is some(known) { not can_walk(from, known) } else { from.ground == :water }
 }
 
 pub fn Chart.extent(self) -> Extent { @tiles.extent }
@@ -49,18 +69,12 @@ pub fn Chart.last_watched(self, cell: Cell) -> Tick { @watched_at.at(cell) }
 
 // Returns false only if the chart shows that this step is impossible.
 pub fn Chart.may_walk(self, from: Cell, direction: Direction) -> Bool {
-  to = neighbor(from, direction)
-  @extent().has(from) and @extent().has(to) and may_join(@tiles.at(from), @tiles.at(to))
+  @passages.is_open(from, direction)
 }
 
 // Returns true only if the chart shows that this step is possible.
 pub fn Chart.shows_way(self, from: Cell, direction: Direction) -> Bool {
   @tile(from) is some(a) and @tile(neighbor(from, direction)) is some(b) and can_walk(a, b)
-}
-
-fn may_join(a: Tile?, b: Tile?) -> Bool {
-  if a is some(first) and b is some(second) { return can_walk(first, second) }
-  a?.ground != :water and b?.ground != :water
 }
 
 // Lists what's known of each cell, in rows from the north.

@@ -29,6 +29,7 @@ pub type Problem =
   | number_in_use
   | off_the_map
   | in_water
+  | never_seen
 
 type Side { known: Memory }
 
@@ -91,6 +92,14 @@ export fn World.map(self, side: u8) -> List<Place> fails Problem {
 export fn World.view(self, side: u8) -> View fails Problem {
   @check_side(side)
   @sides[side].known.view()
+}
+
+// Returns every cell that a scout could be in, as far as a side knows, in rows from the north. For
+// a scout that the side has never seen, it fails with `never_seen` whether or not there's such a
+// scout.
+export fn World.possible_cells(self, side: u8, scout: ScoutId) -> List<Cell> fails Problem {
+  @check_side(side)
+  @sides[side].known.possible_cells(scout) else fail :never_seen
 }
 
 fn World.check_side(self, side: u8) fails Problem {

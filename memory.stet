@@ -1,6 +1,7 @@
 // All that a side knows. It's made from reports alone, so it can't depend on what they leave out.
 
 import ./chart { Chart, Tick }
+import ./map/cell_set { CellSet }
 import ./map/grid { Cell, Extent }
 import ./report { Piece, Report }
 import ./scout { ScoutId }
@@ -21,7 +22,13 @@ pub data View {
 }
 
 // What's known of one scout.
-type Track { cell: Cell, tick: Tick }
+type Track {
+  // Where and when it was last seen.
+  cell: Cell,
+  tick: Tick,
+  // Where it could be now. It's none while the scout is in sight, which saves a bit for each cell.
+  region: CellSet? = none,
+}
 
 pub type Memory { pub readonly chart: Chart, tracks: Map<ScoutId, Track> }
 
@@ -35,6 +42,25 @@ pub fn Memory.advance(edit self, report: Report) {
   for piece in report.pieces {
     @tracks[piece.scout] = Track { cell: piece.cell, tick: @chart.now }
   }
+
+  var ruled_out = copy report.watched
+  ruled_out.add_all(@chart.water)
+  for _, edit track in @tracks {
+    if track.tick < @chart.now { track.widen(@chart, ruled_out) }
+  }
+}
+
+// Allows for a step that nobody saw. It goes by the chart, since the region's shape would give the
+// real terrain away.
+fn Track.widen(edit self, chart: Chart, ruled_out: CellSet) {
+  before = @region.take() else CellSet.only(chart.extent(), @cell)
+  @region = chart.passages.reach(before, ruled_out)
+}
+
+// Lists where a scout could be, in rows from the north. Returns none if it has never been seen.
+pub fn Memory.possible_cells(self, scout: ScoutId) -> List<Cell>? {
+  track = try @tracks.get(scout)
+  if track.region is some(region) { region.cells() } else { [track.cell] }
 }
 
 pub fn Memory.view(self) -> View {
@@ -42,7 +68,7 @@ pub fn Memory.view(self) -> View {
 
   // Unsorted, the tracks would show the order in which the game added its scouts.
   for scout in @tracks.keys().sorted_by(id => (id.side, id.number)) {
-    Track { cell, tick } = @tracks[scout]
+    Track { cell, tick, .. } = @tracks[scout]
     if tick == @chart.now {
       visible.push(Piece { scout, cell })
     } else if @chart.last_watched(cell) > tick {

@@ -21,6 +21,23 @@ pub fn CellSet.empty(extent: Extent) -> CellSet {
   CellSet { extent, words: List.filled(word_count(extent), u64(0)) }
 }
 
+pub fn CellSet.only(extent: Extent, cell: Cell) -> CellSet {
+  var set = CellSet.empty(extent)
+  set.add(cell)
+  set
+}
+
+pub fn CellSet.matching(extent: Extent, is_member: fn(Cell) -> Bool) -> CellSet {
+  var set = CellSet.empty(extent)
+  for y in 0..Int(extent.height) {
+    for x in 0..Int(extent.width) {
+      if is_member(Cell { x, y }) { set.add(Cell { x, y }) }
+    }
+  }
+
+  set
+}
+
 pub fn CellSet.has(self, cell: Cell) -> Bool {
   @extent.has(cell) and is_set(@words[word_index(@extent, cell)], cell.x % 64)
 }
@@ -31,10 +48,41 @@ pub fn CellSet.add(edit self, cell: Cell) {
   @words[word_index(@extent, cell)] |= u64(1) << (cell.x % 64)
 }
 
+pub fn CellSet.remove(edit self, cell: Cell) {
+  if @extent.has(cell) {
+    @words[word_index(@extent, cell)] &= ~(u64(1) << (cell.x % 64))
+  }
+}
+
 pub fn CellSet.add_all(edit self, other: CellSet) {
   require other.extent == @extent
 
   for i in 0..@words.size { @words[i] |= other.words[i] }
+}
+
+// Returns this set with the cells that are one step from it, apart from those in `excluded`. A step
+// joins each cell in `eastward` to its east neighbor, and each in `southward` to its south one.
+// `eastward` mustn't have a cell of the last column, which would be joined to the next row.
+pub simd fn CellSet.spread(
+  self,
+  eastward: CellSet,
+  southward: CellSet,
+  excluded: CellSet,
+) -> CellSet {
+  require eastward.extent == @extent, southward.extent == @extent, excluded.extent == @extent
+
+  row = words_per_row(@extent)
+  (here, east, south) = (@words[..], eastward.words[..], southward.words[..])
+  var words = List.filled(here.size, u64(0))
+  for i in row..here.size - row {
+    from_west = ((here[i] & east[i]) <<% 1) | ((here[i - 1] & east[i - 1]) >> 63)
+    from_east = ((here[i] >> 1) | (here[i + 1] <<% 63)) & east[i]
+    from_north = here[i - row] & south[i - row]
+    from_south = here[i + row] & south[i]
+    words[i] = (here[i] | from_west | from_east | from_north | from_south) & ~excluded.words[i]
+  }
+
+  CellSet { extent: @extent, words }
 }
 
 // Lists the cells in rows from the north.

@@ -1,4 +1,6 @@
 import ./drawn { cell }
+import ./grid { Direction, neighbor }
+import ./passages { Passages }
 
 // Cells are drawn from both sides of the places where a row's words meet.
 table Column  | x: Int {
@@ -38,6 +40,30 @@ test "add_all makes the union" (first: List<Spot>, second: List<Spot>) {
   var set = set_of(cells_at(first))
   set.add_all(set_of(cells_at(second)))
   expect set == set_of(cells_at(first + second))
+}
+
+test "a set spreads by one open step, across words but not around the map's edge" (
+  members: List<Spot>,
+  walls: List<(Spot, Direction)>,
+  excluded: List<Spot>,
+) {
+  var passages = Passages.all(extent), closed = Set<(Cell, Cell)>()
+  for ((column, y), direction) in walls {
+    from = cell(column.x, y)
+    passages.close(from, direction)
+    closed.extend([(from, neighbor(from, direction)), (neighbor(from, direction), from)])
+  }
+
+  var reached = Set.of(cells_at(members))
+  for from in cells_at(members) {
+    reached.extend(
+      Direction.all.map(way => neighbor(from, way)).filter(to => not closed.has((from, to)))
+    )
+  }
+
+  reached.remove_all(Set.of(cells_at(excluded)))
+  expect passages.reach(set_of(cells_at(members)), set_of(cells_at(excluded))).cells()
+    == cells_where(c => reached.has(c))
 }
 
 test "no set has a cell that's off the map" {

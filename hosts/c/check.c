@@ -70,6 +70,12 @@ static void check_sightings(void) {
   EXPECT(view.ok.visible.size == 1 && view.ok.stale.size == 0);
   EXPECT(view.ok.lost.size == 1 && is_blue(view.ok.lost.data[0]));
   fog_drop_View(&view.ok);
+
+  fog_World_tick(&world);
+  fog_CellListOrProblem cells = fog_World_possible_cells(&world, red.side, &blue);
+  EXPECT(cells.kind == fog_CellListOrProblem_ok && cells.ok.size == 2);
+  EXPECT(cells.ok.data[0].x == 3 && cells.ok.data[1].x == 4);
+  fog_drop_CellList(&cells.ok);
   fog_drop_World(&world);
 }
 
@@ -85,6 +91,7 @@ static void check_refusals(void) {
   EXPECT_REFUSED(fog_World_add_scout(&world, &spare, &(fog_Cell){.x = 7}, 1), fog_Problem_in_water);
   EXPECT_REFUSED(fog_World_order(&world, &red, &far), fog_Problem_off_the_map);
   EXPECT_REFUSED(fog_World_order(&world, &spare, &(fog_Cell){.x = 1}), fog_Problem_no_such_scout);
+  EXPECT_REFUSED(fog_World_possible_cells(&world, 1, &red), fog_Problem_never_seen);
   EXPECT_REFUSED(fog_World_map(&world, 255), fog_Problem_no_such_side);
   fog_drop_World(&world);
 }
