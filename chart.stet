@@ -44,6 +44,19 @@ pub fn Chart.advance(edit self, report: Report) {
   for cell in report.watched.cells() { @watched_at.set(cell, @now) }
 }
 
+// Adds all that's on another chart of the same tick.
+pub fn Chart.absorb(edit self, other: Chart) {
+  require other.now == @now, other.extent() == @extent()
+
+  for y in 0..Int(@extent().height) {
+    for x in 0..Int(@extent().width) {
+      cell = Cell { x, y }
+      if other.tile(cell) is some(tile) { @record(cell, tile) }
+      @watched_at.set(cell, max(@last_watched(cell), other.last_watched(cell)))
+    }
+  }
+}
+
 fn Chart.record(edit self, cell: Cell, tile: Tile) {
   if @tiles.at(cell) is not none { return }
   @tiles.set(cell, tile)

@@ -57,6 +57,28 @@ fn Track.widen(edit self, chart: Chart, ruled_out: CellSet) {
   @region = chart.passages.reach(before, ruled_out)
 }
 
+// Adds all that another memory of the same tick holds.
+pub fn Memory.absorb(edit self, other: Memory) {
+  @chart.absorb(other.chart)
+  for scout, theirs in other.tracks {
+    if edit @tracks.get(scout) is some(ours) {
+      ours.combine(theirs)
+    } else {
+      @tracks[scout] = theirs
+    }
+  }
+}
+
+// Keeps the later sighting, and only the cells that both tracks allow.
+fn Track.combine(edit self, other: Track) {
+  if other.tick > @tick { (@cell, @tick) = (other.cell, other.tick) }
+  if other.region is some(theirs) {
+    if edit @region is some(ours) { ours.retain_all(theirs) }
+  } else {
+    @region = none
+  }
+}
+
 // Lists where a scout could be, in rows from the north. Returns none if it has never been seen.
 pub fn Memory.possible_cells(self, scout: ScoutId) -> List<Cell>? {
   track = try @tracks.get(scout)

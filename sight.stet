@@ -21,6 +21,11 @@ pub fn Sight.blind(extent: Extent) -> Sight {
   Sight { ground: CellSet.empty(extent), watched: CellSet.empty(extent) }
 }
 
+pub fn Sight.add_all(edit self, other: Sight) {
+  @ground.add_all(other.ground)
+  @watched.add_all(other.watched)
+}
+
 // Adds what a scout sees within a circle of `range` cells. It looks along a line toward each cell
 // on the edge of the square around that circle.
 pub fn Sight.look_around(edit self, terrain: Terrain, from: Cell, range: u8) {

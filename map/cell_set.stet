@@ -60,6 +60,12 @@ pub fn CellSet.add_all(edit self, other: CellSet) {
   for i in 0..@words.size { @words[i] |= other.words[i] }
 }
 
+pub fn CellSet.retain_all(edit self, other: CellSet) {
+  require other.extent == @extent
+
+  for i in 0..@words.size { @words[i] &= other.words[i] }
+}
+
 // Returns this set with the cells that are one step from it, apart from those in `excluded`. A step
 // joins each cell in `eastward` to its east neighbor, and each in `southward` to its south one.
 // `eastward` mustn't have a cell of the last column, which would be joined to the next row.

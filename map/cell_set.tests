@@ -42,6 +42,12 @@ test "add_all makes the union" (first: List<Spot>, second: List<Spot>) {
   expect set == set_of(cells_at(first + second))
 }
 
+test "retain_all makes the intersection" (first: List<Spot>, second: List<Spot>) {
+  var set = set_of(cells_at(first))
+  set.retain_all(set_of(cells_at(second)))
+  expect set == set_of(cells_at(first.filter(spot => second.has(spot))))
+}
+
 test "a set spreads by one open step, across words but not around the map's edge" (
   members: List<Spot>,
   walls: List<(Spot, Direction)>,

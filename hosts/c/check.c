@@ -79,6 +79,16 @@ static void check_sightings(void) {
   fog_drop_World(&world);
 }
 
+static void check_alliances(void) {
+  fog_World world = new_world();
+  EXPECT_OK(fog_World_set_alliance(&world, red.side, blue.side, true));
+  fog_World_tick(&world);
+  fog_ViewOrProblem view = fog_World_view(&world, blue.side);
+  EXPECT(view.ok.visible.size == 2 && view.ok.visible.data[0].scout.number == red.number);
+  fog_drop_View(&view.ok);
+  fog_drop_World(&world);
+}
+
 // Bad input has to come back as a value, since a panic would end the game's process.
 static void check_refusals(void) {
   EXPECT_REFUSED(fog_World_new(65535, 65535, (fog_TileSlice){NULL, 0}, 2), fog_Problem_wrong_tile_count);
@@ -92,6 +102,7 @@ static void check_refusals(void) {
   EXPECT_REFUSED(fog_World_order(&world, &red, &far), fog_Problem_off_the_map);
   EXPECT_REFUSED(fog_World_order(&world, &spare, &(fog_Cell){.x = 1}), fog_Problem_no_such_scout);
   EXPECT_REFUSED(fog_World_possible_cells(&world, 1, &red), fog_Problem_never_seen);
+  EXPECT_REFUSED(fog_World_set_alliance(&world, 1, 1, true), fog_Problem_same_side);
   EXPECT_REFUSED(fog_World_map(&world, 255), fog_Problem_no_such_side);
   fog_drop_World(&world);
 }
@@ -100,6 +111,7 @@ int main(void) {
   check_map();
   check_orders();
   check_sightings();
+  check_alliances();
   check_refusals();
   puts("The C checks passed.");
 }
