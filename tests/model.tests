@@ -1,0 +1,163 @@
+// A slow, plain model of what each side should know. It shares only data types with the library. It
+// keeps all that every side has ever seen, and works out each view from that log.
+
+import fog { Cell, Piece, Place, ScoutId, Sighting, Tile, View }
+
+pub const side_count = 4
+
+// What one side's own scouts saw in one tick.
+pub data Look { tick: Int, ground: Map<Cell, Tile>, watched: Set<Cell>, pieces: Map<ScoutId, Cell> }
+
+type Regions = Map<ScoutId, Set<Cell>>
+
+pub data Model {
+  // Its cells are in rows from the north.
+  land: Map<Cell, Tile>,
+  ranges: Map<ScoutId, Int> = Map(),
+  alliances: Set<(Int, Int)> = Set(),
+  now: Int = 0,
+  log: List<List<Look>> = List.filled(side_count, List<Look>()),
+  // `heard[a][b]` is how many of side b's looks side a has been given.
+  heard: List<List<Int>> = List.filled(side_count, List.filled(side_count, 0)),
+  regions: List<Regions> = List.filled(side_count, Regions()),
+  firsthand_regions: List<Regions> = List.filled(side_count, Regions()),
+}
+
+// The model doesn't plan routes, so it's told where the scouts are after the tick.
+pub fn Model.tick(edit self, positions: Map<ScoutId, Cell>) {
+  @now += 1
+  for side in 0..side_count { @log[side].push(@look(side, positions)) }
+  for side in 0..side_count {
+    friends = List.filled_by(side_count, i => i).filter(i => i == side or @alliances.has((side, i)))
+    for friend in friends {
+      @heard[side][friend] = @now
+      for id, theirs in @firsthand_regions[friend] {
+        @regions[side][id] = theirs.intersection(@regions[side].get(id) else theirs)
+      }
+    }
+  }
+
+  for side in 0..side_count {
+    @regions[side] = @grown(@regions[side], @looks(side))
+    @firsthand_regions[side] = @grown(@firsthand_regions[side], @log[side].map(look => look))
+  }
+}
+
+// Returns every look that a side has had or been given.
+pub fn Model.looks(self, side: Int) -> List<read Look> {
+  var looks = List<read Look>()
+  for source, count in @heard[side] {
+    for look in @log[source][..count] { looks.push(look) }
+  }
+
+  looks
+}
+
+pub fn Model.map(self, side: Int) -> List<Place> {
+  looks = @looks(side)
+  @land.map((cell, tile) => if looks.any(look => look.tick == @now and look.watched.has(cell)) {
+    Place.watched(tile)
+  } else if looks.any(look => look.ground.has(cell)) {
+    :remembered(tile)
+  } else {
+    :unexplored
+  })
+}
+
+pub fn Model.view(self, side: Int) -> View {
+  looks = @looks(side)
+  var view = View { tick: @now, visible: [], stale: [], lost: [] }
+  for scout in @ranges.keys().sorted_by(id => (id.side, id.number)) {
+    last = looks.filter(look => look.pieces.has(scout)).max_by(look => look.tick) else continue
+    cell = last.pieces[scout]
+    if last.tick == @now {
+      view.visible.push(Piece { scout, cell })
+    } else if looks.any(look => look.tick > last.tick and look.watched.has(cell)) {
+      view.lost.push(scout)
+    } else {
+      view.stale.push(Sighting { scout, cell, tick: last.tick })
+    }
+  }
+
+  view
+}
+
+pub fn is_step(a: Tile, b: Tile) -> Bool {
+  a.ground != :water and b.ground != :water and -2 <= Int(a.height) - b.height <= 2
+}
+
+fn Model.grown(self, regions: Regions, looks: [read Look]) -> Regions {
+  var charted = Map<Cell, Tile>(), watched = Set<Cell>(), next = Regions()
+  for look in looks {
+    for cell, tile in look.ground { charted[cell] = tile }
+    if look.tick < @now { continue }
+    watched.add_all(look.watched)
+    for id, cell in look.pieces { next[id] = Set.of([cell]) }
+  }
+
+  for id, region in regions {
+    if next.has(id) { continue }
+    var reached = Set<Cell>()
+    for from in region {
+      for (dx, dy) in [(0, 0), (0, 1), (1, 0), (0, -1), (-1, 0)] {
+        to = Cell { x: from.x + dx, y: from.y + dy }
+        if not @land.has(to) or watched.has(to) { continue }
+        if charted.get(from)?.ground == :water or charted.get(to)?.ground == :water { continue }
+        if charted.has(from) and charted.has(to) and not is_step(charted[from], charted[to]) {
+          continue
+        }
+
+        reached.add(to)
+      }
+    }
+
+    next[id] = reached
+  }
+
+  next
+}
+
+fn Model.look(self, side: Int, positions: Map<ScoutId, Cell>) -> Look {
+  var ground = Map<Cell, Tile>(), watched = Set<Cell>()
+  for id, from in positions {
+    if id.side != side { continue }
+    for cell in @cells_in_sight(from, @ranges[id]) {
+      ground[cell] = @land[cell]
+      is_near = (cell.x - from.x).abs() <= 1 and (cell.y - from.y).abs() <= 1
+      if is_near or @land[cell].ground != :forest { watched.add(cell) }
+    }
+  }
+
+  Look { tick: @now, ground, watched, pieces: positions.filter((_, cell) => watched.has(cell)) }
+}
+
+// A cell is in sight if, on some line, nothing before it rises above the line to its top or to the
+// head of a scout in it.
+fn Model.cells_in_sight(self, from: Cell, range: Int) -> Set<Cell> {
+  eyes = F64(@land[from].height) + 2.0
+  var cells = Set.of([from])
+  for dy in -range..=range {
+    for dx in -range..=range {
+      if max(dx.abs(), dy.abs()) < range { continue }
+      var slopes = List<F64>()
+      for run in 1..=range {
+        (x, y) = ((F64(dx * run) / F64(range)).round(), (F64(dy * run) / F64(range)).round())
+        cell = Cell {
+          x: from.x + x.to_int_clamped(-255, 255),
+          y: from.y + y.to_int_clamped(-255, 255),
+        }
+
+        tile = @land.get(cell) else break
+        if (x * x + y * y).sqrt() > F64(range) + 0.5 { break }
+        (top, head) = if tile.ground == :forest { (6.0, 6.0) } else { (0.0, 2.0) }
+        if slopes.all(slope => slope <= (F64(tile.height) + head - eyes) / F64(run)) {
+          cells.add(cell)
+        }
+
+        slopes.push((F64(tile.height) + top - eyes) / F64(run))
+      }
+    }
+  }
+
+  cells
+}

@@ -1,0 +1,65 @@
+// Plays random games on the library and the model side by side.
+
+import fog { Cell, Ground, ScoutId, Tile, World }
+import random { Rng }
+import ./model { Model, side_count }
+
+pub type Command = add(ScoutId, Cell, u8) | order(ScoutId, Cell) | ally(u8, u8, Bool)
+
+pub data Game { world: World, model: Model, positions: Map<ScoutId, Cell> = Map() }
+
+pub fn Game.new(width: u16, height: u16, tiles: [Tile]) -> Game {
+  land =
+    Map.of_pairs(List.filled_by(tiles.size, i => (Cell { x: i % width, y: i / width }, tiles[i])))
+  Game { world: World.new(width, height, tiles, side_count), model: Model { land } }
+}
+
+// Leaves out a command that the library would refuse.
+pub fn Game.apply(edit self, command: Command) {
+  match command {
+    :add(id, cell, range) => if not @positions.has(id) and @model.land[cell].ground != :water {
+      @world.add_scout(id, cell, range)
+      @model.ranges[id] = range
+      @positions[id] = cell
+    }
+    :order(id, goal) => if @positions.has(id) { @world.order(id, goal) }
+    :ally(a, b, are_allied) => {
+      @world.set_alliance(a, b, are_allied)
+      for pair in [(Int(a), Int(b)), (Int(b), Int(a))] {
+        if are_allied { @model.alliances.add(pair) } else { @model.alliances.swap_remove(pair) }
+      }
+    }
+  }
+}
+
+// Each side can see its own scouts, which is how a test finds out where they really are.
+pub fn Game.tick(edit self) {
+  @world.tick()
+  for id, edit cell in @positions {
+    own = @world.view(id.side).visible.first_where(piece => piece.scout == id)
+    cell = own?.cell else panic("a side can't see its own scout")
+  }
+
+  @model.tick(@positions)
+}
+
+pub fn random_tile(edit rng: Rng) -> Tile {
+  ground: Ground = match rng.below(12) {
+    0 => :water
+    1 | 2 => :forest
+    else => :grass
+  }
+
+  Tile { height: u8(if rng.below(4) == 0 { rng.below(7) } else { rng.below(2) }), ground }
+}
+
+pub fn random_command(edit rng: Rng, cells: [Cell]) -> Command {
+  id = ScoutId { side: u8(rng.below(side_count)), number: u32(rng.below(2)) }
+  cell = cells[rng.below(cells.size)]
+  match rng.below(12) {
+    0..=4 => :add(id, cell, u8(rng.below(5)))
+    5..=9 => :order(id, cell)
+    else =>
+      :ally(id.side, u8((id.side + 1 + rng.below(side_count - 1)) % side_count), rng.below(5) < 2)
+  }
+}
