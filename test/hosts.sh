@@ -13,3 +13,17 @@ compile() {
 
 compile check -O1 -fsanitize=undefined -fno-sanitize-recover
 dist/check
+
+compile demo -O1 -fsanitize=undefined -fno-sanitize-recover
+dist/demo > dist/wide.txt
+diff test/demo.txt dist/wide.txt
+
+# A narrow camera shows exactly the left part of what a wide one does.
+dist/demo 16 > dist/narrow.txt
+sed -E 's/^(\|.{32}).*/\1|/' dist/wide.txt | diff - dist/narrow.txt
+
+# A large game, and then the widest sight and the most sides.
+compile load -O2
+dist/load 512 8 32 12 100
+dist/load 1024 2 4 255 10
+dist/load 64 255 1 8 5
