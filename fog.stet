@@ -5,10 +5,10 @@ pub module
 import ./chart
 import ./map/grid { Extent, Grid }
 import ./map/terrain { Terrain }
-import ./memory { Memory }
-import ./report { Report }
+import ./memory
+import ./report
 import ./scout { Scout }
-import ./sight { Sight }
+import ./sides { Sides }
 
 pub type Tick = chart.Tick
 
@@ -33,26 +33,14 @@ pub type Problem =
   | never_seen
 
 // One game: the real world, and what each side knows of it.
-pub type World {
-  terrain: Terrain,
-  scouts: Map<ScoutId, Scout> = Map(),
-  // Each alliance is here twice, once with each side first.
-  alliances: Set<(u8, u8)> = Set(),
-  alliances_at_last_tick: Set<(u8, u8)> = Set(),
-  // What each side has seen or been shown.
-  known: List<Memory>,
-  // What each side's own scouts have seen. A new ally is given only this, so that it learns nothing
-  // that a third side saw.
-  firsthand: List<Memory>,
-}
+pub type World { terrain: Terrain, scouts: Map<ScoutId, Scout> = Map(), sides: Sides }
 
 // Begins a game with no scouts. `tiles` has one for each cell, in rows from the north. The sides
 // are numbered from 0.
 export fn World.new(width: u16, height: u16, tiles: [Tile], side_count: u8) -> World fails Problem {
   extent = Extent { width, height }
   ground = Grid<Tile>.of(extent, tiles) else fail :wrong_tile_count
-  memories = List.filled(side_count, Memory.blank(extent))
-  World { terrain: ground, known: memories, firsthand: memories }
+  World { terrain: ground, sides: Sides(extent, side_count) }
 }
 
 // Adds a scout that sees up to `sight_range` cells away. It looks around, and can be seen, from the
@@ -86,29 +74,27 @@ export fn World.set_alliance(edit self, side: u8, other: u8, are_allied: Bool) f
   @check_side(side)
   @check_side(other)
   if side == other { fail :same_side }
-  for pair in [(side, other), (other, side)] {
-    if are_allied { @alliances.add(pair) } else { @alliances.swap_remove(pair) }
-  }
+  @sides.set_alliance(side, other, are_allied)
 }
 
 // Has new allies share their maps, moves each scout by up to one cell, and has them all look
 // around. No other call changes a side's map, view or possible cells.
 export fn World.tick(edit self) {
-  @share_maps()
-  for id, edit scout in @scouts { scout.walk(@known[id.side].chart) }
-  @look_around()
+  @sides.share_maps()
+  for id, edit scout in @scouts { scout.walk(@sides.known[id.side].chart) }
+  @sides.look_around(@terrain, @scouts)
 }
 
 // Returns a side's map, with a place for each cell, in rows from the north.
 export fn World.map(self, side: u8) -> List<Place> fails Problem {
   @check_side(side)
-  @known[side].chart.places()
+  @sides.known[side].chart.places()
 }
 
 // Returns the scouts that a side can see, and what it remembers of those that it has lost sight of.
 export fn World.view(self, side: u8) -> View fails Problem {
   @check_side(side)
-  @known[side].view()
+  @sides.known[side].view()
 }
 
 // Returns every cell that a scout could be in, as far as a side knows, in rows from the north. For
@@ -116,37 +102,9 @@ export fn World.view(self, side: u8) -> View fails Problem {
 // scout.
 export fn World.possible_cells(self, side: u8, scout: ScoutId) -> List<Cell> fails Problem {
   @check_side(side)
-  @known[side].possible_cells(scout) else fail :never_seen
+  @sides.known[side].possible_cells(scout) else fail :never_seen
 }
 
 fn World.check_side(self, side: u8) fails Problem {
-  if side >= @known.size { fail :no_such_side }
-}
-
-fn World.share_maps(edit self) {
-  for (side, ally) in @alliances.difference(@alliances_at_last_tick) {
-    @known[side].absorb(@firsthand[ally])
-  }
-
-  @alliances_at_last_tick = @alliances
-}
-
-fn World.look_around(edit self) {
-  own = @sights()
-  var shared = copy own
-  for (side, ally) in @alliances { shared[side].add_all(own[ally]) }
-  for side in 0..own.size {
-    @firsthand[side].advance(Report.of(own[side], @terrain, @scouts))
-    @known[side].advance(Report.of(shared[side], @terrain, @scouts))
-  }
-}
-
-// Returns what each side's own scouts can see.
-fn World.sights(self) -> List<Sight> {
-  var sights = List.filled(@known.size, Sight.blind(@terrain.extent))
-  for id, scout in @scouts {
-    sights[id.side].look_around(@terrain, scout.cell, scout.sight_range)
-  }
-
-  sights
+  if side >= @sides.known.size { fail :no_such_side }
 }
