@@ -1,6 +1,6 @@
 // Sets of cells, at one bit for each, so that a whole set is changed 64 cells at a time.
 
-import ./grid { Cell, Extent }
+import ./grid { Cell, Extent, neighbor }
 
 // Each row of the map begins a new word. An empty row lies above the map and another below it, so
 // that every word on the map has a neighbor on each side.
@@ -18,20 +18,42 @@ fn word_index(extent: Extent, cell: Cell) -> Int {
 fn is_set(word: u64, bit: Int) -> Bool { ((word >> bit) & 1) == 1 }
 
 pub fn CellSet.empty(extent: Extent) -> CellSet {
+  claim result.extent == extent
+  claim every cell: Cell { not result.has(cell) }
+
   CellSet { extent, words: List.filled(word_count(extent), u64(0)) }
 }
 
 pub fn CellSet.only(extent: Extent, cell: Cell) -> CellSet {
+  claim result.extent == extent
+  claim every other: Cell { result.has(other) == (other == cell) }
+
   var set = CellSet.empty(extent)
   set.add(cell)
   set
 }
 
-pub fn CellSet.matching(extent: Extent, is_member: fn(Cell) -> Bool) -> CellSet {
+// Returns the cells that are in the first `columns` columns, and in the first `rows` rows.
+pub fn CellSet.corner(extent: Extent, columns: Int, rows: Int) -> CellSet {
+  require columns <= extent.width, rows <= extent.height
+  claim result.extent == extent
+  claim every cell: Cell {
+    result.has(cell) == (0 <= cell.x < columns and 0 <= cell.y < rows)
+  }
+
   var set = CellSet.empty(extent)
-  for y in 0..Int(extent.height) {
-    for x in 0..Int(extent.width) {
-      if is_member(Cell { x, y }) { set.add(Cell { x, y }) }
+  for y in 0..rows {
+    invariant set.extent == extent
+    invariant every cell: Cell { set.has(cell) == (0 <= cell.x < columns and 0 <= cell.y < y) }
+
+    for x in 0..columns {
+      invariant set.extent == extent
+      invariant every cell: Cell {
+        set.has(cell)
+          == (0 <= cell.x < columns and 0 <= cell.y < y or cell.y == y and 0 <= cell.x < x)
+      }
+
+      set.add(Cell { x, y })
     }
   }
 
@@ -44,11 +66,16 @@ pub fn CellSet.has(self, cell: Cell) -> Bool {
 
 pub fn CellSet.add(edit self, cell: Cell) {
   require @extent.has(cell)
+  claim @extent == old @extent
+  claim every other: Cell { @has(other) == ((old self).has(other) or other == cell) }
 
   @words[word_index(@extent, cell)] |= u64(1) << (cell.x % 64)
 }
 
 pub fn CellSet.remove(edit self, cell: Cell) {
+  claim @extent == old @extent
+  claim every other: Cell { @has(other) == ((old self).has(other) and other != cell) }
+
   if @extent.has(cell) {
     @words[word_index(@extent, cell)] &= ~(u64(1) << (cell.x % 64))
   }
@@ -56,12 +83,16 @@ pub fn CellSet.remove(edit self, cell: Cell) {
 
 pub fn CellSet.add_all(edit self, other: CellSet) {
   require other.extent == @extent
+  claim @extent == old @extent
+  claim every cell: Cell { @has(cell) == ((old self).has(cell) or other.has(cell)) }
 
   for i in 0..@words.size { @words[i] |= other.words[i] }
 }
 
 pub fn CellSet.retain_all(edit self, other: CellSet) {
   require other.extent == @extent
+  claim @extent == old @extent
+  claim every cell: Cell { @has(cell) == ((old self).has(cell) and other.has(cell)) }
 
   for i in 0..@words.size { @words[i] &= other.words[i] }
 }
@@ -76,6 +107,11 @@ pub simd fn CellSet.spread(
   excluded: CellSet,
 ) -> CellSet {
   require eastward.extent == @extent, southward.extent == @extent, excluded.extent == @extent
+  claim result.extent == @extent
+  claim every cell: Cell { not (result.has(cell) and excluded.has(cell)) }
+  claim every cell: Cell {
+    if not excluded.has(cell) and is_next_to(self, eastward, southward, cell) { result.has(cell) }
+  }
 
   row = words_per_row(@extent)
   (here, east, south) = (@words[..], eastward.words[..], southward.words[..])
@@ -91,19 +127,62 @@ pub simd fn CellSet.spread(
   CellSet { extent: @extent, words }
 }
 
+// Whether a cell is in a set, or one step from it.
+pub spec fn is_next_to(set: CellSet, eastward: CellSet, southward: CellSet, cell: Cell) -> Bool {
+  set.extent.has(cell)
+    and (set.has(cell)
+      or set.has(neighbor(cell, :west)) and eastward.has(neighbor(cell, :west))
+      or set.has(neighbor(cell, :east)) and eastward.has(cell)
+      or set.has(neighbor(cell, :north)) and southward.has(neighbor(cell, :north))
+      or set.has(neighbor(cell, :south)) and southward.has(cell))
+}
+
 // Lists the cells in rows from the north.
 pub fn CellSet.cells(self) -> List<Cell> {
+  claim every cell: Cell { result.has(cell) == @has(cell) }
+
   var cells = List<Cell>()
   for y in 0..Int(@extent.height) {
-    for left in 0..Int(@extent.width) by 64 {
-      var bits = @words[word_index(@extent, Cell { x: left, y })]
-      while bits != 0 {
-        x = left + bits.trailing_zeros()
-        if x < @extent.width { cells.push(Cell { x, y }) }
-        bits &= bits - 1
+    invariant every cell: Cell { cells.has(cell) == (@has(cell) and cell.y < y) }
+
+    for word in 0..words_per_row(@extent) {
+      invariant every cell: Cell {
+        cells.has(cell) == (@has(cell) and (cell.y < y or cell.y == y and cell.x < word * 64))
       }
+
+      first = Cell { x: word * 64, y }
+      list_word(edit cells, @words[word_index(@extent, first)], first, @extent.width)
     }
   }
 
   cells
+}
+
+// Adds the cells of the word that begins at `first`.
+inline fn list_word(edit cells: List<Cell>, word: u64, first: Cell, width: u16) {
+  claim every cell: Cell {
+    cells.has(cell)
+      == ((old cells).has(cell)
+        or cell.y == first.y and cell.x < width and has_bit(word, cell.x - first.x))
+  }
+
+  var left = word
+  while left != 0 {
+    invariant every bit in 0..64 {
+      if has_bit(left, bit) { has_bit(word, bit) }
+    }
+
+    invariant every cell: Cell {
+      cells.has(cell)
+        == ((old cells).has(cell)
+          or cell.y == first.y
+            and cell.x < width
+            and has_bit(word, cell.x - first.x)
+            and not has_bit(left, cell.x - first.x))
+    }
+
+    x = first.x + left.trailing_zeros()
+    if x < width { cells.push(Cell { x, y: first.y }) }
+    left &= left - 1
+  }
 }

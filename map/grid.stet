@@ -33,6 +33,11 @@ pub type Grid<T: Plain> { pub readonly extent: Extent, pub readonly items: List<
   where items.size == extent.area()
 
 pub fn Grid.filled(extent: Extent, item: T) -> Grid<T> {
+  claim result.extent == extent
+  claim every cell: Cell {
+    if extent.has(cell) { identical(result.at(cell), item) }
+  }
+
   Grid { extent, items: List.filled(extent.area(), item) }
 }
 
@@ -49,6 +54,12 @@ pub fn Grid.at(self, cell: Cell) -> T {
 
 pub fn Grid.set(edit self, cell: Cell, item: T) {
   require @extent.has(cell)
+  claim @extent == old @extent
+  claim every other: Cell {
+    if @extent.has(other) {
+      identical(@at(other), if other == cell { item } else { (old self).at(other) })
+    }
+  }
 
   @items[cell.y * @extent.width + cell.x] = item
 }

@@ -9,8 +9,8 @@ pub type Passages { eastward: CellSet, southward: CellSet }
 // Opens every step that stays on the map.
 pub fn Passages.all(extent: Extent) -> Passages {
   Passages {
-    eastward: CellSet.matching(extent, cell => extent.has(neighbor(cell, :east))),
-    southward: CellSet.matching(extent, cell => extent.has(neighbor(cell, :south))),
+    eastward: CellSet.corner(extent, Int(extent.width) - 1, extent.height),
+    southward: CellSet.corner(extent, extent.width, Int(extent.height) - 1),
   }
 }
 
