@@ -3,7 +3,7 @@
 import ./map/cell_set { CellSet }
 import ./map/grid { Cell, Direction, Extent, Grid, neighbor }
 import ./map/passages { Passages }
-import ./map/terrain { Tile, can_walk }
+import ./map/terrain { Terrain, Tile, can_walk, is_land, is_step }
 import ./report { Report }
 
 // A count of the calls of `tick`.
@@ -26,8 +26,62 @@ pub type Chart {
   pub readonly passages: Passages,
   pub readonly water: CellSet,
 }
+  claim @watched_at.extent == @tiles.extent and @passages.extent() == @tiles.extent
+  claim every cell: Cell {
+    if @tiles.extent.has(cell) { @watched_at.at(cell) <= @now }
+  }
+  claim every cell: Cell {
+    if @water.has(cell) { @tile(cell)?.ground == :water }
+  }
+  // No step is closed without a reason.
+  claim every cell: Cell {
+    every way: Direction {
+      if @tiles.extent.has(cell)
+          and @tiles.extent.has(neighbor(cell, way))
+          and not @passages.is_open(cell, way) {
+        is_barrier(@tiles.at(cell), @tiles.at(neighbor(cell, way)))
+      }
+    }
+  }
+
+spec fn is_barrier(a: Tile?, b: Tile?) -> Bool {
+  a?.ground == :water
+    or b?.ground == :water
+    or (a is some(first) and b is some(second) and not can_walk(first, second))
+}
+
+// Whether all the ground on the chart is as it really is.
+pub spec fn Chart.fits(self, terrain: Terrain) -> Bool {
+  @extent() == terrain.extent and every cell: Cell {
+    if @tile(cell) is some(tile) { tile == terrain.at(cell) }
+  }
+}
+
+// Whether it has all the ground that's on an earlier chart.
+pub spec fn Chart.keeps(self, earlier: Chart) -> Bool {
+  @extent() == earlier.extent() and every cell: Cell {
+    if earlier.tile(cell) is some(tile) { @tile(cell) == tile }
+  }
+}
+
+// A true chart never rules out a place that a scout could stand in, or a step that it could take.
+pub proof fn allows_the_truth(chart: Chart, terrain: Terrain) {
+  require chart.fits(terrain)
+  claim every cell: Cell {
+    if is_land(terrain, cell) { not chart.water.has(cell) }
+  }
+
+  claim every cell: Cell {
+    every way: Direction {
+      if is_step(terrain, cell, way) { chart.passages.is_open(cell, way) }
+    }
+  }
+}
 
 pub fn Chart.blank(extent: Extent) -> Chart {
+  claim result.now == 0 and result.extent() == extent
+  claim every cell: Cell { result.tile(cell) is none }
+
   Chart {
     now: 0,
     tiles: Grid<Tile?>.filled(extent, none),
@@ -39,17 +93,44 @@ pub fn Chart.blank(extent: Extent) -> Chart {
 
 // Moves on to the next tick, in which this was seen.
 pub fn Chart.advance(edit self, report: Report) {
+  claim @now == old @now + 1 and @keeps(old self)
+  claim every cell: Cell {
+    if @tile(cell) is some(tile) {
+      (old self).tile(cell) == tile or report.ground.has((cell, tile))
+    }
+  }
+
+  claim every cell: Cell {
+    @last_watched(cell)
+      == if report.watched.has(cell) { @now } else { (old self).last_watched(cell) }
+  }
+
   @now += 1
   for (cell, tile) in report.ground { @record(cell, tile) }
-  for cell in report.watched.cells() { @watched_at.set(cell, @now) }
+
+  watched = report.watched.cells()
+  for done, cell in watched {
+    invariant every other: Cell {
+      @last_watched(other)
+        == if watched[..done].has(other) { @now } else { (old self).last_watched(other) }
+    }
+
+    @watched_at.set(cell, @now)
+  }
 }
 
 // Adds all that's on another chart of the same tick.
 pub fn Chart.absorb(edit self, other: Chart) {
   require other.now == @now, other.extent() == @extent()
+  claim @now == old @now and @keeps(old self)
+  claim @is_merged(old self, other, Cell { x: 0, y: @extent().height })
 
   for y in 0..Int(@extent().height) {
+    invariant @is_merged(old self, other, Cell { x: 0, y })
+
     for x in 0..Int(@extent().width) {
+      invariant @is_merged(old self, other, Cell { x, y })
+
       cell = Cell { x, y }
       if other.tile(cell) is some(tile) { @record(cell, tile) }
       @watched_at.set(cell, max(@last_watched(cell), other.last_watched(cell)))
@@ -57,7 +138,27 @@ pub fn Chart.absorb(edit self, other: Chart) {
   }
 }
 
+// Whether this is `ours` with all that `theirs` has on the cells before `next`.
+pub spec fn Chart.is_merged(self, ours: Chart, theirs: Chart, next: Cell) -> Bool {
+  every cell: Cell {
+    if cell.y < next.y or cell.y == next.y and cell.x < next.x {
+      @tile(cell) == (ours.tile(cell) else theirs.tile(cell))
+        and @last_watched(cell) == max(ours.last_watched(cell), theirs.last_watched(cell))
+    } else {
+      @tile(cell) == ours.tile(cell) and @last_watched(cell) == ours.last_watched(cell)
+    }
+  }
+}
+
 fn Chart.record(edit self, cell: Cell, tile: Tile) {
+  claim @now == old @now
+    and @extent() == (old self).extent()
+    and identical(@watched_at, old @watched_at)
+  claim every other: Cell {
+    @tile(other)
+      == if other == cell { some((old self).tile(cell) else tile) } else { (old self).tile(other) }
+  }
+
   if @tiles.at(cell) is not none { return }
   @tiles.set(cell, tile)
   if tile.ground == :water { @water.add(cell) }
@@ -78,7 +179,9 @@ pub fn Chart.tile(self, cell: Cell) -> Tile? {
 }
 
 // Returns 0 if the cell has never been watched.
-pub fn Chart.last_watched(self, cell: Cell) -> Tick { @watched_at.at(cell) }
+pub fn Chart.last_watched(self, cell: Cell) -> Tick {
+  if @extent().has(cell) { @watched_at.at(cell) } else { 0 }
+}
 
 // Returns false only if the chart shows that this step is impossible.
 pub fn Chart.may_walk(self, from: Cell, direction: Direction) -> Bool {
@@ -87,11 +190,26 @@ pub fn Chart.may_walk(self, from: Cell, direction: Direction) -> Bool {
 
 // Returns true only if the chart shows that this step is possible.
 pub fn Chart.shows_way(self, from: Cell, direction: Direction) -> Bool {
+  claim every terrain: Terrain {
+    if result and @fits(terrain) { is_step(terrain, from, direction) }
+  }
+
   @tile(from) is some(a) and @tile(neighbor(from, direction)) is some(b) and can_walk(a, b)
 }
 
 // Lists what's known of each cell, in rows from the north.
 pub fn Chart.places(self) -> List<Place> {
+  claim result.size == @extent().area()
+  claim every cell: Cell {
+    if @extent().has(cell) {
+      match result[cell.y * @extent().width + cell.x] {
+        :unexplored => @tile(cell) is none
+        :remembered(tile) => @tile(cell) == tile and @last_watched(cell) < @now
+        :watched(tile) => @tile(cell) == tile and @last_watched(cell) == @now
+      }
+    }
+  }
+
   List.filled_by(@tiles.items.size, i => match @tiles.items[i] {
     none => Place.unexplored
     some(tile) => if @watched_at.items[i] == @now { :watched(tile) } else { :remembered(tile) }

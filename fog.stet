@@ -6,7 +6,6 @@ import ./chart
 import ./map/grid { Extent, Grid }
 import ./map/terrain { Terrain }
 import ./memory
-import ./report
 import ./scout { Scout }
 import ./sides { Sides }
 
@@ -17,7 +16,7 @@ pub type Ground = terrain.Ground
 pub type Tile = terrain.Tile
 pub type Place = chart.Place
 pub type ScoutId = scout.ScoutId
-pub type Piece = report.Piece
+pub type Piece = memory.Piece
 pub type Sighting = memory.Sighting
 pub type View = memory.View
 

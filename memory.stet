@@ -3,8 +3,11 @@
 import ./chart { Chart, Tick }
 import ./map/cell_set { CellSet }
 import ./map/grid { Cell, Extent }
-import ./report { Piece, Report }
+import ./report { Report }
 import ./scout { ScoutId }
+
+// A scout that's in sight.
+pub data Piece { scout: ScoutId, cell: Cell }
 
 // Where and when a scout was last seen.
 pub data Sighting { scout: ScoutId, cell: Cell, tick: Tick }
@@ -39,9 +42,7 @@ pub fn Memory.blank(extent: Extent) -> Memory {
 // Moves on to the next tick, in which this was seen.
 pub fn Memory.advance(edit self, report: Report) {
   @chart.advance(report)
-  for piece in report.pieces {
-    @tracks[piece.scout] = Track { cell: piece.cell, tick: @chart.now }
-  }
+  for scout, cell in report.pieces { @tracks[scout] = Track { cell, tick: @chart.now } }
 
   var ruled_out = copy report.watched
   ruled_out.add_all(@chart.water)

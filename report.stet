@@ -6,20 +6,33 @@ import ./map/terrain { Terrain, Tile }
 import ./scout { Scout, ScoutId }
 import ./sight { Sight }
 
-// A scout that's in sight.
-pub data Piece { scout: ScoutId, cell: Cell }
-
 // All that some scouts saw in one tick. Only this module can make one.
 pub type Report {
   pub readonly ground: List<(Cell, Tile)>,
   pub readonly watched: CellSet,
-  pub readonly pieces: List<Piece>,
+  pub readonly pieces: Map<ScoutId, Cell>,
 }
+  claim every _, cell in @pieces { @watched.has(cell) }
 
 pub fn Report.of(sight: Sight, terrain: Terrain, scouts: Map<ScoutId, Scout>) -> Report {
-  var pieces = List<Piece>()
+  // It has the real ground and pieces that are in sight, and no others.
+  claim identical(result.watched, sight.watched)
+  claim every (cell, tile) in result.ground {
+    sight.ground.has(cell) and terrain.extent.has(cell) and tile == terrain.at(cell)
+  }
+
+  claim every id: ScoutId {
+    result.pieces.get(id)
+      == if scouts.get(id) is some(scout) and sight.watched.has(scout.cell) {
+        some(scout.cell)
+      } else {
+        none
+      }
+  }
+
+  var pieces = Map<ScoutId, Cell>()
   for id, scout in scouts {
-    if sight.watched.has(scout.cell) { pieces.push(Piece { scout: id, cell: scout.cell }) }
+    if sight.watched.has(scout.cell) { pieces[id] = scout.cell }
   }
 
   Report {

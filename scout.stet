@@ -2,6 +2,7 @@
 
 import ./chart { Chart }
 import ./map/grid { Cell, neighbor }
+import ./map/terrain { Terrain, is_move }
 import ./route { Route }
 
 // The game chooses each scout's number, which only has to differ from the others on its side. If
@@ -26,6 +27,10 @@ pub fn Scout.send_to(edit self, goal: Cell) {
 // Takes up to one step toward its goal, going only by its side's chart. A chart never loses an
 // obstacle, so a route that's still open is still a shortest one.
 pub fn Scout.walk(edit self, chart: Chart) {
+  claim every terrain: Terrain {
+    if chart.fits(terrain) { is_move(terrain, old @cell, @cell) }
+  }
+
   goal = @goal else return
   if @route.is_empty() or not route.is_open(@route, chart, @cell) {
     @route = route.shortest(chart, @cell, goal) else []

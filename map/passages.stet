@@ -1,13 +1,23 @@
 // Which steps between neighboring cells are open. A step is open both ways or neither.
 
 import ./cell_set { CellSet }
-import ./grid { Cell, Direction, Extent, neighbor }
+import ./grid { Cell, Direction, Extent, neighbor, opposite }
 
 // Each set has the cells from which a step in its direction is open.
 pub type Passages { eastward: CellSet, southward: CellSet }
+  where eastward.extent == southward.extent
+
+pub spec fn Passages.extent(self) -> Extent { @eastward.extent }
 
 // Opens every step that stays on the map.
 pub fn Passages.all(extent: Extent) -> Passages {
+  claim result.extent() == extent
+  claim every from: Cell {
+    every way: Direction {
+      if extent.has(from) { result.is_open(from, way) == extent.has(neighbor(from, way)) }
+    }
+  }
+
   Passages {
     eastward: CellSet.corner(extent, Int(extent.width) - 1, extent.height),
     southward: CellSet.corner(extent, extent.width, Int(extent.height) - 1),
@@ -24,6 +34,18 @@ pub fn Passages.is_open(self, from: Cell, direction: Direction) -> Bool {
 }
 
 pub fn Passages.close(edit self, from: Cell, direction: Direction) {
+  claim @extent() == (old self).extent()
+  claim every cell: Cell {
+    every way: Direction {
+      if @extent().has(cell) {
+        @is_open(cell, way)
+          == ((old self).is_open(cell, way)
+            and not (cell == from and way == direction)
+            and not (neighbor(cell, way) == from and way == opposite(direction)))
+      }
+    }
+  }
+
   match direction {
     :east => @eastward.remove(from)
     :south => @southward.remove(from)
@@ -34,5 +56,21 @@ pub fn Passages.close(edit self, from: Cell, direction: Direction) {
 
 // Returns the cells that are at most one open step from `cells`, apart from those in `excluded`.
 pub fn Passages.reach(self, cells: CellSet, excluded: CellSet) -> CellSet {
+  claim every cell: Cell { not (result.has(cell) and excluded.has(cell)) }
+  claim every cell: Cell {
+    if cells.has(cell) and not excluded.has(cell) { result.has(cell) }
+  }
+
+  claim every cell: Cell {
+    every way: Direction {
+      if @extent().has(cell)
+          and @is_open(cell, way)
+          and cells.has(neighbor(cell, way))
+          and not excluded.has(cell) {
+        result.has(cell)
+      }
+    }
+  }
+
   cells.spread(@eastward, @southward, excluded)
 }
