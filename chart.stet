@@ -93,17 +93,7 @@ pub fn Chart.blank(extent: Extent) -> Chart {
 
 // Moves on to the next tick, in which this was seen.
 pub fn Chart.advance(edit self, report: Report) {
-  claim @now == old @now + 1 and @keeps(old self)
-  claim every cell: Cell {
-    if @tile(cell) is some(tile) {
-      (old self).tile(cell) == tile or report.ground.has((cell, tile))
-    }
-  }
-
-  claim every cell: Cell {
-    @last_watched(cell)
-      == if report.watched.has(cell) { @now } else { (old self).last_watched(cell) }
-  }
+  claim @is_advanced(old self, report)
 
   @now += 1
   for (cell, tile) in report.ground { @record(cell, tile) }
@@ -116,6 +106,15 @@ pub fn Chart.advance(edit self, report: Report) {
     }
 
     @watched_at.set(cell, @now)
+  }
+}
+
+// Whether this is the next tick's chart, with nothing new but what's in the report.
+pub spec fn Chart.is_advanced(self, before: Chart, report: Report) -> Bool {
+  @now == before.now + 1 and @keeps(before) and every cell: Cell {
+    (if @tile(cell) is some(tile) { before.tile(cell) == tile or report.ground.has((cell, tile)) })
+      and @last_watched(cell)
+        == if report.watched.has(cell) { @now } else { before.last_watched(cell) }
   }
 }
 

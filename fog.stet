@@ -101,7 +101,8 @@ export fn World.view(self, side: u8) -> View fails Problem {
 // scout.
 export fn World.possible_cells(self, side: u8, scout: ScoutId) -> List<Cell> fails Problem {
   @check_side(side)
-  @sides.known[side].possible_cells(scout) else fail :never_seen
+  track = @sides.known[side].tracks.get(scout) else fail :never_seen
+  track.possible_cells()
 }
 
 fn World.check_side(self, side: u8) fails Problem {

@@ -1,10 +1,11 @@
 // All that a side knows. It's made from reports alone, so it can't depend on what they leave out.
 
 import ./chart { Chart, Tick }
-import ./map/cell_set { CellSet }
 import ./map/grid { Cell, Extent }
+import ./map/terrain { Terrain }
 import ./report { Report }
-import ./scout { ScoutId }
+import ./scout { Scout, ScoutId }
+import ./track { Track }
 
 // A scout that's in sight.
 pub data Piece { scout: ScoutId, cell: Cell }
@@ -24,16 +25,15 @@ pub data View {
   lost: List<ScoutId>,
 }
 
-// What's known of one scout.
-type Track {
-  // Where and when it was last seen.
-  cell: Cell,
-  tick: Tick,
-  // Where it could be now. It's none while the scout is in sight, which saves a bit for each cell.
-  region: CellSet? = none,
-}
+pub type Memory { pub readonly chart: Chart, pub readonly tracks: Map<ScoutId, Track> }
+  claim every _, track in @tracks { track.tick <= @chart.last_watched(track.cell) }
+  claim every _, track in @tracks { (track.region is none) == (track.tick == @chart.now) }
 
-pub type Memory { pub readonly chart: Chart, tracks: Map<ScoutId, Track> }
+// Whether all that it says of the ground is true, and each scout is somewhere that it allows.
+pub spec fn Memory.fits(self, terrain: Terrain, scouts: Map<ScoutId, Scout>) -> Bool {
+  @chart.fits(terrain)
+    and every id, track in @tracks { scouts.get(id) is some(scout) and track.allows(scout.cell) }
+}
 
 pub fn Memory.blank(extent: Extent) -> Memory {
   Memory { chart: Chart.blank(extent), tracks: Map() }
@@ -41,49 +41,100 @@ pub fn Memory.blank(extent: Extent) -> Memory {
 
 // Moves on to the next tick, in which this was seen.
 pub fn Memory.advance(edit self, report: Report) {
+  claim @chart.is_advanced(old @chart, report)
+  claim every id: ScoutId {
+    @tracks.has(id) == ((old @tracks).has(id) or report.pieces.has(id))
+  }
+
+  claim every id, track in @tracks {
+    if report.pieces.get(id) is some(cell) {
+      track.cell == cell and track.tick == @chart.now
+    } else {
+      (old @tracks).get(id) is some(before) and is_widened(track, before, @chart, report)
+    }
+  }
+
   @chart.advance(report)
-  for scout, cell in report.pieces { @tracks[scout] = Track { cell, tick: @chart.now } }
+  widen_unseen(edit @tracks, @chart, report)
+  note_seen(edit @tracks, report.pieces, @chart.now)
+}
+
+fn widen_unseen(edit tracks: Map<ScoutId, Track>, chart: Chart, report: Report) {
+  claim every id: ScoutId { tracks.has(id) == (old tracks).has(id) }
+  claim every id, track in tracks {
+    report.pieces.has(id) or is_widened(track, (old tracks)[id], chart, report)
+  }
 
   var ruled_out = copy report.watched
-  ruled_out.add_all(@chart.water)
-  for _, edit track in @tracks {
-    if track.tick < @chart.now { track.widen(@chart, ruled_out) }
+  ruled_out.add_all(chart.water)
+  for id, edit track in tracks {
+    invariant every other, each_track in tracks {
+      if _rest.has(other) {
+        identical(each_track, (old tracks)[other])
+      } else {
+        report.pieces.has(other) or is_widened(each_track, (old tracks)[other], chart, report)
+      }
+    }
+
+    if report.pieces.has(id) { continue }
+    spec before = track
+    track.widen(chart, ruled_out)
+    prove is_widened(track, before, chart, report)
   }
 }
 
-// Allows for a step that nobody saw. It goes by the chart, since the region's shape would give the
-// real terrain away.
-fn Track.widen(edit self, chart: Chart, ruled_out: CellSet) {
-  before = @region.take() else CellSet.only(chart.extent(), @cell)
-  @region = chart.passages.reach(before, ruled_out)
+fn note_seen(edit tracks: Map<ScoutId, Track>, pieces: Map<ScoutId, Cell>, now: Tick) {
+  claim every id: ScoutId {
+    identical(
+      tracks.get(id),
+      if pieces.get(id) is some(cell) {
+        some(Track { cell, tick: now })
+      } else {
+        (old tracks).get(id)
+      },
+    )
+  }
+
+  for id, cell in pieces { tracks[id] = Track { cell, tick: now } }
+}
+
+// Whether a track has its old sighting, and each cell that the scout could have reached unseen.
+pub spec fn is_widened(track: Track, before: Track, chart: Chart, report: Report) -> Bool {
+  track.cell == before.cell
+    and track.tick == before.tick
+    and track.region is not none
+    and every cell: Cell {
+      if report.watched.has(cell) or chart.water.has(cell) {
+        not track.allows(cell)
+      } else if before.reaches(cell, chart) {
+        track.allows(cell)
+      }
+    }
 }
 
 // Adds all that another memory of the same tick holds.
 pub fn Memory.absorb(edit self, other: Memory) {
+  claim @chart.now == old @chart.now and @chart.keeps(old @chart)
+  claim every cell: Cell {
+    @chart.tile(cell) == ((old @chart).tile(cell) else other.chart.tile(cell))
+  }
+
+  claim every id, track in @tracks {
+    is_combined(track, (old @tracks).get(id), other.tracks.get(id))
+  }
+
   @chart.absorb(other.chart)
-  for scout, theirs in other.tracks {
-    if edit @tracks.get(scout) is some(ours) {
-      ours.combine(theirs)
-    } else {
-      @tracks[scout] = theirs
-    }
+  for id, theirs in other.tracks {
+    if edit @tracks.get(id) is some(ours) { ours.combine(theirs) } else { @tracks[id] = theirs }
   }
 }
 
-// Keeps the later sighting, and only the cells that both tracks allow.
-fn Track.combine(edit self, other: Track) {
-  if other.tick > @tick { (@cell, @tick) = (other.cell, other.tick) }
-  if other.region is some(theirs) {
-    if edit @region is some(ours) { ours.retain_all(theirs) }
-  } else {
-    @region = none
+// Whether a track comes from two others, either of which may be missing, and allows all that both
+// do.
+pub spec fn is_combined(track: Track, ours: Track?, theirs: Track?) -> Bool {
+  (ours is not none or theirs is not none) and every cell: Cell {
+    if (ours?.allows(cell) else true) and (theirs?.allows(cell) else true) { track.allows(cell) }
   }
-}
-
-// Lists where a scout could be, in rows from the north. Returns none if it has never been seen.
-pub fn Memory.possible_cells(self, scout: ScoutId) -> List<Cell>? {
-  track = try @tracks.get(scout)
-  if track.region is some(region) { region.cells() } else { [track.cell] }
 }
 
 pub fn Memory.view(self) -> View {

@@ -1,0 +1,63 @@
+// What a side knows of one scout.
+
+import ./chart { Chart, Tick }
+import ./map/cell_set { CellSet }
+import ./map/grid { Cell, Direction, neighbor }
+
+pub data Track {
+  // Where and when it was last seen.
+  cell: Cell,
+  tick: Tick,
+  // Where it could be now. It's none while the scout is in sight, which saves a bit for each cell.
+  region: CellSet? = none,
+}
+
+// Whether the scout could be in a cell.
+pub spec fn Track.allows(self, cell: Cell) -> Bool {
+  if @region is some(region) { region.has(cell) } else { cell == @cell }
+}
+
+// Whether the scout could be in a cell after one more tick.
+pub spec fn Track.reaches(self, cell: Cell, chart: Chart) -> Bool {
+  chart.extent().has(cell)
+    and (@allows(cell) or any way: Direction {
+      chart.passages.is_open(cell, way) and @allows(neighbor(cell, way))
+    })
+}
+
+// Allows for a step that nobody saw. It goes by the chart, since the region's shape would give the
+// real terrain away.
+pub fn Track.widen(edit self, chart: Chart, ruled_out: CellSet) {
+  claim @cell == old @cell and @tick == old @tick and @region is not none
+  claim every cell: Cell {
+    if ruled_out.has(cell) { not @allows(cell) }
+  }
+
+  claim every cell: Cell {
+    if (old self).reaches(cell, chart) and not ruled_out.has(cell) { @allows(cell) }
+  }
+
+  before = @region.take() else CellSet.only(chart.extent(), @cell)
+  @region = chart.passages.reach(before, ruled_out)
+}
+
+// Keeps the later sighting, and only the cells that both tracks allow.
+pub fn Track.combine(edit self, other: Track) {
+  claim (@cell, @tick)
+    == if other.tick > old @tick { (other.cell, other.tick) } else { old (@cell, @tick) }
+  claim (@region is none) == (old @region is none or other.region is none)
+
+  if other.tick > @tick { (@cell, @tick) = (other.cell, other.tick) }
+  if other.region is some(theirs) {
+    if edit @region is some(ours) { ours.retain_all(theirs) }
+  } else {
+    @region = none
+  }
+}
+
+// Lists where the scout could be, in rows from the north.
+pub fn Track.possible_cells(self) -> List<Cell> {
+  claim every cell: Cell { result.has(cell) == @allows(cell) }
+
+  if @region is some(region) { region.cells() } else { [@cell] }
+}
