@@ -57,10 +57,11 @@ pub spec fn Chart.fits(self, terrain: Terrain) -> Bool {
   }
 }
 
-// Whether it has all the ground that's on an earlier chart.
+// Whether it has all the ground that's on an earlier chart, and has forgotten no look at a cell.
 pub spec fn Chart.keeps(self, earlier: Chart) -> Bool {
   @extent() == earlier.extent() and every cell: Cell {
-    if earlier.tile(cell) is some(tile) { @tile(cell) == tile }
+    (earlier.tile(cell) is none or @tile(cell) == earlier.tile(cell))
+      and @last_watched(cell) >= earlier.last_watched(cell)
   }
 }
 

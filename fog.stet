@@ -4,8 +4,8 @@ pub module
 
 import ./chart
 import ./map/grid { Extent, Grid }
-import ./map/terrain { Terrain }
-import ./memory
+import ./map/terrain { Terrain, is_land, is_move }
+import ./memory { Memory }
 import ./scout { Scout }
 import ./sides { Sides }
 
@@ -33,6 +33,15 @@ pub type Problem =
 
 // One game: the real world, and what each side knows of it.
 pub type World { terrain: Terrain, scouts: Map<ScoutId, Scout> = Map(), sides: Sides }
+  // Every scout stands on dry land.
+  claim every id, scout in @scouts {
+    id.side < @sides.known.size and is_land(@terrain, scout.cell)
+  }
+  // Each side's ground is the real ground, and each scout is in every region that's kept for it.
+  claim @sides.fit(@terrain, @scouts)
+  claim every method { identical(@terrain, old @terrain) }
+  // Only a tick changes what a side knows.
+  claim every method except [tick] { identical(@sides.known, old @sides.known) }
 
 // Begins a game with no scouts. `tiles` has one for each cell, in rows from the north. The sides
 // are numbered from 0.
@@ -79,19 +88,64 @@ export fn World.set_alliance(edit self, side: u8, other: u8, are_allied: Bool) f
 // Has new allies share their maps, moves each scout by up to one cell, and has them all look
 // around. No other call changes a side's map, view or possible cells.
 export fn World.tick(edit self) {
-  @sides.share_maps()
-  for id, edit scout in @scouts { scout.walk(@sides.known[id.side].chart) }
+  // No scout moves more than one cell, enters water or climbs a cliff.
+  claim every id, before in old @scouts {
+    @scouts.get(id) is some(scout) and is_move(@terrain, before.cell, scout.cell)
+  }
+
+  // No side forgets any ground, or that it has watched a cell.
+  claim every side, known in @sides.known { known.chart.keeps((old @sides.known)[side].chart) }
+
+  // Each scout that stands in a watched cell is visible.
+  claim every known in @sides.known { sides.shows_all_watched(known, @scouts) }
+
+  @sides.share_maps(proof_only(@terrain), proof_only(@scouts))
+  walk_all(edit @scouts, @sides.known, proof_only(@terrain))
   @sides.look_around(@terrain, @scouts)
 }
 
 // Returns a side's map, with a place for each cell, in rows from the north.
 export fn World.map(self, side: u8) -> List<Place> fails Problem {
+  claim succeeds == (side < @sides.known.size)
+
+  // All the ground that it shows is real.
+  claim if succeeds {
+    result.size == @terrain.extent.area() and every cell: Cell {
+      if @terrain.extent.has(cell)
+          and result[cell.y * @terrain.extent.width + cell.x] is :remembered(tile)
+            | :watched(tile) {
+        tile == @terrain.at(cell)
+      }
+    }
+  }
+
   @check_side(side)
   @sides.known[side].chart.places()
 }
 
 // Returns the scouts that a side can see, and what it remembers of those that it has lost sight of.
 export fn World.view(self, side: u8) -> View fails Problem {
+  claim succeeds == (side < @sides.known.size)
+  claim if succeeds {
+    known = @sides.known[side]
+    known.is_listed_in(result.visible, result.stale, result.lost, known.tracks.keys())
+  }
+
+  // Each visible piece really is in that cell, and the cell is watched.
+  claim if succeeds {
+    every piece in result.visible {
+      @scouts.get(piece.scout)?.cell == piece.cell
+        and @sides.known[side].chart.last_watched(piece.cell) == result.tick
+    }
+  }
+
+  // No marker is left in a cell that has been watched since.
+  claim if succeeds {
+    every marker in result.stale {
+      @sides.known[side].chart.last_watched(marker.cell) == marker.tick < result.tick
+    }
+  }
+
   @check_side(side)
   @sides.known[side].view()
 }
@@ -100,6 +154,10 @@ export fn World.view(self, side: u8) -> View fails Problem {
 // a scout that the side has never seen, it fails with `never_seen` whether or not there's such a
 // scout.
 export fn World.possible_cells(self, side: u8, scout: ScoutId) -> List<Cell> fails Problem {
+  // A scout's true cell is always among them.
+  claim if succeeds { @scouts.get(scout) is some(real) and result.has(real.cell) }
+  claim succeeds == (side < @sides.known.size and @sides.known[side].tracks.has(scout))
+
   @check_side(side)
   track = @sides.known[side].tracks.get(scout) else fail :never_seen
   track.possible_cells()
@@ -107,4 +165,12 @@ export fn World.possible_cells(self, side: u8, scout: ScoutId) -> List<Cell> fai
 
 fn World.check_side(self, side: u8) fails Problem {
   if side >= @sides.known.size { fail :no_such_side }
+}
+
+fn walk_all(edit scouts: Map<ScoutId, Scout>, known: [Memory], terrain: ProofOnly<Terrain>) {
+  proved require every memory in known { memory.chart.fits(terrain) }
+  claim every id: ScoutId { scouts.has(id) == (old scouts).has(id) }
+  claim every id, scout in scouts { is_move(terrain, (old scouts)[id].cell, scout.cell) }
+
+  for id, edit scout in scouts { scout.walk(known[id.side].chart) }
 }

@@ -1,8 +1,8 @@
 // All that a side knows. It's made from reports alone, so it can't depend on what they leave out.
 
 import ./chart { Chart, Tick }
-import ./map/grid { Cell, Extent }
-import ./map/terrain { Terrain }
+import ./map/grid { Cell, Direction, Extent, neighbor }
+import ./map/terrain { Terrain, is_land, is_step }
 import ./report { Report }
 import ./scout { Scout, ScoutId }
 import ./track { Track }
@@ -35,7 +35,28 @@ pub spec fn Memory.fits(self, terrain: Terrain, scouts: Map<ScoutId, Scout>) -> 
     and every id, track in @tracks { scouts.get(id) is some(scout) and track.allows(scout.cell) }
 }
 
+// The same, once the scouts have moved and before anyone has looked.
+pub spec fn Memory.fits_before_moves(self, terrain: Terrain, scouts: Map<ScoutId, Scout>) -> Bool {
+  @chart.fits(terrain) and every id, track in @tracks {
+    scouts.get(id) is some(scout) and is_a_move_away(track, terrain, scout.cell)
+  }
+}
+
+pub spec fn is_a_move_away(track: Track, terrain: Terrain, cell: Cell) -> Bool {
+  is_land(terrain, cell)
+    and (track.allows(cell) or any way: Direction {
+      is_step(terrain, cell, way) and track.allows(neighbor(cell, way))
+    })
+}
+
+pub spec fn Memory.last_sighting(self, id: ScoutId) -> (Cell, Int)? {
+  if @tracks.get(id) is some(track) { some((track.cell, track.tick)) } else { none }
+}
+
 pub fn Memory.blank(extent: Extent) -> Memory {
+  claim result.chart.extent() == extent and result.tracks.is_empty()
+  claim every cell: Cell { result.chart.tile(cell) is none }
+
   Memory { chart: Chart.blank(extent), tracks: Map() }
 }
 
@@ -115,10 +136,7 @@ pub spec fn is_widened(track: Track, before: Track, chart: Chart, report: Report
 // Adds all that another memory of the same tick holds.
 pub fn Memory.absorb(edit self, other: Memory) {
   claim @chart.now == old @chart.now and @chart.keeps(old @chart)
-  claim every cell: Cell {
-    @chart.tile(cell) == ((old @chart).tile(cell) else other.chart.tile(cell))
-  }
-
+  claim @chart.is_merged(old @chart, other.chart, Cell { x: 0, y: @chart.extent().height })
   claim every id, track in @tracks {
     is_combined(track, (old @tracks).get(id), other.tracks.get(id))
   }
@@ -138,10 +156,15 @@ pub spec fn is_combined(track: Track, ours: Track?, theirs: Track?) -> Bool {
 }
 
 pub fn Memory.view(self) -> View {
-  var visible = List<Piece>(), stale = List<Sighting>(), lost = List<ScoutId>()
+  claim result.tick == @chart.now
+  claim @is_listed_in(result.visible, result.stale, result.lost, @tracks.keys())
 
   // Unsorted, the tracks would show the order in which the game added its scouts.
-  for scout in @tracks.keys().sorted_by(id => (id.side, id.number)) {
+  ids = @tracks.keys().sorted_by(id => (id.side, id.number))
+  var visible = List<Piece>(), stale = List<Sighting>(), lost = List<ScoutId>()
+  for done, scout in ids {
+    invariant @is_listed_in(visible, stale, lost, ids[..done])
+
     Track { cell, tick, .. } = @tracks[scout]
     if tick == @chart.now {
       visible.push(Piece { scout, cell })
@@ -153,4 +176,30 @@ pub fn Memory.view(self) -> View {
   }
 
   View { tick: @chart.now, visible, stale, lost }
+}
+
+// Whether a view's lists have these scouts and no others, each where it belongs.
+pub spec fn Memory.is_listed_in(
+  self,
+  visible: [Piece],
+  stale: [Sighting],
+  lost: [ScoutId],
+  ids: [ScoutId],
+) -> Bool {
+  every piece: Piece {
+    visible.has(piece)
+      == (ids.has(piece.scout) and @last_sighting(piece.scout) == (piece.cell, @chart.now))
+  }
+    and every marker: Sighting {
+      stale.has(marker)
+        == (ids.has(marker.scout)
+          and @last_sighting(marker.scout) == (marker.cell, marker.tick)
+          and @chart.last_watched(marker.cell) == marker.tick < @chart.now)
+    }
+    and every id: ScoutId {
+      lost.has(id)
+        == (ids.has(id)
+          and @last_sighting(id) is some((cell, tick))
+          and @chart.last_watched(cell) > tick)
+    }
 }

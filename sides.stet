@@ -1,6 +1,7 @@
 // What each side knows, and who shares it.
 
-import ./map/grid { Extent }
+import ./chart
+import ./map/grid { Cell, Extent }
 import ./map/terrain { Terrain }
 import ./memory { Memory }
 import ./report { Report }
@@ -17,21 +18,53 @@ pub type Sides {
   alliances: Set<(u8, u8)> = Set(),
   alliances_at_last_tick: Set<(u8, u8)> = Set(),
 }
+  claim @firsthand.size == @known.size <= 255
+
+pub spec fn Sides.fit(self, terrain: Terrain, scouts: Map<ScoutId, Scout>) -> Bool {
+  every side in 0..@known.size {
+    @known[side].fits(terrain, scouts) and @firsthand[side].fits(terrain, scouts)
+  }
+}
+
+pub spec fn Sides.fit_before_moves(self, terrain: Terrain, scouts: Map<ScoutId, Scout>) -> Bool {
+  every side in 0..@known.size {
+    @known[side].fits_before_moves(terrain, scouts)
+      and @firsthand[side].fits_before_moves(terrain, scouts)
+  }
+}
 
 pub fn Sides.new(extent: Extent, count: u8) -> Sides {
+  claim result.known.size == count
+  claim every terrain: Terrain {
+    if terrain.extent == extent { result.fit(terrain, Map()) }
+  }
+
   memories = List.filled(count, Memory.blank(extent))
   Sides { known: memories, firsthand: memories }
 }
 
 pub fn Sides.set_alliance(edit self, side: u8, other: u8, are_allied: Bool) {
+  claim identical(self, Sides { ..old self, alliances: @alliances })
+
   for pair in [(side, other), (other, side)] {
     if are_allied { @alliances.add(pair) } else { @alliances.swap_remove(pair) }
   }
 }
 
-// Gives each side what its new allies saw before this tick.
-pub fn Sides.share_maps(edit self) {
+// Gives each side what its new allies saw before this tick. The real world is only for the proof.
+pub fn Sides.share_maps(
+  edit self,
+  terrain: ProofOnly<Terrain>,
+  scouts: ProofOnly<Map<ScoutId, Scout>>,
+) {
+  proved require @fit(terrain, scouts)
+  claim @fit(terrain, scouts) and @known.size == old @known.size
+  claim every side in 0..@known.size { @known[side].chart.keeps((old @known)[side].chart) }
+
   for (side, ally) in @alliances {
+    invariant @fit(terrain, scouts) and @known.size == old @known.size
+    invariant every i in 0..@known.size { @known[i].chart.keeps((old @known)[i].chart) }
+
     if not @alliances_at_last_tick.has((side, ally)) { @known[side].absorb(@firsthand[ally]) }
   }
 
@@ -40,12 +73,118 @@ pub fn Sides.share_maps(edit self) {
 
 // Moves on to the next tick, and tells each side what its scouts and its allies' scouts can see.
 pub fn Sides.look_around(edit self, terrain: Terrain, scouts: Map<ScoutId, Scout>) {
+  proved require @fit_before_moves(terrain, scouts)
+  claim @fit(terrain, scouts) and @known.size == old @known.size
+  claim every side in 0..@known.size { @known[side].chart.keeps((old @known)[side].chart) }
+  claim every memory in @known { shows_all_watched(memory, scouts) }
+
+  // A side learns what it and its allies see, and keeps as firsthand only what it sees itself.
+  claim if sights(@known.size, terrain, scouts) returns seen {
+    seen.size == @known.size and every side in 0..@known.size {
+      is_informed(@firsthand[side], (old @firsthand)[side], seen[side], scouts)
+        and if pooled(u8(side), seen, @alliances) returns sight {
+          is_informed(@known[side], (old @known)[side], sight, scouts)
+        }
+    }
+  }
+
   own = sights(@known.size, terrain, scouts)
-  var shared = copy own
-  for (side, ally) in @alliances { shared[side].add_all(own[ally]) }
-  for side in 0..own.size {
-    @firsthand[side].advance(Report.of(own[side], terrain, scouts))
-    @known[side].advance(Report.of(shared[side], terrain, scouts))
+  inform_each(edit @firsthand, own, terrain, scouts)
+  shared = List.filled_by(own.size, side => pooled(u8(side), own, @alliances))
+  inform_each(edit @known, shared, terrain, scouts)
+}
+
+// Whether each scout that stands in a watched cell is shown as visible.
+pub spec fn shows_all_watched(memory: Memory, scouts: Map<ScoutId, Scout>) -> Bool {
+  every id, scout in scouts {
+    if memory.chart.last_watched(scout.cell) == memory.chart.now {
+      memory.tracks.get(id)?.tick == memory.chart.now
+    }
+  }
+}
+
+fn inform_each(
+  edit memories: [Memory],
+  sights: [Sight],
+  terrain: Terrain,
+  scouts: Map<ScoutId, Scout>,
+) {
+  require sights.size == memories.size
+  proved require every memory in memories { memory.fits_before_moves(terrain, scouts) }
+  claim every side, memory in memories {
+    memory.fits(terrain, scouts) and is_informed(memory, (old memories)[side], sights[side], scouts)
+  }
+
+  for side, edit memory in memories { inform(edit memory, sights[side], terrain, scouts) }
+}
+
+fn inform(edit memory: Memory, sight: Sight, terrain: Terrain, scouts: Map<ScoutId, Scout>) {
+  proved require memory.fits_before_moves(terrain, scouts)
+  claim memory.fits(terrain, scouts)
+  claim is_informed(memory, old memory, sight, scouts)
+
+  memory.advance(Report.of(sight, terrain, scouts))
+  prove memory.chart.fits(terrain)
+  proof chart.allows_the_truth(memory.chart, terrain)
+}
+
+// Whether a memory has moved on by a tick, with a sighting of each scout in a watched cell, and
+// with no other new sighting and no new ground that's out of sight.
+spec fn is_informed(
+  memory: Memory,
+  before: Memory,
+  sight: Sight,
+  scouts: Map<ScoutId, Scout>,
+) -> Bool {
+  now = memory.chart.now
+  now == before.chart.now + 1
+    and memory.chart.keeps(before.chart)
+    and every cell: Cell {
+      (sight.ground.has(cell) or memory.chart.tile(cell) == before.chart.tile(cell))
+        and memory.chart.last_watched(cell)
+          == if sight.watched.has(cell) { now } else { before.chart.last_watched(cell) }
+    }
+    and every id: ScoutId {
+      memory.last_sighting(id)
+        == if scouts.get(id) is some(scout) and sight.watched.has(scout.cell) {
+          some((scout.cell, now))
+        } else {
+          before.last_sighting(id)
+        }
+    }
+}
+
+// Adds to a side's sight that of its allies, but not that of theirs.
+fn pooled(side: u8, own: [Sight], alliances: Set<(u8, u8)>) -> Sight {
+  claim is_pooled(result, side, own, alliances, own.size)
+
+  var shared = copy own[side]
+  for other, sight in own {
+    invariant is_pooled(shared, side, own, alliances, other)
+
+    if alliances.has((side, u8(other))) { shared.add_all(sight) }
+  }
+
+  shared
+}
+
+// Whether a sight has just what a side sees, and what its allies among the first `count` sides do.
+spec fn is_pooled(
+  sight: Sight,
+  side: u8,
+  own: [Sight],
+  alliances: Set<(u8, u8)>,
+  count: Int,
+) -> Bool {
+  side < own.size and count <= min(own.size, 256) and every cell: Cell {
+    sight.watched.has(cell)
+        == (own[side].watched.has(cell) or any ally in 0..count {
+          alliances.has((side, u8(ally))) and own[ally].watched.has(cell)
+        })
+      and sight.ground.has(cell)
+        == (own[side].ground.has(cell) or any ally in 0..count {
+          alliances.has((side, u8(ally))) and own[ally].ground.has(cell)
+        })
   }
 }
 
