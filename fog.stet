@@ -9,11 +9,10 @@ import ./memory { Memory }
 import ./scout { Scout }
 import ./sides { Sides }
 
-pub type Tick = chart.Tick
-
 pub type Cell = grid.Cell
 pub type Ground = terrain.Ground
 pub type Tile = terrain.Tile
+pub type Tick = chart.Tick
 pub type Place = chart.Place
 pub type ScoutId = scout.ScoutId
 pub type Piece = memory.Piece
@@ -40,6 +39,9 @@ pub type World { terrain: Terrain, scouts: Map<ScoutId, Scout> = Map(), sides: S
   // Each side's ground is the real ground, and each scout is in every region that's kept for it.
   claim @sides.fit(@terrain, @scouts)
   claim every method { identical(@terrain, old @terrain) }
+  claim every method {
+    if fails { identical(self, old self) }
+  }
   // Only a tick changes what a side knows.
   claim every method except [tick] { identical(@sides.known, old @sides.known) }
 

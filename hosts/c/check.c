@@ -43,6 +43,23 @@ static void check_map(void) {
   fog_drop_World(&world);
 }
 
+// A server may send a map's bytes to a player as they are, so no byte of an unexplored place may be
+// left over from the map that was in that memory before.
+static void check_no_leftovers(void) {
+  enum { AREA = 4096 };
+  static fog_Tile high[AREA];
+  for (int i = 0; i < AREA; i++) high[i].height = 99;
+  fog_World world = fog_World_new(64, 64, (fog_TileSlice){high, AREA}, 2).ok;
+  EXPECT_OK(fog_World_add_scout(&world, &red, &(fog_Cell){.x = 0}, 255));
+  fog_World_tick(&world);
+  fog_PlaceList map = fog_World_map(&world, red.side).ok;
+  fog_drop_PlaceList(&map);
+  map = fog_World_map(&world, blue.side).ok;
+  for (size_t i = 0; i < map.size * sizeof *map.data; i++) EXPECT(((const uint8_t *)map.data)[i] == 0);
+  fog_drop_PlaceList(&map);
+  fog_drop_World(&world);
+}
+
 static void check_orders(void) {
   fog_World world = new_world();
   EXPECT_OK(fog_World_order(&world, &blue, &(fog_Cell){.x = 4}));
@@ -89,6 +106,21 @@ static void check_alliances(void) {
   fog_drop_World(&world);
 }
 
+// Two scouts with the widest sight walk apart at the far end of the longest map.
+static void check_longest_map(uint16_t width, uint16_t height) {
+  static fog_Tile tiles[2 * 65535];
+  fog_World world = fog_World_new(width, height, (fog_TileSlice){tiles, 2 * 65535}, 2).ok;
+  fog_Cell end = {.x = width - 1, .y = height - 1};
+  EXPECT_OK(fog_World_add_scout(&world, &red, &end, 255));
+  EXPECT_OK(fog_World_add_scout(&world, &blue, &end, 255));
+  EXPECT_OK(fog_World_order(&world, &blue, &(fog_Cell){0, 0}));
+  for (int tick = 0; tick < 300; tick++) fog_World_tick(&world);
+  fog_View view = fog_World_view(&world, red.side).ok;
+  EXPECT(view.lost.size == 1 && is_blue(view.lost.data[0]));
+  fog_drop_View(&view);
+  fog_drop_World(&world);
+}
+
 // Bad input has to come back as a value, since a panic would end the game's process.
 static void check_refusals(void) {
   EXPECT_REFUSED(fog_World_new(65535, 65535, (fog_TileSlice){NULL, 0}, 2), fog_Problem_wrong_tile_count);
@@ -109,9 +141,12 @@ static void check_refusals(void) {
 
 int main(void) {
   check_map();
+  check_no_leftovers();
   check_orders();
   check_sightings();
   check_alliances();
+  check_longest_map(65535, 2);
+  check_longest_map(2, 65535);
   check_refusals();
   puts("The C checks passed.");
 }
