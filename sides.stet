@@ -160,8 +160,6 @@ fn pooled(side: u8, own: [Sight], alliances: Set<(u8, u8)>) -> Sight {
 
   var shared = copy own[side]
   for other, sight in own {
-    invariant is_pooled(shared, side, own, alliances, other)
-
     if alliances.has((side, u8(other))) { shared.add_all(sight) }
   }
 

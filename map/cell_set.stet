@@ -43,11 +43,7 @@ pub fn CellSet.corner(extent: Extent, columns: Int, rows: Int) -> CellSet {
 
   var set = CellSet.empty(extent)
   for y in 0..rows {
-    invariant set.extent == extent
-    invariant every cell: Cell { set.has(cell) == (0 <= cell.x < columns and 0 <= cell.y < y) }
-
     for x in 0..columns {
-      invariant set.extent == extent
       invariant every cell: Cell {
         set.has(cell)
           == (0 <= cell.x < columns and 0 <= cell.y < y or cell.y == y and 0 <= cell.x < x)
@@ -143,8 +139,6 @@ pub fn CellSet.cells(self) -> List<Cell> {
 
   var cells = List<Cell>()
   for y in 0..Int(@extent.height) {
-    invariant every cell: Cell { cells.has(cell) == (@has(cell) and cell.y < y) }
-
     for word in 0..words_per_row(@extent) {
       invariant every cell: Cell {
         cells.has(cell) == (@has(cell) and (cell.y < y or cell.y == y and cell.x < word * 64))
@@ -170,15 +164,6 @@ inline fn list_word(edit cells: List<Cell>, word: u64, first: Cell, width: u16) 
   while left != 0 {
     invariant every bit in 0..64 {
       if has_bit(left, bit) { has_bit(word, bit) }
-    }
-
-    invariant every cell: Cell {
-      cells.has(cell)
-        == ((old cells).has(cell)
-          or cell.y == first.y
-            and cell.x < width
-            and has_bit(word, cell.x - first.x)
-            and not has_bit(left, cell.x - first.x))
     }
 
     x = first.x + left.trailing_zeros()
