@@ -26,6 +26,8 @@ fn walk(terrain: Terrain, take chart: Chart, from: Cell, goal: Cell) -> List<Cel
 
 // Returns a walk across unexplored ground as its cells' coordinates.
 fn explore(picture: Str, goal: Cell) -> Text {
+  require drawn_terrain(picture).extent.has(goal)
+
   terrain = drawn_terrain(picture)
   walk(terrain, Chart.blank(terrain.extent), cell(0, 0), goal).map(c => "{c.x}{c.y}").join(" ")
 }

@@ -10,6 +10,8 @@ fn sight_from(terrain: Terrain, from: Cell, range: u8) -> Sight {
 
 // `o` is watched, `t` shows only its ground, and `#` is hidden.
 fn seen(picture: Str, from: Cell = cell(0, 0), range: u8 = 20) -> Text {
+  require drawn_terrain(picture).extent.has(from)
+
   terrain = drawn_terrain(picture)
   sight = sight_from(terrain, from, range)
   draw(terrain.extent, c => if sight.watched.has(c) {
