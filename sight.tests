@@ -1,5 +1,6 @@
+import random { Rng }
 import ./map/drawn { cell, draw, drawn_terrain }
-import ./map/grid { Grid }
+import ./map/grid { Direction, Grid, neighbor }
 import ./map/terrain { Ground }
 
 fn sight_from(terrain: Terrain, from: Cell, range: u8) -> Sight {
@@ -111,5 +112,81 @@ test "ground that stays hidden casts no shadow" (
     if before.ground.has(changed) or after.ground.has(changed) { continue }
     expect after == before
     terrain = other
+  }
+}
+
+const field = Extent { width: 21, height: 21 }
+
+fn random_cell(edit rng: Rng) -> Cell { cell(rng.below(field.width), rng.below(field.height)) }
+
+fn random_obstacle(edit rng: Rng) -> Tile {
+  Tile { height: u8(rng.below(12)), ground: if rng.below(3) == 0 { :forest } else { :grass } }
+}
+
+// Returns ground that's flat or uneven, with scattered obstacles. A barrier crosses it at some
+// slant, and another makes a ring. Each is one cell thick, so many of its cells meet only at
+// corners.
+fn random_field(edit rng: Rng) -> Terrain {
+  (roughness, obstacles_in_100) = (rng.below(4), rng.below(20))
+  (line, slant, offset) = (random_obstacle(edit rng), rng.below(41) - 20, rng.below(field.height))
+  (ring, middle, radius) = (random_obstacle(edit rng), random_cell(edit rng), 2 + rng.below(8))
+  is_upright = rng.below(2) == 0
+  var terrain = Grid<Tile>.filled(field, Tile { height: 0, ground: :grass })
+  for at in cells_of(field) {
+    (along, across) = if is_upright { (at.y, at.x) } else { (at.x, at.y) }
+    tile = if across == offset + (slant * along).floor_div(20) {
+      line
+    } else if is_in_circle(at, middle, radius)
+        and Direction.all.any(way => not is_in_circle(neighbor(at, way), middle, radius)) {
+      ring
+    } else if rng.below(100) < obstacles_in_100 {
+      random_obstacle(edit rng)
+    } else {
+      Tile { height: u8(rng.below(roughness + 1)), ground: :grass }
+    }
+
+    terrain.set(at, tile)
+  }
+
+  terrain
+}
+
+fn cells_of(size: Extent) -> List<Cell> {
+  List.filled_by(size.area(), i => cell(i % size.width, i / size.width))
+}
+
+fn is_in_circle(at: Cell, middle: Cell, radius: Int) -> Bool {
+  F64((at.x - middle.x).pow(2) + (at.y - middle.y).pow(2)).sqrt() < F64(radius) + 0.5
+}
+
+// Returns the cells on a scout's side of every barrier that's taller than `level`. Like water, it
+// spreads only across the edges of cells, so it can't pass between two that touch at a corner.
+fn flooded(terrain: Terrain, from: Cell, level: Int) -> Set<Cell> {
+  var cells = Set.of([from]), waiting: List<Cell> = [from]
+  while waiting.pop() is some(here) {
+    for way in Direction.all {
+      next = neighbor(here, way)
+      if not terrain.extent.has(next) or cells.has(next) { continue }
+      tile = terrain.at(next)
+      if Int(tile.height) + (if tile.ground == :forest { 6 } else { 0 }) > level { continue }
+      cells.add(next)
+      waiting.push(next)
+    }
+  }
+
+  cells
+}
+
+test "nothing is seen beyond a barrier that's taller than both the scout and what's there" {
+  set_time_limit(120s)
+  var rng = random.new(u32(each(0..300)))
+  (terrain, from) = (random_field(edit rng), random_cell(edit rng))
+  eyes = Int(terrain.at(from).height) + 2
+  var floods = Map<Int, Set<Cell>>()
+  for at in sight_from(terrain, from, u8(2 + rng.below(28))).ground.cells() {
+    if is_in_circle(at, from, 1) { continue }
+    tile = terrain.at(at)
+    level = max(eyes, Int(tile.height) + if tile.ground == :forest { 6 } else { 2 })
+    expect floods.get_or_insert_by(level, () => flooded(terrain, from, level)).has(at)
   }
 }
