@@ -103,3 +103,15 @@ test "deep in a forest, a scout sees just the eight cells around it" {
   world.tick()
   expect fog_of(world, 0) == "#####" + "#ooo#".repeat(3) + "#####"
 }
+
+test "whether a tree hides a nearby rival doesn't depend on the range" {
+  expect is_seen_past_a_tree(u8(each(4..=255))) == is_seen_past_a_tree(3)
+}
+
+fn is_seen_past_a_tree(range: u8) -> Bool {
+  var world = world_of("........\n..T.....\n........")
+  world.add_scout(red, cell(0, 0), range)
+  world.add_scout(blue, cell(3, 1), 1)
+  world.tick()
+  seen_by_red(world).has(blue)
+}
