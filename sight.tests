@@ -190,3 +190,16 @@ test "nothing is seen beyond a barrier that's taller than both the scout and wha
     expect floods.get_or_insert_by(level, () => flooded(terrain, from, level)).has(at)
   }
 }
+
+test "range only says how far a scout sees" {
+  set_time_limit(120s)
+  var rng = random.new(u32(each(0..100)))
+  (terrain, from) = (random_field(edit rng), random_cell(edit rng))
+  farthest = sight_from(terrain, from, 255)
+  for range in 0..30 {
+    sight = sight_from(terrain, from, u8(range))
+    expect sight.watched.cells()
+      == farthest.watched.cells().filter(c => is_in_circle(c, from, range))
+    expect sight.ground.cells() == farthest.ground.cells().filter(c => is_in_circle(c, from, range))
+  }
+}
