@@ -15,6 +15,11 @@
 5. The ground on my map is the real ground, and I never forget it.
 6. No scout moves more than one cell in a tick, enters water or climbs a cliff.
 7. Nobody learns more by having a wider screen.
+8. Beyond the eight cells around me, I see nothing on the far side of an unbroken barrier that's
+   taller than both my scout and what's there, whichever way it runs. Cells that touch at a corner
+   leave no gap.
+9. From the same spot, a longer range never sees less.
+10. Ground that stays hidden from me never changes what I see.
 
 ## Other rules
 Movement
@@ -28,9 +33,20 @@ Movement
 - A scout's number only has to be unique on its side. Rivals who see the scout see its number.
 
 Sight
-- A scout is 2 m tall and trees are 6 m. It sees a cell in range if a straight line from its eyes
-  reaches the treetops or head height there. The range is a circle, and height doesn't extend it.
-- Only ground that's seen blocks a line, so a shadow never reveals hidden ground.
+- A scout is 2 m tall, with its eyes at the top, and trees are 6 m.
+- A cell that's dx and dy away is in range if dx² + dy² ≤ range² + range. Height doesn't extend that
+  circle, and the range decides nothing else.
+- A scout always watches its own cell and, with a range of 1 or more, the eight around it.
+- To work out whether it sees any other cell in range, the target, draw the cells as squares:
+  1. The *climb* to a point in a cell is its height above the scout's eyes, divided by the larger of
+     that cell's |dx| and |dy|. It's negative for a point below the eyes.
+  2. Find the climb to the target's treetops, or if it has none, to 2 m above its ground.
+  3. Shade every other cell, apart from the scout's, whose top has a greater climb than that. Its
+     top is its treetops, or else its ground or water. An equal climb isn't shaded.
+  4. The target is seen if some straight line from the middle of the scout's square gets into any
+     part of the target's square without touching a shaded one, even at a corner.
+- So cover has to hide the whole of a cell. On flat ground, from (0, 0), a tree at (2, 1) hides
+  (4, 2). It doesn't hide (3, 1), since the line to (3, 0.55) misses the tree's square.
 - A forest cell is watched only from that cell or the eight around it. From further off, its ground
   is mapped, but it shows no pieces and clears no marker.
 - Sight isn't always mutual.

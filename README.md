@@ -15,10 +15,10 @@ The demo draws a short chase as the red side sees it, and `out/demo 16` uses a n
 Here `R` has lost sight of a rival, whose marker is `b`, and who could be at any `?`.
 
     |. . . . . . . . . 2 4 6 ^?^? ? ? ?
-    |. . . . . . . . . . 2 4 ^? ? ? ? ? ?
+    |. . . . . . . . . . 2 4 ^?^?-? ? ? ?
     |. . . . . R . . . . . . -?-?b? ? ? ? ?
     |. . . . . . . . . . . . -?-?-? ? ? ?
-    |. - t t . . . . . . . . t?t? ? ? ?
+    |. . t t . . . . . . . . t?t?t? ? ?
 
 ## Calling it
 out/fog.h describes each call. Compile this as you would the demo.

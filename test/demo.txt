@@ -2,34 +2,34 @@ R B G  scouts        b  stale marker     ?  blue could be here
 . 4 T  watched       - ^ t  remembered   ~  water
 
 Tick 1. Red spots blue beyond the hill.
-|              . . . .                                                   |
+|            t . . . .                                                   |
 |        t t t . . . .                                                   |
-|      . t . . . . .   4                                                 |
+|      . t . . . . . 2 4                                                 |
 |      . . . . . . 2 4 6 6                                               |
 |    . . . . . . . 2 4 6 6 4                                             |
-|    . . . . . . . . 2 4 4                                               |
+|    . . . . . . . . 2 4 4 2 .                                           |
 |    . . . . . . R . . . . . B                                           |
 |    . . . . . . . . . . . . .                                           |
-|      t . . . . . . . . t t                                             |
+|    t t . . . . . . . . t t t                                           |
 |      t t . . . . . . t t                                               |
 |        . . . . . . . .                                                 |
 
 Tick 5. Red has backed off. A stale marker is left, in a growing region.
-|              . - - -                                                   |
-|  . . t t t t . . . -                                                   |
+|            t . - - -                                                   |
+|  . . t t t t . . . - -                                                 |
 |. . . . t . . . . . 2 ^      ?                                          |
 |. . . . . . . . . 2 4 ^ ^  ? ? ?                                        |
 |. . . . . . . . . 2 4 6 ^?^? ? ? ?                                      |
-|. . . . . . . . . . 2 4 ^? ? ? ? ? ?                                    |
+|. . . . . . . . . . 2 4 ^?^?-? ? ? ?                                    |
 |. . . . . R . . . . . . -?-?b? ? ? ? ?                                  |
 |. . . . . . . . . . . . -?-?-? ? ? ?                                    |
-|. - t t . . . . . . . . t?t? ? ? ?                                      |
+|. . t t . . . . . . . . t?t?t? ? ?                                      |
 |      t t . . . . . . t t  ? ? ?                                        |
-|        - . . . . . . -      ?                                          |
+|        . . . . . . . -      ?                                          |
 
 Tick 14. From the hilltop, red sees the marker's cell empty.
 |            t . . . . . . . . . ~ ~  ? ? ? ?                            |
-|  - - t t t t . . . . . . . . . . ~  ? ? ? ? ?                          |
+|  - - t t t t?. . . . . . . . . . ~  ? ? ? ? ?                          |
 |- - - - t - . . . . 2 4 4 2 . . . . ~  ? ? ? ? ?                        |
 |- - - - - - . . . 2 4 6 6 4 2 . . . ~  ? ? ? ? ? ?                      |
 |- - - - - - . . . 2 4 6 R 4 2 . . . .  ? ? ? ? ? ? ?                    |
@@ -38,7 +38,7 @@ Tick 14. From the hilltop, red sees the marker's cell empty.
 |- - - - - - - . . . . . . . . . . . -? ? ? ? ? ? ? ? ?                  |
 |- - t t - - - . . . . . t?t?t?. . .  ? ? ? ? ? ? ? ?                    |
 |      t t - - - . . . t?t?t?t?t?. -? ? ? ? ? ? ? ?                      |
-|        - - - - - -?. -?t?t?t? ? ? ? ? ? ? ? ? ?                        |
+|        - - - - - - . -?t?t?t? ? ? ? ? ? ? ? ? ?                        |
 
 Tick 22. Red allies with green, whose lookout has blue in sight.
 |            t . . . . . . . . . ~ ~                 t t t . . . . . . . |

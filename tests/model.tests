@@ -123,41 +123,64 @@ fn Model.look(self, side: Int, positions: Map<ScoutId, Cell>) -> Look {
     if id.side != side { continue }
     for cell in @cells_in_sight(from, @ranges[id]) {
       ground[cell] = @land[cell]
-      is_near = (cell.x - from.x).abs() <= 1 and (cell.y - from.y).abs() <= 1
-      if is_near or @land[cell].ground != :forest { watched.add(cell) }
+      if steps(from, cell) <= 1 or @land[cell].ground != :forest { watched.add(cell) }
     }
   }
 
   Look { tick: @now, ground, watched, pieces: positions.filter((_, cell) => watched.has(cell)) }
 }
 
-// A cell is in sight if, on some line, nothing before it rises above the line to its top or to the
-// head of a scout in it.
-fn Model.cells_in_sight(self, from: Cell, range: Int) -> Set<Cell> {
-  eyes = F64(@land[from].height) + 2.0
-  var cells = Set.of([from])
-  for dy in -range..=range {
-    for dx in -range..=range {
-      if max(dx.abs(), dy.abs()) < range { continue }
-      var slopes = List<F64>()
-      for run in 1..=range {
-        (x, y) = ((F64(dx * run) / F64(range)).round(), (F64(dy * run) / F64(range)).round())
-        cell = Cell {
-          x: from.x + x.to_int_clamped(-255, 255),
-          y: from.y + y.to_int_clamped(-255, 255),
-        }
+fn Model.cells_in_sight(self, from: Cell, range: Int) -> List<Cell> {
+  @land.keys().filter(to => distance(from, to) < F64(range) + 0.5 and @is_in_sight(from, to))
+}
 
-        tile = @land.get(cell) else break
-        if (x * x + y * y).sqrt() > F64(range) + 0.5 { break }
-        (top, head) = if tile.ground == :forest { (6.0, 6.0) } else { (0.0, 2.0) }
-        if slopes.all(slope => slope <= (F64(tile.height) + head - eyes) / F64(run)) {
-          cells.add(cell)
-        }
+// The rule as NOTES.md gives it, one cell at a time: shade each cell that's in the way, and look
+// for a gap between them.
+fn Model.is_in_sight(self, from: Cell, to: Cell) -> Bool {
+  if steps(from, to) <= 1 { return true }
 
-        slopes.push((F64(tile.height) + top - eyes) / F64(run))
+  to_head = @climb(from, to, above_open_ground: 2)
+  var shaded = List<(F64, F64)>()
+  for y in min(from.y, to.y)..=max(from.y, to.y) {
+    for x in min(from.x, to.x)..=max(from.x, to.x) {
+      cell = Cell { x, y }
+      if cell != from and cell != to and @climb(from, cell, above_open_ground: 0) > to_head {
+        shaded.push(angles_of(cell, from, to))
       }
     }
   }
 
-  cells
+  // This is far narrower than any real gap, and far wider than a rounding error.
+  hair = 1e-9
+  (first, last) = angles_of(to, from, to)
+  var covered_to = first
+  for (start, end) in shaded.sorted_by(angles => angles.0) {
+    if start <= covered_to + hair { covered_to = max(covered_to, end) }
+  }
+
+  covered_to + hair < last
 }
+
+// Returns the meters per step from a scout's eyes to the treetops, or to a height above open
+// ground.
+fn Model.climb(self, from: Cell, to: Cell, above_open_ground: Int) -> F64 {
+  top = Int(@land[to].height) + if @land[to].ground == :forest { 6 } else { above_open_ground }
+  F64(top - @land[from].height - 2) / F64(steps(from, to))
+}
+
+// Returns the least and greatest angles of a cell's corners, for a scout that's facing `to`.
+fn angles_of(cell: Cell, from: Cell, to: Cell) -> (F64, F64) {
+  (ahead_x, ahead_y) = (F64(to.x - from.x), F64(to.y - from.y))
+  angles = [(-0.5, -0.5), (-0.5, 0.5), (0.5, -0.5), (0.5, 0.5)]
+    .map(((dx, dy)) => {
+      (x, y) = (F64(cell.x - from.x) + dx, F64(cell.y - from.y) + dy)
+      (ahead_x * y - ahead_y * x).atan2(ahead_x * x + ahead_y * y)
+    })
+    .sorted_by(angle => angle)
+
+  (angles[0], angles[3])
+}
+
+fn steps(a: Cell, b: Cell) -> Int { max((a.x - b.x).abs(), (a.y - b.y).abs()) }
+
+fn distance(a: Cell, b: Cell) -> F64 { F64((a.x - b.x).pow(2) + (a.y - b.y).pow(2)).sqrt() }
