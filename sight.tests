@@ -53,6 +53,11 @@ test "a wall can't be seen through, even at a glancing angle" {
   expect seen("..........\n9999999999\n..........").lines()[2] == "##########"
 }
 
+test "cover hides a cell only if it hides all of it" {
+  picture = seen("......\n..T...\n......\n......")
+  expect picture == "oooooo\nootooo\nooo###\noooo##"
+}
+
 test "on flat ground a scout sees a whole circle" {
   range = each(u8(1), 2, 3, 7, 20, 255)
   side = u16(range) * 2 + 3
@@ -202,4 +207,34 @@ test "range only says how far a scout sees" {
       == farthest.watched.cells().filter(c => is_in_circle(c, from, range))
     expect sight.ground.cells() == farthest.ground.cells().filter(c => is_in_circle(c, from, range))
   }
+}
+
+test "changing all the hidden ground at once changes nothing, so long as it stays hidden" {
+  set_time_limit(120s)
+  var rng = random.new(u32(each(0..300)))
+  (terrain, from) = (random_field(edit rng), random_cell(edit rng))
+  before = sight_from(terrain, from, 30)
+  var other = copy terrain
+  for at in cells_of(field) {
+    if not before.ground.has(at) { other.set(at, random_obstacle(edit rng)) }
+  }
+
+  // Whatever has risen into sight is put back.
+  loop {
+    risen = sight_from(other, from, 30).ground.cells().filter(at => other.at(at) != terrain.at(at))
+    if risen.is_empty() { break }
+    for at in risen { other.set(at, terrain.at(at)) }
+  }
+
+  expect sight_from(other, from, 30) == before
+}
+
+test "sight along a row or a column depends on no other ground" {
+  var rng = random.new(u32(each(0..100)))
+  (terrain, from) = (random_field(edit rng), random_cell(edit rng))
+  cross = cells_of(field).filter(at => at.x == from.x or at.y == from.y)
+  var other = random_field(edit rng)
+  for at in cross { other.set(at, terrain.at(at)) }
+  (sight, other_sight) = (sight_from(terrain, from, 20), sight_from(other, from, 20))
+  expect cross.filter(at => sight.ground.has(at)) == cross.filter(at => other_sight.ground.has(at))
 }

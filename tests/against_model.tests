@@ -1,4 +1,4 @@
-import fog { Cell, ScoutId }
+import fog { Cell, ScoutId, Tile }
 import random
 import ./model { is_step, side_count }
 import ./random_play { Game, random_command, random_tile }
@@ -48,4 +48,22 @@ test "random games agree with the model" {
 test "so do games where a row's words meet, and at the end of a full word" {
   set_time_limit(120s)
   play(u32(each(0..8)), each(u16(64), 70), 5, left: 56, ticks: 25)
+}
+
+// The games above have short ranges and crowded maps, where few lines get far.
+test "a far-sighted scout on open ground sees what the model does" {
+  set_time_limit(120s)
+  var rng = random.new(u32(each(0..30)))
+  (width, height) = each((u16(31), u16(31)), (260, 4))
+  tiles = List.filled_by(width * height, _ => if rng.below(16) == 0 {
+    random_tile(edit rng)
+  } else {
+    Tile { height: 0, ground: :grass }
+  })
+
+  var game = Game(width, height, tiles)
+  dry = game.model.land.filter((_, tile) => tile.ground != :water).keys()
+  game.apply(:add(ScoutId { side: 0, number: 0 }, dry[rng.below(dry.size)], 255))
+  game.tick()
+  check_side(game, 0)
 }
