@@ -1,10 +1,7 @@
 # Notes
 
 ## Open questions
-- **Does "an ally" include an ally's ally?** Taken as no. A side passes on only what its own scouts
-  saw, since anything more would change a view because of something that no ally of it saw.
-- **Can terrain change, or a scout die?** The spec mentions neither, so the terrain is sent once and
-  scouts are never removed. Either would need a new rule for the possible region.
+None.
 
 ## Rules that must always hold
 1. My view never changes because of something that neither I nor an ally saw.
@@ -23,6 +20,7 @@
 
 ## Other rules
 Movement
+- The terrain is sent once and never changes, and scouts are never removed.
 - A scout steps north, east, south or west, and every kind of dry ground takes one tick. A difference
   in height of more than 2 m is a cliff.
 - Scouts may share a cell, since being blocked by an unseen rival would reveal it.
@@ -61,5 +59,6 @@ Markers and regions
 Alliances
 - An alliance is mutual. Each side gets all that the other's own scouts have ever seen, and keeps it
   when the alliance ends. A former ally's scouts then become rivals like any others.
+- An ally's ally shares nothing, since a side passes on only what its own scouts saw.
 - Where new allies both know of a rival, each keeps the later sighting, and the cells that both
   regions have. Otherwise the region is taken over as it is, whatever the receiver watched earlier.
