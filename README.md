@@ -86,6 +86,9 @@ These hold for every game, in each call that returns.
 - **That nothing unseen changes a side's view.** The proofs above cover part of this. The whole rule
   is tested on pairs of games that differ in hidden ground, rivals, orders and alliances, and it
   covers where the side's own scouts walk.
+- That a scout sees nothing beyond an unbroken barrier, apart from the eight cells around it, that
+  range only says how far it sees, and that hidden ground casts no shadow. Each is tested on random
+  maps with slanting ridges, rings and lines of trees.
 - Sight lines, that seen ground is put on the map, what new allies hand over, and that a region has
   no more cells than it should. Random games are compared with a plain model after every tick.
 - That a scout arrives if there's a way, and takes a shortest one over known ground.
@@ -101,4 +104,5 @@ game's size. These times are for one core.
 | 128 by 128 | 4 sides of 16 | 10 | 1 ms | 5 MB |
 | 256 by 256 | 8 sides of 32 | 12 | 10 ms | 40 MB |
 | 1,024 by 1,024 | 8 sides of 32 | 16 | 65 ms | 500 MB |
+| 1,024 by 1,024 | 8 sides of 32 | 255 | 500 ms | 500 MB |
 | 4,096 by 4,096 | 4 sides of 16 | 16 | 170 ms | 2 GB |
