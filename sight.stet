@@ -31,10 +31,21 @@ pub fn Sight.add_all(edit self, other: Sight) {
 pub fn Sight.look_around(edit self, terrain: Terrain, from: Cell, range: u8) {
   @ground.add(from)
   @watched.add(from)
-  for (east, south) in [(1, 1), (1, -1), (-1, 1), (-1, -1)] {
-    @look_over_quarter(terrain, from, range, east, south)
-  }
+  for quarter in Quarter.all { @look_over_quarter(terrain, from, range, quarter) }
 }
+
+table Quarter | east: Int | south: Int {
+  southeast   | 1         | 1
+  northeast   | 1         | -1
+  southwest   | -1        | 1
+  northwest   | -1        | -1
+}
+
+// In each quarter, the line with bearing `b` heads for the point (last_bearing - b, b). So bearings
+// go from 0 along the scout's row to this along its column. It's odd, so no line touches a corner,
+// where it would slip between two cells. And it's more than 2 * 510 * 510, so there's a line
+// between any two corners in range, unless they're exactly in line.
+const last_bearing = 1_000_001
 
 // How steeply a line climbs from a scout's eyes: by `rise` meters in `run` steps.
 data Slope { rise: Int, run: Int }
@@ -43,43 +54,29 @@ const straight_down = Slope { rise: -1, run: 0 }
 
 fn Slope.is_below(self, other: Slope) -> Bool { @rise * other.run < other.rise * @run }
 
-// The lines between two bearings, which all have the same horizon. A line's bearing is y / (x + y)
-// for any point on it, so it goes from 0 along the scout's row to 1 along its column. Its horizon
+// The lines whose bearings are in `start..end`, which all have the same horizon. A line's horizon
 // is the steepest climb to the top of a cell that it has crossed.
-data Fan { start: F64, end: F64, horizon: Slope }
+data Fan { start: Int, end: Int, horizon: Slope }
 
 // Follows all the lines in a quarter of the circle, a diagonal of cells at a time. The cells where
-// x + y is the same meet at their corners, so each line crosses just one of them. A line that's
-// exactly on a corner is left out, since it would slip between two cells.
-fn Sight.look_over_quarter(
-  edit self,
-  terrain: Terrain,
-  from: Cell,
-  range: u8,
-  east: Int,
-  south: Int,
-) {
+// x + y is the same meet at their corners, so each line crosses just one of them.
+fn Sight.look_over_quarter(edit self, terrain: Terrain, from: Cell, range: u8, quarter: Quarter) {
   eyes = Int(terrain.at(from).height) + scout_height
-  var fans: List<Fan> = [Fan { start: 0.0, end: 1.0, horizon: straight_down }], next = List<Fan>()
+  var fans: List<Fan> = [Fan { start: 0, end: last_bearing + 1, horizon: straight_down }]
+  var next = List<Fan>()
   for diagonal in 1..=2 * Int(range) {
-    var y = 0, corner = corner_after(0, diagonal)
     for fan in fans {
-      var start = fan.start
+      var start = fan.start, y = row_of(start, diagonal)
       while start < fan.end {
-        while corner <= start {
-          y += 1
-          corner = corner_after(y, diagonal)
-        }
-
-        end = min(corner, fan.end)
+        end = min(first_bearing_past(y, diagonal), fan.end)
         x = diagonal - y
-        cell = Cell { x: from.x + east * x, y: from.y + south * y }
+        cell = Cell { x: from.x + quarter.east * x, y: from.y + quarter.south * y }
         if is_within(x, y, range) and terrain.extent.has(cell) {
           horizon = @look_at(cell, terrain.at(cell), max(x, y), eyes, fan.horizon)
           add_fan(edit next, Fan { start, end, horizon })
         }
 
-        start = end
+        (start, y) = (end, y + 1)
       }
     }
 
@@ -88,10 +85,15 @@ fn Sight.look_over_quarter(
   }
 }
 
-// Returns the bearing of the corner where a diagonal's cell in row `y` meets that in the next row.
-// It's one division of small whole numbers, so corners that are in line get exactly the same
-// bearing.
-fn corner_after(y: Int, diagonal: Int) -> F64 { F64(2 * y + 1) / F64(2 * diagonal) }
+// Returns the row in which a line crosses a diagonal.
+fn row_of(bearing: Int, diagonal: Int) -> Int {
+  (2 * bearing * diagonal + last_bearing) / (2 * last_bearing)
+}
+
+// Returns the first line that crosses a diagonal in a later row than `y`.
+fn first_bearing_past(y: Int, diagonal: Int) -> Int {
+  (2 * y + 1) * last_bearing / (2 * diagonal) + 1
+}
 
 // Joins a fan to the one before it where it can, which keeps the list about as short as a diagonal.
 fn add_fan(edit fans: List<Fan>, fan: Fan) {
