@@ -2,11 +2,12 @@
 
 import ./chart
 import ./map/grid { Cell, Extent }
-import ./map/terrain { Terrain }
+import ./map/terrain { Terrain, is_land }
 import ./memory { Memory }
 import ./report { Report }
 import ./scout { Scout, ScoutId }
 import ./sight { Sight }
+import ./sight_rule { sees, watches }
 
 pub type Sides {
   // What each side has seen or been shown.
@@ -73,7 +74,7 @@ pub fn Sides.share_maps(
 
 // Moves on to the next tick, and tells each side what its scouts and its allies' scouts can see.
 pub fn Sides.look_around(edit self, terrain: Terrain, scouts: Map<ScoutId, Scout>) {
-  proved require @fit_before_moves(terrain, scouts)
+  proved require @fit_before_moves(terrain, scouts), are_placed(scouts, terrain, @known.size)
   claim @fit(terrain, scouts) and @known.size == old @known.size
   claim every side in 0..@known.size { @known[side].chart.keeps((old @known)[side].chart) }
   claim every memory in @known { shows_all_watched(memory, scouts) }
@@ -188,10 +189,71 @@ spec fn is_pooled(
 
 // Returns what each side's own scouts can see.
 fn sights(side_count: Size, terrain: Terrain, scouts: Map<ScoutId, Scout>) -> List<Sight> {
+  proved require are_placed(scouts, terrain, side_count)
+  claim result.size == side_count
+  claim every side, sight in result { is_sight_of(sight, side, terrain, scouts) }
+
   var by_side = List.filled(side_count, Sight.blind(terrain.extent))
   for id, scout in scouts {
+    invariant by_side.size == side_count
+    invariant every side, sight in by_side {
+      sight.is_on(terrain.extent) and every cell: Cell {
+        (not sight.ground.has(cell) or is_seen_by(side, terrain, scouts, cell))
+          and (not sight.watched.has(cell) or is_watched_by(side, terrain, scouts, cell))
+      }
+    }
+
+    invariant every done, other in scouts {
+      _rest.has(done) or every cell: Cell {
+        (by_side[done.side].ground.has(cell)
+            or not sees(terrain, other.cell, other.sight_range, cell))
+          and (by_side[done.side].watched.has(cell)
+            or not watches(terrain, other.cell, other.sight_range, cell))
+      }
+    }
+
     by_side[id.side].look_around(terrain, scout.cell, scout.sight_range)
   }
 
   by_side
+}
+
+// Whether a sight has just what a side's own scouts see.
+spec fn is_sight_of(
+  sight: Sight,
+  side: Int,
+  terrain: Terrain,
+  scouts: Map<ScoutId, Scout>,
+) -> Bool {
+  sight.is_on(terrain.extent) and every cell: Cell {
+    sight.ground.has(cell) == is_seen_by(side, terrain, scouts, cell)
+      and sight.watched.has(cell) == is_watched_by(side, terrain, scouts, cell)
+  }
+}
+
+pub spec fn is_seen_by(
+  side: Int,
+  terrain: Terrain,
+  scouts: Map<ScoutId, Scout>,
+  cell: Cell,
+) -> Bool {
+  any id, scout in scouts {
+    id.side == side and sees(terrain, scout.cell, scout.sight_range, cell)
+  }
+}
+
+pub spec fn is_watched_by(
+  side: Int,
+  terrain: Terrain,
+  scouts: Map<ScoutId, Scout>,
+  cell: Cell,
+) -> Bool {
+  any id, scout in scouts {
+    id.side == side and watches(terrain, scout.cell, scout.sight_range, cell)
+  }
+}
+
+// Whether each scout is on one of the sides, and stands on dry land.
+pub spec fn are_placed(scouts: Map<ScoutId, Scout>, terrain: Terrain, side_count: Int) -> Bool {
+  every id, scout in scouts { id.side < side_count and is_land(terrain, scout.cell) }
 }

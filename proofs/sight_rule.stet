@@ -1,0 +1,114 @@
+// Facts about lines and slopes.
+
+part of sight_rule
+
+// A line never turns back.
+proof fn passes_in_order(bearing: Int, x: Int, y: Int, far_x: Int, far_y: Int) {
+  require 0 <= bearing <= last_bearing, x + y <= far_x + far_y
+  require passes_through(bearing, x, y), passes_through(bearing, far_x, far_y)
+  claim 0 <= x <= far_x and 0 <= y <= far_y
+}
+
+// A line comes into a cell across one of its edges.
+proof fn passes_an_edge(bearing: Int, x: Int, y: Int) {
+  require 0 <= bearing <= last_bearing, passes_through(bearing, x, y), x + y > 1
+  claim x > 0 and passes_through(bearing, x - 1, y) or y > 0 and passes_through(bearing, x, y - 1)
+}
+
+proof fn circle_is_filled(x: Int, y: Int, far_x: Int, far_y: Int, range: Int) {
+  require 0 <= x <= far_x, 0 <= y <= far_y, range >= 0, is_in_circle(far_x, far_y, range)
+  claim is_in_circle(x, y, range) and far_x <= range and far_y <= range
+}
+
+// Whether a cell is in the rectangle that has two others at its corners.
+pub spec fn is_between(from: Cell, cell: Cell, far: Cell) -> Bool {
+  (from.x <= cell.x <= far.x or far.x <= cell.x <= from.x)
+    and (from.y <= cell.y <= far.y or far.y <= cell.y <= from.y)
+}
+
+pub proof fn crosses_in_order(from: Cell, quarter: Quarter, bearing: Int, cell: Cell, far: Cell) {
+  require 0 <= bearing <= last_bearing, diagonal_of(from, cell) <= diagonal_of(from, far)
+  require crosses(from, quarter, bearing, cell), crosses(from, quarter, bearing, far)
+  claim is_between(from, cell, far) and cell != from
+
+  passes_in_order(
+    bearing,
+    quarter.east * (cell.x - from.x),
+    quarter.south * (cell.y - from.y),
+    quarter.east * (far.x - from.x),
+    quarter.south * (far.y - from.y),
+  )
+}
+
+pub proof fn nearer_is_in_range(from: Cell, cell: Cell, far: Cell, range: Int) {
+  require is_between(from, cell, far), range >= 0, is_in_range(from, range, far)
+  claim is_in_range(from, range, cell) and steps(from, far) <= range
+
+  circle_is_filled(
+    gap(from.x, cell.x),
+    gap(from.y, cell.y),
+    gap(from.x, far.x),
+    gap(from.y, far.y),
+    range,
+  )
+}
+
+// Returns the cell that a line crosses just before another.
+spec fn cell_before(from: Cell, quarter: Quarter, bearing: Int, cell: Cell) -> Cell {
+  opaque
+
+  require 0 <= bearing <= last_bearing,
+    crosses(from, quarter, bearing, cell),
+    diagonal_of(from, cell) > 1
+  claim crosses(from, quarter, bearing, result) and is_between(from, result, cell)
+  claim diagonal_of(result, cell) == 1 and diagonal_of(from, result) == diagonal_of(from, cell) - 1
+
+  (x, y) = (quarter.east * (cell.x - from.x), quarter.south * (cell.y - from.y))
+  proof passes_an_edge(bearing, x, y)
+  if x > 0 and passes_through(bearing, x - 1, y) {
+    Cell { ..cell, x: cell.x - quarter.east }
+  } else {
+    Cell { ..cell, y: cell.y - quarter.south }
+  }
+}
+
+pub proof fn crosses_each_diagonal(
+  terrain: Terrain,
+  from: Cell,
+  quarter: Quarter,
+  bearing: Int,
+  far: Cell,
+  diagonal: Int,
+  range: Int,
+) {
+  require 0 <= bearing <= last_bearing,
+    crosses(from, quarter, bearing, far),
+    1 <= diagonal <= diagonal_of(from, far)
+  require terrain.extent.has(from),
+    terrain.extent.has(far),
+    range >= 0,
+    is_in_range(from, range, far)
+  decreases diagonal_of(from, far)
+  claim any cell: Cell {
+    crosses(from, quarter, bearing, cell)
+      and terrain.extent.has(cell)
+      and is_in_range(from, range, cell)
+      and diagonal_of(from, cell) == diagonal
+  }
+
+  if diagonal < diagonal_of(from, far) {
+    cell = cell_before(from, quarter, bearing, far)
+    nearer_is_in_range(from, cell, far, range)
+    crosses_each_diagonal(terrain, from, quarter, bearing, cell, diagonal, range)
+  }
+}
+
+// One of two slopes is steeper than a third just when the steeper of them is.
+pub proof fn steepest_decides(a: Int, a_run: Int, b: Int, b_run: Int, c: Int, c_run: Int) {
+  require a_run > 0, b_run > 0, c_run > 0
+  claim if is_steeper(a, a_run, b, b_run) {
+    if is_steeper(b, b_run, c, c_run) { is_steeper(a, a_run, c, c_run) }
+  } else if is_steeper(a, a_run, c, c_run) {
+    is_steeper(b, b_run, c, c_run)
+  }
+}

@@ -1,0 +1,135 @@
+// The rule of sight as NOTES.md gives it. It shares no code with sight.stet, which is proved to
+// follow it.
+
+part proofs/sight_rule
+
+import ./map/grid { Cell }
+import ./map/terrain { Terrain }
+
+pub table Quarter | east: Int | south: Int {
+  southeast       | 1         | 1
+  northeast       | 1         | -1
+  southwest       | -1        | 1
+  northwest       | -1        | -1
+}
+
+// In each quarter, the line with bearing `b` heads for the point (last_bearing - b, b). So bearings
+// go from 0 along the scout's row to this along its column. It's odd, so no line touches a corner,
+// where it would slip between two cells. And it's more than 2 * 510 * 510, so there's a line
+// between any two corners in range, unless they're exactly in line.
+pub const last_bearing = 1_000_001
+
+// Whether a scout at `from` sees a cell's ground.
+pub spec fn sees(terrain: Terrain, from: Cell, range: Int, cell: Cell) -> Bool {
+  opaque
+  is_in_range(from, range, cell) and is_in_view(terrain, from, cell)
+}
+
+// Whether it would see a piece there too.
+pub spec fn watches(terrain: Terrain, from: Cell, range: Int, cell: Cell) -> Bool {
+  sees(terrain, from, range, cell) and shows_pieces(terrain, from, cell)
+}
+
+pub spec fn shows_pieces(terrain: Terrain, from: Cell, cell: Cell) -> Bool {
+  terrain.extent.has(cell) and (terrain.at(cell).ground != :forest or steps(from, cell) <= 1)
+}
+
+pub spec fn is_in_range(from: Cell, range: Int, cell: Cell) -> Bool {
+  is_in_circle(cell.x - from.x, cell.y - from.y, range)
+}
+
+pub spec fn is_in_circle(dx: Int, dy: Int, range: Int) -> Bool {
+  dx * dx + dy * dy <= range * range + range
+}
+
+// Whether a cell would be seen, if it were in range.
+pub spec fn is_in_view(terrain: Terrain, from: Cell, cell: Cell) -> Bool {
+  terrain.extent.has(cell)
+    and (cell == from or any quarter: Quarter {
+      any bearing in 0..last_bearing + 1 { shows(terrain, from, quarter, bearing, cell) }
+    })
+}
+
+// Whether a line gets into a cell that's next to the scout, or gets into any other cell without
+// crossing one that shades it.
+pub spec fn shows(
+  terrain: Terrain,
+  from: Cell,
+  quarter: Quarter,
+  bearing: Int,
+  cell: Cell,
+) -> Bool {
+  crosses(from, quarter, bearing, cell)
+    and (steps(from, cell) <= 1
+      or not is_shaded(terrain, from, quarter, bearing, diagonal_of(from, cell), cell))
+}
+
+// Whether a line crosses a cell that shades the target before it gets to a diagonal.
+pub spec fn is_shaded(
+  terrain: Terrain,
+  from: Cell,
+  quarter: Quarter,
+  bearing: Int,
+  diagonal: Int,
+  target: Cell,
+) -> Bool {
+  any cell: Cell {
+    crosses(from, quarter, bearing, cell)
+      and diagonal_of(from, cell) < diagonal
+      and shades(terrain, from, cell, target)
+  }
+}
+
+// Whether a line crosses a cell other than the scout's.
+pub spec fn crosses(from: Cell, quarter: Quarter, bearing: Int, cell: Cell) -> Bool {
+  passes_through(bearing, quarter.east * (cell.x - from.x), quarter.south * (cell.y - from.y))
+}
+
+// Whether a line passes between the corners (x + 0.5, y - 0.5) and (x - 0.5, y + 0.5).
+pub spec fn passes_through(bearing: Int, x: Int, y: Int) -> Bool {
+  opaque
+  x >= 0
+    and y >= 0
+    and x + y > 0
+    and (2 * y - 1) * last_bearing < 2 * bearing * (x + y) < (2 * y + 1) * last_bearing
+}
+
+// Whether the climb to a cell's top is greater than that to the head of a scout in the target, or
+// to its treetops.
+pub spec fn shades(terrain: Terrain, from: Cell, cell: Cell, target: Cell) -> Bool {
+  eyes = level(terrain, from) + 2
+  terrain.extent.has(cell)
+    and is_steeper(
+      top(terrain, cell) - eyes,
+      steps(from, cell),
+      head(terrain, target) - eyes,
+      steps(from, target),
+    )
+}
+
+pub spec fn is_steeper(rise: Int, run: Int, other_rise: Int, other_run: Int) -> Bool {
+  opaque
+  rise * other_run > other_rise * run
+}
+
+pub spec fn level(terrain: Terrain, cell: Cell) -> Int {
+  if terrain.extent.has(cell) { terrain.at(cell).height } else { 0 }
+}
+
+pub spec fn top(terrain: Terrain, cell: Cell) -> Int {
+  level(terrain, cell) + if is_forest(terrain, cell) { 6 } else { 0 }
+}
+
+pub spec fn head(terrain: Terrain, cell: Cell) -> Int {
+  level(terrain, cell) + if is_forest(terrain, cell) { 6 } else { 2 }
+}
+
+spec fn is_forest(terrain: Terrain, cell: Cell) -> Bool {
+  terrain.extent.has(cell) and terrain.at(cell).ground == :forest
+}
+
+pub spec fn steps(from: Cell, cell: Cell) -> Int { max(gap(from.x, cell.x), gap(from.y, cell.y)) }
+
+pub spec fn diagonal_of(from: Cell, cell: Cell) -> Int { gap(from.x, cell.x) + gap(from.y, cell.y) }
+
+spec fn gap(a: Int, b: Int) -> Int { max(a - b, b - a) }
