@@ -112,3 +112,149 @@ pub proof fn steepest_decides(a: Int, a_run: Int, b: Int, b_run: Int, c: Int, c_
     is_steeper(b, b_run, c, c_run)
   }
 }
+
+// A line that shows the target has crossed no barrier on its way, so it's still inside.
+proof fn line_stays_inside(
+  terrain: Terrain,
+  from: Cell,
+  quarter: Quarter,
+  bearing: Int,
+  inside: Set<Cell>,
+  target: Cell,
+  cell: Cell,
+) {
+  spec eyes = level(terrain, from) + 2
+
+  require terrain.extent.has(from),
+    terrain.extent.has(target),
+    inside.has(from),
+    steps(from, target) > 1
+  require is_enclosed(terrain, inside, max(eyes, head(terrain, target)))
+  require 0 <= bearing <= last_bearing, shows(terrain, from, quarter, bearing, target)
+  require crosses(from, quarter, bearing, cell),
+    diagonal_of(from, cell) <= diagonal_of(from, target)
+  decreases diagonal_of(from, cell)
+
+  claim inside.has(cell)
+
+  crosses_in_order(from, quarter, bearing, cell, target)
+  if diagonal_of(from, cell) > 1 {
+    line_stays_inside(
+      terrain,
+      from,
+      quarter,
+      bearing,
+      inside,
+      target,
+      cell_before(from, quarter, bearing, cell),
+    )
+  }
+
+  if not inside.has(cell) {
+    prove top(terrain, cell) > max(eyes, head(terrain, target))
+    nearer_and_taller_is_steeper(
+      top(terrain, cell) - eyes,
+      steps(from, cell),
+      head(terrain, target) - eyes,
+      steps(from, target),
+    )
+    prove shades(terrain, from, cell, target)
+  }
+}
+
+proof fn nearer_and_taller_is_steeper(rise: Int, run: Int, far_rise: Int, far_run: Int) {
+  require rise > 0, rise > far_rise, 0 < run <= far_run
+  claim is_steeper(rise, run, far_rise, far_run)
+}
+
+proof fn seen_on_both(a: Terrain, b: Terrain, from: Cell, range: u8, target: Cell) {
+  require a.extent == b.extent, a.extent.has(from), differ_only_unseen(a, b, from, range)
+  require sees(a, from, range, target)
+  claim sees(b, from, range, target)
+
+  unfold sees(a, from, range, target)
+  unfold sees(b, from, range, target)
+  neighbors_are_watched(a, from, range, from)
+  prove every quarter: Quarter {
+    every bearing in 0..last_bearing + 1 {
+      if shows(a, from, quarter, bearing, target) { shows(b, from, quarter, bearing, target) }
+    }
+  } by {
+    prove every cell: Cell {
+      if crosses(from, quarter, bearing, cell)
+          and diagonal_of(from, cell) < diagonal_of(from, target) {
+        not shades(b, from, cell, target)
+      }
+    } by {
+      shade_is_shared(a, b, from, range, quarter, bearing, target, cell)
+    }
+  }
+}
+
+// A hidden cell that shades the target is itself shaded by a nearer one, which shades the target
+// too. So the nearest is seen, and is the same on both maps.
+proof fn shade_is_shared(
+  a: Terrain,
+  b: Terrain,
+  from: Cell,
+  range: u8,
+  quarter: Quarter,
+  bearing: Int,
+  target: Cell,
+  cell: Cell,
+) {
+  require a.extent == b.extent,
+    a.extent.has(from),
+    a.extent.has(target),
+    differ_only_unseen(a, b, from, range)
+  require a.at(from) == b.at(from), a.at(target) == b.at(target), is_in_range(from, range, target)
+  require 0 <= bearing <= last_bearing, crosses(from, quarter, bearing, target)
+  require not is_shaded(a, from, quarter, bearing, diagonal_of(from, target), target)
+  require crosses(from, quarter, bearing, cell), diagonal_of(from, cell) < diagonal_of(from, target)
+  decreases diagonal_of(from, cell)
+
+  claim not shades(b, from, cell, target)
+
+  crosses_in_order(from, quarter, bearing, cell, target)
+  nearer_is_in_range(from, cell, target, range)
+  if shades(b, from, cell, target) {
+    prove every nearer: Cell {
+      if crosses(from, quarter, bearing, nearer)
+          and diagonal_of(from, nearer) < diagonal_of(from, cell) {
+        not shades(b, from, nearer, cell)
+      }
+    } by {
+      shade_is_shared(a, b, from, range, quarter, bearing, target, nearer)
+      crosses_in_order(from, quarter, bearing, nearer, cell)
+      shade_carries_on(b, from, nearer, cell, target)
+    }
+
+    prove shows(b, from, quarter, bearing, cell)
+    prove sees(b, from, range, cell) by { unfold sees(b, from, range, cell) }
+    prove shades(a, from, cell, target)
+  }
+}
+
+proof fn shade_carries_on(terrain: Terrain, from: Cell, near: Cell, cell: Cell, far: Cell) {
+  spec eyes = level(terrain, from) + 2
+
+  require near != from, cell != from, far != from
+  require shades(terrain, from, near, cell), shades(terrain, from, cell, far)
+
+  claim shades(terrain, from, near, far)
+
+  prove is_steeper(
+    top(terrain, near) - eyes,
+    steps(from, near),
+    top(terrain, cell) - eyes,
+    steps(from, cell),
+  )
+  steepest_decides(
+    top(terrain, near) - eyes,
+    steps(from, near),
+    top(terrain, cell) - eyes,
+    steps(from, cell),
+    head(terrain, far) - eyes,
+    steps(from, far),
+  )
+}
