@@ -30,16 +30,13 @@ pub type Chart {
   claim every cell: Cell {
     if @tiles.extent.has(cell) { @watched_at.at(cell) <= @now }
   }
-  claim every cell: Cell {
-    if @water.has(cell) { @tile(cell)?.ground == :water }
-  }
-  // No step is closed without a reason.
+  claim @water.extent == @tiles.extent
+    and every cell: Cell { @water.has(cell) == (@tile(cell)?.ground == :water) }
+  // A step is closed just when the tiles rule it out.
   claim every cell: Cell {
     every way: Direction {
-      if @tiles.extent.has(cell)
-          and @tiles.extent.has(neighbor(cell, way))
-          and not @passages.is_open(cell, way) {
-        is_barrier(@tiles.at(cell), @tiles.at(neighbor(cell, way)))
+      if @tiles.extent.has(cell) and @tiles.extent.has(neighbor(cell, way)) {
+        @passages.is_open(cell, way) != is_barrier(@tiles.at(cell), @tiles.at(neighbor(cell, way)))
       }
     }
   }
@@ -97,7 +94,11 @@ pub fn Chart.advance(edit self, report: Report) {
   claim @is_advanced(old self, report)
 
   @now += 1
-  for (cell, tile) in report.ground { @record(cell, tile) }
+  for done, (cell, tile) in report.ground {
+    invariant every i in 0..done { @tile(report.ground[i].0) is not none }
+
+    @record(cell, tile)
+  }
 
   watched = report.watched.cells()
   for done, cell in watched {
@@ -110,13 +111,18 @@ pub fn Chart.advance(edit self, report: Report) {
   }
 }
 
-// Whether this is the next tick's chart, with nothing new but what's in the report.
+// Whether this is the next tick's chart, with all that's in the report and nothing else new.
 pub spec fn Chart.is_advanced(self, before: Chart, report: Report) -> Bool {
-  @now == before.now + 1 and @keeps(before) and every cell: Cell {
-    (if @tile(cell) is some(tile) { before.tile(cell) == tile or report.ground.has((cell, tile)) })
-      and @last_watched(cell)
-        == if report.watched.has(cell) { @now } else { before.last_watched(cell) }
-  }
+  @now == before.now + 1
+    and @keeps(before)
+    and (every (cell, _) in report.ground { @tile(cell) is not none })
+    and every cell: Cell {
+      (if @tile(cell) is some(tile) {
+        before.tile(cell) == tile or report.ground.has((cell, tile))
+      })
+        and @last_watched(cell)
+          == if report.watched.has(cell) { @now } else { before.last_watched(cell) }
+    }
 }
 
 // Adds all that's on another chart of the same tick.
@@ -163,7 +169,8 @@ fn Chart.record(edit self, cell: Cell, tile: Tile) {
   @tiles.set(cell, tile)
   if tile.ground == :water { @water.add(cell) }
   for direction in Direction.all {
-    if is_blocked(tile, @tile(neighbor(cell, direction))) { @passages.close(cell, direction) }
+    next = @tiles.get(neighbor(cell, direction)) else continue
+    if is_blocked(tile, next) { @passages.close(cell, direction) }
   }
 }
 

@@ -53,6 +53,20 @@ pub spec fn Memory.last_sighting(self, id: ScoutId) -> (Cell, Int)? {
   if @tracks.get(id) is some(track) { some((track.cell, track.tick)) } else { none }
 }
 
+// Whether the region of each scout that's out of sight is its last one, with the cells that are an
+// open step away, and without those that are watched or are known to be water.
+pub spec fn Memory.has_grown_from(self, before: Memory) -> Bool {
+  every id, track in @tracks {
+    track.tick == @chart.now
+      or before.tracks.get(id) is some(earlier) and every cell: Cell {
+        track.allows(cell)
+          == (earlier.reaches(cell, @chart)
+            and @chart.last_watched(cell) < @chart.now
+            and @chart.tile(cell)?.ground != :water)
+      }
+  }
+}
+
 pub fn Memory.blank(extent: Extent) -> Memory {
   claim result.chart.extent() == extent and result.tracks.is_empty()
   claim every cell: Cell { result.chart.tile(cell) is none }
@@ -62,7 +76,7 @@ pub fn Memory.blank(extent: Extent) -> Memory {
 
 // Moves on to the next tick, in which this was seen.
 pub fn Memory.advance(edit self, report: Report) {
-  claim @chart.is_advanced(old @chart, report)
+  claim @chart.is_advanced(old @chart, report) and @has_grown_from(old self)
   claim every id: ScoutId {
     @tracks.has(id) == ((old @tracks).has(id) or report.pieces.has(id))
   }
@@ -119,17 +133,17 @@ fn note_seen(edit tracks: Map<ScoutId, Track>, pieces: Map<ScoutId, Cell>, now: 
   for id, cell in pieces { tracks[id] = Track { cell, tick: now } }
 }
 
-// Whether a track has its old sighting, and each cell that the scout could have reached unseen.
+// Whether a track has its old sighting, and just the cells that the scout could have reached
+// unseen.
 pub spec fn is_widened(track: Track, before: Track, chart: Chart, report: Report) -> Bool {
   track.cell == before.cell
     and track.tick == before.tick
     and track.region is not none
     and every cell: Cell {
-      if report.watched.has(cell) or chart.water.has(cell) {
-        not track.allows(cell)
-      } else if before.reaches(cell, chart) {
-        track.allows(cell)
-      }
+      track.allows(cell)
+        == (before.reaches(cell, chart)
+          and not report.watched.has(cell)
+          and not chart.water.has(cell))
     }
 }
 

@@ -21,6 +21,12 @@ pub fn Report.of(sight: Sight, terrain: Terrain, scouts: Map<ScoutId, Scout>) ->
     sight.ground.has(cell) and terrain.extent.has(cell) and tile == terrain.at(cell)
   }
 
+  claim every cell: Cell {
+    if sight.ground.has(cell) {
+      any (seen, _) in result.ground { seen == cell }
+    }
+  }
+
   claim every id: ScoutId {
     result.pieces.get(id)
       == if scouts.get(id) is some(scout) and sight.watched.has(scout.cell) {

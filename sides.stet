@@ -129,8 +129,8 @@ fn inform(edit memory: Memory, sight: Sight, terrain: Terrain, scouts: Map<Scout
   proof chart.allows_the_truth(memory.chart, terrain)
 }
 
-// Whether a memory has moved on by a tick, with a sighting of each scout in a watched cell, and
-// with no other new sighting and no new ground that's out of sight.
+// Whether a memory has moved on by a tick, with the ground that's in sight and a sighting of each
+// scout in a watched cell. It has no other new ground or sighting, and its regions have grown.
 spec fn is_informed(
   memory: Memory,
   before: Memory,
@@ -141,7 +141,11 @@ spec fn is_informed(
   now == before.chart.now + 1
     and memory.chart.keeps(before.chart)
     and every cell: Cell {
-      (sight.ground.has(cell) or memory.chart.tile(cell) == before.chart.tile(cell))
+      (if sight.ground.has(cell) {
+        memory.chart.tile(cell) is not none
+      } else {
+        memory.chart.tile(cell) == before.chart.tile(cell)
+      })
         and memory.chart.last_watched(cell)
           == if sight.watched.has(cell) { now } else { before.chart.last_watched(cell) }
     }
@@ -153,6 +157,7 @@ spec fn is_informed(
           before.last_sighting(id)
         }
     }
+    and memory.has_grown_from(before)
 }
 
 // Adds to a side's sight that of its allies, but not that of theirs.

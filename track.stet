@@ -30,11 +30,7 @@ pub spec fn Track.reaches(self, cell: Cell, chart: Chart) -> Bool {
 pub fn Track.widen(edit self, chart: Chart, ruled_out: CellSet) {
   claim @cell == old @cell and @tick == old @tick and @region is not none
   claim every cell: Cell {
-    if ruled_out.has(cell) { not @allows(cell) }
-  }
-
-  claim every cell: Cell {
-    if (old self).reaches(cell, chart) and not ruled_out.has(cell) { @allows(cell) }
+    @allows(cell) == ((old self).reaches(cell, chart) and not ruled_out.has(cell))
   }
 
   before = @region.take() else CellSet.only(chart.extent(), @cell)

@@ -1,11 +1,23 @@
 // Sets of cells, at one bit for each, so that a whole set is changed 64 cells at a time.
 
-import ./grid { Cell, Extent, neighbor }
+part proofs/cell_set
+
+import ./grid { Cell, Direction, Extent, neighbor }
 
 // Each row of the map begins a new word. An empty row lies above the map and another below it, so
 // that every word on the map has a neighbor on each side.
 pub type CellSet { pub readonly extent: Extent, words: List<u64> }
   where words.size == word_count(extent)
+  // The bits that aren't on the map are clear.
+  claim every cell: Cell {
+    if has_bit_for(@extent, cell) and not @extent.has(cell) {
+      not is_set(@words[word_index(@extent, cell)], cell.x % 64)
+    }
+  }
+
+spec fn has_bit_for(extent: Extent, cell: Cell) -> Bool {
+  0 <= cell.x < 64 * words_per_row(extent) and -1 <= cell.y <= extent.height
+}
 
 fn words_per_row(extent: Extent) -> Int { (Int(extent.width) + 63) / 64 }
 
@@ -103,16 +115,20 @@ pub simd fn CellSet.spread(
   excluded: CellSet,
 ) -> CellSet {
   require eastward.extent == @extent, southward.extent == @extent, excluded.extent == @extent
+  proved require stays_on_map(eastward, :east)
   claim result.extent == @extent
-  claim every cell: Cell { not (result.has(cell) and excluded.has(cell)) }
   claim every cell: Cell {
-    if not excluded.has(cell) and is_next_to(self, eastward, southward, cell) { result.has(cell) }
+    result.has(cell) == (not excluded.has(cell) and is_next_to(self, eastward, southward, cell))
   }
 
   row = words_per_row(@extent)
   (here, east, south) = (@words[..], eastward.words[..], southward.words[..])
   var words = List.filled(here.size, u64(0))
   for i in row..here.size - row {
+    invariant words.size == here.size and every j in 0..words.size {
+      words[j] == if row <= j < i { spread_word(self, eastward, southward, excluded, j) } else { 0 }
+    }
+
     from_west = ((here[i] & east[i]) <<% 1) | ((here[i - 1] & east[i - 1]) >> 63)
     from_east = ((here[i] >> 1) | (here[i + 1] <<% 63)) & east[i]
     from_north = here[i - row] & south[i - row]
@@ -120,7 +136,23 @@ pub simd fn CellSet.spread(
     words[i] = (here[i] | from_west | from_east | from_north | from_south) & ~excluded.words[i]
   }
 
+  prove every cell: Cell {
+    if has_bit_for(@extent, cell) {
+      is_set(words[word_index(@extent, cell)], cell.x % 64)
+        == (not excluded.has(cell) and is_next_to(self, eastward, southward, cell))
+    }
+  } by {
+    word_spreads(self, eastward, southward, excluded, cell)
+  }
+
   CellSet { extent: @extent, words }
+}
+
+// Whether a step in some direction from each of a set's cells stays on the map.
+pub spec fn stays_on_map(set: CellSet, way: Direction) -> Bool {
+  every cell: Cell {
+    if set.has(cell) { set.extent.has(neighbor(cell, way)) }
+  }
 }
 
 // Whether a cell is in a set, or one step from it.

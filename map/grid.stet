@@ -52,6 +52,11 @@ pub fn Grid.at(self, cell: Cell) -> T {
   @items[cell.y * @extent.width + cell.x]
 }
 
+// Returns none for a cell that's off the map.
+pub fn Grid.get(self, cell: Cell) -> T? {
+  if @extent.has(cell) { some(@at(cell)) } else { none }
+}
+
 pub fn Grid.set(edit self, cell: Cell, item: T) {
   require @extent.has(cell)
   claim @extent == old @extent

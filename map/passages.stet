@@ -1,11 +1,12 @@
 // Which steps between neighboring cells are open. A step is open both ways or neither.
 
-import ./cell_set { CellSet }
+import ./cell_set { CellSet, stays_on_map }
 import ./grid { Cell, Direction, Extent, neighbor, opposite }
 
 // Each set has the cells from which a step in its direction is open.
 pub type Passages { eastward: CellSet, southward: CellSet }
   where eastward.extent == southward.extent
+  claim stays_on_map(@eastward, :east) and stays_on_map(@southward, :south)
 
 pub spec fn Passages.extent(self) -> Extent { @eastward.extent }
 
@@ -56,20 +57,13 @@ pub fn Passages.close(edit self, from: Cell, direction: Direction) {
 
 // Returns the cells that are at most one open step from `cells`, apart from those in `excluded`.
 pub fn Passages.reach(self, cells: CellSet, excluded: CellSet) -> CellSet {
-  claim every cell: Cell { not (result.has(cell) and excluded.has(cell)) }
+  claim result.extent == @extent()
   claim every cell: Cell {
-    if cells.has(cell) and not excluded.has(cell) { result.has(cell) }
-  }
-
-  claim every cell: Cell {
-    every way: Direction {
-      if @extent().has(cell)
-          and @is_open(cell, way)
-          and cells.has(neighbor(cell, way))
-          and not excluded.has(cell) {
-        result.has(cell)
-      }
-    }
+    result.has(cell)
+      == (@extent().has(cell)
+        and not excluded.has(cell)
+        and (cells.has(cell)
+          or any way: Direction { @is_open(cell, way) and cells.has(neighbor(cell, way)) }))
   }
 
   cells.spread(@eastward, @southward, excluded)

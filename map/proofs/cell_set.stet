@@ -1,0 +1,91 @@
+// Why working on whole words does the right thing for each cell.
+
+part of cell_set
+
+spec fn CellSet.word(self, i: Int) -> u64 { @words.get(i) else 0 }
+
+spec fn spread_word(set: CellSet, east: CellSet, south: CellSet, excluded: CellSet, i: Int) -> u64 {
+  opaque
+  row = words_per_row(set.extent)
+  from_west = ((set.word(i) & east.word(i)) <<% 1) | ((set.word(i - 1) & east.word(i - 1)) >> 63)
+  from_east = ((set.word(i) >> 1) | (set.word(i + 1) <<% 63)) & east.word(i)
+  from_north = set.word(i - row) & south.word(i - row)
+  from_south = set.word(i + row) & south.word(i)
+  (set.word(i) | from_west | from_east | from_north | from_south) & ~excluded.word(i)
+}
+
+spec fn CellSet.bit(self, i: Int, bit: Int) -> Bool {
+  opaque
+  0 <= bit < 64 and is_set(@word(i), bit)
+}
+
+proof fn bit_is_cell(set: CellSet, x: Int, y: Int, i: Int, bit: Int) {
+  require 0 <= x < 64 * words_per_row(set.extent), -1 <= y <= set.extent.height
+  require i == (y + 1) * words_per_row(set.extent) + x / 64, bit == x % 64
+  claim set.bit(i, bit) == set.has(Cell { x, y })
+
+  prove has_bit_for(set.extent, Cell { x, y }) and i == word_index(set.extent, Cell { x, y })
+
+  unfold set.bit(i, bit)
+}
+
+proof fn bits_spread(
+  set: CellSet,
+  east: CellSet,
+  south: CellSet,
+  excluded: CellSet,
+  i: Int,
+  bit: Int,
+) {
+  spec row = words_per_row(set.extent)
+
+  require 0 <= bit < 64
+
+  claim is_set(spread_word(set, east, south, excluded, i), bit)
+    == (not excluded.bit(i, bit)
+      and (set.bit(i, bit)
+        or (if bit > 0 {
+          set.bit(i, bit - 1) and east.bit(i, bit - 1)
+        } else {
+          set.bit(i - 1, 63) and east.bit(i - 1, 63)
+        })
+        or (if bit < 63 { set.bit(i, bit + 1) } else { set.bit(i + 1, 0) }) and east.bit(i, bit)
+        or set.bit(i - row, bit) and south.bit(i - row, bit)
+        or set.bit(i + row, bit) and south.bit(i, bit)))
+}
+
+proof fn word_spreads(set: CellSet, east: CellSet, south: CellSet, excluded: CellSet, cell: Cell) {
+  spec (row, i) = (words_per_row(set.extent), word_index(set.extent, cell))
+
+  require east.extent == set.extent, south.extent == set.extent, excluded.extent == set.extent
+  require stays_on_map(east, :east), has_bit_for(set.extent, cell)
+
+  claim 0 <= i < set.words.size
+    and (row <= i < set.words.size - row) == (0 <= cell.y < set.extent.height)
+  claim if 0 <= cell.y < set.extent.height {
+    is_set(spread_word(set, east, south, excluded, i), cell.x % 64)
+      == (not excluded.has(cell) and is_next_to(set, east, south, cell))
+  }
+
+  (x, y, bit) = (cell.x, cell.y, cell.x % 64)
+  if 0 <= y < set.extent.height {
+    bits_spread(set, east, south, excluded, i, bit)
+    bit_is_cell(set, x, y, i, bit)
+    bit_is_cell(east, x, y, i, bit)
+    bit_is_cell(south, x, y, i, bit)
+    bit_is_cell(excluded, x, y, i, bit)
+    bit_is_cell(set, x, y - 1, i - row, bit)
+    bit_is_cell(south, x, y - 1, i - row, bit)
+    bit_is_cell(set, x, y + 1, i + row, bit)
+    if x == 0 {
+      bit_is_cell(east, 64 * row - 1, y - 1, i - 1, 63)
+    } else {
+      bit_is_cell(set, x - 1, y, if bit > 0 { i } else { i - 1 }, (x - 1) % 64)
+      bit_is_cell(east, x - 1, y, if bit > 0 { i } else { i - 1 }, (x - 1) % 64)
+    }
+
+    if east.has(cell) {
+      bit_is_cell(set, x + 1, y, if bit < 63 { i } else { i + 1 }, (x + 1) % 64)
+    }
+  }
+}
