@@ -81,6 +81,13 @@ export fn World.goal(self, id: ScoutId) -> Cell? fails Problem {
 // Makes or ends an alliance between two sides, from the next tick. Allies share all that their own
 // scouts see or have seen, and keep it if they part. An ally's ally isn't an ally.
 export fn World.set_alliance(edit self, side: u8, other: u8, are_allied: Bool) fails Problem {
+  claim succeeds == (side != other and max(side, other) < @sides.known.size)
+  claim if succeeds {
+    @sides.alliances.is_set_from(old @sides.alliances, side, other, are_allied)
+  }
+
+  claim identical(@scouts, old @scouts)
+
   @check_side(side)
   @check_side(other)
   if side == other { fail :same_side }
@@ -103,6 +110,7 @@ export fn World.tick(edit self) {
 
   @sides.share_maps(proof_only(@terrain), proof_only(@scouts))
   walk_all(edit @scouts, @sides.known, proof_only(@terrain))
+  proof sides.moves_fit(@sides, @terrain, old @scouts, @scouts)
   @sides.look_around(@terrain, @scouts)
 }
 

@@ -67,6 +67,11 @@ pub spec fn Memory.has_grown_from(self, before: Memory) -> Bool {
   }
 }
 
+// Whether a scout could be in a cell. One that has never been seen could be anywhere.
+pub spec fn Memory.allows(self, id: ScoutId, cell: Cell) -> Bool {
+  @tracks.get(id)?.allows(cell) else true
+}
+
 pub fn Memory.blank(extent: Extent) -> Memory {
   claim result.chart.extent() == extent and result.tracks.is_empty()
   claim every cell: Cell { result.chart.tile(cell) is none }
@@ -147,25 +152,70 @@ pub spec fn is_widened(track: Track, before: Track, chart: Chart, report: Report
     }
 }
 
-// Adds all that another memory of the same tick holds.
-pub fn Memory.absorb(edit self, other: Memory) {
+// Adds all that another memory of the same tick holds. The real world is only for the proof.
+pub fn Memory.absorb(
+  edit self,
+  other: Memory,
+  terrain: ProofOnly<Terrain>,
+  scouts: ProofOnly<Map<ScoutId, Scout>>,
+) {
+  proved require @fits(terrain, scouts), other.fits(terrain, scouts)
+  claim @fits(terrain, scouts) and @is_union(old self, other)
   claim @chart.now == old @chart.now and @chart.keeps(old @chart)
   claim @chart.is_merged(old @chart, other.chart, Cell { x: 0, y: @chart.extent().height })
+  claim every id: ScoutId {
+    @tracks.has(id) == ((old @tracks).has(id) or other.tracks.has(id))
+  }
+
   claim every id, track in @tracks {
     is_combined(track, (old @tracks).get(id), other.tracks.get(id))
   }
 
   @chart.absorb(other.chart)
   for id, theirs in other.tracks {
+    invariant every each_id: ScoutId {
+      if other.tracks.has(each_id) and not _rest.has(each_id) {
+        @tracks.get(each_id) is some(track)
+          and is_combined(track, (old @tracks).get(each_id), other.tracks.get(each_id))
+      } else {
+        identical(@tracks.get(each_id), (old @tracks).get(each_id))
+      }
+    }
+
     if edit @tracks.get(id) is some(ours) { ours.combine(theirs) } else { @tracks[id] = theirs }
   }
 }
 
-// Whether a track comes from two others, either of which may be missing, and allows all that both
-// do.
+// Whether this has the ground of two memories, their later look at each cell and sighting of each
+// scout, and the cells that both allow for it.
+pub spec fn Memory.is_union(self, ours: Memory, theirs: Memory) -> Bool {
+  @chart.now == ours.chart.now
+    and @chart.extent() == ours.chart.extent()
+    and every cell: Cell {
+      @chart.tile(cell) == (ours.chart.tile(cell) else theirs.chart.tile(cell))
+        and @chart.last_watched(cell)
+          == max(ours.chart.last_watched(cell), theirs.chart.last_watched(cell))
+    }
+    and every id: ScoutId {
+      @last_sighting(id) == later(ours.last_sighting(id), theirs.last_sighting(id))
+        and every cell: Cell {
+          @allows(id, cell) == (ours.allows(id, cell) and theirs.allows(id, cell))
+        }
+    }
+}
+
+spec fn later(ours: (Cell, Int)?, theirs: (Cell, Int)?) -> (Cell, Int)? {
+  if ours is some((_, a)) and theirs is some((_, b)) and b > a { theirs } else { ours else theirs }
+}
+
+// Whether a track comes from two others, either of which may be missing. It has the later sighting,
+// and allows all that both do. If they agree on any cell, it allows no more than that.
 pub spec fn is_combined(track: Track, ours: Track?, theirs: Track?) -> Bool {
-  (ours is not none or theirs is not none) and every cell: Cell {
-    if (ours?.allows(cell) else true) and (theirs?.allows(cell) else true) { track.allows(cell) }
+  if ours is some(a) and theirs is some(b) {
+    (track.cell, track.tick) == (if b.tick > a.tick { (b.cell, b.tick) } else { (a.cell, a.tick) })
+      and track.is_overlap(a, b)
+  } else {
+    identical(some(track), ours else theirs)
   }
 }
 

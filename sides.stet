@@ -1,8 +1,11 @@
 // What each side knows, and who shares it.
 
+part proofs/sides
+
+import ./alliances { Alliances }
 import ./chart
 import ./map/grid { Cell, Extent }
-import ./map/terrain { Terrain, is_land }
+import ./map/terrain { Terrain, is_land, is_move }
 import ./memory { Memory }
 import ./report { Report }
 import ./scout { Scout, ScoutId }
@@ -14,10 +17,8 @@ pub type Sides {
   pub readonly known: List<Memory>,
   // What each side's own scouts have seen. A new ally is given only this, so that it learns nothing
   // that a third side saw.
-  firsthand: List<Memory>,
-  // Each alliance is here twice, once with each side first.
-  alliances: Set<(u8, u8)> = Set(),
-  alliances_at_last_tick: Set<(u8, u8)> = Set(),
+  pub readonly firsthand: List<Memory>,
+  pub readonly alliances: Alliances = Alliances(),
 }
   claim @firsthand.size == @known.size <= 255
 
@@ -46,10 +47,9 @@ pub fn Sides.new(extent: Extent, count: u8) -> Sides {
 
 pub fn Sides.set_alliance(edit self, side: u8, other: u8, are_allied: Bool) {
   claim identical(self, Sides { ..old self, alliances: @alliances })
+  claim @alliances.is_set_from(old @alliances, side, other, are_allied)
 
-  for pair in [(side, other), (other, side)] {
-    if are_allied { @alliances.add(pair) } else { @alliances.swap_remove(pair) }
-  }
+  @alliances.set(side, other, are_allied)
 }
 
 // Gives each side what its new allies saw before this tick. The real world is only for the proof.
@@ -60,16 +60,77 @@ pub fn Sides.share_maps(
 ) {
   proved require @fit(terrain, scouts)
   claim @fit(terrain, scouts) and @known.size == old @known.size
+  claim @has_shared(old self)
   claim every side in 0..@known.size { @known[side].chart.keeps((old @known)[side].chart) }
 
-  for (side, ally) in @alliances {
-    invariant @fit(terrain, scouts) and @known.size == old @known.size
-    invariant every i in 0..@known.size { @known[i].chart.keeps((old @known)[i].chart) }
-
-    if not @alliances_at_last_tick.has((side, ally)) { @known[side].absorb(@firsthand[ally]) }
+  for side, edit memory in @known {
+    hear_from_new_allies(edit memory, u8(side), @firsthand, @alliances, terrain, scouts)
   }
 
-  @alliances_at_last_tick = @alliances
+  @alliances.note_tick()
+}
+
+// Whether each side has been given just what its new allies' own scouts had seen.
+pub spec fn Sides.has_shared(self, before: Sides) -> Bool {
+  opaque
+  identical(@firsthand, before.firsthand)
+    and @alliances.is_tick_after(before.alliances)
+    and every side, memory in @known {
+      has_heard(
+        memory,
+        before.known[side],
+        u8(side),
+        before.firsthand,
+        before.alliances,
+        @known.size,
+      )
+    }
+}
+
+// The allies take turns in the order of their numbers. The order of their alliances would depend on
+// what other sides had done.
+fn hear_from_new_allies(
+  edit memory: Memory,
+  side: u8,
+  firsthand: [Memory],
+  alliances: Alliances,
+  terrain: ProofOnly<Terrain>,
+  scouts: ProofOnly<Map<ScoutId, Scout>>,
+) {
+  proved require firsthand.size <= 255, memory.fits(terrain, scouts)
+  proved require every theirs in firsthand { theirs.fits(terrain, scouts) }
+  claim memory.fits(terrain, scouts) and memory.chart.keeps(old memory.chart)
+  claim has_heard(memory, old memory, side, firsthand, alliances, firsthand.size)
+
+  for ally, theirs in firsthand {
+    invariant memory.fits(terrain, scouts) and memory.chart.keeps(old memory.chart)
+    invariant has_heard(memory, old memory, side, firsthand, alliances, ally)
+
+    if alliances.is_new(side, u8(ally)) { memory.absorb(theirs, terrain, scouts) }
+  }
+}
+
+// Whether a memory is an earlier one, with all that the side's new allies among the first `count`
+// sides saw firsthand, and nothing else.
+pub spec fn has_heard(
+  memory: Memory,
+  before: Memory,
+  side: u8,
+  firsthand: [Memory],
+  alliances: Alliances,
+  count: Int,
+) -> Bool {
+  decreases count
+
+  if count <= 0 or count > min(firsthand.size, 255) { return identical(memory, before) }
+  if not alliances.is_new(side, u8(count - 1)) {
+    return has_heard(memory, before, side, firsthand, alliances, count - 1)
+  }
+
+  any earlier: Memory {
+    has_heard(earlier, before, side, firsthand, alliances, count - 1)
+      and memory.is_union(earlier, firsthand[count - 1])
+  }
 }
 
 // Moves on to the next tick, and tells each side what its scouts and its allies' scouts can see.
@@ -161,34 +222,27 @@ spec fn is_informed(
 }
 
 // Adds to a side's sight that of its allies, but not that of theirs.
-fn pooled(side: u8, own: [Sight], alliances: Set<(u8, u8)>) -> Sight {
+fn pooled(side: u8, own: [Sight], alliances: Alliances) -> Sight {
   claim is_pooled(result, side, own, alliances, own.size)
 
   var shared = copy own[side]
   for other, sight in own {
-    if alliances.has((side, u8(other))) { shared.add_all(sight) }
+    if alliances.has(side, u8(other)) { shared.add_all(sight) }
   }
 
   shared
 }
 
 // Whether a sight has just what a side sees, and what its allies among the first `count` sides do.
-spec fn is_pooled(
-  sight: Sight,
-  side: u8,
-  own: [Sight],
-  alliances: Set<(u8, u8)>,
-  count: Int,
-) -> Bool {
+spec fn is_pooled(sight: Sight, side: u8, own: [Sight], alliances: Alliances, count: Int) -> Bool {
   side < own.size and count <= min(own.size, 256) and every cell: Cell {
     sight.watched.has(cell)
         == (own[side].watched.has(cell) or any ally in 0..count {
-          alliances.has((side, u8(ally))) and own[ally].watched.has(cell)
+          alliances.has(side, u8(ally)) and own[ally].watched.has(cell)
         })
       and sight.ground.has(cell)
-        == (own[side].ground.has(cell) or any ally in 0..count {
-          alliances.has((side, u8(ally))) and own[ally].ground.has(cell)
-        })
+        == (own[side].ground.has(cell)
+          or any ally in 0..count { alliances.has(side, u8(ally)) and own[ally].ground.has(cell) })
   }
 }
 

@@ -39,6 +39,10 @@ pub fn Track.widen(edit self, chart: Chart, ruled_out: CellSet) {
 
 // Keeps the later sighting, and only the cells that both tracks allow.
 pub fn Track.combine(edit self, other: Track) {
+  proved require @region is not none or other.tick <= @tick,
+    other.region is not none or @tick <= other.tick
+  proved require @tick != other.tick or (@region is none) == (other.region is none)
+  claim @is_overlap(old self, other)
   claim (@cell, @tick)
     == if other.tick > old @tick { (other.cell, other.tick) } else { old (@cell, @tick) }
   claim (@region is none) == (old @region is none or other.region is none)
@@ -48,6 +52,15 @@ pub fn Track.combine(edit self, other: Track) {
     if edit @region is some(ours) { ours.retain_all(theirs) }
   } else {
     @region = none
+  }
+}
+
+pub spec fn Track.is_overlap(self, a: Track, b: Track) -> Bool {
+  opaque
+  every shared: Cell {
+    if a.allows(shared) and b.allows(shared) {
+      every cell: Cell { @allows(cell) == (a.allows(cell) and b.allows(cell)) }
+    }
   }
 }
 
