@@ -108,10 +108,18 @@ export fn World.tick(edit self) {
   // Each scout that stands in a watched cell is visible.
   claim every known in @sides.known { sides.shows_all_watched(known, @scouts) }
 
+  // A side watches just the cells that its scouts or its allies' do, by the rule of sight.
+  claim @sides.watch_what_friends_do(@terrain, @scouts)
+
+  // Its map gains just the ground that they see, and that its new allies had seen for themselves.
+  claim @sides.map_what_friends_saw(old @sides, @terrain, @scouts)
+
   @sides.share_maps(proof_only(@terrain), proof_only(@scouts))
+  spec shared = @sides
   walk_all(edit @scouts, @sides.known, proof_only(@terrain))
   proof sides.moves_fit(@sides, @terrain, old @scouts, @scouts)
   @sides.look_around(@terrain, @scouts)
+  proof sides.tick_shows_what_is_seen(old @sides, shared, @sides, @terrain, @scouts)
 }
 
 // Returns a side's map, with a place for each cell, in rows from the north.

@@ -141,19 +141,79 @@ pub fn Sides.look_around(edit self, terrain: Terrain, scouts: Map<ScoutId, Scout
   claim every memory in @known { shows_all_watched(memory, scouts) }
 
   // A side learns what it and its allies see, and keeps as firsthand only what it sees itself.
-  claim if sights(@known.size, terrain, scouts) returns seen {
-    seen.size == @known.size and every side in 0..@known.size {
-      is_informed(@firsthand[side], (old @firsthand)[side], seen[side], scouts)
-        and if pooled(u8(side), seen, @alliances) returns sight {
-          is_informed(@known[side], (old @known)[side], sight, scouts)
-        }
-    }
-  }
+  claim @has_looked(old self, terrain, scouts)
 
   own = sights(@known.size, terrain, scouts)
   inform_each(edit @firsthand, own, terrain, scouts)
   shared = List.filled_by(own.size, side => pooled(u8(side), own, @alliances))
+  prove every side, sight in shared {
+    is_shared_sight(sight, u8(side), @alliances, terrain, scouts)
+  } by {
+    pooled_is_shared(sight, u8(side), own, @alliances, terrain, scouts)
+  }
+
   inform_each(edit @known, shared, terrain, scouts)
+}
+
+pub spec fn Sides.has_looked(
+  self,
+  before: Sides,
+  terrain: Terrain,
+  scouts: Map<ScoutId, Scout>,
+) -> Bool {
+  opaque
+  identical(@alliances, before.alliances)
+    and @known.size == before.known.size
+    and every side in 0..@known.size {
+      (any sight: Sight {
+        is_sight_of(sight, side, terrain, scouts)
+          and is_informed(@firsthand[side], before.firsthand[side], sight, scouts)
+      })
+        and any sight: Sight {
+          is_shared_sight(sight, u8(side), @alliances, terrain, scouts)
+            and is_informed(@known[side], before.known[side], sight, scouts)
+        }
+    }
+}
+
+// Whether each side watches just the cells that its own scouts or its allies' do.
+pub spec fn Sides.watch_what_friends_do(
+  self,
+  terrain: Terrain,
+  scouts: Map<ScoutId, Scout>,
+) -> Bool {
+  opaque
+  every side, memory in @known {
+    every cell: Cell {
+      (memory.chart.last_watched(cell) == memory.chart.now)
+        == is_watched_for(u8(side), @alliances, terrain, scouts, cell)
+    }
+  }
+}
+
+// Whether each side's map has gained just the ground that its own scouts or its allies' can see,
+// and that its new allies' had seen.
+pub spec fn Sides.map_what_friends_saw(
+  self,
+  before: Sides,
+  terrain: Terrain,
+  scouts: Map<ScoutId, Scout>,
+) -> Bool {
+  opaque
+  @known.size == before.known.size and every side, memory in @known {
+    every cell: Cell {
+      (memory.chart.tile(cell) is not none)
+        == (before.known[side].chart.tile(cell) is not none
+          or before.is_handed_over(u8(side), cell)
+          or is_seen_for(u8(side), @alliances, terrain, scouts, cell))
+    }
+  }
+}
+
+spec fn Sides.is_handed_over(self, side: u8, cell: Cell) -> Bool {
+  any ally in 0..@known.size {
+    @alliances.is_new(side, u8(ally)) and @firsthand[ally].chart.tile(cell) is not none
+  }
 }
 
 // Whether each scout that stands in a watched cell is shown as visible.
@@ -223,6 +283,8 @@ spec fn is_informed(
 
 // Adds to a side's sight that of its allies, but not that of theirs.
 fn pooled(side: u8, own: [Sight], alliances: Alliances) -> Sight {
+  proved require side < own.size <= 255, every sight in own { sight.is_on(own[side].ground.extent) }
+  claim result.is_on(own[side].ground.extent)
   claim is_pooled(result, side, own, alliances, own.size)
 
   var shared = copy own[side]
@@ -309,6 +371,44 @@ pub spec fn is_watched_by(
 ) -> Bool {
   any id, scout in scouts {
     id.side == side and watches(terrain, scout.cell, scout.sight_range, cell)
+  }
+}
+
+// Whether a sight has just what a side's scouts and its allies' scouts see.
+spec fn is_shared_sight(
+  sight: Sight,
+  side: u8,
+  alliances: Alliances,
+  terrain: Terrain,
+  scouts: Map<ScoutId, Scout>,
+) -> Bool {
+  sight.is_on(terrain.extent) and every cell: Cell {
+    sight.ground.has(cell) == is_seen_for(side, alliances, terrain, scouts, cell)
+      and sight.watched.has(cell) == is_watched_for(side, alliances, terrain, scouts, cell)
+  }
+}
+
+pub spec fn is_seen_for(
+  side: u8,
+  alliances: Alliances,
+  terrain: Terrain,
+  scouts: Map<ScoutId, Scout>,
+  cell: Cell,
+) -> Bool {
+  any id, scout in scouts {
+    alliances.are_friends(side, id.side) and sees(terrain, scout.cell, scout.sight_range, cell)
+  }
+}
+
+pub spec fn is_watched_for(
+  side: u8,
+  alliances: Alliances,
+  terrain: Terrain,
+  scouts: Map<ScoutId, Scout>,
+  cell: Cell,
+) -> Bool {
+  any id, scout in scouts {
+    alliances.are_friends(side, id.side) and watches(terrain, scout.cell, scout.sight_range, cell)
   }
 }
 

@@ -40,3 +40,99 @@ proof fn move_fits(
 
   claim memory.fits_before_moves(terrain, scouts)
 }
+
+proof fn pooled_is_shared(
+  sight: Sight,
+  side: u8,
+  own: [Sight],
+  alliances: Alliances,
+  terrain: Terrain,
+  scouts: Map<ScoutId, Scout>,
+) {
+  require is_pooled(sight, side, own, alliances, own.size),
+    sight.is_on(terrain.extent),
+    own.size <= 255
+  require are_placed(scouts, terrain, own.size),
+    every i, seen in own { is_sight_of(seen, i, terrain, scouts) }
+  claim is_shared_sight(sight, side, alliances, terrain, scouts)
+
+  prove every cell: Cell {
+    sight.ground.has(cell) == is_seen_for(side, alliances, terrain, scouts, cell)
+  }
+
+  prove every cell: Cell {
+    sight.watched.has(cell) == is_watched_for(side, alliances, terrain, scouts, cell)
+  }
+}
+
+// A side gains just the ground that its new allies have seen for themselves.
+proof fn heard_ground(
+  memory: Memory,
+  before: Memory,
+  side: u8,
+  firsthand: [Memory],
+  alliances: Alliances,
+  count: Int,
+  cell: Cell,
+) {
+  require 0 <= count <= firsthand.size <= 255,
+    has_heard(memory, before, side, firsthand, alliances, count)
+  decreases count
+  claim memory.chart.now == before.chart.now
+  claim (memory.chart.tile(cell) is not none)
+    == (before.chart.tile(cell) is not none or any ally in 0..count {
+      alliances.is_new(side, u8(ally)) and firsthand[ally].chart.tile(cell) is not none
+    })
+
+  if count > 0 {
+    if alliances.is_new(side, u8(count - 1)) {
+      prove every earlier: Memory {
+        if has_heard(earlier, before, side, firsthand, alliances, count - 1) {
+          earlier.chart.now == before.chart.now
+            and (earlier.chart.tile(cell) is not none)
+              == (before.chart.tile(cell) is not none or any ally in 0..count - 1 {
+                alliances.is_new(side, u8(ally)) and firsthand[ally].chart.tile(cell) is not none
+              })
+        }
+      } by {
+        heard_ground(earlier, before, side, firsthand, alliances, count - 1, cell)
+      }
+    } else {
+      heard_ground(memory, before, side, firsthand, alliances, count - 1, cell)
+    }
+  }
+}
+
+pub proof fn tick_shows_what_is_seen(
+  before: Sides,
+  shared: Sides,
+  after: Sides,
+  terrain: Terrain,
+  scouts: Map<ScoutId, Scout>,
+) {
+  require shared.known.size == before.known.size,
+    shared.has_shared(before),
+    after.has_looked(shared, terrain, scouts)
+  claim after.watch_what_friends_do(terrain, scouts)
+    and after.map_what_friends_saw(before, terrain, scouts)
+
+  unfold shared.has_shared(before)
+  unfold after.has_looked(shared, terrain, scouts)
+  prove every side in 0..after.known.size {
+    every cell: Cell {
+      (shared.known[side].chart.tile(cell) is not none)
+        == (before.known[side].chart.tile(cell) is not none
+          or before.is_handed_over(u8(side), cell))
+    }
+  } by {
+    heard_ground(
+      shared.known[side],
+      before.known[side],
+      u8(side),
+      before.firsthand,
+      before.alliances,
+      before.known.size,
+      cell,
+    )
+  }
+}
