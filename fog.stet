@@ -38,6 +38,8 @@ pub type World { terrain: Terrain, scouts: Map<ScoutId, Scout> = Map(), sides: S
   }
   // Each side's ground is the real ground, and each scout is in every region that's kept for it.
   claim @sides.fit(@terrain, @scouts)
+  // No scout has a longer route than its side's map calls for.
+  claim have_planned(@scouts, @sides.known)
   claim every method { identical(@terrain, old @terrain) }
   claim every method {
     if fails { identical(self, old self) }
@@ -56,6 +58,15 @@ export fn World.new(width: u16, height: u16, tiles: [Tile], side_count: u8) -> W
 // Adds a scout that sees up to `sight_range` cells away. It looks around, and can be seen, from the
 // next tick.
 export fn World.add_scout(edit self, id: ScoutId, cell: Cell, sight_range: u8) fails Problem {
+  claim succeeds
+    == (id.side < @sides.known.size and not (old @scouts).has(id) and is_land(@terrain, cell))
+  claim if succeeds {
+    @scouts.get(id) is some(scout)
+      and (scout.cell, scout.sight_range, scout.goal) == (cell, sight_range, none)
+  }
+
+  claim @changed_only(id, old self)
+
   @check_side(id.side)
   if @scouts.has(id) { fail :number_in_use }
   if not @terrain.extent.has(cell) { fail :off_the_map }
@@ -67,6 +78,16 @@ export fn World.add_scout(edit self, id: ScoutId, cell: Cell, sight_range: u8) f
 // cell. It takes a shortest route on its side's map, hoping that unexplored ground is walkable, and
 // gives up once that map shows there's no way.
 export fn World.order(edit self, id: ScoutId, goal: Cell) fails Problem {
+  claim succeeds == ((old @scouts).has(id) and @terrain.extent.has(goal))
+  claim if succeeds {
+    (old @scouts).get(id) is some(before)
+      and @scouts.get(id) is some(scout)
+      and (scout.cell, scout.sight_range) == (before.cell, before.sight_range)
+      and scout.goal == if goal == scout.cell { none } else { some(goal) }
+  }
+
+  claim @changed_only(id, old self)
+
   edit scout = @scouts.get(id) else fail :no_such_scout
   if not @terrain.extent.has(goal) { fail :off_the_map }
   scout.send_to(goal)
@@ -75,6 +96,8 @@ export fn World.order(edit self, id: ScoutId, goal: Cell) fails Problem {
 // Returns where a scout is going, or none if it has arrived or given up. Only its own side should
 // be shown this.
 export fn World.goal(self, id: ScoutId) -> Cell? fails Problem {
+  claim if @scouts.get(id) is some(scout) { succeeds and result == scout.goal } else { fails }
+
   (@scouts.get(id) else fail :no_such_scout).goal
 }
 
@@ -102,6 +125,12 @@ export fn World.tick(edit self) {
     @scouts.get(id) is some(scout) and is_move(@terrain, before.cell, scout.cell)
   }
 
+  // Each scout follows its order by a shortest route, on the map that its side has once new allies
+  // have shared theirs.
+  claim any shared: Sides {
+    shared.has_shared(old @sides) and have_walked(@scouts, old @scouts, shared.known)
+  }
+
   // No side forgets any ground, or that it has watched a cell.
   claim every side, known in @sides.known { known.chart.keeps((old @sides.known)[side].chart) }
 
@@ -116,9 +145,11 @@ export fn World.tick(edit self) {
 
   @sides.share_maps(proof_only(@terrain), proof_only(@scouts))
   spec shared = @sides
+  proof plans_still_hold(@scouts, @sides.known, old @sides.known)
   walk_all(edit @scouts, @sides.known, proof_only(@terrain))
   proof sides.moves_fit(@sides, @terrain, old @scouts, @scouts)
   @sides.look_around(@terrain, @scouts)
+  proof plans_still_hold(@scouts, @sides.known, shared.known)
   proof sides.tick_shows_what_is_seen(old @sides, shared, @sides, @terrain, @scouts)
 }
 
@@ -185,8 +216,48 @@ fn World.check_side(self, side: u8) fails Problem {
   if side >= @sides.known.size { fail :no_such_side }
 }
 
+spec fn World.changed_only(self, id: ScoutId, before: World) -> Bool {
+  identical(@sides, before.sides) and every other: ScoutId {
+    other == id or identical(@scouts.get(other), before.scouts.get(other))
+  }
+}
+
+spec fn have_planned(scouts: Map<ScoutId, Scout>, known: [Memory]) -> Bool {
+  every id, scout in scouts {
+    id.side < known.size and scout.has_planned_on(known[id.side].chart)
+  }
+}
+
+proof fn plans_still_hold(scouts: Map<ScoutId, Scout>, known: [Memory], earlier: [Memory]) {
+  require have_planned(scouts, earlier), known.size == earlier.size
+  require every side in 0..known.size { known[side].chart.keeps(earlier[side].chart) }
+  claim have_planned(scouts, known)
+
+  prove every id, each in scouts { each.has_planned_on(known[id.side].chart) } by {
+    scout.plan_still_holds(each, known[id.side].chart, earlier[id.side].chart)
+  }
+}
+
+spec fn have_walked(
+  scouts: Map<ScoutId, Scout>,
+  before: Map<ScoutId, Scout>,
+  known: [Memory],
+) -> Bool {
+  every id: ScoutId {
+    if before.get(id) is some(was) {
+      id.side < known.size
+        and scouts.get(id) is some(scout)
+        and scout.has_walked(was, known[id.side].chart)
+    } else {
+      not scouts.has(id)
+    }
+  }
+}
+
 fn walk_all(edit scouts: Map<ScoutId, Scout>, known: [Memory], terrain: ProofOnly<Terrain>) {
   proved require every memory in known { memory.chart.fits(terrain) }
+  proved require have_planned(scouts, known)
+  claim have_planned(scouts, known) and have_walked(scouts, old scouts, known)
   claim every id: ScoutId { scouts.has(id) == (old scouts).has(id) }
   claim every id, scout in scouts { is_move(terrain, (old scouts)[id].cell, scout.cell) }
 

@@ -60,6 +60,7 @@ pub fn Grid.get(self, cell: Cell) -> T? {
 pub fn Grid.set(edit self, cell: Cell, item: T) {
   require @extent.has(cell)
   claim @extent == old @extent
+  claim identical(@items, (old @items).with_item_at(cell.y * @extent.width + cell.x, item))
   claim every other: Cell {
     if @extent.has(other) {
       identical(@at(other), if other == cell { item } else { (old self).at(other) })
