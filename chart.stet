@@ -1,7 +1,7 @@
 // A side's remembered map of the ground.
 
 import ./map/cell_set { CellSet }
-import ./map/grid { Cell, Direction, Extent, Grid, neighbor }
+import ./map/grid { Cell, Direction, Extent, Grid, is_near_a_map, neighbor }
 import ./map/passages { Passages }
 import ./map/terrain { Terrain, Tile, can_walk, is_land, is_step }
 import ./report { Report }
@@ -91,9 +91,10 @@ pub fn Chart.blank(extent: Extent) -> Chart {
 
 // Moves on to the next tick, in which this was seen.
 pub fn Chart.advance(edit self, report: Report) {
+  proved require report.extent() == @extent()
   claim @is_advanced(old self, report)
 
-  @now += 1
+  @now = @now.checked_add(1) else out_of_ticks()
   for done, (cell, tile) in report.ground {
     invariant every i in 0..done { @tile(report.ground[i].0) is not none }
 
@@ -110,6 +111,9 @@ pub fn Chart.advance(edit self, report: Report) {
     @watched_at.set(cell, @now)
   }
 }
+
+// At a billion ticks a second, this would take 292 years.
+pub fn out_of_ticks() -> never { panic("a game can't have more than 2^63 - 1 ticks") }
 
 // Whether this is the next tick's chart, with all that's in the report and nothing else new.
 pub spec fn Chart.is_advanced(self, before: Chart, report: Report) -> Bool {
@@ -157,6 +161,7 @@ pub spec fn Chart.is_merged(self, ours: Chart, theirs: Chart, next: Cell) -> Boo
 }
 
 fn Chart.record(edit self, cell: Cell, tile: Tile) {
+  proved require @extent().has(cell)
   claim @now == old @now
     and @extent() == (old self).extent()
     and identical(@watched_at, old @watched_at)
@@ -192,6 +197,8 @@ pub fn Chart.last_watched(self, cell: Cell) -> Tick {
 
 // Returns false only if the chart shows that this step is impossible.
 pub fn Chart.may_walk(self, from: Cell, direction: Direction) -> Bool {
+  proved require is_near_a_map(from)
+
   @passages.is_open(from, direction)
 }
 

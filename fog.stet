@@ -2,6 +2,9 @@
 
 pub module
 
+// A panic would abort the game's process.
+must only panic explicitly
+
 import ./chart
 import ./map/grid { Extent, Grid }
 import ./map/terrain { Terrain, is_land, is_move }
@@ -50,6 +53,16 @@ pub type World { terrain: Terrain, scouts: Map<ScoutId, Scout> = Map(), sides: S
 // Begins a game with no scouts. `tiles` has one for each cell, in rows from the north. The sides
 // are numbered from 0.
 export fn World.new(width: u16, height: u16, tiles: [Tile], side_count: u8) -> World fails Problem {
+  claim never panics
+  claim terminates
+  claim succeeds == (tiles.size == width * height)
+  claim if succeeds {
+    result.terrain.items == tiles
+      and result.terrain.extent == Extent { width, height }
+      and result.scouts.is_empty()
+      and result.sides.known.size == side_count
+  }
+
   extent = Extent { width, height }
   ground = Grid<Tile>.of(extent, tiles) else fail :wrong_tile_count
   World { terrain: ground, sides: Sides(extent, side_count) }
@@ -58,6 +71,8 @@ export fn World.new(width: u16, height: u16, tiles: [Tile], side_count: u8) -> W
 // Adds a scout that sees up to `sight_range` cells away. It looks around, and can be seen, from the
 // next tick.
 export fn World.add_scout(edit self, id: ScoutId, cell: Cell, sight_range: u8) fails Problem {
+  claim never panics
+  claim terminates
   claim succeeds
     == (id.side < @sides.known.size and not (old @scouts).has(id) and is_land(@terrain, cell))
   claim if succeeds {
@@ -78,6 +93,8 @@ export fn World.add_scout(edit self, id: ScoutId, cell: Cell, sight_range: u8) f
 // cell. It takes a shortest route on its side's map, hoping that unexplored ground is walkable, and
 // gives up once that map shows there's no way.
 export fn World.order(edit self, id: ScoutId, goal: Cell) fails Problem {
+  claim never panics
+  claim terminates
   claim succeeds == ((old @scouts).has(id) and @terrain.extent.has(goal))
   claim if succeeds {
     (old @scouts).get(id) is some(before)
@@ -96,6 +113,8 @@ export fn World.order(edit self, id: ScoutId, goal: Cell) fails Problem {
 // Returns where a scout is going, or none if it has arrived or given up. Only its own side should
 // be shown this.
 export fn World.goal(self, id: ScoutId) -> Cell? fails Problem {
+  claim never panics
+  claim terminates
   claim if @scouts.get(id) is some(scout) { succeeds and result == scout.goal } else { fails }
 
   (@scouts.get(id) else fail :no_such_scout).goal
@@ -104,6 +123,8 @@ export fn World.goal(self, id: ScoutId) -> Cell? fails Problem {
 // Makes or ends an alliance between two sides, from the next tick. Allies share all that their own
 // scouts see or have seen, and keep it if they part. An ally's ally isn't an ally.
 export fn World.set_alliance(edit self, side: u8, other: u8, are_allied: Bool) fails Problem {
+  claim never panics
+  claim terminates
   claim succeeds == (side != other and max(side, other) < @sides.known.size)
   claim if succeeds {
     @sides.alliances.is_set_from(old @sides.alliances, side, other, are_allied)
@@ -120,6 +141,9 @@ export fn World.set_alliance(edit self, side: u8, other: u8, are_allied: Bool) f
 // Has new allies share their maps, moves each scout by up to one cell, and has them all look
 // around. No other call changes a side's map, view or possible cells.
 export fn World.tick(edit self) {
+  claim never panics except [chart.out_of_ticks]
+  claim terminates
+
   // No scout moves more than one cell, enters water or climbs a cliff.
   claim every id, before in old @scouts {
     @scouts.get(id) is some(scout) and is_move(@terrain, before.cell, scout.cell)
@@ -155,6 +179,8 @@ export fn World.tick(edit self) {
 
 // Returns a side's map, with a place for each cell, in rows from the north.
 export fn World.map(self, side: u8) -> List<Place> fails Problem {
+  claim never panics
+  claim terminates
   claim succeeds == (side < @sides.known.size)
 
   // All the ground that it shows is real.
@@ -174,6 +200,8 @@ export fn World.map(self, side: u8) -> List<Place> fails Problem {
 
 // Returns the scouts that a side can see, and what it remembers of those that it has lost sight of.
 export fn World.view(self, side: u8) -> View fails Problem {
+  claim never panics
+  claim terminates
   claim succeeds == (side < @sides.known.size)
   claim if succeeds {
     known = @sides.known[side]
@@ -203,6 +231,9 @@ export fn World.view(self, side: u8) -> View fails Problem {
 // a scout that the side has never seen, it fails with `never_seen` whether or not there's such a
 // scout.
 export fn World.possible_cells(self, side: u8, scout: ScoutId) -> List<Cell> fails Problem {
+  claim never panics
+  claim terminates
+
   // A scout's true cell is always among them.
   claim if succeeds { @scouts.get(scout) is some(real) and result.has(real.cell) }
   claim succeeds == (side < @sides.known.size and @sides.known[side].tracks.has(scout))

@@ -26,6 +26,7 @@ pub data View {
 }
 
 pub type Memory { pub readonly chart: Chart, pub readonly tracks: Map<ScoutId, Track> }
+  claim every _, track in @tracks { track.is_on(@chart.extent()) }
   claim every _, track in @tracks { track.tick <= @chart.last_watched(track.cell) }
   claim every _, track in @tracks { (track.region is none) == (track.tick == @chart.now) }
 
@@ -81,6 +82,7 @@ pub fn Memory.blank(extent: Extent) -> Memory {
 
 // Moves on to the next tick, in which this was seen.
 pub fn Memory.advance(edit self, report: Report) {
+  proved require report.extent() == @chart.extent()
   claim @chart.is_advanced(old @chart, report) and @has_grown_from(old self)
   claim every id: ScoutId {
     @tracks.has(id) == ((old @tracks).has(id) or report.pieces.has(id))
@@ -100,6 +102,9 @@ pub fn Memory.advance(edit self, report: Report) {
 }
 
 fn widen_unseen(edit tracks: Map<ScoutId, Track>, chart: Chart, report: Report) {
+  proved require report.extent() == chart.extent(),
+    every _, track in tracks { track.is_on(chart.extent()) }
+  claim every _, track in tracks { track.is_on(chart.extent()) }
   claim every id: ScoutId { tracks.has(id) == (old tracks).has(id) }
   claim every id, track in tracks {
     report.pieces.has(id) or is_widened(track, (old tracks)[id], chart, report)
@@ -108,6 +113,7 @@ fn widen_unseen(edit tracks: Map<ScoutId, Track>, chart: Chart, report: Report) 
   var ruled_out = copy report.watched
   ruled_out.add_all(chart.water)
   for id, edit track in tracks {
+    invariant every _, each_track in tracks { each_track.is_on(chart.extent()) }
     invariant every other, each_track in tracks {
       if _rest.has(other) {
         identical(each_track, (old tracks)[other])
@@ -159,7 +165,7 @@ pub fn Memory.absorb(
   terrain: ProofOnly<Terrain>,
   scouts: ProofOnly<Map<ScoutId, Scout>>,
 ) {
-  proved require @fits(terrain, scouts), other.fits(terrain, scouts)
+  proved require @fits(terrain, scouts), other.fits(terrain, scouts), other.chart.now == @chart.now
   claim @fits(terrain, scouts) and @is_union(old self, other)
   claim @chart.now == old @chart.now and @chart.keeps(old @chart)
   claim @chart.is_merged(old @chart, other.chart, Cell { x: 0, y: @chart.extent().height })
@@ -182,7 +188,11 @@ pub fn Memory.absorb(
       }
     }
 
-    if edit @tracks.get(id) is some(ours) { ours.combine(theirs) } else { @tracks[id] = theirs }
+    if edit @tracks.get(id) is some(ours) {
+      ours.combine(theirs, proof_only(terrain.extent))
+    } else {
+      @tracks[id] = theirs
+    }
   }
 }
 

@@ -1,7 +1,7 @@
 // The only way for a fact about the real world to reach a side's memory.
 
 import ./map/cell_set { CellSet }
-import ./map/grid { Cell }
+import ./map/grid { Cell, Extent }
 import ./map/terrain { Terrain, Tile }
 import ./scout { Scout, ScoutId }
 import ./sight { Sight }
@@ -13,8 +13,13 @@ pub type Report {
   pub readonly pieces: Map<ScoutId, Cell>,
 }
   claim every _, cell in @pieces { @watched.has(cell) }
+  claim every (cell, _) in @ground { @watched.extent.has(cell) }
+
+pub spec fn Report.extent(self) -> Extent { @watched.extent }
 
 pub fn Report.of(sight: Sight, terrain: Terrain, scouts: Map<ScoutId, Scout>) -> Report {
+  proved require sight.is_on(terrain.extent)
+
   // It has the real ground and pieces that are in sight, and no others.
   claim identical(result.watched, sight.watched)
   claim every (cell, tile) in result.ground {

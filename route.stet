@@ -4,7 +4,7 @@
 part proofs/route
 
 import ./chart { Chart }
-import ./map/grid { Cell, Direction, Grid, neighbor, opposite }
+import ./map/grid { Cell, Direction, Grid, is_near_a_map, neighbor, opposite }
 
 // The steps that are left to take, with the next one last.
 pub type Route = List<Direction>
@@ -227,10 +227,16 @@ fn Search.traced_back(self, chart: ProofOnly<Chart>) -> Route {
   route
 }
 
-fn distance(a: Cell, b: Cell) -> Int { (a.x - b.x).abs() + (a.y - b.y).abs() }
+fn distance(a: Cell, b: Cell) -> Int {
+  proved require is_near_a_map(a), is_near_a_map(b)
+
+  (a.x - b.x).abs() + (a.y - b.y).abs()
+}
 
 // The last direction is tried first, so a scout closes the longer of its two distances.
 fn worst_first(from: Cell, goal: Cell) -> [Direction; 4] {
+  proved require is_near_a_map(from), is_near_a_map(goal)
+
   if (goal.x - from.x).abs() >= (goal.y - from.y).abs() {
     [:north, :south, :west, :east]
   } else {

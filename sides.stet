@@ -21,6 +21,11 @@ pub type Sides {
   pub readonly alliances: Alliances = Alliances(),
 }
   claim @firsthand.size == @known.size <= 255
+  // Every memory is at the same tick.
+  claim every side in 0..@known.size {
+    @known[side].chart.now == @known[0].chart.now
+      and @firsthand[side].chart.now == @known[0].chart.now
+  }
 
 pub spec fn Sides.fit(self, terrain: Terrain, scouts: Map<ScoutId, Scout>) -> Bool {
   every side in 0..@known.size {
@@ -98,12 +103,17 @@ fn hear_from_new_allies(
   scouts: ProofOnly<Map<ScoutId, Scout>>,
 ) {
   proved require firsthand.size <= 255, memory.fits(terrain, scouts)
-  proved require every theirs in firsthand { theirs.fits(terrain, scouts) }
+  proved require every theirs in firsthand {
+    theirs.fits(terrain, scouts) and theirs.chart.now == memory.chart.now
+  }
+
   claim memory.fits(terrain, scouts) and memory.chart.keeps(old memory.chart)
+  claim memory.chart.now == old memory.chart.now
   claim has_heard(memory, old memory, side, firsthand, alliances, firsthand.size)
 
   for ally, theirs in firsthand {
     invariant memory.fits(terrain, scouts) and memory.chart.keeps(old memory.chart)
+    invariant memory.chart.now == old memory.chart.now
     invariant has_heard(memory, old memory, side, firsthand, alliances, ally)
 
     if alliances.is_new(side, u8(ally)) { memory.absorb(theirs, terrain, scouts) }
@@ -232,6 +242,7 @@ fn inform_each(
   scouts: Map<ScoutId, Scout>,
 ) {
   require sights.size == memories.size
+  proved require every sight in sights { sight.is_on(terrain.extent) }
   proved require every memory in memories { memory.fits_before_moves(terrain, scouts) }
   claim every side, memory in memories {
     memory.fits(terrain, scouts) and is_informed(memory, (old memories)[side], sights[side], scouts)
@@ -241,7 +252,7 @@ fn inform_each(
 }
 
 fn inform(edit memory: Memory, sight: Sight, terrain: Terrain, scouts: Map<ScoutId, Scout>) {
-  proved require memory.fits_before_moves(terrain, scouts)
+  proved require memory.fits_before_moves(terrain, scouts), sight.is_on(terrain.extent)
   claim memory.fits(terrain, scouts)
   claim is_informed(memory, old memory, sight, scouts)
 

@@ -29,6 +29,8 @@ pub fn Sight.blind(extent: Extent) -> Sight {
 }
 
 pub fn Sight.add_all(edit self, other: Sight) {
+  proved require @is_on(other.ground.extent), other.is_on(other.ground.extent)
+
   @ground.add_all(other.ground)
   @watched.add_all(other.watched)
 }
@@ -72,7 +74,11 @@ data Slope { rise: Int, run: Int }
 
 const straight_down = Slope { rise: -1, run: 0 }
 
-fn Slope.is_below(self, other: Slope) -> Bool { @rise * other.run < other.rise * @run }
+fn Slope.is_below(self, other: Slope) -> Bool {
+  proved require @is_possible(), other.is_possible()
+
+  @rise * other.run < other.rise * @run
+}
 
 // The lines whose bearings are in `start..end`, which all have the same horizon. A line's horizon
 // is the steepest climb to the top of a cell that it has crossed.
@@ -263,4 +269,8 @@ fn top_of(tile: Tile) -> Int {
 
 // The circle reaches half a cell past the range, which rounds its outline and takes in the corners
 // at a range of 1.
-fn is_within(x: Int, y: Int, range: Int) -> Bool { x * x + y * y <= range * range + range }
+fn is_within(x: Int, y: Int, range: u8) -> Bool {
+  proved require 0 <= x <= 510, 0 <= y <= 510
+
+  x * x + y * y <= Int(range) * range + range
+}

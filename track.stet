@@ -2,7 +2,7 @@
 
 import ./chart { Chart, Tick }
 import ./map/cell_set { CellSet }
-import ./map/grid { Cell, Direction, neighbor }
+import ./map/grid { Cell, Direction, Extent, neighbor }
 
 pub data Track {
   // Where and when it was last seen.
@@ -10,6 +10,10 @@ pub data Track {
   tick: Tick,
   // Where it could be now. It's none while the scout is in sight, which saves a bit for each cell.
   region: CellSet? = none,
+}
+
+pub spec fn Track.is_on(self, extent: Extent) -> Bool {
+  extent.has(@cell) and (@region?.extent else extent) == extent
 }
 
 // Whether the scout could be in a cell.
@@ -28,6 +32,8 @@ pub spec fn Track.reaches(self, cell: Cell, chart: Chart) -> Bool {
 // Allows for a step that nobody saw. It goes by the chart, since the region's shape would give the
 // real terrain away.
 pub fn Track.widen(edit self, chart: Chart, ruled_out: CellSet) {
+  proved require @is_on(chart.extent()), ruled_out.extent == chart.extent()
+  claim @is_on(chart.extent())
   claim @cell == old @cell and @tick == old @tick and @region is not none
   claim every cell: Cell {
     @allows(cell) == ((old self).reaches(cell, chart) and not ruled_out.has(cell))
@@ -38,11 +44,12 @@ pub fn Track.widen(edit self, chart: Chart, ruled_out: CellSet) {
 }
 
 // Keeps the later sighting, and only the cells that both tracks allow.
-pub fn Track.combine(edit self, other: Track) {
+pub fn Track.combine(edit self, other: Track, extent: ProofOnly<Extent>) {
+  proved require @is_on(extent), other.is_on(extent)
   proved require @region is not none or other.tick <= @tick,
     other.region is not none or @tick <= other.tick
   proved require @tick != other.tick or (@region is none) == (other.region is none)
-  claim @is_overlap(old self, other)
+  claim @is_on(extent) and @is_overlap(old self, other)
   claim (@cell, @tick)
     == if other.tick > old @tick { (other.cell, other.tick) } else { old (@cell, @tick) }
   claim (@region is none) == (old @region is none or other.region is none)

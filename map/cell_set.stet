@@ -24,10 +24,16 @@ fn words_per_row(extent: Extent) -> Int { (Int(extent.width) + 63) / 64 }
 fn word_count(extent: Extent) -> Int { (Int(extent.height) + 2) * words_per_row(extent) }
 
 fn word_index(extent: Extent, cell: Cell) -> Int {
+  proved require has_bit_for(extent, cell)
+
   (cell.y + 1) * words_per_row(extent) + cell.x / 64
 }
 
-fn is_set(word: u64, bit: Int) -> Bool { ((word >> bit) & 1) == 1 }
+fn is_set(word: u64, bit: Int) -> Bool {
+  proved require 0 <= bit < 64
+
+  ((word >> bit) & 1) == 1
+}
 
 pub fn CellSet.empty(extent: Extent) -> CellSet {
   claim result.extent == extent
@@ -37,6 +43,7 @@ pub fn CellSet.empty(extent: Extent) -> CellSet {
 }
 
 pub fn CellSet.only(extent: Extent, cell: Cell) -> CellSet {
+  proved require extent.has(cell)
   claim result.extent == extent
   claim every other: Cell { result.has(other) == (other == cell) }
 

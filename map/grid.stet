@@ -17,7 +17,12 @@ pub table opposite(direction: Direction) -> Direction {
   :west  => :east
 }
 
+// Whether a cell is on the largest map or beside it, so that no sum of coordinates overflows.
+pub spec fn is_near_a_map(cell: Cell) -> Bool { -1 <= cell.x <= 65_535 and -1 <= cell.y <= 65_535 }
+
 pub fn neighbor(cell: Cell, direction: Direction) -> Cell {
+  proved require is_near_a_map(cell)
+
   Cell { x: cell.x + direction.dx, y: cell.y + direction.dy }
 }
 

@@ -1,7 +1,7 @@
 // Which steps between neighboring cells are open. A step is open both ways or neither.
 
 import ./cell_set { CellSet, stays_on_map }
-import ./grid { Cell, Direction, Extent, neighbor, opposite }
+import ./grid { Cell, Direction, Extent, is_near_a_map, neighbor, opposite }
 
 // Each set has the cells from which a step in its direction is open.
 pub type Passages { eastward: CellSet, southward: CellSet }
@@ -26,6 +26,8 @@ pub fn Passages.all(extent: Extent) -> Passages {
 }
 
 pub fn Passages.is_open(self, from: Cell, direction: Direction) -> Bool {
+  proved require is_near_a_map(from)
+
   match direction {
     :east => @eastward.has(from)
     :south => @southward.has(from)
@@ -35,6 +37,7 @@ pub fn Passages.is_open(self, from: Cell, direction: Direction) -> Bool {
 }
 
 pub fn Passages.close(edit self, from: Cell, direction: Direction) {
+  proved require @extent().has(from)
   claim @extent() == (old self).extent()
   claim every cell: Cell {
     every way: Direction {
@@ -57,6 +60,7 @@ pub fn Passages.close(edit self, from: Cell, direction: Direction) {
 
 // Returns the cells that are at most one open step from `cells`, apart from those in `excluded`.
 pub fn Passages.reach(self, cells: CellSet, excluded: CellSet) -> CellSet {
+  proved require cells.extent == @extent(), excluded.extent == @extent()
   claim result.extent == @extent()
   claim every cell: Cell {
     result.has(cell)
