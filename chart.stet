@@ -62,6 +62,24 @@ pub spec fn Chart.keeps(self, earlier: Chart) -> Bool {
   }
 }
 
+// Whether two charts say the same of each cell.
+pub spec fn Chart.is_like(self, other: Chart) -> Bool {
+  @now == other.now and @extent() == other.extent() and every cell: Cell {
+    @tile(cell) == other.tile(cell) and @last_watched(cell) == other.last_watched(cell)
+  }
+}
+
+// A chart holds nothing but what it says of each cell.
+pub proof fn like_charts_are_identical(a: Chart, b: Chart) {
+  require a.is_like(b)
+  claim identical(a, b)
+
+  grid.same_items(a.tiles, b.tiles)
+  grid.same_items(a.watched_at, b.watched_at)
+  cell_set.same_cells(a.water, b.water)
+  passages.same_steps(a.passages, b.passages)
+}
+
 // A true chart never rules out a place that a scout could stand in, or a step that it could take.
 pub proof fn allows_the_truth(chart: Chart, terrain: Terrain) {
   require chart.fits(terrain)

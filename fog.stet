@@ -61,6 +61,7 @@ export fn World.new(width: u16, height: u16, tiles: [Tile], side_count: u8) -> W
       and result.terrain.extent == Extent { width, height }
       and result.scouts.is_empty()
       and result.sides.known.size == side_count
+      and result.sides.are_blank(result.terrain.extent)
   }
 
   extent = Extent { width, height }
@@ -194,6 +195,8 @@ export fn World.map(self, side: u8) -> List<Place> fails Problem {
     }
   }
 
+  claim if succeeds { result == @sides.known[side].chart.places() }
+
   @check_side(side)
   @sides.known[side].chart.places()
 }
@@ -223,6 +226,8 @@ export fn World.view(self, side: u8) -> View fails Problem {
     }
   }
 
+  claim if succeeds { result == @sides.known[side].view() }
+
   @check_side(side)
   @sides.known[side].view()
 }
@@ -237,6 +242,11 @@ export fn World.possible_cells(self, side: u8, scout: ScoutId) -> List<Cell> fai
   // A scout's true cell is always among them.
   claim if succeeds { @scouts.get(scout) is some(real) and result.has(real.cell) }
   claim succeeds == (side < @sides.known.size and @sides.known[side].tracks.has(scout))
+
+  // They're just the cells of its region.
+  claim if succeeds {
+    every cell: Cell { result.has(cell) == @sides.known[side].allows(scout, cell) }
+  }
 
   @check_side(side)
   track = @sides.known[side].tracks.get(scout) else fail :never_seen
@@ -278,7 +288,7 @@ spec fn have_walked(
     if before.get(id) is some(was) {
       id.side < known.size
         and scouts.get(id) is some(scout)
-        and scout.has_walked(was, known[id.side].chart)
+        and scout.is_walk_of(was, known[id.side].chart)
     } else {
       not scouts.has(id)
     }
@@ -292,5 +302,19 @@ fn walk_all(edit scouts: Map<ScoutId, Scout>, known: [Memory], terrain: ProofOnl
   claim every id: ScoutId { scouts.has(id) == (old scouts).has(id) }
   claim every id, scout in scouts { is_move(terrain, (old scouts)[id].cell, scout.cell) }
 
-  for id, edit scout in scouts { scout.walk(known[id.side].chart) }
+  for id, edit scout in scouts {
+    invariant every other, each_scout in scouts {
+      if _rest.has(other) {
+        identical(each_scout, (old scouts)[other])
+      } else {
+        each_scout.is_walk_of((old scouts)[other], known[other.side].chart)
+          and each_scout.has_planned_on(known[other.side].chart)
+          and is_move(terrain, (old scouts)[other].cell, each_scout.cell)
+      }
+    }
+
+    spec was = scout
+    scout.walk(known[id.side].chart)
+    prove scout.is_walk_of(was, known[id.side].chart)
+  }
 }

@@ -1,6 +1,9 @@
 // All that a side knows. It's made from reports alone, so it can't depend on what they leave out.
 
+part proofs/memory
+
 import ./chart { Chart, Tick }
+import ./map/cell_set
 import ./map/grid { Cell, Direction, Extent, neighbor }
 import ./map/terrain { Terrain, is_land, is_step }
 import ./report { Report }
@@ -73,9 +76,24 @@ pub spec fn Memory.allows(self, id: ScoutId, cell: Cell) -> Bool {
   @tracks.get(id)?.allows(cell) else true
 }
 
+// Whether two memories say the same of each cell and each scout.
+pub spec fn Memory.is_like(self, other: Memory) -> Bool {
+  opaque
+  @chart.is_like(other.chart) and every id: ScoutId {
+    @last_sighting(id) == other.last_sighting(id)
+      and every cell: Cell { @allows(id, cell) == other.allows(id, cell) }
+  }
+}
+
+pub spec fn Memory.is_blank(self, extent: Extent) -> Bool {
+  @chart.extent() == extent
+    and @chart.now == 0
+    and @tracks.is_empty()
+    and every cell: Cell { @chart.tile(cell) is none }
+}
+
 pub fn Memory.blank(extent: Extent) -> Memory {
-  claim result.chart.extent() == extent and result.tracks.is_empty()
-  claim every cell: Cell { result.chart.tile(cell) is none }
+  claim result.is_blank(extent)
 
   Memory { chart: Chart.blank(extent), tracks: Map() }
 }
@@ -230,14 +248,17 @@ pub spec fn is_combined(track: Track, ours: Track?, theirs: Track?) -> Bool {
 }
 
 pub fn Memory.view(self) -> View {
-  claim result.tick == @chart.now
+  claim result.tick == @chart.now and are_in_order(result.visible, result.stale, result.lost)
   claim @is_listed_in(result.visible, result.stale, result.lost, @tracks.keys())
 
   // Unsorted, the tracks would show the order in which the game added its scouts.
   ids = @tracks.keys().sorted_by(id => (id.side, id.number))
+  prove ids.strictly_sorted((a, b) => rank(a) < rank(b))
   var visible = List<Piece>(), stale = List<Sighting>(), lost = List<ScoutId>()
   for done, scout in ids {
     invariant @is_listed_in(visible, stale, lost, ids[..done])
+    invariant are_in_order(visible, stale, lost)
+    invariant done == ids.size or are_before(visible, stale, lost, rank(ids[done]))
 
     Track { cell, tick, .. } = @tracks[scout]
     if tick == @chart.now {
@@ -250,6 +271,14 @@ pub fn Memory.view(self) -> View {
   }
 
   View { tick: @chart.now, visible, stale, lost }
+}
+
+spec fn rank(id: ScoutId) -> Int { id.side * 0x1_0000_0000 + id.number }
+
+spec fn are_in_order(visible: [Piece], stale: [Sighting], lost: [ScoutId]) -> Bool {
+  visible.strictly_sorted((a, b) => rank(a.scout) < rank(b.scout))
+    and stale.strictly_sorted((a, b) => rank(a.scout) < rank(b.scout))
+    and lost.strictly_sorted((a, b) => rank(a) < rank(b))
 }
 
 // Whether a view's lists have these scouts and no others, each where it belongs.

@@ -70,6 +70,23 @@ pub fn Scout.walk(edit self, chart: Chart) {
   }
 }
 
+// The same walk, for claims. They can then say that it depends only on the scout and the chart.
+// It's optional since a proof takes a call that doesn't return as none.
+pub fn Scout.after_walk(self, chart: Chart) -> Scout? {
+  proved require @has_planned_on(chart)
+
+  var scout = copy self
+  scout.walk(chart)
+  scout
+}
+
+pub spec fn Scout.is_walk_of(self, before: Scout, chart: Chart) -> Bool {
+  opaque
+  @has_walked(before, chart)
+    and before.has_planned_on(chart)
+    and identical(some(self), before.after_walk(chart))
+}
+
 // Whether a scout has done as it should in a tick. It gives up just when the chart shows no way.
 // Otherwise it takes the first step of a shortest route, unless that ground is unexplored.
 pub spec fn Scout.has_walked(self, before: Scout, chart: Chart) -> Bool {

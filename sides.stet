@@ -41,13 +41,25 @@ pub spec fn Sides.fit_before_moves(self, terrain: Terrain, scouts: Map<ScoutId, 
 }
 
 pub fn Sides.new(extent: Extent, count: u8) -> Sides {
-  claim result.known.size == count
+  claim result.known.size == count and result.are_blank(extent)
   claim every terrain: Terrain {
     if terrain.extent == extent { result.fit(terrain, Map()) }
   }
 
   memories = List.filled(count, Memory.blank(extent))
   Sides { known: memories, firsthand: memories }
+}
+
+// Whether no side knows anything, or has an ally.
+pub spec fn Sides.are_blank(self, extent: Extent) -> Bool {
+  (every side in 0..@known.size {
+    @known[side].is_blank(extent) and @firsthand[side].is_blank(extent)
+  })
+    and every a: u8 {
+      every b: u8 {
+        not @alliances.has(a, b) and not @alliances.had_at_last_tick(a, b)
+      }
+    }
 }
 
 pub fn Sides.set_alliance(edit self, side: u8, other: u8, are_allied: Bool) {

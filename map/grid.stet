@@ -74,3 +74,17 @@ pub fn Grid.set(edit self, cell: Cell, item: T) {
 
   @items[cell.y * @extent.width + cell.x] = item
 }
+
+pub proof fn same_items<T: Plain>(a: Grid<T>, b: Grid<T>) {
+  require a.extent == b.extent
+  require every cell: Cell {
+    if a.extent.has(cell) { identical(a.at(cell), b.at(cell)) }
+  }
+
+  claim identical(a, b)
+
+  prove every i in 0..a.items.size { identical(a.items[i], b.items[i]) } by {
+    cell = Cell { x: i % a.extent.width, y: i / a.extent.width }
+    prove a.extent.has(cell) and identical(a.at(cell), b.at(cell))
+  }
+}

@@ -72,3 +72,18 @@ pub fn Passages.reach(self, cells: CellSet, excluded: CellSet) -> CellSet {
 
   cells.spread(@eastward, @southward, excluded)
 }
+
+pub proof fn same_steps(a: Passages, b: Passages) {
+  require a.extent() == b.extent()
+  require every cell: Cell {
+    if a.extent().has(cell) {
+      a.is_open(cell, :east) == b.is_open(cell, :east)
+        and a.is_open(cell, :south) == b.is_open(cell, :south)
+    }
+  }
+
+  claim identical(a, b)
+
+  cell_set.same_cells(a.eastward, b.eastward)
+  cell_set.same_cells(a.southward, b.southward)
+}

@@ -89,3 +89,19 @@ proof fn word_spreads(set: CellSet, east: CellSet, south: CellSet, excluded: Cel
     }
   }
 }
+
+// There's only one way to store a set, so no answer can depend on how it was made.
+pub proof fn same_cells(a: CellSet, b: CellSet) {
+  require a.extent == b.extent, every cell: Cell { a.has(cell) == b.has(cell) }
+  claim identical(a, b)
+
+  prove every i in 0..a.words.size { a.words[i] == b.words[i] } by {
+    row = words_per_row(a.extent)
+    prove every bit in 0..64 { is_set(a.words[i], bit) == is_set(b.words[i], bit) } by {
+      bit_is_cell(a, i % row * 64 + bit, i / row - 1, i, bit)
+      bit_is_cell(b, i % row * 64 + bit, i / row - 1, i, bit)
+    }
+
+    lemmas.same_bits_are_equal(a.words[i], b.words[i])
+  }
+}
