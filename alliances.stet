@@ -65,3 +65,10 @@ pub spec fn Alliances.is_tick_after(self, before: Alliances) -> Bool {
     }
   }
 }
+
+pub spec fn Alliances.are_same_for(self, side: u8, others: Alliances) -> Bool {
+  every ally: u8 {
+    @has(side, ally) == others.has(side, ally)
+      and @had_at_last_tick(side, ally) == others.had_at_last_tick(side, ally)
+  }
+}

@@ -5,6 +5,8 @@ pub module
 // A panic would abort the game's process.
 must only panic explicitly
 
+part secrecy, proofs/secrecy
+
 import ./chart
 import ./map/grid { Extent, Grid }
 import ./map/terrain { Terrain, is_land, is_move }
@@ -150,11 +152,9 @@ export fn World.tick(edit self) {
     @scouts.get(id) is some(scout) and is_move(@terrain, before.cell, scout.cell)
   }
 
-  // Each scout follows its order by a shortest route, on the map that its side has once new allies
-  // have shared theirs.
-  claim any shared: Sides {
-    shared.has_shared(old @sides) and have_walked(@scouts, old @scouts, shared.known)
-  }
+  // New allies share their maps, each scout follows its order by a shortest route on its side's
+  // map, and each side learns what it and its allies then see.
+  claim @is_tick_after(old self)
 
   // No side forgets any ground, or that it has watched a cell.
   claim every side, known in @sides.known { known.chart.keeps((old @sides.known)[side].chart) }
@@ -255,6 +255,18 @@ export fn World.possible_cells(self, side: u8, scout: ScoutId) -> List<Cell> fai
 
 fn World.check_side(self, side: u8) fails Problem {
   if side >= @sides.known.size { fail :no_such_side }
+}
+
+spec fn World.is_tick_after(self, before: World) -> Bool {
+  any shared: Sides { @is_tick_by(before, shared) }
+}
+
+// `shared` is what the sides know once new allies have shared their maps.
+spec fn World.is_tick_by(self, before: World, shared: Sides) -> Bool {
+  shared.known.size == before.sides.known.size
+    and shared.has_shared(before.sides)
+    and have_walked(@scouts, before.scouts, shared.known)
+    and @sides.has_looked(shared, @terrain, @scouts)
 }
 
 spec fn World.changed_only(self, id: ScoutId, before: World) -> Bool {

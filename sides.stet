@@ -435,6 +435,30 @@ pub spec fn is_watched_for(
   }
 }
 
+// Whether the ground and the pieces that a side and its allies see are in another world too, where
+// their scouts have the same ranges.
+pub spec fn shows_nothing_else(
+  side: u8,
+  alliances: Alliances,
+  terrain: Terrain,
+  scouts: Map<ScoutId, Scout>,
+  other_terrain: Terrain,
+  other_scouts: Map<ScoutId, Scout>,
+) -> Bool {
+  (every cell: Cell {
+    if is_seen_for(side, alliances, terrain, scouts, cell) {
+      other_terrain.get(cell) == terrain.get(cell)
+    }
+  })
+    and every id, scout in scouts {
+      if is_watched_for(side, alliances, terrain, scouts, scout.cell) {
+        other_scouts.get(id) is some(twin)
+          and twin.cell == scout.cell
+          and if alliances.are_friends(side, id.side) { twin.sight_range == scout.sight_range }
+      }
+    }
+}
+
 // Whether each scout is on one of the sides, and stands on dry land.
 pub spec fn are_placed(scouts: Map<ScoutId, Scout>, terrain: Terrain, side_count: Int) -> Bool {
   every id, scout in scouts { id.side < side_count and is_land(terrain, scout.cell) }

@@ -1,0 +1,56 @@
+// Why a tick keeps two games alike.
+
+part of fog
+
+proof fn ticks_are_alike(a: World, b: World, old_a: World, old_b: World, side: u8) {
+  spec is_alike = a.has_same_scouts(b, side)
+    and if a.shows_nothing_else(b, side) and b.shows_nothing_else(a, side) { a.looks_like(b, side) }
+
+  require old_a.looks_like(old_b, side), old_a.hands_over_the_same(old_b, side)
+  require a.is_tick_after(old_a), b.is_tick_after(old_b)
+
+  claim is_alike
+
+  prove every ours: Sides {
+    every theirs: Sides {
+      if a.is_tick_by(old_a, ours) and b.is_tick_by(old_b, theirs) { is_alike }
+    }
+  } by {
+    steps_are_alike(a, b, old_a, old_b, ours, theirs, side)
+  }
+}
+
+proof fn steps_are_alike(
+  a: World,
+  b: World,
+  old_a: World,
+  old_b: World,
+  ours: Sides,
+  theirs: Sides,
+  side: u8,
+) {
+  require old_a.looks_like(old_b, side), old_a.hands_over_the_same(old_b, side)
+  require a.is_tick_by(old_a, ours), b.is_tick_by(old_b, theirs)
+  claim a.has_same_scouts(b, side)
+  claim if a.shows_nothing_else(b, side) and b.shows_nothing_else(a, side) { a.looks_like(b, side) }
+
+  sides.sharing_is_alike(ours, theirs, old_a.sides, old_b.sides, side)
+  unfold ours.known[side].is_like(theirs.known[side])
+  chart.like_charts_are_identical(ours.known[side].chart, theirs.known[side].chart)
+  prove every id: ScoutId {
+    if id.side == side { identical(a.scouts.get(id), b.scouts.get(id)) }
+  } by {
+    if old_a.scouts.get(id) is some(was)
+        and a.scouts.get(id) is some(first)
+        and b.scouts.get(id) is some(second) {
+      unfold first.is_walk_of(was, ours.known[side].chart)
+      unfold second.is_walk_of(was, theirs.known[side].chart)
+    }
+  }
+
+  if a.shows_nothing_else(b, side) and b.shows_nothing_else(a, side) {
+    sides.looking_is_alike(
+      a.sides, b.sides, ours, theirs, a.terrain, b.terrain, a.scouts, b.scouts, side,
+    )
+  }
+}
