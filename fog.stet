@@ -7,6 +7,7 @@ must only panic explicitly
 
 part secrecy, proofs/secrecy
 
+import ./alliances { Alliances }
 import ./chart
 import ./map/grid { Extent, Grid }
 import ./map/terrain { Terrain, is_land, is_move }

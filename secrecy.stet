@@ -21,11 +21,17 @@ spec fn World.has_same_scouts(self, other: World, side: u8) -> Bool {
   }
 }
 
+// Whether a side's own scouts have seen the same in two games.
+spec fn World.has_same_firsthand(self, other: World, side: u8) -> Bool {
+  side < @sides.known.size == other.sides.known.size
+    and @sides.firsthand[side].is_like(other.sides.firsthand[side])
+}
+
 // Whether each of a side's new allies has seen the same for itself in two games.
 spec fn World.hands_over_the_same(self, other: World, side: u8) -> Bool {
-  every ally in 0..min(@sides.known.size, other.sides.known.size) {
-    if @sides.alliances.is_new(side, u8(ally)) {
-      @sides.firsthand[ally].is_like(other.sides.firsthand[ally])
+  every ally: u8 {
+    if ally < @sides.known.size and @sides.alliances.is_new(side, ally) {
+      @has_same_firsthand(other, ally)
     }
   }
 }
@@ -33,6 +39,11 @@ spec fn World.hands_over_the_same(self, other: World, side: u8) -> Bool {
 // Whether all that a side and its allies can see in one game is there in the other too.
 spec fn World.shows_nothing_else(self, other: World, side: u8) -> Bool {
   sides.shows_nothing_else(side, @sides.alliances, @terrain, @scouts, other.terrain, other.scouts)
+}
+
+// The same for a side's own scouts alone.
+spec fn World.shows_nothing_else_firsthand(self, other: World, side: u8) -> Bool {
+  sides.shows_nothing_else(side, Alliances(), @terrain, @scouts, other.terrain, other.scouts)
 }
 
 pub proof fn answers_are_alike(a: World, b: World, side: u8, id: ScoutId) {
@@ -55,6 +66,66 @@ pub proof fn answers_are_alike(a: World, b: World, side: u8, id: ScoutId) {
   memory.like_memories_have_one_track(a.sides.known[side], b.sides.known[side], id)
 }
 
+fn begin_both(
+  width: u16,
+  height: u16,
+  tiles: [Tile],
+  other_tiles: [Tile],
+  side_count: u8,
+  side: u8,
+) -> (World, World) fails Problem {
+  claim if succeeds and side < side_count {
+    result.0.looks_like(result.1, side) and result.0.has_same_firsthand(result.1, side)
+  }
+
+  (World(width, height, tiles, side_count), World(width, height, other_tiles, side_count))
+}
+
+type Call = add_scout(ScoutId, Cell, u8) | order(ScoutId, Cell) | set_alliance(u8, u8, Bool)
+
+spec fn Call.is_by(self, side: u8) -> Bool {
+  match self {
+    :add_scout(id, _, _) | :order(id, _) => id.side == side
+    :set_alliance(a, b, _) => a == side or b == side
+  }
+}
+
+// Returns why a call was refused, if it was.
+fn World.make(edit self, call: Call) -> Problem? {
+  {
+    match call {
+      :add_scout(id, cell, range) => @add_scout(id, cell, range)
+      :order(id, goal) => @order(id, goal)
+      :set_alliance(a, b, are_allied) => @set_alliance(a, b, are_allied)
+    }
+  } catch problem {
+    return problem
+  }
+
+  none
+}
+
+// What other sides do between ticks makes no difference, even if it's done in only one game.
+fn make_rivals_call(edit a: World, b: World, side: u8, call: Call) {
+  claim if (old a).looks_like(b, side) and not call.is_by(side) { a.looks_like(b, side) }
+  claim identical(a.sides.firsthand, old a.sides.firsthand)
+
+  _ = a.make(call)
+}
+
+// A side's own call ends the same way in both games. The exception is that `add_scout` refuses
+// water that nobody has seen.
+fn make_own_call(edit a: World, edit b: World, side: u8, call: Call) -> (Problem?, Problem?) {
+  spec finds_water =
+    call is :add_scout(_, cell, _) and is_land(old a.terrain, cell) != is_land(old b.terrain, cell)
+  claim if (old a).looks_like(old b, side) and call.is_by(side) and not finds_water {
+    a.looks_like(b, side) and result.0 == result.1
+  }
+
+  prove if a.looks_like(b, side) { a.terrain.extent == b.terrain.extent }
+  (a.make(call), b.make(call))
+}
+
 fn tick_both(edit a: World, edit b: World, side: u8) {
   spec began_alike = (old a).looks_like(old b, side) and (old a).hands_over_the_same(old b, side)
 
@@ -64,7 +135,15 @@ fn tick_both(edit a: World, edit b: World, side: u8) {
     a.looks_like(b, side)
   }
 
+  // What a side has to hand over depends only on what its own scouts see, and not on its allies.
+  claim if (old a).has_same_firsthand(old b, side)
+      and a.shows_nothing_else_firsthand(b, side)
+      and b.shows_nothing_else_firsthand(a, side) {
+    a.has_same_firsthand(b, side)
+  }
+
   a.tick()
   b.tick()
   proof if began_alike { ticks_are_alike(a, b, old a, old b, side) }
+  proof firsthand_is_alike(a, b, old a, old b, side)
 }

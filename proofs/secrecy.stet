@@ -54,3 +54,27 @@ proof fn steps_are_alike(
     )
   }
 }
+
+proof fn firsthand_is_alike(a: World, b: World, old_a: World, old_b: World, side: u8) {
+  spec sees_the_same = old_a.has_same_firsthand(old_b, side)
+    and a.shows_nothing_else_firsthand(b, side)
+    and b.shows_nothing_else_firsthand(a, side)
+
+  require a.is_tick_after(old_a), b.is_tick_after(old_b)
+
+  claim if sees_the_same { a.has_same_firsthand(b, side) }
+
+  prove every ours: Sides {
+    every theirs: Sides {
+      if sees_the_same and a.is_tick_by(old_a, ours) and b.is_tick_by(old_b, theirs) {
+        a.has_same_firsthand(b, side)
+      }
+    }
+  } by {
+    unfold ours.has_shared(old_a.sides)
+    unfold theirs.has_shared(old_b.sides)
+    sides.own_looking_is_alike(
+      a.sides, b.sides, ours, theirs, a.terrain, b.terrain, a.scouts, b.scouts, side,
+    )
+  }
+}

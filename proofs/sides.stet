@@ -374,3 +374,59 @@ proof fn news_is_alike(
 
   unfold a.is_like(b)
 }
+
+pub proof fn own_looking_is_alike(
+  a: Sides,
+  b: Sides,
+  old_a: Sides,
+  old_b: Sides,
+  terrain_a: Terrain,
+  terrain_b: Terrain,
+  scouts_a: Map<ScoutId, Scout>,
+  scouts_b: Map<ScoutId, Scout>,
+  side: u8,
+) {
+  require side < old_a.known.size == old_b.known.size,
+    old_a.firsthand[side].is_like(old_b.firsthand[side])
+  require a.has_looked(old_a, terrain_a, scouts_a), b.has_looked(old_b, terrain_b, scouts_b)
+  require a.fit(terrain_a, scouts_a), b.fit(terrain_b, scouts_b)
+  require are_placed(scouts_a, terrain_a, a.known.size),
+    are_placed(scouts_b, terrain_b, b.known.size)
+  require shows_nothing_else(side, Alliances(), terrain_a, scouts_a, terrain_b, scouts_b)
+  require shows_nothing_else(side, Alliances(), terrain_b, scouts_b, terrain_a, scouts_a)
+  claim side < a.known.size == b.known.size and a.firsthand[side].is_like(b.firsthand[side])
+
+  unfold a.has_looked(old_a, terrain_a, scouts_a)
+  unfold b.has_looked(old_b, terrain_b, scouts_b)
+  prove every ours: Sight {
+    every theirs: Sight {
+      if is_sight_of(ours, side, terrain_a, scouts_a)
+          and is_sight_of(theirs, side, terrain_b, scouts_b)
+          and is_informed(a.firsthand[side], old_a.firsthand[side], ours, scouts_a)
+          and is_informed(b.firsthand[side], old_b.firsthand[side], theirs, scouts_b) {
+        a.firsthand[side].is_like(b.firsthand[side])
+      }
+    }
+  } by {
+    prove terrain_a.extent == terrain_b.extent by {
+      unfold old_a.firsthand[side].is_like(old_b.firsthand[side])
+    }
+
+    prove is_shared_sight(ours, side, Alliances(), terrain_a, scouts_a)
+    prove is_shared_sight(theirs, side, Alliances(), terrain_b, scouts_b)
+    seen_in_both(side, Alliances(), Alliances(), terrain_a, terrain_b, scouts_a, scouts_b)
+    seen_in_both(side, Alliances(), Alliances(), terrain_b, terrain_a, scouts_b, scouts_a)
+    news_is_alike(
+      a.firsthand[side],
+      b.firsthand[side],
+      old_a.firsthand[side],
+      old_b.firsthand[side],
+      ours,
+      theirs,
+      terrain_a,
+      terrain_b,
+      scouts_a,
+      scouts_b,
+    )
+  }
+}
