@@ -63,3 +63,24 @@ pub fn random_command(edit rng: Rng, cells: [Cell]) -> Command {
       :ally(id.side, u8((id.side + 1 + rng.below(side_count - 1)) % side_count), rng.below(5) < 2)
   }
 }
+
+// Returns where side 0's scouts are, and where they're going.
+pub fn own_scouts(game: Game) -> Map<ScoutId, (Cell, Cell?)> {
+  Map.of_pairs(
+    game.positions
+      .filter((id, _) => id.side == 0)
+      .map((id, cell) => (id, (cell, game.world.goal(id))))
+  )
+}
+
+// Returns where side 0 thinks that each scout could be.
+pub fn all_regions(world: World) -> List<List<Cell>?> {
+  List.filled_by(side_count * 2, i => region(world, ScoutId {
+    side: u8(i / 2),
+    number: u32(i % 2),
+  }))
+}
+
+fn region(world: World, id: ScoutId) -> List<Cell>? {
+  world.possible_cells(0, id) catch :never_seen { return none }
+}

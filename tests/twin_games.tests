@@ -1,10 +1,8 @@
 // Rule 1. Two games differ in their ground, and in what the other sides do. Side 0 has to be told
 // the same in both, for as long as it and its allies have seen the same.
 
-import fog { Cell, ScoutId, World }
 import random { Rng }
-import ./model { side_count }
-import ./random_play { Command, Game, random_command, random_tile }
+import ./random_play { Command, Game, all_regions, own_scouts, random_command, random_tile }
 
 const width = 16
 const height = 10
@@ -22,25 +20,6 @@ fn is_by_ally(game: Game, command: Command) -> Bool {
 fn saw_the_same(a: Game, b: Game, until: Int) -> Bool {
   a.model.looks(0).filter(look => look.tick <= until)
     == b.model.looks(0).filter(look => look.tick <= until)
-}
-
-fn own_scouts(game: Game) -> Map<ScoutId, (Cell, Cell?)> {
-  Map.of_pairs(
-    game.positions
-      .filter((id, _) => id.side == 0)
-      .map((id, cell) => (id, (cell, game.world.goal(id))))
-  )
-}
-
-fn all_regions(world: World) -> List<List<Cell>?> {
-  List.filled_by(side_count * 2, i => region(world, ScoutId {
-    side: u8(i / 2),
-    number: u32(i % 2),
-  }))
-}
-
-fn region(world: World, id: ScoutId) -> List<Cell>? {
-  world.possible_cells(0, id) catch :never_seen { return none }
 }
 
 fn twins(edit rng: Rng) -> (Game, Game) {
