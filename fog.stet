@@ -175,7 +175,6 @@ export fn World.tick(edit self) {
   walk_all(edit @scouts, @sides.known, proof_only(@terrain))
   proof sides.moves_fit(@sides, @terrain, old @scouts, @scouts)
   @sides.look_around(@terrain, @scouts)
-  proof plans_still_hold(@scouts, @sides.known, shared.known)
   proof sides.tick_shows_what_is_seen(old @sides, shared, @sides, @terrain, @scouts)
 }
 

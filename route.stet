@@ -77,6 +77,7 @@ pub fn shortest(chart: Chart, from: Cell, goal: Cell) -> Route? {
 
   var search = Search(chart, from, goal), cell = from
   while cell != goal {
+    // Each cell has been entered by a shortest way, and each step out of the others is dealt with.
     invariant search.is_at(cell, chart) and search.from == from and search.goal == goal
     invariant cell == goal or not search.has_entered(goal)
     decreases search.unentered()
@@ -168,7 +169,6 @@ inline fn Search.enter_next(edit self, chart: ProofOnly<Chart>) -> Cell? {
   }
 
   loop {
-    invariant @from == old @from and @goal == old @goal and identical(@entered_by, old @entered_by)
     invariant @is_sound(chart) and @covers_all(chart)
     decreases @direct.size + @detours.size
 

@@ -50,9 +50,7 @@ pub fn Scout.walk(edit self, chart: Chart) {
   }
 
   prove @route.is_empty() and is_cut_off(chart, @cell, goal)
-      or begins_shortest_route(@route[@route.size - 1], chart, @cell, goal) by {
-    prove @route.is_empty() or is_shortest(AnyRoute { steps: @route }, chart, @cell, goal)
-  }
+    or begins_shortest_route(@route[@route.size - 1], chart, @cell, goal)
 
   proof if not @route.is_empty() { route.open_route_heads_for_goal(@route, chart, @cell, goal) }
   direction = @route.last() else {

@@ -60,7 +60,6 @@ pub proof fn answers_are_alike(a: World, b: World, side: u8, id: ScoutId) {
     b.goal(id) fails other and other == problem
   }
 
-  unfold a.sides.known[side].is_like(b.sides.known[side])
   chart.like_charts_are_identical(a.sides.known[side].chart, b.sides.known[side].chart)
   memory.like_memories_have_one_view(a.sides.known[side], b.sides.known[side])
   memory.like_memories_have_one_track(a.sides.known[side], b.sides.known[side], id)

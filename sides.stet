@@ -125,8 +125,6 @@ fn hear_from_new_allies(
 
   for ally, theirs in firsthand {
     invariant memory.fits(terrain, scouts) and memory.chart.keeps(old memory.chart)
-    invariant memory.chart.now == old memory.chart.now
-    invariant has_heard(memory, old memory, side, firsthand, alliances, ally)
 
     if alliances.is_new(side, u8(ally)) { memory.absorb(theirs, terrain, scouts) }
   }
@@ -339,7 +337,6 @@ fn sights(side_count: Size, terrain: Terrain, scouts: Map<ScoutId, Scout>) -> Li
 
   var by_side = List.filled(side_count, Sight.blind(terrain.extent))
   for id, scout in scouts {
-    invariant by_side.size == side_count
     invariant every side, sight in by_side {
       sight.is_on(terrain.extent) and every cell: Cell {
         (not sight.ground.has(cell) or is_seen_by(side, terrain, scouts, cell))

@@ -93,11 +93,10 @@ fn Sight.look_over_quarter(edit self, terrain: Terrain, gaze: Gaze) {
 
   var fans: List<Fan> = [Fan { start: 0, end: last_bearing + 1, horizon: straight_down }]
   var next = List<Fan>()
-  proof nothing_is_shaded_yet(terrain, gaze)
   for diagonal in 1..2 * Int(gaze.range) + 1 {
+    // Each fan has its lines' true horizon, and every line that gets this far is in some fan.
     invariant next.is_empty() and are_fans(fans, terrain, gaze, diagonal)
     invariant have_all_lines(fans, terrain, gaze, diagonal)
-    invariant @adds_only_seen(old self, terrain, gaze.from, gaze.range)
     invariant @has_looked(terrain, gaze, diagonal)
 
     spec before = self
@@ -124,15 +123,7 @@ inline fn Sight.look_over_diagonal(
     @has_followed(next, terrain, gaze, diagonal, fan.start, fan.end)
   }
 
-  for done, fan in fans {
-    invariant @adds_only_seen(old self, terrain, gaze.from, gaze.range)
-    invariant are_fans(next, terrain, gaze, diagonal + 1)
-    invariant every i in 0..done {
-      @has_followed(next, terrain, gaze, diagonal, fans[i].start, fans[i].end)
-    }
-
-    @look_along(terrain, gaze, diagonal, fan, edit next)
-  }
+  for fan in fans { @look_along(terrain, gaze, diagonal, fan, edit next) }
 }
 
 // Takes a fan across a diagonal, splitting it at each corner. The parts that go on are added to
@@ -153,12 +144,8 @@ inline fn Sight.look_along(
 
   var start = fan.start, y = row_of(start, diagonal)
   while start < fan.end {
-    invariant fan.start <= start <= fan.end
+    // The first line that's left crosses row y.
     invariant start == fan.end or sight_rule.passes_through(start, diagonal - y, y)
-    invariant @adds_only_seen(old self, terrain, gaze.from, gaze.range)
-      and keeps_lines(next, old next)
-    invariant are_fans(next, terrain, gaze, diagonal + 1)
-    invariant @has_followed(next, terrain, gaze, diagonal, fan.start, start)
     decreases fan.end - start
 
     end = min(first_bearing_past(proof_only(start), y, diagonal), fan.end)

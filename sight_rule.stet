@@ -141,7 +141,6 @@ pub proof fn neighbors_are_watched(terrain: Terrain, from: Cell, range: u8, cell
   require terrain.extent.has(cell), steps(from, cell) <= min(range, 1)
   claim watches(terrain, from, range, cell)
 
-  unfold sees(terrain, from, range, cell)
   if cell != from {
     quarter: Quarter = if cell.x >= from.x {
       if cell.y >= from.y { :southeast } else { :northeast }
@@ -169,8 +168,6 @@ pub proof fn nothing_is_seen_out_of_range(terrain: Terrain, from: Cell, range: u
   claim steps(from, cell) <= range
   claim 4 * ((cell.x - from.x) * (cell.x - from.x) + (cell.y - from.y) * (cell.y - from.y))
     < (2 * range + 1) * (2 * range + 1)
-
-  nearer_is_in_range(from, cell, cell, range)
 }
 
 // Rule 8. Beyond the eight cells around it, a scout sees nothing outside a barrier that's taller
@@ -238,6 +235,8 @@ pub proof fn hidden_ground_changes_nothing(
   claim watches(a, from, range, cell) == watches(b, from, range, cell)
 
   if sees(a, from, range, cell) { seen_on_both(a, b, from, range, cell) }
+
+  // The same goes the other way around.
   if sees(b, from, range, cell) { seen_on_both(b, a, from, range, cell) }
 }
 
@@ -261,9 +260,7 @@ pub proof fn a_line_passes_each_gap(y: Size, diagonal: Int, other_y: Size, other
   }
 
   first = (2 * y + 1) * last_bearing / (2 * diagonal) + 1
-  prove 2 * first * diagonal <= (2 * y + 1) * last_bearing + 2 * diagonal
   prove 2 * first * other_diagonal * diagonal < (2 * other_y + 1) * last_bearing * diagonal
-  prove 0 <= first <= last_bearing
   prove is_past_corner(first, y, diagonal) and not is_past_corner(first, other_y, other_diagonal)
 }
 

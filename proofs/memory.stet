@@ -14,9 +14,7 @@ pub proof fn like_memories_have_one_view(a: Memory, b: Memory) {
 
   unfold a.is_like(b)
   (ours, theirs) = (a.view(), b.view())
-  prove every id: ScoutId { a.tracks.keys().has(id) == b.tracks.keys().has(id) } by {
-    prove a.last_sighting(id) == b.last_sighting(id)
-  }
+  prove every id: ScoutId { a.tracks.keys().has(id) == b.tracks.keys().has(id) }
 
   prove every piece: Piece { ours.visible.has(piece) == theirs.visible.has(piece) }
   prove every marker: Sighting { ours.stale.has(marker) == theirs.stale.has(marker) }
@@ -31,12 +29,7 @@ pub proof fn like_memories_have_one_track(a: Memory, b: Memory, id: ScoutId) {
   claim identical(a.tracks.get(id), b.tracks.get(id))
 
   unfold a.is_like(b)
-  prove a.last_sighting(id) == b.last_sighting(id)
   if a.tracks.get(id)?.region is some(ours) and b.tracks.get(id)?.region is some(theirs) {
-    prove every cell: Cell { ours.has(cell) == theirs.has(cell) } by {
-      prove a.allows(id, cell) == b.allows(id, cell)
-    }
-
     cell_set.same_cells(ours, theirs)
   }
 }

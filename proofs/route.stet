@@ -176,7 +176,6 @@ proof fn route_stays_in_search(search: Search, chart: Chart, route: [Direction],
   claim search.has_entered(search.goal)
 
   if route.last() is some(way) {
-    prove search.covers(cell, way, chart)
     route_stays_in_search(search, chart, route[..route.size - 1], neighbor(cell, way))
   }
 }
@@ -246,14 +245,10 @@ proof fn route_was_open(route: [Direction], chart: Chart, earlier: Chart, from: 
 
   if route.last() is some(way) {
     route_was_open(route[..route.size - 1], chart, earlier, neighbor(from, way), goal)
-    prove earlier.may_walk(from, way)
   }
 }
 
 pub proof fn no_steps_are_left(steps: Int, chart: Chart, goal: Cell) {
   require takes_at_least(steps, chart, goal, goal)
   claim steps <= 0
-
-  stay = AnyRoute { steps: [] }
-  prove leads(stay.steps, chart, goal, goal)
 }

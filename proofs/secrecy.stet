@@ -35,18 +35,7 @@ proof fn steps_are_alike(
   claim if a.shows_nothing_else(b, side) and b.shows_nothing_else(a, side) { a.looks_like(b, side) }
 
   sides.sharing_is_alike(ours, theirs, old_a.sides, old_b.sides, side)
-  unfold ours.known[side].is_like(theirs.known[side])
   chart.like_charts_are_identical(ours.known[side].chart, theirs.known[side].chart)
-  prove every id: ScoutId {
-    if id.side == side { identical(a.scouts.get(id), b.scouts.get(id)) }
-  } by {
-    if old_a.scouts.get(id) is some(was)
-        and a.scouts.get(id) is some(first)
-        and b.scouts.get(id) is some(second) {
-      unfold first.is_walk_of(was, ours.known[side].chart)
-      unfold second.is_walk_of(was, theirs.known[side].chart)
-    }
-  }
 
   if a.shows_nothing_else(b, side) and b.shows_nothing_else(a, side) {
     sides.looking_is_alike(
@@ -71,8 +60,6 @@ proof fn firsthand_is_alike(a: World, b: World, old_a: World, old_b: World, side
       }
     }
   } by {
-    unfold ours.has_shared(old_a.sides)
-    unfold theirs.has_shared(old_b.sides)
     sides.own_looking_is_alike(
       a.sides, b.sides, ours, theirs, a.terrain, b.terrain, a.scouts, b.scouts, side,
     )

@@ -1,4 +1,4 @@
-// Lemmas about a tick.
+// What each part of a tick does to one game, and why it does the same to two that look alike.
 
 part of sides
 
@@ -21,6 +21,8 @@ pub proof fn moves_fit(
       and sides.firsthand[side].fits_before_moves(terrain, scouts)
   } by {
     move_fits(sides.known[side], terrain, before, scouts)
+
+    // A side's firsthand memory has to fit too.
     move_fits(sides.firsthand[side], terrain, before, scouts)
   }
 }
@@ -151,8 +153,6 @@ pub proof fn sharing_is_alike(a: Sides, b: Sides, old_a: Sides, old_b: Sides, si
 
   claim a.known[side].is_like(b.known[side]) and a.alliances.are_same_for(side, b.alliances)
 
-  unfold a.has_shared(old_a)
-  unfold b.has_shared(old_b)
   hearing_is_alike(a.known[side], b.known[side], old_a, old_b, side, a.known.size)
 }
 
@@ -212,10 +212,6 @@ proof fn unions_are_alike(
     old_a.is_like(old_b),
     gift_a.is_like(gift_b)
   claim a.is_like(b)
-
-  unfold a.is_like(b)
-  unfold old_a.is_like(old_b)
-  unfold gift_a.is_like(gift_b)
 }
 
 pub proof fn looking_is_alike(
@@ -240,8 +236,6 @@ pub proof fn looking_is_alike(
   claim side < a.known.size == b.known.size and a.alliances.are_same_for(side, b.alliances)
   claim a.known[side].is_like(b.known[side])
 
-  unfold a.has_looked(old_a, terrain_a, scouts_a)
-  unfold b.has_looked(old_b, terrain_b, scouts_b)
   prove every ours: Sight {
     every theirs: Sight {
       if is_shared_sight(ours, side, a.alliances, terrain_a, scouts_a)
@@ -252,10 +246,6 @@ pub proof fn looking_is_alike(
       }
     }
   } by {
-    prove terrain_a.extent == terrain_b.extent by {
-      unfold old_a.known[side].is_like(old_b.known[side])
-    }
-
     seen_in_both(side, a.alliances, b.alliances, terrain_a, terrain_b, scouts_a, scouts_b)
     seen_in_both(side, b.alliances, a.alliances, terrain_b, terrain_a, scouts_b, scouts_a)
     news_is_alike(
@@ -306,13 +296,8 @@ proof fn seen_in_both(
         and (twin.cell, twin.sight_range) == (scout.cell, scout.sight_range)
     }
   } by {
+    // A scout watches its own cell, so it's one of the pieces that the games share.
     sight_rule.neighbors_are_watched(terrain_a, scout.cell, scout.sight_range, scout.cell)
-  }
-
-  prove every id, scout in scouts_a {
-    if ours.are_friends(side, id.side) {
-      sight_rule.differ_only_unseen(terrain_a, terrain_b, scout.cell, scout.sight_range)
-    }
   }
 
   prove every id, scout in scouts_a {
@@ -361,18 +346,13 @@ proof fn news_is_alike(
 
   claim a.is_like(b)
 
-  unfold old_a.is_like(old_b)
-  prove a.chart.is_like(b.chart)
   chart.like_charts_are_identical(a.chart, b.chart)
   prove every id: ScoutId { a.last_sighting(id) == b.last_sighting(id) }
   prove every id: ScoutId {
     every cell: Cell { a.allows(id, cell) == b.allows(id, cell) }
   } by {
-    prove a.last_sighting(id) == b.last_sighting(id)
     memory.like_memories_have_one_track(old_a, old_b, id)
   }
-
-  unfold a.is_like(b)
 }
 
 pub proof fn own_looking_is_alike(
@@ -396,8 +376,6 @@ pub proof fn own_looking_is_alike(
   require shows_nothing_else(side, Alliances(), terrain_b, scouts_b, terrain_a, scouts_a)
   claim side < a.known.size == b.known.size and a.firsthand[side].is_like(b.firsthand[side])
 
-  unfold a.has_looked(old_a, terrain_a, scouts_a)
-  unfold b.has_looked(old_b, terrain_b, scouts_b)
   prove every ours: Sight {
     every theirs: Sight {
       if is_sight_of(ours, side, terrain_a, scouts_a)
@@ -408,10 +386,6 @@ pub proof fn own_looking_is_alike(
       }
     }
   } by {
-    prove terrain_a.extent == terrain_b.extent by {
-      unfold old_a.firsthand[side].is_like(old_b.firsthand[side])
-    }
-
     prove is_shared_sight(ours, side, Alliances(), terrain_a, scouts_a)
     prove is_shared_sight(theirs, side, Alliances(), terrain_b, scouts_b)
     seen_in_both(side, Alliances(), Alliances(), terrain_a, terrain_b, scouts_a, scouts_b)

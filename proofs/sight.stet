@@ -150,12 +150,6 @@ spec fn Sight.has_followed(
   }
 }
 
-proof fn nothing_is_shaded_yet(terrain: Terrain, gaze: Gaze) {
-  claim every bearing in 0..last_bearing + 1 {
-    is_horizon(straight_down, terrain, gaze, bearing, 1)
-  }
-}
-
 proof fn crosses_only(fan: Fan, gaze: Gaze, x: Int, y: Int, cell: Cell) {
   require 0 <= fan.start < fan.end <= last_bearing + 1, x >= 0, y >= 0
   require every bearing in fan.start..fan.end { sight_rule.passes_through(bearing, x, y) }
@@ -178,8 +172,6 @@ proof fn crosses_only(fan: Fan, gaze: Gaze, x: Int, y: Int, cell: Cell) {
         other == cell
       }
     }
-  } by {
-    sight_rule.crosses_in_order(gaze.from, gaze.quarter, bearing, cell, other)
   }
 }
 
@@ -225,24 +217,12 @@ proof fn horizon_rises(fan: Fan, risen: Slope, terrain: Terrain, gaze: Gaze, cel
         == (fan.horizon.hides(terrain, gaze, target)
           or sight_rule.shades(terrain, gaze.from, cell, target))
     }
-  } by {
-    if fan.horizon != straight_down and target != gaze.from {
-      sight_rule.steepest_decides(
-        fan.horizon.rise,
-        fan.horizon.run,
-        rise,
-        run,
-        sight_rule.head(terrain, target) - gaze.eyes,
-        sight_rule.steps(gaze.from, target),
-      )
-    }
   }
 
   prove every bearing in fan.start..fan.end {
     is_horizon(risen, terrain, gaze, bearing, diagonal + 1)
   } by {
     unfold is_horizon(fan.horizon, terrain, gaze, bearing, diagonal)
-    unfold is_horizon(risen, terrain, gaze, bearing, diagonal + 1)
   }
 }
 
@@ -297,11 +277,6 @@ proof fn quarters_fill_the_circle(
   } by {
     if cell != from and sees(terrain, from, range, cell) {
       sight_rule.nearer_is_in_range(from, cell, cell, range)
-      prove every quarter: Quarter {
-        every bearing in 0..last_bearing + 1 {
-          sight.has_if_shown(terrain, Gaze { from, eyes, range, quarter }, bearing, cell)
-        }
-      }
     }
   }
 }

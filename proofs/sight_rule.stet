@@ -15,11 +15,6 @@ proof fn passes_an_edge(bearing: Int, x: Int, y: Int) {
   claim x > 0 and passes_through(bearing, x - 1, y) or y > 0 and passes_through(bearing, x, y - 1)
 }
 
-proof fn circle_is_filled(x: Int, y: Int, far_x: Int, far_y: Int, range: Int) {
-  require 0 <= x <= far_x, 0 <= y <= far_y, range >= 0, is_in_circle(far_x, far_y, range)
-  claim is_in_circle(x, y, range) and far_x <= range and far_y <= range
-}
-
 // Whether a cell is in the rectangle that has two others at its corners.
 pub spec fn is_between(from: Cell, cell: Cell, far: Cell) -> Bool {
   (from.x <= cell.x <= far.x or far.x <= cell.x <= from.x)
@@ -43,14 +38,6 @@ pub proof fn crosses_in_order(from: Cell, quarter: Quarter, bearing: Int, cell: 
 pub proof fn nearer_is_in_range(from: Cell, cell: Cell, far: Cell, range: Int) {
   require is_between(from, cell, far), range >= 0, is_in_range(from, range, far)
   claim is_in_range(from, range, cell) and steps(from, far) <= range
-
-  circle_is_filled(
-    gap(from.x, cell.x),
-    gap(from.y, cell.y),
-    gap(from.x, far.x),
-    gap(from.y, far.y),
-    range,
-  )
 }
 
 // Returns the cell that a line crosses just before another.
@@ -98,18 +85,7 @@ pub proof fn crosses_each_diagonal(
 
   if diagonal < diagonal_of(from, far) {
     cell = cell_before(from, quarter, bearing, far)
-    nearer_is_in_range(from, cell, far, range)
     crosses_each_diagonal(terrain, from, quarter, bearing, cell, diagonal, range)
-  }
-}
-
-// One of two slopes is steeper than a third just when the steeper of them is.
-pub proof fn steepest_decides(a: Int, a_run: Int, b: Int, b_run: Int, c: Int, c_run: Int) {
-  require a_run > 0, b_run > 0, c_run > 0
-  claim if is_steeper(a, a_run, b, b_run) {
-    if is_steeper(b, b_run, c, c_run) { is_steeper(a, a_run, c, c_run) }
-  } else if is_steeper(a, a_run, c, c_run) {
-    is_steeper(b, b_run, c, c_run)
   }
 }
 
@@ -151,14 +127,12 @@ proof fn line_stays_inside(
   }
 
   if not inside.has(cell) {
-    prove top(terrain, cell) > max(eyes, head(terrain, target))
     nearer_and_taller_is_steeper(
       top(terrain, cell) - eyes,
       steps(from, cell),
       head(terrain, target) - eyes,
       steps(from, target),
     )
-    prove shades(terrain, from, cell, target)
   }
 }
 
@@ -173,8 +147,6 @@ proof fn seen_on_both(a: Terrain, b: Terrain, from: Cell, range: u8, target: Cel
   claim sees(b, from, range, target)
 
   unfold sees(a, from, range, target)
-  unfold sees(b, from, range, target)
-  neighbors_are_watched(a, from, range, from)
   prove every quarter: Quarter {
     every bearing in 0..last_bearing + 1 {
       if shows(a, from, quarter, bearing, target) { shows(b, from, quarter, bearing, target) }
@@ -225,36 +197,17 @@ proof fn shade_is_shared(
       }
     } by {
       shade_is_shared(a, b, from, range, quarter, bearing, target, nearer)
-      crosses_in_order(from, quarter, bearing, nearer, cell)
       shade_carries_on(b, from, nearer, cell, target)
     }
 
     prove shows(b, from, quarter, bearing, cell)
-    prove sees(b, from, range, cell) by { unfold sees(b, from, range, cell) }
     prove shades(a, from, cell, target)
   }
 }
 
 proof fn shade_carries_on(terrain: Terrain, from: Cell, near: Cell, cell: Cell, far: Cell) {
-  spec eyes = level(terrain, from) + 2
-
   require near != from, cell != from, far != from
   require shades(terrain, from, near, cell), shades(terrain, from, cell, far)
 
   claim shades(terrain, from, near, far)
-
-  prove is_steeper(
-    top(terrain, near) - eyes,
-    steps(from, near),
-    top(terrain, cell) - eyes,
-    steps(from, cell),
-  )
-  steepest_decides(
-    top(terrain, near) - eyes,
-    steps(from, near),
-    top(terrain, cell) - eyes,
-    steps(from, cell),
-    head(terrain, far) - eyes,
-    steps(from, far),
-  )
 }

@@ -23,10 +23,6 @@ proof fn bit_is_cell(set: CellSet, x: Int, y: Int, i: Int, bit: Int) {
   require 0 <= x < 64 * words_per_row(set.extent), -1 <= y <= set.extent.height
   require i == (y + 1) * words_per_row(set.extent) + x / 64, bit == x % 64
   claim set.bit(i, bit) == set.has(Cell { x, y })
-
-  prove has_bit_for(set.extent, Cell { x, y }) and i == word_index(set.extent, Cell { x, y })
-
-  unfold set.bit(i, bit)
 }
 
 proof fn bits_spread(
@@ -99,6 +95,8 @@ pub proof fn same_cells(a: CellSet, b: CellSet) {
     row = words_per_row(a.extent)
     prove every bit in 0..64 { is_set(a.words[i], bit) == is_set(b.words[i], bit) } by {
       bit_is_cell(a, i % row * 64 + bit, i / row - 1, i, bit)
+
+      // The same bit stands for the same cell in both sets.
       bit_is_cell(b, i % row * 64 + bit, i / row - 1, i, bit)
     }
 
