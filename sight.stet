@@ -200,7 +200,8 @@ fn first_bearing_past(start: ProofOnly<Int>, y: Int, diagonal: Int) -> Int {
   claim every bearing in start..result { sight_rule.passes_through(bearing, diagonal - y, y) }
   claim result > last_bearing or sight_rule.passes_through(result, diagonal - y - 1, y + 1)
 
-  (2 * y + 1) * last_bearing / (2 * diagonal) + 1
+  // A division is faster in 32 bits.
+  Int(u32((2 * y + 1) * last_bearing) / u32(2 * diagonal)) + 1
 }
 
 // Joins a fan to the one before it where it can, which keeps the list about as short as a diagonal.
