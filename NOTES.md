@@ -17,6 +17,7 @@ None.
    leave no gap.
 9. From the same spot, a longer range never sees less.
 10. Ground that stays hidden from me never changes what I see.
+11. No order, alliance or map crashes or hangs my game, unless memory runs out.
 
 ## Other rules
 Movement

@@ -69,30 +69,70 @@ call changes it. Bad input comes back as a `fog_Problem`, except that a tile who
 NOTES.md has the rules of sight, movement and sharing.
 
 ## What's proved
-These hold for every game, in each call that returns.
-- If a side has ever seen a scout, or been told of it, `possible_cells` includes its true cell.
-- A scout has a stale marker exactly when it's out of sight and its last known cell hasn't been
-  watched since.
+These hold for every game. `stet prove --list-claims` lists the claims behind them.
+
+**Nothing unseen changes what a side is told** (secrecy.stet). Take two games with the same map size
+and number of sides, in which a side makes the same calls and has the same alliances. They may
+differ in any other way. So long as that side and its allies see the same ground and pieces in both,
+and each new ally has seen the same before, the side gets the same maps, views, regions, goals and
+refusals, in the same order, and its scouts walk the same way.
+- It's proved for the start of a game and for each call. Joining those into a whole game is left to
+  the reader, and a new export has to be added there.
+- An ally's sight ranges count as seen. Ground counts as seen if it's seen in either game.
+- It leaves out the water that `add_scout` refuses, and how long a call takes. Nothing stops the
+  game from asking for another side's answers.
+
+**Sight** (sight_rule.stet)
+- After a tick, a side watches just the cells that its own scouts or its allies' do, by the rule in
+  NOTES.md. Its map gains just the ground that they see, and that new allies saw for themselves.
+- A scout watches its own cell and, with a range of 1 or more, the eight around it. It sees nothing
+  out of range, and a longer range never sees less.
+- Beyond those eight cells, it sees nothing outside an unbroken barrier that's taller than both it
+  and what's there. Ground that stays hidden never changes what it sees.
+- The rule is stated for about a million lines in each quarter of the circle, and one is proved to
+  pass between any two corners that aren't in line. That these see all that every straight line
+  would is only tested.
+
+**Pieces, markers and regions**
 - Each visible piece really is in that cell, and the cell is watched. After a tick, every scout in
   a watched cell is visible.
-- When the scouts look around, a side watches just the cells that its own scouts or its allies' do.
-  It gains no sighting outside those, and no ground that none of them sees. Which cells a side's
-  scouts see is only tested.
+- A scout has a stale marker exactly when it's out of sight and its last known cell hasn't been
+  watched since.
+- If a side has ever seen a scout, or been told of it, `possible_cells` includes its true cell.
+- Each tick, a region grows by exactly the steps that the side's map allows, and loses exactly the
+  cells that are watched or known to be water.
 - All the ground on a side's map is real, and none is ever forgotten.
+
+**Orders and alliances**
 - No scout moves more than one cell in a tick, enters water or crosses a cliff.
-- Only `tick` changes a side's map, view or regions, and a refused call changes nothing.
+- Each tick, a scout with a goal takes the first step of a shortest route on its side's map, or
+  waits if that step's ground is unexplored. It gives up exactly when that map shows no way.
+- `set_alliance` makes or ends that one alliance, for both sides. A side gets from each new ally
+  just what that ally's own scouts saw: the ground, the later sightings, and the overlap of regions.
+
+**Every call**
+- A valid call is accepted and any other is refused. A refused call changes nothing, and only `tick`
+  changes a side's map, view or regions.
+- Every call ends, and none panics, except the tick after number 2^63 - 1. The checks of indexes and
+  arithmetic that are still in the build are proved never to fail. Running out of memory isn't
+  covered.
+
+out/fog.h lists three of `World`'s claims, those that begin `every method`, as "not proved". They
+say that the terrain never changes, that a refused call changes nothing, and that only `tick`
+changes what a side knows. They are proved, and a release fails if one isn't. The prover gives a
+verdict on such a claim for each method, which the header doesn't show. They stay in that form so
+that they cover any method that's added. A header from `stet build` calls every claim "not proved",
+since a build proves none.
 
 ## What's only tested
-- **That nothing unseen changes a side's view.** The proofs above cover part of this. The whole rule
-  is tested on pairs of games that differ in hidden ground, rivals, orders and alliances, and it
-  covers where the side's own scouts walk.
-- That a scout sees nothing beyond an unbroken barrier, apart from the eight cells around it, that
-  range only says how far it sees, and that hidden ground casts no shadow. Each is tested on random
-  maps with slanting ridges, rings and lines of trees.
-- Sight lines, that seen ground is put on the map, what new allies hand over, and that a region has
-  no more cells than it should. Random games are compared with a plain model after every tick.
-- That a scout arrives if there's a way, and takes a shortest one over known ground.
-- The C interface, and that no call panics. Indexes and arithmetic are checked at run time.
+- That the rules in the claims are the ones in NOTES.md. Random games are compared after every tick
+  with a plain model, which works out sight by angles.
+- That a scout arrives in the end if there's a way. Only each tick's step is proved.
+- Which `fog_Problem` a refusal names, and that `possible_cells` lists its cells in rows.
+- That a narrow camera shows just a part of what a wide one does, in the demo.
+- The C interface, and the code that Stet generates for it.
+
+Rule 1 and the rules of sight are also tested, on pairs of games and on random maps.
 
 ## Speed
 hosts/c/load.c times the worst case, in which every side has a region for every rival. A region

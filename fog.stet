@@ -37,6 +37,9 @@ pub type Problem =
   | never_seen
 
 // One game: the real world, and what each side knows of it.
+//
+// A release's header lists the three `every method` claims as not proved, but they are proved, for
+// each method. `stet prove --list-claims` shows that.
 pub type World { terrain: Terrain, scouts: Map<ScoutId, Scout> = Map(), sides: Sides }
   // Every scout stands on dry land.
   claim every id, scout in @scouts {

@@ -78,6 +78,7 @@ pub fn Scout.after_walk(self, chart: Chart) -> Scout? {
   scout
 }
 
+// Whether a scout has walked as it should, and as any scout in its place would on that chart.
 pub spec fn Scout.is_walk_of(self, before: Scout, chart: Chart) -> Bool {
   opaque
   @has_walked(before, chart)

@@ -46,6 +46,7 @@ spec fn World.shows_nothing_else_firsthand(self, other: World, side: u8) -> Bool
   sides.shows_nothing_else(side, Alliances(), @terrain, @scouts, other.terrain, other.scouts)
 }
 
+// A side is given the same answers in games that look alike to it, and the same refusals.
 pub proof fn answers_are_alike(a: World, b: World, side: u8, id: ScoutId) {
   require a.looks_like(b, side)
   claim a.map(side) == b.map(side)
@@ -65,6 +66,7 @@ pub proof fn answers_are_alike(a: World, b: World, side: u8, id: ScoutId) {
   memory.like_memories_have_one_track(a.sides.known[side], b.sides.known[side], id)
 }
 
+// New games of one size look alike, whatever their ground.
 fn begin_both(
   width: u16,
   height: u16,
@@ -80,6 +82,7 @@ fn begin_both(
   (World(width, height, tiles, side_count), World(width, height, other_tiles, side_count))
 }
 
+// The calls that change a game between ticks.
 type Call = add_scout(ScoutId, Cell, u8) | order(ScoutId, Cell) | set_alliance(u8, u8, Bool)
 
 spec fn Call.is_by(self, side: u8) -> Bool {
@@ -125,6 +128,7 @@ fn make_own_call(edit a: World, edit b: World, side: u8, call: Call) -> (Problem
   (a.make(call), b.make(call))
 }
 
+// A tick keeps two games alike, so long as they show a side and its allies the same.
 fn tick_both(edit a: World, edit b: World, side: u8) {
   spec began_alike = (old a).looks_like(old b, side) and (old a).hands_over_the_same(old b, side)
 

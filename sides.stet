@@ -175,6 +175,7 @@ pub fn Sides.look_around(edit self, terrain: Terrain, scouts: Map<ScoutId, Scout
   inform_each(edit @known, shared, terrain, scouts)
 }
 
+// Whether each side has been told what it and its allies see, and has noted what it sees itself.
 pub spec fn Sides.has_looked(
   self,
   before: Sides,

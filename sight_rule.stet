@@ -1,5 +1,5 @@
-// The rule of sight as NOTES.md gives it. It shares no code with sight.stet, which is proved to
-// follow it.
+// The rule of sight as NOTES.md gives it, and what follows from it. sight.stet is proved to follow
+// it, and its code takes only the numbering of the lines from here.
 
 part proofs/sight_rule
 

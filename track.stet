@@ -62,6 +62,7 @@ pub fn Track.combine(edit self, other: Track, extent: ProofOnly<Extent>) {
   }
 }
 
+// Whether it allows just the cells that two tracks both do, provided that they share one.
 pub spec fn Track.is_overlap(self, a: Track, b: Track) -> Bool {
   opaque
   every shared: Cell {
