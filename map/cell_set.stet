@@ -2,7 +2,6 @@
 
 part proofs/cell_set
 
-import lemmas
 import ./grid { Cell, Direction, Extent, neighbor }
 
 // Each row of the map begins a new word. An empty row lies above the map and another below it, so

@@ -100,6 +100,11 @@ pub proof fn same_cells(a: CellSet, b: CellSet) {
       bit_is_cell(b, i % row * 64 + bit, i / row - 1, i, bit)
     }
 
-    lemmas.same_bits_are_equal(a.words[i], b.words[i])
+    same_bits(a.words[i], b.words[i])
   }
+}
+
+proof fn same_bits(a: u64, b: u64) {
+  require every bit in 0..64 { is_set(a, bit) == is_set(b, bit) }
+  claim a == b by bits
 }
