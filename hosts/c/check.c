@@ -1,6 +1,7 @@
 // Calls each export from C, to check what crosses between the languages.
 #include <stdio.h>
 #include <stdlib.h>
+#include <string.h>
 #include "fog.h"
 
 #define EXPECT(condition) \
@@ -57,6 +58,26 @@ static void check_no_leftovers(void) {
   map = fog_World_map(&world, blue.side).ok;
   for (size_t i = 0; i < map.size * sizeof *map.data; i++) EXPECT(((const uint8_t *)map.data)[i] == 0);
   fog_drop_PlaceList(&map);
+  fog_drop_World(&world);
+}
+
+// The same goes for a view. Blue's map has hills that red has never seen, and malloc is likely to
+// put red's pieces where that map was.
+static void check_no_leftovers_in_view(void) {
+  enum { LENGTH = 32, HILL = 99 };
+  fog_Tile tiles[LENGTH] = {0};
+  for (int x = 4; x < LENGTH; x++) tiles[x].height = HILL;
+  fog_World world = fog_World_new(LENGTH, 1, (fog_TileSlice){tiles, LENGTH}, 2).ok;
+  for (uint32_t number = 0; number < 3; number++) {
+    EXPECT_OK(fog_World_add_scout(&world, &(fog_ScoutId){.side = red.side, .number = number}, &(fog_Cell){.x = 0}, 1));
+  }
+  EXPECT_OK(fog_World_add_scout(&world, &blue, &(fog_Cell){.x = LENGTH - 1}, 255));
+  fog_World_tick(&world);
+  fog_PlaceList map = fog_World_map(&world, blue.side).ok;
+  fog_drop_PlaceList(&map);
+  fog_View view = fog_World_view(&world, red.side).ok;
+  EXPECT(view.visible.size == 3 && !memchr(view.visible.data, HILL, 3 * sizeof *view.visible.data));
+  fog_drop_View(&view);
   fog_drop_World(&world);
 }
 
@@ -142,6 +163,7 @@ static void check_refusals(void) {
 int main(void) {
   check_map();
   check_no_leftovers();
+  check_no_leftovers_in_view();
   check_orders();
   check_sightings();
   check_alliances();
