@@ -11,6 +11,9 @@ compile() {
     -pthread -lm -o "dist/$name"
 }
 
+compile leftovers -O1 -fsanitize=undefined -fno-sanitize-recover
+dist/leftovers
+
 compile check -O1 -fsanitize=undefined -fno-sanitize-recover
 dist/check
 

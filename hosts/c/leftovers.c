@@ -1,0 +1,127 @@
+// A server may send a list's items to a player as they are, so each of their bytes has to be settled
+// by the game. One that's left over from earlier use of that memory could be another side's secret.
+//
+// This plays random games twice over, with different junk in the heap, the stack and the arguments,
+// and compares every byte of every list.
+#include <stdio.h>
+#include <stdlib.h>
+#include <string.h>
+#include "fog.h"
+
+enum { WIDTH = 20, AREA = WIDTH * WIDTH, SIDES = 3, SCOUTS = 12, GAMES = 20, TICKS = 40 };
+
+static uint8_t junk;
+
+// Each block follows its size, so that a resize knows which part is new.
+typedef union { size_t size; max_align_t alignment; } Header;
+
+static void *resize(void *block, size_t size) {
+  Header *header = block ? (Header *)block - 1 : NULL;
+  size_t old_size = header ? header->size : 0;
+  header = realloc(header, sizeof *header + size);
+  if (!header) abort();
+  header->size = size;
+  if (size > old_size) memset((uint8_t *)(header + 1) + old_size, junk, size - old_size);
+  return header + 1;
+}
+
+static void *allocate(size_t size) { return resize(NULL, size); }
+static void *allocate_zeros(size_t size) { return memset(allocate(size), 0, size); }
+static void release(void *block) { free(block ? (Header *)block - 1 : NULL); }
+
+__attribute__((noinline)) static void use_junk_of(int twin) {
+  junk = twin ? 0xa5 : 0x5a;
+  volatile uint8_t stack[8192];
+  for (size_t i = 0; i < sizeof stack; i++) stack[i] = junk;
+}
+
+static const fog_ScoutId *scout(int index) {
+  static fog_ScoutId id;
+  memset(&id, junk, sizeof id);
+  id.side = index % SIDES;
+  id.number = index;
+  return &id;
+}
+
+static void play_tick(fog_World *world, unsigned seed) {
+  srand(seed);
+  for (int i = 0; i < SCOUTS; i++) {
+    fog_Cell cell = {.x = rand() % WIDTH, .y = rand() % WIDTH};
+    // The library refuses a scout that's already there, and an order for one that isn't.
+    fog_World_add_scout(world, scout(i), &cell, rand() % 5);
+    if (rand() % 8 == 0) fog_World_order(world, scout(i), &cell);
+  }
+  int side = rand() % SIDES;
+  fog_World_set_alliance(world, side, (side + 1) % SIDES, rand() % 8 == 0);
+  fog_World_tick(world);
+}
+
+typedef struct { fog_PlaceList map; fog_View view; fog_CellList regions[SCOUTS]; } Answers;
+
+static Answers ask(const fog_World *world, int side) {
+  Answers answers = {.map = fog_World_map(world, side).ok, .view = fog_World_view(world, side).ok};
+  for (int i = 0; i < SCOUTS; i++) {
+    fog_CellListOrProblem region = fog_World_possible_cells(world, side, scout(i));
+    if (region.kind == fog_CellListOrProblem_ok) answers.regions[i] = region.ok;
+  }
+  return answers;
+}
+
+static void drop(Answers *answers) {
+  fog_drop_PlaceList(&answers->map);
+  fog_drop_View(&answers->view);
+  for (int i = 0; i < SCOUTS; i++) {
+    if (answers->regions[i].size > 0) fog_drop_CellList(&answers->regions[i]);
+  }
+}
+
+#define EXPECT_SAME(list) \
+  do { \
+    size_t size = a->list.size; \
+    if (size != b->list.size || (size > 0 && memcmp(a->list.data, b->list.data, size * sizeof *a->list.data))) { \
+      printf("%s:%d: failed: %s has leftover bytes\n", __FILE__, __LINE__, #list); \
+      exit(1); \
+    } \
+  } while (0)
+
+static void compare(const Answers *a, const Answers *b) {
+  EXPECT_SAME(map);
+  EXPECT_SAME(view.visible);
+  EXPECT_SAME(view.stale);
+  EXPECT_SAME(view.lost);
+  for (int i = 0; i < SCOUTS; i++) EXPECT_SAME(regions[i]);
+}
+
+int main(void) {
+  static const fog_Allocator allocator = {allocate, allocate_zeros, resize, release};
+  fog_use_allocator(&allocator);
+
+  size_t stale = 0, lost = 0;
+  for (int game = 0; game < GAMES; game++) {
+    fog_Tile tiles[AREA];
+    for (int i = 0; i < AREA; i++) tiles[i] = (fog_Tile){.height = rand() % 4, .ground = rand() % 5 ? 0 : rand() % 3};
+    fog_World worlds[2];
+    for (int twin = 0; twin < 2; twin++) {
+      use_junk_of(twin);
+      worlds[twin] = fog_World_new(WIDTH, WIDTH, (fog_TileSlice){tiles, AREA}, SIDES).ok;
+    }
+
+    for (int tick = 0; tick < TICKS; tick++) {
+      Answers answers[2];
+      for (int twin = 0; twin < 2; twin++) {
+        use_junk_of(twin);
+        play_tick(&worlds[twin], game * TICKS + tick);
+        answers[twin] = ask(&worlds[twin], tick % SIDES);
+      }
+      compare(&answers[0], &answers[1]);
+      stale += answers[0].view.stale.size;
+      lost += answers[0].view.lost.size;
+      for (int twin = 0; twin < 2; twin++) drop(&answers[twin]);
+    }
+    for (int twin = 0; twin < 2; twin++) fog_drop_World(&worlds[twin]);
+  }
+
+  // Lists that were always empty would show nothing.
+  if (stale == 0 || lost == 0) return puts("failed: no rival went out of sight"), 1;
+  puts("No list has leftover bytes.");
+}
