@@ -68,6 +68,9 @@ call changes it. Bad input comes back as a `fog_Problem`, except that a tile who
 `fog_Ground` aborts the process, as running out of memory does, unless the call is in `fog_TRY`.
 NOTES.md has the rules of sight, movement and sharing.
 
+A server may send the items of any list to a player byte for byte. Read the rest of a result by its
+fields, since its padding, and the `value` of a goal that's none, may hold bytes from earlier calls.
+
 ## What's proved
 These hold for every game. `stet prove --list-claims` lists the claims behind them.
 
@@ -130,7 +133,8 @@ since a build proves none.
 - That a scout arrives in the end if there's a way. Only each tick's step is proved.
 - Which `fog_Problem` a refusal names, and that `possible_cells` lists its cells in rows.
 - That a narrow camera shows just a part of what a wide one does, in the demo.
-- The C interface, and the code that Stet generates for it.
+- The C interface, and the code that Stet generates for it. That includes that no list's items have
+  bytes left over from other data, which rule 1's proof can't see.
 
 Rule 1 and the rules of sight are also tested, on pairs of games and on random maps.
 

@@ -10,8 +10,8 @@ pub fn Alliances.new() -> Alliances { Alliances {} }
 pub fn Alliances.has(self, side: u8, other: u8) -> Bool { @pairs.has((side, other)) }
 
 // Whether a side is told what another's scouts see.
-pub spec fn Alliances.are_friends(self, side: u8, other: u8) -> Bool {
-  side == other or @has(side, other)
+pub spec fn Alliances.are_friends(self, side: u8, other: u32) -> Bool {
+  side == other or other <= 255 and @has(side, u8(other))
 }
 
 pub fn Alliances.had_at_last_tick(self, side: u8, other: u8) -> Bool {

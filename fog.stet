@@ -129,12 +129,12 @@ export fn World.goal(self, id: ScoutId) -> Cell? fails Problem {
 
 // Makes or ends an alliance between two sides, from the next tick. Allies share all that their own
 // scouts see or have seen, and keep it if they part. An ally's ally isn't an ally.
-export fn World.set_alliance(edit self, side: u8, other: u8, are_allied: Bool) fails Problem {
+export fn World.set_alliance(edit self, side: u32, other: u32, are_allied: Bool) fails Problem {
   claim never panics
   claim terminates
   claim succeeds == (side != other and max(side, other) < @sides.known.size)
   claim if succeeds {
-    @sides.alliances.is_set_from(old @sides.alliances, side, other, are_allied)
+    @sides.alliances.is_set_from(old @sides.alliances, u8(side), u8(other), are_allied)
   }
 
   claim identical(@scouts, old @scouts)
@@ -142,7 +142,7 @@ export fn World.set_alliance(edit self, side: u8, other: u8, are_allied: Bool) f
   @check_side(side)
   @check_side(other)
   if side == other { fail :same_side }
-  @sides.set_alliance(side, other, are_allied)
+  @sides.set_alliance(u8(side), u8(other), are_allied)
 }
 
 // Has new allies share their maps, moves each scout by up to one cell, and has them all look
@@ -182,7 +182,7 @@ export fn World.tick(edit self) {
 }
 
 // Returns a side's map, with a place for each cell, in rows from the north.
-export fn World.map(self, side: u8) -> List<Place> fails Problem {
+export fn World.map(self, side: u32) -> List<Place> fails Problem {
   claim never panics
   claim terminates
   claim succeeds == (side < @sides.known.size)
@@ -205,7 +205,7 @@ export fn World.map(self, side: u8) -> List<Place> fails Problem {
 }
 
 // Returns the scouts that a side can see, and what it remembers of those that it has lost sight of.
-export fn World.view(self, side: u8) -> View fails Problem {
+export fn World.view(self, side: u32) -> View fails Problem {
   claim never panics
   claim terminates
   claim succeeds == (side < @sides.known.size)
@@ -238,7 +238,7 @@ export fn World.view(self, side: u8) -> View fails Problem {
 // Returns every cell that a scout could be in, as far as a side knows, in rows from the north. For
 // a scout that the side has never seen, it fails with `never_seen` whether or not there's such a
 // scout.
-export fn World.possible_cells(self, side: u8, scout: ScoutId) -> List<Cell> fails Problem {
+export fn World.possible_cells(self, side: u32, scout: ScoutId) -> List<Cell> fails Problem {
   claim never panics
   claim terminates
 
@@ -256,7 +256,7 @@ export fn World.possible_cells(self, side: u8, scout: ScoutId) -> List<Cell> fai
   track.possible_cells()
 }
 
-fn World.check_side(self, side: u8) fails Problem {
+fn World.check_side(self, side: u32) fails Problem {
   if side >= @sides.known.size { fail :no_such_side }
 }
 

@@ -7,7 +7,10 @@ import ./route { AnyRoute, Route, heads_for, is_cut_off, leads, takes_at_least }
 
 // The game chooses each scout's number, which only has to differ from the others on its side. If
 // the library counted them out, a number would reveal how many scouts had been added unseen.
-pub data ScoutId { side: u8, number: u32 }
+//
+// `side` is as wide as `number` so that there's no padding between them, which would keep whatever
+// was in that memory before.
+pub data ScoutId { side: u32, number: u32 }
 
 pub type Scout {
   pub readonly cell: Cell,

@@ -83,7 +83,7 @@ fn begin_both(
 }
 
 // The calls that change a game between ticks.
-type Call = add_scout(ScoutId, Cell, u8) | order(ScoutId, Cell) | set_alliance(u8, u8, Bool)
+type Call = add_scout(ScoutId, Cell, u8) | order(ScoutId, Cell) | set_alliance(u32, u32, Bool)
 
 spec fn Call.is_by(self, side: u8) -> Bool {
   match self {

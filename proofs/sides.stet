@@ -274,7 +274,7 @@ proof fn seen_in_both(
   scouts_b: Map<ScoutId, Scout>,
 ) {
   require terrain_a.extent == terrain_b.extent,
-    every other: u8 {
+    every other: u32 {
       ours.are_friends(side, other) == theirs.are_friends(side, other)
     }
 

@@ -34,7 +34,8 @@ test "bad input is refused" {
   var world = world_of("..~")
   world.add_scout(red, cell(0, 0), 1)
   expect world.add_scout(red, cell(1, 0), 1) fails :number_in_use
-  expect world.add_scout(ScoutId { side: 3, number: 1 }, cell(0, 0), 1) fails :no_such_side
+  stranger = ScoutId { side: each(u32(3), 256), number: 2 }
+  expect world.add_scout(stranger, cell(0, 0), 1) fails :no_such_side
   expect world.add_scout(blue, each(cell(3, 0), cell(0, Int.min_value())), 1) fails :off_the_map
   expect world.add_scout(blue, cell(2, 0), 1) fails :in_water
   expect world.map(3) fails :no_such_side

@@ -54,13 +54,13 @@ pub fn random_tile(edit rng: Rng) -> Tile {
 }
 
 pub fn random_command(edit rng: Rng, cells: [Cell]) -> Command {
-  id = ScoutId { side: u8(rng.below(side_count)), number: u32(rng.below(2)) }
+  side = u8(rng.below(side_count))
+  id = ScoutId { side, number: u32(rng.below(2)) }
   cell = cells[rng.below(cells.size)]
   match rng.below(12) {
     0..=4 => :add(id, cell, u8(rng.below(5)))
     5..=9 => :order(id, cell)
-    else =>
-      :ally(id.side, u8((id.side + 1 + rng.below(side_count - 1)) % side_count), rng.below(5) < 2)
+    else => :ally(side, u8((side + 1 + rng.below(side_count - 1)) % side_count), rng.below(5) < 2)
   }
 }
 

@@ -157,6 +157,8 @@ static void check_refusals(void) {
   EXPECT_REFUSED(fog_World_possible_cells(&world, 1, &red), fog_Problem_never_seen);
   EXPECT_REFUSED(fog_World_set_alliance(&world, 1, 1, true), fog_Problem_same_side);
   EXPECT_REFUSED(fog_World_map(&world, 255), fog_Problem_no_such_side);
+  EXPECT_REFUSED(fog_World_view(&world, 256), fog_Problem_no_such_side);
+  EXPECT_REFUSED(fog_World_set_alliance(&world, 1, 256, true), fog_Problem_no_such_side);
   fog_drop_World(&world);
 }
 
