@@ -25,6 +25,9 @@ diff test/demo.txt dist/wide.txt
 dist/demo 16 > dist/narrow.txt
 sed -E 's/^(\|.{32}).*/\1|/' dist/wide.txt | diff - dist/narrow.txt
 
+compile cut_off -O2
+dist/cut_off
+
 # A large game, and then the widest sight and the most sides.
 compile load -O2
 dist/load 512 8 32 12 100

@@ -1,0 +1,66 @@
+// Checks that an order to a place that's cut off doesn't hold up the game, however large the map.
+// It's timed against an order to take one step, so that the machine's speed doesn't matter.
+#include <stdio.h>
+#include <stdlib.h>
+#include <string.h>
+#include <time.h>
+#include "fog.h"
+
+// A search of the whole map takes well over 100 times as long as a step.
+enum { WIDTH = 1024, SCOUTS = 32, MOST_TIMES_AS_LONG = 20 };
+
+static fog_Tile tiles[WIDTH][WIDTH];
+
+static void require(bool is_true, const char *what) {
+  if (is_true) return;
+  fprintf(stderr, "FAILED: %s\n", what);
+  exit(1);
+}
+
+static void add_scout(fog_World *world, uint32_t number, fog_Cell cell, int range) {
+  fog_ScoutId id = {.number = number};
+  require(fog_World_add_scout(world, &id, &cell, range).kind == fog_NothingOrProblem_ok, "a scout is added");
+}
+
+// Returns the least processor time of three tries, in each of which the scouts have to be done after
+// one tick.
+static clock_t time_order(fog_World *world, fog_Cell goal, fog_Cell other_goal) {
+  clock_t least = 0;
+  for (int try = 0; try < 3; try++) {
+    for (uint32_t i = 0; i < SCOUTS; i++) fog_World_order(world, &(fog_ScoutId){.number = i}, try % 2 ? &other_goal : &goal);
+    clock_t start = clock();
+    fog_World_tick(world);
+    clock_t time = clock() - start;
+    if (try == 0 || time < least) least = time;
+    require(!fog_World_goal(world, &(fog_ScoutId){.number = 0}).ok.is_some, "a scout arrives or gives up");
+  }
+  return least;
+}
+
+static void check_order(fog_World *world, fog_Cell from, fog_Cell goal, const char *place) {
+  for (uint32_t i = 0; i < SCOUTS; i++) add_scout(world, i, from, 1);
+  fog_World_tick(world);
+  clock_t step = time_order(world, (fog_Cell){from.x + 1, from.y}, from);
+  clock_t cut_off = time_order(world, goal, goal);
+  if (cut_off <= MOST_TIMES_AS_LONG * step) return;
+  fprintf(stderr, "FAILED: an order to %s took %.0f times as long as a step\n", place, (double)cut_off / step);
+  exit(1);
+}
+
+static fog_World new_world(void) {
+  return fog_World_new(WIDTH, WIDTH, (fog_TileSlice){&tiles[0][0], WIDTH * WIDTH}, 1).ok;
+}
+
+static void check_island(void) {
+  memset(tiles, 0, sizeof tiles);
+  for (int i = 0; i < 9; i++) tiles[19 + i / 3][19 + i % 3].ground = i == 4 ? fog_Ground_grass : fog_Ground_water;
+  fog_World world = new_world();
+  add_scout(&world, SCOUTS, (fog_Cell){15, 15}, 10);
+  check_order(&world, (fog_Cell){15, 15}, (fog_Cell){20, 20}, "an island");
+  fog_drop_World(&world);
+}
+
+int main(void) {
+  check_island();
+  puts("Orders to places that are cut off are quick.");
+}
