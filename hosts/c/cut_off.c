@@ -60,7 +60,46 @@ static void check_island(void) {
   fog_drop_World(&world);
 }
 
+enum { LEVEL = 20, WINDOW = 12 };
+
+static bool is_on_map(int64_t x, int64_t y) { return 0 <= x && x < WIDTH && 0 <= y && y < WIDTH; }
+
+// Returns where a window begins: at either edge of the map, or well short of its middle.
+static int random_start(void) { return rand() % 2 ? rand() % (WIDTH / 4) : rand() % 2 * (WIDTH - WINDOW); }
+
+// Makes a place of any shape from pits, plateaus and lakes, and returns a cell in it.
+static fog_Cell make_place(fog_Cell corner) {
+  static const fog_Tile kinds[] = {{.height = 0}, {.height = LEVEL + 3}, {.height = LEVEL, .ground = fog_Ground_water}};
+  fog_Cell inside = corner;
+  for (int patches = 1 + rand() % 5; patches > 0; patches--) {
+    fog_Tile kind = kinds[rand() % 3];
+    int left = rand() % WINDOW, top = rand() % WINDOW;
+    int columns = 1 + rand() % (WINDOW - left), rows = 1 + rand() % (WINDOW - top);
+    for (int i = 0; i < columns * rows; i++) tiles[corner.y + top + i / columns][corner.x + left + i % columns] = kind;
+    inside = (fog_Cell){corner.x + left + rand() % columns, corner.y + top + rand() % rows};
+  }
+  return inside;
+}
+
+static void check_random_place(void) {
+  for (int i = 0; i < WIDTH * WIDTH; i++) tiles[i / WIDTH][i % WIDTH] = (fog_Tile){.height = LEVEL};
+  fog_Cell corner = {random_start(), random_start()}, goal = make_place(corner);
+  fog_World world = new_world();
+
+  // Lookouts map all of the place but the middle of a lake.
+  uint32_t number = SCOUTS;
+  for (int64_t y = corner.y - 1; y <= corner.y + WINDOW; y++) {
+    for (int64_t x = corner.x - 1; x <= corner.x + WINDOW; x++) {
+      if (is_on_map(x, y) && tiles[y][x].ground != fog_Ground_water) add_scout(&world, number++, (fog_Cell){x, y}, 1);
+    }
+  }
+
+  check_order(&world, (fog_Cell){WIDTH / 2, WIDTH / 2}, goal, "a random place");
+  fog_drop_World(&world);
+}
+
 int main(void) {
+  for (int i = 0; i < 40; i++) check_random_place();
   check_island();
   puts("Orders to places that are cut off are quick.");
 }
