@@ -70,21 +70,29 @@ pub fn shortest(chart: Chart, from: Cell, goal: Cell) -> Route? {
     is_cut_off(chart, from, goal)
   }
 
-  if chart.tile(goal)?.ground == :water {
-    proof water_is_cut_off(chart, from, goal)
-    return none
-  }
-
+  // A second search goes back from the goal, so that an island is ruled out without covering all
+  // the rest of the map. It gets one turn in eight, which adds little to a long search.
   var search = Search(chart, from, goal), cell = from
+  var back = Search(chart, goal, from), back_cell = goal, turn = 0
   while cell != goal {
     // Each cell has been entered by a shortest way, and each step out of the others is dealt with.
     invariant search.is_at(cell, chart) and search.from == from and search.goal == goal
     invariant cell == goal or not search.has_entered(goal)
+    invariant back.is_at(back_cell, chart) and back.from == goal and back.goal == from
+    invariant back_cell == from or not back.has_entered(from)
     decreases search.unentered()
 
     search.add_steps_from(cell, chart)
     cell = search.enter_next(proof_only(chart)) else {
       proof finished_search_is_cut_off(search, chart)
+      return none
+    }
+
+    turn = (turn + 1) % 8
+    if turn != 0 or back_cell == from { continue }
+    back.add_steps_from(back_cell, chart)
+    back_cell = back.enter_next(proof_only(chart)) else {
+      proof finished_search_is_cut_off(back, chart)
       return none
     }
   }

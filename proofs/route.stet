@@ -160,41 +160,36 @@ proof fn route_is_no_shorter(search: Search, chart: Chart, route: [Direction], c
   }
 }
 
+// A step is open both ways or neither, so no route leaves a finished search, or gets into it.
 proof fn finished_search_is_cut_off(search: Search, chart: Chart) {
   require search.is_sound(chart), search.covers_all(chart), not search.has_entered(search.goal)
   require search.direct.is_empty(), search.detours.is_empty()
-  claim is_cut_off(chart, search.from, search.goal)
+  claim is_cut_off(chart, search.from, search.goal) and is_cut_off(chart, search.goal, search.from)
 
   prove every route: AnyRoute { not leads(route.steps, chart, search.from, search.goal) } by {
-    route_stays_in_search(search, chart, route.steps, search.from)
+    route_keeps_to_one_side(search, chart, route.steps, search.from, search.goal)
+  }
+
+  prove every route: AnyRoute { not leads(route.steps, chart, search.goal, search.from) } by {
+    route_keeps_to_one_side(search, chart, route.steps, search.goal, search.from)
   }
 }
 
-proof fn route_stays_in_search(search: Search, chart: Chart, route: [Direction], cell: Cell) {
+proof fn route_keeps_to_one_side(
+  search: Search,
+  chart: Chart,
+  route: [Direction],
+  cell: Cell,
+  end: Cell,
+) {
   require search.covers_all(chart), search.direct.is_empty(), search.detours.is_empty()
-  require search.has_entered(cell), leads(route, chart, cell, search.goal)
-  claim search.has_entered(search.goal)
+  require leads(route, chart, cell, end)
+  claim search.has_entered(cell) == search.has_entered(end)
 
   if route.last() is some(way) {
-    route_stays_in_search(search, chart, route[..route.size - 1], neighbor(cell, way))
-  }
-}
-
-proof fn water_is_cut_off(chart: Chart, from: Cell, goal: Cell) {
-  require chart.tile(goal)?.ground == :water, from != goal
-  claim is_cut_off(chart, from, goal)
-
-  prove every route: AnyRoute { not leads(route.steps, chart, from, goal) } by {
-    route_stays_dry(chart, route.steps, from, goal)
-  }
-}
-
-proof fn route_stays_dry(chart: Chart, route: [Direction], from: Cell, goal: Cell) {
-  require chart.tile(goal)?.ground == :water, leads(route, chart, from, goal)
-  claim from == goal
-
-  if route.last() is some(way) {
-    route_stays_dry(chart, route[..route.size - 1], neighbor(from, way), goal)
+    route_keeps_to_one_side(search, chart, route[..route.size - 1], neighbor(cell, way), end)
+    prove search.covers(cell, way, chart)
+    prove search.covers(neighbor(cell, way), opposite(way), chart)
   }
 }
 
