@@ -27,10 +27,13 @@ spec fn World.has_same_firsthand(self, other: World, side: u8) -> Bool {
     and @sides.firsthand[side].is_like(other.sides.firsthand[side])
 }
 
-// Whether each of a side's new allies has seen the same for itself in two games.
+// Whether each of a side's new allies has seen the same for itself in two games. It doesn't call
+// `is_new`, since a slip there would then excuse the very leak that it made.
 spec fn World.hands_over_the_same(self, other: World, side: u8) -> Bool {
   every ally: u8 {
-    if ally < @sides.known.size and @sides.alliances.is_new(side, ally) {
+    if ally < @sides.known.size
+        and @sides.alliances.has(side, ally)
+        and not @sides.alliances.had_at_last_tick(side, ally) {
       @has_same_firsthand(other, ally)
     }
   }

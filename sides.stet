@@ -231,9 +231,12 @@ pub spec fn Sides.map_what_friends_saw(
   }
 }
 
+// This doesn't call `is_new`, which decides who's handed a map, so that it checks that too.
 spec fn Sides.is_handed_over(self, side: u8, cell: Cell) -> Bool {
   any ally in 0..@known.size {
-    @alliances.is_new(side, u8(ally)) and @firsthand[ally].chart.tile(cell) is not none
+    @alliances.has(side, u8(ally))
+      and not @alliances.had_at_last_tick(side, u8(ally))
+      and @firsthand[ally].chart.tile(cell) is not none
   }
 }
 
