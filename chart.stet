@@ -217,6 +217,14 @@ pub fn Chart.last_watched(self, cell: Cell) -> Tick {
 pub fn Chart.may_walk(self, from: Cell, direction: Direction) -> Bool {
   proved require is_near_a_map(from)
 
+  // The claims about routes are in terms of this function, so it's these that tie them to the map.
+  spec to = neighbor(from, direction)
+  claim result
+    == (@extent().has(from) and @extent().has(to) and not is_barrier(@tile(from), @tile(to)))
+  claim every terrain: Terrain {
+    if @fits(terrain) and is_step(terrain, from, direction) { result }
+  }
+
   @passages.is_open(from, direction)
 }
 
