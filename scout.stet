@@ -75,6 +75,8 @@ pub fn Scout.walk(edit self, chart: Chart) {
 // It's optional since a proof takes a call that doesn't return as none.
 pub fn Scout.after_walk(self, chart: Chart) -> Scout? {
   proved require @has_planned_on(chart)
+  claim never panics
+  claim terminates
 
   var scout = copy self
   scout.walk(chart)
