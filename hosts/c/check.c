@@ -162,6 +162,14 @@ static void check_refusals(void) {
   fog_drop_World(&world);
 }
 
+// The exception is a ground that isn't a fog_Ground. README.md says how a game can survive one.
+static void check_bad_ground(void) {
+  static const fog_Tile tile = {.ground = fog_Ground_water + 1};
+  static fog_Heap heap;
+  EXPECT(fog_TRY(&heap, fog_World_new(1, 1, (fog_TileSlice){&tile, 1}, 1)) != fog_RETURNED);
+  check_map();
+}
+
 int main(void) {
   check_map();
   check_no_leftovers();
@@ -172,5 +180,6 @@ int main(void) {
   check_longest_map(65535, 2);
   check_longest_map(2, 65535);
   check_refusals();
+  check_bad_ground();
   puts("The C checks passed.");
 }
