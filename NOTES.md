@@ -1,7 +1,23 @@
 # Notes
 
 ## Open questions
-None.
+- **Will players choose where their scouts start?** Taken as no. `add_scout` refuses water that the
+  side has never seen, so a player who could try cells would map the lakes for free, against rule 1.
+  If they will, it needs a form that refuses any cell that's not on the side's map.
+- **Should a tile whose `ground` isn't a `fog_Ground` be refused?** Today it aborts the process unless
+  the call is in `fog_TRY`, so one bad byte in a map file ends the game. To refuse it, `new` would
+  have to take a second type of tile, with a plain number for its ground, and every caller would
+  change.
+- **Should a region shrink when a side learns that the rival can't have got there?** Today it keeps
+  the far side of a river that's found later, and a new ally's region keeps the cells behind a line
+  that the receiver has watched all along. It always holds the rival, but may say too much. Redrawing
+  it would mean keeping every tick's sight, and replaying it.
+- **Should a scout with a range of 0 keep to mapped ground?** Today it takes any shortest route, and
+  can wait for ever at an unexplored cell, even where a mapped route is just as short.
+- **Does a tick need a limit on its time?** Today it has none, and orders across a long river or many
+  new alliances can make one take seconds on a large map (README.md has the times). A player could
+  also tell from a slow tick that a rival had done such a thing. A limit would mean that scouts wait
+  for their routes, and allies for their maps.
 
 ## Rules that must always hold
 1. My view never changes because of something that neither I nor an ally saw.
@@ -17,7 +33,8 @@ None.
    leave no gap.
 9. From the same spot, a longer range never sees less.
 10. Ground that stays hidden from me never changes what I see.
-11. No order, alliance or map crashes or hangs my game, unless memory runs out.
+11. No order, alliance or map crashes or hangs my game, unless memory runs out or a tile's `ground`
+    isn't a `fog_Ground`.
 
 ## Other rules
 Movement

@@ -117,8 +117,8 @@ refusals, in the same order, and its scouts walk the same way.
 - A valid call is accepted and any other is refused. A refused call changes nothing, and only `tick`
   changes a side's map, view or regions.
 - Every call ends, and none panics, except the tick after number 2^63 - 1. The checks of indexes and
-  arithmetic that are still in the build are proved never to fail. Running out of memory isn't
-  covered.
+  arithmetic that are still in the build are proved never to fail. That doesn't cover running out
+  of memory, a `ground` from C that isn't a `fog_Ground`, or how long a call takes.
 
 out/fog.h lists three of `World`'s claims, those that begin `every method`, as "not proved". They
 say that the terrain never changes, that a refused call changes nothing, and that only `tick`
@@ -130,7 +130,9 @@ since a build proves none.
 ## What's only tested
 - That the rules in the claims are the ones in NOTES.md. Random games are compared after every tick
   with a plain model, which works out sight by angles.
-- That a scout arrives in the end if there's a way. Only each tick's step is proved.
+- That a scout with a range of 1 or more arrives in the end if there's a way. Only each tick's step
+  is proved. One with a range of 0 may wait for ever.
+- That a scout soon gives up on a small place that's cut off, however large the map is.
 - Which `fog_Problem` a refusal names, and that `possible_cells` lists its cells in rows.
 - That a narrow camera shows just a part of what a wide one does, in the demo.
 - The C interface, and the code that Stet generates for it. That includes that no list's items have
@@ -139,14 +141,20 @@ since a build proves none.
 Rule 1 and the rules of sight are also tested, on pairs of games and on random maps.
 
 ## Speed
-hosts/c/load.c times the worst case, in which every side has a region for every rival. A region
-takes a bit for each cell, and a side keeps up to two for each rival, so it's those that limit a
-game's size. These times are for one core.
+hosts/c/load.c times a busy game, in which every side has a region for every rival. A side's maps
+take about 23 bytes for each cell, from the start. A region takes a bit for each cell, and a side
+keeps up to two for each rival. These times are for one core.
 
-| Map | Scouts | Sight range | A tick | Memory |
+| Map | Scouts | Sight range | An average tick | Memory |
 |-|-|-|-|-|
 | 128 by 128 | 4 sides of 16 | 10 | 1 ms | 5 MB |
 | 256 by 256 | 8 sides of 32 | 12 | 10 ms | 40 MB |
 | 1,024 by 1,024 | 8 sides of 32 | 16 | 65 ms | 500 MB |
 | 1,024 by 1,024 | 8 sides of 32 | 255 | 500 ms | 500 MB |
 | 4,096 by 4,096 | 4 sides of 16 | 16 | 170 ms | 2 GB |
+
+Two things make a tick slower than that, and both grow with the map's area.
+- A route may take a search of most of the map, if a long river or cliff is in the way. Half of the
+  map takes about 10 ms for each scout at 1,024 by 1,024, and 200 ms at 4,096 by 4,096.
+- Each new alliance takes about 3 ms at the first of those sizes, and 50 ms at the second. If 255
+  sides all ally at once on 256 by 256 cells, that tick takes about 9 s.

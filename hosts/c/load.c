@@ -56,7 +56,7 @@ static void keep_walking(fog_World *world, fog_ScoutId id) {
 }
 
 // Every side is allied with every other for one tick, so that each has a region for every rival.
-// That's the most work that these sizes can make.
+// That's the most regions that these sizes can make.
 static void ally_all(fog_World *world, bool are_allied) {
   for (int a = 0; a < side_count; a++) {
     for (int b = 0; b < a; b++) fog_World_set_alliance(world, a, b, are_allied);
