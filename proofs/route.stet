@@ -188,6 +188,8 @@ proof fn route_keeps_to_one_side(
 
   if route.last() is some(way) {
     route_keeps_to_one_side(search, chart, route[..route.size - 1], neighbor(cell, way), end)
+
+    // If either end of this step had been entered, the search would have crossed it.
     prove search.covers(cell, way, chart)
     prove search.covers(neighbor(cell, way), opposite(way), chart)
   }
