@@ -1,23 +1,12 @@
 # Notes
 
 ## Open questions
-- **Will players choose where their scouts start?** Taken as no. `add_scout` refuses water that the
-  side has never seen, so a player who could try cells would map the lakes for free, against rule 1.
-  If they will, it needs a form that refuses any cell that's not on the side's map.
 - **Should a tile whose `ground` isn't a `fog_Ground` be refused?** Today it aborts the process unless
   the call is in `fog_TRY`, so one bad byte in a map file ends the game. To refuse it, `new` would
   have to take a second type of tile, with a plain number for its ground, and every caller would
   change.
-- **Should a region shrink when a side learns that the rival can't have got there?** Today it keeps
-  the far side of a river that's found later, and a new ally's region keeps the cells behind a line
-  that the receiver has watched all along. It always holds the rival, but may say too much. Redrawing
-  it would mean keeping every tick's sight, and replaying it.
 - **Should a scout with a range of 0 keep to mapped ground?** Today it takes any shortest route, and
   can wait for ever at an unexplored cell, even where a mapped route is just as short.
-- **Does a tick need a limit on its time?** Today it has none, and orders across a long river or many
-  new alliances can make one take seconds on a large map (README.md has the times). A player could
-  also tell from a slow tick that a rival had done such a thing. A limit would mean that scouts wait
-  for their routes, and allies for their maps.
 
 ## Rules that must always hold
 1. My view never changes because of something that neither I nor an ally saw.
@@ -39,6 +28,8 @@
 ## Other rules
 Movement
 - The terrain is sent once and never changes, and scouts are never removed.
+- The game chooses where scouts start, and players don't. `add_scout` refuses water even where the
+  side has never seen it, so a player who could try cells would map the lakes for free.
 - A scout steps north, east, south or west, and every kind of dry ground takes one tick. A difference
   in height of more than 2 m is a cliff.
 - Scouts may share a cell, since being blocked by an unseen rival would reveal it.
@@ -71,7 +62,9 @@ Markers and regions
 - A marker also disappears when its cell is seen with only other scouts in it. A rival that has lost
   its marker is listed as lost, and keeps its region.
 - Each tick, a region grows by one step and loses the cells that are watched. Only water and cliffs
-  on the side's map stop it. It isn't redrawn for an obstacle that's found after it has passed.
+  on the side's map stop it.
+- A region isn't redrawn for what's learned later, such as a river that's found after it has passed.
+  It may be too large, and never too small.
 - A scout that a side has never seen or been told of has no region.
 
 Alliances

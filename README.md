@@ -62,8 +62,8 @@ int main(void) {
 | `possible_cells` | Returns where a scout could be, as far as a side knows. |
 
 The library believes the side that it's given, so give each player only their own side's answers.
-`add_scout` refuses water that nobody has seen, so don't let a player choose an unexplored cell for
-it. Free each list and view with its `fog_drop_…`, and don't use a world on another thread while a
+`add_scout` refuses water that nobody has seen, so don't let a player choose where a scout starts.
+Free each list and view with its `fog_drop_…`, and don't use a world on another thread while a
 call changes it. Bad input comes back as a `fog_Problem`, except that a tile whose `ground` isn't a
 `fog_Ground` aborts the process, as running out of memory does, unless the call is in `fog_TRY`.
 NOTES.md has the rules of sight, movement and sharing.
@@ -153,7 +153,9 @@ keeps up to two for each rival. These times are for one core.
 | 1,024 by 1,024 | 8 sides of 32 | 255 | 500 ms | 500 MB |
 | 4,096 by 4,096 | 4 sides of 16 | 16 | 170 ms | 2 GB |
 
-Two things make a tick slower than that, and both grow with the map's area.
+A tick has no limit on its time, so a player could tell from a slow one that a rival had done
+something costly. Two things make a tick slower than the table says, and both grow with the map's
+area.
 - A route may take a search of most of the map, if a long river or cliff is in the way. Half of the
   map takes about 10 ms for each scout at 1,024 by 1,024, and 200 ms at 4,096 by 4,096.
 - Each new alliance takes about 3 ms at the first of those sizes, and 50 ms at the second. If 255
