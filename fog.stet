@@ -35,6 +35,7 @@ pub type Problem =
   | off_the_map
   | in_water
   | never_seen
+  | no_such_ground
 
 // One game: the real world, and what each side knows of it.
 //

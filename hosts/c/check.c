@@ -162,12 +162,36 @@ static void check_refusals(void) {
   fog_drop_World(&world);
 }
 
-// The exception is a ground that isn't a fog_Ground. README.md says how a game can survive one.
+// A map from a damaged file is refused like any other bad input, with no need for fog_TRY.
 static void check_bad_ground(void) {
-  static const fog_Tile tile = {.ground = fog_Ground_water + 1};
-  static fog_Heap heap;
-  EXPECT(fog_TRY(&heap, fog_World_new(1, 1, (fog_TileSlice){&tile, 1}, 1)) != fog_RETURNED);
-  check_map();
+  fog_Tile pair[] = {{.ground = 0}, {.ground = 3}};
+  EXPECT_REFUSED(fog_World_new(2, 1, (fog_TileSlice){pair, 2}, 1), fog_Problem_no_such_ground);
+
+  for (int ground = 3; ground <= 255; ground++) {
+    for (int x = 0; x < 3; x++) {
+      fog_Tile row[3] = {0};
+      row[x].ground = ground;
+      EXPECT_REFUSED(fog_World_new(3, 1, (fog_TileSlice){row, 3}, 1), fog_Problem_no_such_ground);
+    }
+  }
+
+  fog_Tile too_few[] = {{.ground = 0}, {.ground = 9}, {.ground = 0}};
+  EXPECT_REFUSED(fog_World_new(2, 2, (fog_TileSlice){too_few, 3}, 1), fog_Problem_wrong_tile_count);
+
+  fog_Tile sound[] = {{.ground = 0}, {.ground = 1}, {.ground = 2}};
+  fog_WorldOrProblem made = fog_World_new(3, 1, (fog_TileSlice){sound, 3}, 1);
+  EXPECT(made.kind == fog_WorldOrProblem_ok);
+  fog_drop_World(&made.ok);
+}
+
+// A game may have stored or sent these numbers.
+static void check_problem_numbers(void) {
+  static const fog_Problem problems[] = {
+    fog_Problem_wrong_tile_count, fog_Problem_no_such_side,  fog_Problem_same_side,
+    fog_Problem_no_such_scout,    fog_Problem_number_in_use, fog_Problem_off_the_map,
+    fog_Problem_in_water,         fog_Problem_never_seen,    fog_Problem_no_such_ground,
+  };
+  for (size_t i = 0; i < sizeof problems / sizeof *problems; i++) EXPECT(problems[i] == i);
 }
 
 int main(void) {
@@ -181,5 +205,6 @@ int main(void) {
   check_longest_map(2, 65535);
   check_refusals();
   check_bad_ground();
+  check_problem_numbers();
   puts("The C checks passed.");
 }
