@@ -4,6 +4,14 @@ set -eu
 
 stet build --lib c fog.stet -o dist/c
 
+# C can pass any bytes. If an export takes a type that only some of them fit, Stet's entry point
+# aborts on the rest, before any claim applies. The header says which exports do that.
+grep -q 'World.new may stop' dist/c/fog.h
+if grep 'in its entry point' dist/c/fog.h; then
+  echo 'FAILED: an export aborts on bad bytes. Have it take plain numbers, and fail with a Problem.'
+  exit 1
+fi
+
 compile() {
   name=$1
   shift
@@ -13,6 +21,9 @@ compile() {
 
 compile leftovers -O1 -fsanitize=undefined -fno-sanitize-recover
 dist/leftovers
+
+compile any_bytes -O1 -fsanitize=undefined -fno-sanitize-recover
+dist/any_bytes
 
 compile check -O1 -fsanitize=undefined -fno-sanitize-recover
 dist/check
