@@ -1,10 +1,6 @@
 # Notes
 
 ## Open questions
-- **Should a tile whose `ground` isn't a `fog_Ground` be refused?** Today it aborts the process unless
-  the call is in `fog_TRY`, so one bad byte in a map file ends the game. To refuse it, `new` would
-  have to take a second type of tile, with a plain number for its ground, and every caller would
-  change.
 - **Should a scout with a range of 0 keep to mapped ground?** Today it takes any shortest route, and
   can wait for ever at an unexplored cell, even where a mapped route is just as short.
 
@@ -22,8 +18,8 @@
    leave no gap.
 9. From the same spot, a longer range never sees less.
 10. Ground that stays hidden from me never changes what I see.
-11. No order, alliance or map crashes or hangs my game, unless memory runs out or a tile's `ground`
-    isn't a `fog_Ground`.
+11. No order, alliance or map crashes or hangs my game, whatever bytes its tiles hold, unless memory
+    runs out.
 
 ## Other rules
 Movement

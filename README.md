@@ -28,8 +28,8 @@ out/fog.h describes each call. Compile this as you would the demo.
 #include "fog.h"
 
 int main(void) {
-  fog_Tile tiles[8] = {[3] = {.ground = fog_Ground_forest}};  // The rest is low grass.
-  fog_WorldOrProblem made = fog_World_new(8, 1, (fog_TileSlice){tiles, 8}, 2);
+  fog_RawTile tiles[8] = {[3] = {.ground = fog_Ground_forest}};  // The rest is low grass.
+  fog_WorldOrProblem made = fog_World_new(8, 1, (fog_RawTileSlice){tiles, 8}, 2);
   if (made.kind != fog_WorldOrProblem_ok) return 1;
   fog_World *world = &made.ok;
 
@@ -61,12 +61,15 @@ int main(void) {
 | `view` | Returns the scouts that a side sees, its stale markers, and the scouts that it has lost. |
 | `possible_cells` | Returns where a scout could be, as far as a side knows. |
 
+A `fog_RawTile` is two bytes, its height and then its ground, so a map can be passed just as it was
+read from a file. Grass is 0, forest 1 and water 2. `new` refuses any other ground with
+`no_such_ground`, unless the count of tiles is wrong too, which is `wrong_tile_count`.
+
 The library believes the side that it's given, so give each player only their own side's answers.
 `add_scout` refuses water that nobody has seen, so don't let a player choose where a scout starts.
 Free each list and view with its `fog_drop_…`, and don't use a world on another thread while a
-call changes it. Bad input comes back as a `fog_Problem`, except that a tile whose `ground` isn't a
-`fog_Ground` aborts the process, as running out of memory does, unless the call is in `fog_TRY`.
-NOTES.md has the rules of sight, movement and sharing.
+call changes it. Bad input comes back as a `fog_Problem`. Running out of memory aborts the process,
+unless the call is in `fog_TRY`. NOTES.md has the rules of sight, movement and sharing.
 
 A server may send the items of any list to a player byte for byte. Read the rest of a result by its
 fields, since its padding, and the `value` of a goal that's none, may hold bytes from earlier calls.
@@ -118,7 +121,9 @@ refusals, in the same order, and its scouts walk the same way.
   changes a side's map, view or regions.
 - Every call ends, and none panics, except the tick after number 2^63 - 1. The checks of indexes and
   arithmetic that are still in the build are proved never to fail. That doesn't cover running out
-  of memory, a `ground` from C that isn't a `fog_Ground`, or how long a call takes.
+  of memory, or how long a call takes.
+- `new` accepts a map just when it has a tile for each cell and every ground is 0, 1 or 2, and says
+  which was wrong. The game is played on the very tiles that were sent.
 
 out/fog.h lists three of `World`'s claims, those that begin `every method`, as "not proved". They
 say that the terrain never changes, that a refused call changes nothing, and that only `tick`
@@ -133,10 +138,11 @@ since a build proves none.
 - That a scout with a range of 1 or more arrives in the end if there's a way. Only each tick's step
   is proved. One with a range of 0 may wait for ever.
 - That a scout soon gives up on a small place that's cut off, however large the map is.
-- Which `fog_Problem` a refusal names, and that `possible_cells` lists its cells in rows.
+- Which `fog_Problem` any call but `new` names, and that `possible_cells` lists its cells in rows.
 - That a narrow camera shows just a part of what a wide one does, in the demo.
 - The C interface, and the code that Stet generates for it. That includes that no list's items have
-  bytes left over from other data, which rule 1's proof can't see.
+  bytes left over from other data, which rule 1's proof can't see, and that no export aborts on the
+  bytes that it's passed.
 
 Rule 1 and the rules of sight are also tested, on pairs of games and on random maps.
 

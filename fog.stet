@@ -18,6 +18,7 @@ import ./sides { Sides }
 pub type Cell = grid.Cell
 pub type Ground = terrain.Ground
 pub type Tile = terrain.Tile
+pub type RawTile = terrain.RawTile
 pub type Tick = chart.Tick
 pub type Place = chart.Place
 pub type ScoutId = scout.ScoutId
@@ -58,21 +59,27 @@ pub type World { terrain: Terrain, scouts: Map<ScoutId, Scout> = Map(), sides: S
   claim every method except [tick] { identical(@sides.known, old @sides.known) }
 
 // Begins a game with no scouts. `tiles` has one for each cell, in rows from the north. The sides
-// are numbered from 0.
-export fn World.new(width: u16, height: u16, tiles: [Tile], side_count: u8) -> World fails Problem {
+// are numbered from 0. If any tile's ground isn't 0, 1 or 2, it fails with `no_such_ground`.
+export fn World.new(width: u16, height: u16, tiles: [RawTile], side_count: u8) -> World
+    fails Problem {
   claim never panics
   claim terminates
-  claim succeeds == (tiles.size == width * height)
+  claim succeeds == (tiles.size == width * height and every tile in tiles { tile.ground <= 2 })
+  claim if fails problem {
+    problem == if tiles.size == width * height { :no_such_ground } else { :wrong_tile_count }
+  }
+
   claim if succeeds {
-    result.terrain.items == tiles
-      and result.terrain.extent == Extent { width, height }
+    result.terrain.extent == Extent { width, height }
+      and (every i, tile in result.terrain.items { tile.is_sent_as(tiles[i]) })
       and result.scouts.is_empty()
       and result.sides.known.size == side_count
       and result.sides.are_blank(result.terrain.extent)
   }
 
   extent = Extent { width, height }
-  ground = Grid<Tile>.of(extent, tiles) else fail :wrong_tile_count
+  raw = Grid<RawTile>.of(extent, tiles) else fail :wrong_tile_count
+  ground = raw.map(tile => tile.to_tile() else fail Problem.no_such_ground)
   World { terrain: ground, sides: Sides(extent, side_count) }
 }
 

@@ -73,8 +73,8 @@ pub proof fn answers_are_alike(a: World, b: World, side: u8, id: ScoutId) {
 fn begin_both(
   width: u16,
   height: u16,
-  tiles: [Tile],
-  other_tiles: [Tile],
+  tiles: [RawTile],
+  other_tiles: [RawTile],
   side_count: u8,
   side: u8,
 ) -> (World, World) fails Problem {

@@ -51,6 +51,10 @@ pub fn Grid.of(extent: Extent, items: [T]) -> Grid<T>? {
   if items.size == extent.area() { Grid { extent, items } } else { none }
 }
 
+pub fn Grid.map<T: Plain, U: Plain, E>(self, f: fn(T) -> U fails E) -> Grid<U> fails E {
+  Grid { extent: @extent, items: @items.map(f) }
+}
+
 pub fn Grid.at(self, cell: Cell) -> T {
   require @extent.has(cell)
 

@@ -7,6 +7,26 @@ pub type Ground = grass | forest | water
 // One cell's ground. Its height is in meters, without any trees.
 pub data Tile { height: u8, ground: Ground }
 
+// A tile as a game sends it, which may hold any two bytes. Its `ground` should be 0 for grass, 1
+// for forest or 2 for water. If that were a Ground, any other byte from C would abort the process.
+pub data RawTile { height: u8, ground: u8 }
+
+// Returns none if there's no such ground.
+pub fn RawTile.to_tile(self) -> Tile? {
+  Tile { height: @height, ground: try Ground.all.get(@ground) }
+}
+
+// Whether a tile is the one that two bytes stand for. It's written apart from `to_tile`, which it
+// checks.
+pub spec fn Tile.is_sent_as(self, raw: RawTile) -> Bool {
+  @height == raw.height
+    and raw.ground == match @ground {
+      :grass => 0
+      :forest => 1
+      :water => 2
+    }
+}
+
 pub type Terrain = Grid<Tile>
 
 // A greater difference in height than this, between neighboring cells, is a cliff.

@@ -1,6 +1,6 @@
 // Helpers for tests that play a game through the library's exports.
 
-import fog { Place, ScoutId, World }
+import fog { Place, RawTile, ScoutId, Tile, World }
 import ../map/drawn { drawn_terrain }
 
 pub const red = ScoutId { side: 0, number: 1 }
@@ -10,7 +10,11 @@ pub const green = ScoutId { side: 2, number: 1 }
 // Begins a game of three sides, on a map that's drawn as for `drawn_terrain`.
 pub fn world_of(picture: Str) -> World {
   terrain = drawn_terrain(picture)
-  World.new(terrain.extent.width, terrain.extent.height, terrain.items, 3)
+  World.new(terrain.extent.width, terrain.extent.height, terrain.items.map(raw), 3)
+}
+
+pub fn raw(tile: Tile) -> RawTile {
+  RawTile { height: tile.height, ground: u8(Int(tile.ground)) }
 }
 
 pub fn run(edit world: World, ticks: Int) {

@@ -1,4 +1,4 @@
-import fog { ScoutId, Tile, World }
+import fog { RawTile, ScoutId, Tile, World }
 import ../map/drawn { cell }
 import ./games { blue, fog_of, red, run, world_of }
 
@@ -29,8 +29,16 @@ test "a map may be empty" {
   expect world.map(0).is_empty()
 }
 
+fn tiles_of(grounds: [u8]) -> List<RawTile> { grounds.map(ground => RawTile { height: 0, ground }) }
+
+test "a map with an unknown ground is refused, unless its count of tiles is wrong too" {
+  expect World.new(2, 1, tiles_of([0, 3]), 1) fails :no_such_ground
+  expect World.new(2, 2, tiles_of([0, 9, 0]), 1) fails :wrong_tile_count
+  expect World.new(3, 1, tiles_of([0, 1, 2]), 1).map(0).size == 3
+}
+
 test "bad input is refused" {
-  expect World.new(2, 2, [Tile { height: 0, ground: :grass }], 1) fails :wrong_tile_count
+  expect World.new(2, 2, tiles_of([0]), 1) fails :wrong_tile_count
   var world = world_of("..~")
   world.add_scout(red, cell(0, 0), 1)
   expect world.add_scout(red, cell(1, 0), 1) fails :number_in_use

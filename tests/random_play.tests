@@ -2,6 +2,7 @@
 
 import fog { Cell, Ground, ScoutId, Tile, World }
 import random { Rng }
+import ./games { raw }
 import ./model { Model, side_count }
 
 pub type Command = add(ScoutId, Cell, u8) | order(ScoutId, Cell) | ally(u8, u8, Bool)
@@ -11,7 +12,7 @@ pub data Game { world: World, model: Model, positions: Map<ScoutId, Cell> = Map(
 pub fn Game.new(width: u16, height: u16, tiles: [Tile]) -> Game {
   land =
     Map.of_pairs(List.filled_by(tiles.size, i => (Cell { x: i % width, y: i / width }, tiles[i])))
-  Game { world: World.new(width, height, tiles, side_count), model: Model { land } }
+  Game { world: World.new(width, height, tiles.map(raw), side_count), model: Model { land } }
 }
 
 // Leaves out a command that the library would refuse.

@@ -10,7 +10,7 @@ enum { MOST_WIDTH = 12, MAPS = 2000, TICKS = 20 };
 // A tile as a file has it.
 typedef struct { uint8_t height, ground; } Saved;
 
-_Static_assert(sizeof *(fog_TileSlice){0}.data == sizeof(Saved), "a tile is two bytes");
+_Static_assert(sizeof *(fog_RawTileSlice){0}.data == sizeof(Saved), "a tile is two bytes");
 
 static void require(bool is_true, const char *what) {
   if (is_true) return;
@@ -43,7 +43,7 @@ static void load(int width, int height, const Saved *file) {
   bool is_damaged = false;
   for (int i = 0; i < width * height; i++) is_damaged |= file[i].ground > 2;
 
-  fog_WorldOrProblem made = fog_World_new(width, height, (fog_TileSlice){(const void *)file, width * height}, 1);
+  fog_WorldOrProblem made = fog_World_new(width, height, (fog_RawTileSlice){(const void *)file, width * height}, 1);
   if (is_damaged) {
     require(made.kind == fog_WorldOrProblem_failed && made.failed == fog_Problem_no_such_ground, "a damaged map is refused");
     return;

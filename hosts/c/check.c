@@ -23,8 +23,8 @@ static const fog_ScoutId red = {.side = 0, .number = 7}, blue = {.side = 1, .num
 
 // The map is one row: grass, with a forest at x = 3 and water at x = 7.
 static fog_World new_world(void) {
-  fog_Tile tiles[WIDTH] = {[3] = {.height = 1, .ground = fog_Ground_forest}, [7] = {.ground = fog_Ground_water}};
-  fog_WorldOrProblem made = fog_World_new(WIDTH, 1, (fog_TileSlice){tiles, WIDTH}, 2);
+  fog_RawTile tiles[WIDTH] = {[3] = {.height = 1, .ground = fog_Ground_forest}, [7] = {.ground = fog_Ground_water}};
+  fog_WorldOrProblem made = fog_World_new(WIDTH, 1, (fog_RawTileSlice){tiles, WIDTH}, 2);
   EXPECT(made.kind == fog_WorldOrProblem_ok);
   EXPECT_OK(fog_World_add_scout(&made.ok, &red, &(fog_Cell){.x = 0}, 6));
   EXPECT_OK(fog_World_add_scout(&made.ok, &blue, &(fog_Cell){.x = 2}, 1));
@@ -48,9 +48,9 @@ static void check_map(void) {
 // left over from the map that was in that memory before.
 static void check_no_leftovers(void) {
   enum { AREA = 4096 };
-  static fog_Tile high[AREA];
+  static fog_RawTile high[AREA];
   for (int i = 0; i < AREA; i++) high[i].height = 99;
-  fog_World world = fog_World_new(64, 64, (fog_TileSlice){high, AREA}, 2).ok;
+  fog_World world = fog_World_new(64, 64, (fog_RawTileSlice){high, AREA}, 2).ok;
   EXPECT_OK(fog_World_add_scout(&world, &red, &(fog_Cell){.x = 0}, 255));
   fog_World_tick(&world);
   fog_PlaceList map = fog_World_map(&world, red.side).ok;
@@ -65,9 +65,9 @@ static void check_no_leftovers(void) {
 // put red's pieces where that map was.
 static void check_no_leftovers_in_view(void) {
   enum { LENGTH = 32, HILL = 99 };
-  fog_Tile tiles[LENGTH] = {0};
+  fog_RawTile tiles[LENGTH] = {0};
   for (int x = 4; x < LENGTH; x++) tiles[x].height = HILL;
-  fog_World world = fog_World_new(LENGTH, 1, (fog_TileSlice){tiles, LENGTH}, 2).ok;
+  fog_World world = fog_World_new(LENGTH, 1, (fog_RawTileSlice){tiles, LENGTH}, 2).ok;
   for (uint32_t number = 0; number < 3; number++) {
     EXPECT_OK(fog_World_add_scout(&world, &(fog_ScoutId){.side = red.side, .number = number}, &(fog_Cell){.x = 0}, 1));
   }
@@ -129,8 +129,8 @@ static void check_alliances(void) {
 
 // Two scouts with the widest sight walk apart at the far end of the longest map.
 static void check_longest_map(uint16_t width, uint16_t height) {
-  static fog_Tile tiles[2 * 65535];
-  fog_World world = fog_World_new(width, height, (fog_TileSlice){tiles, 2 * 65535}, 2).ok;
+  static fog_RawTile tiles[2 * 65535];
+  fog_World world = fog_World_new(width, height, (fog_RawTileSlice){tiles, 2 * 65535}, 2).ok;
   fog_Cell end = {.x = width - 1, .y = height - 1};
   EXPECT_OK(fog_World_add_scout(&world, &red, &end, 255));
   EXPECT_OK(fog_World_add_scout(&world, &blue, &end, 255));
@@ -144,7 +144,7 @@ static void check_longest_map(uint16_t width, uint16_t height) {
 
 // Bad input has to come back as a value, since a panic would end the game's process.
 static void check_refusals(void) {
-  EXPECT_REFUSED(fog_World_new(65535, 65535, (fog_TileSlice){NULL, 0}, 2), fog_Problem_wrong_tile_count);
+  EXPECT_REFUSED(fog_World_new(65535, 65535, (fog_RawTileSlice){NULL, 0}, 2), fog_Problem_wrong_tile_count);
 
   fog_World world = new_world();
   fog_ScoutId spare = {.side = 0, .number = 8};
@@ -164,22 +164,22 @@ static void check_refusals(void) {
 
 // A map from a damaged file is refused like any other bad input, with no need for fog_TRY.
 static void check_bad_ground(void) {
-  fog_Tile pair[] = {{.ground = 0}, {.ground = 3}};
-  EXPECT_REFUSED(fog_World_new(2, 1, (fog_TileSlice){pair, 2}, 1), fog_Problem_no_such_ground);
+  fog_RawTile pair[] = {{.ground = 0}, {.ground = 3}};
+  EXPECT_REFUSED(fog_World_new(2, 1, (fog_RawTileSlice){pair, 2}, 1), fog_Problem_no_such_ground);
 
   for (int ground = 3; ground <= 255; ground++) {
     for (int x = 0; x < 3; x++) {
-      fog_Tile row[3] = {0};
+      fog_RawTile row[3] = {0};
       row[x].ground = ground;
-      EXPECT_REFUSED(fog_World_new(3, 1, (fog_TileSlice){row, 3}, 1), fog_Problem_no_such_ground);
+      EXPECT_REFUSED(fog_World_new(3, 1, (fog_RawTileSlice){row, 3}, 1), fog_Problem_no_such_ground);
     }
   }
 
-  fog_Tile too_few[] = {{.ground = 0}, {.ground = 9}, {.ground = 0}};
-  EXPECT_REFUSED(fog_World_new(2, 2, (fog_TileSlice){too_few, 3}, 1), fog_Problem_wrong_tile_count);
+  fog_RawTile too_few[] = {{.ground = 0}, {.ground = 9}, {.ground = 0}};
+  EXPECT_REFUSED(fog_World_new(2, 2, (fog_RawTileSlice){too_few, 3}, 1), fog_Problem_wrong_tile_count);
 
-  fog_Tile sound[] = {{.ground = 0}, {.ground = 1}, {.ground = 2}};
-  fog_WorldOrProblem made = fog_World_new(3, 1, (fog_TileSlice){sound, 3}, 1);
+  fog_RawTile sound[] = {{.ground = 0}, {.ground = 1}, {.ground = 2}};
+  fog_WorldOrProblem made = fog_World_new(3, 1, (fog_RawTileSlice){sound, 3}, 1);
   EXPECT(made.kind == fog_WorldOrProblem_ok);
   fog_drop_World(&made.ok);
 }

@@ -9,7 +9,7 @@
 // A search of the whole map takes well over 100 times as long as a step.
 enum { WIDTH = 1024, SCOUTS = 32, MOST_TIMES_AS_LONG = 20 };
 
-static fog_Tile tiles[WIDTH][WIDTH];
+static fog_RawTile tiles[WIDTH][WIDTH];
 
 static void require(bool is_true, const char *what) {
   if (is_true) return;
@@ -48,7 +48,7 @@ static void check_order(fog_World *world, fog_Cell from, fog_Cell goal, const ch
 }
 
 static fog_World new_world(void) {
-  return fog_World_new(WIDTH, WIDTH, (fog_TileSlice){&tiles[0][0], WIDTH * WIDTH}, 1).ok;
+  return fog_World_new(WIDTH, WIDTH, (fog_RawTileSlice){&tiles[0][0], WIDTH * WIDTH}, 1).ok;
 }
 
 static void check_island(void) {
@@ -69,10 +69,10 @@ static int random_start(void) { return rand() % 2 ? rand() % (WIDTH / 4) : rand(
 
 // Makes a place of any shape from pits, plateaus and lakes, and returns a cell in it.
 static fog_Cell make_place(fog_Cell corner) {
-  static const fog_Tile kinds[] = {{.height = 0}, {.height = LEVEL + 3}, {.height = LEVEL, .ground = fog_Ground_water}};
+  static const fog_RawTile kinds[] = {{.height = 0}, {.height = LEVEL + 3}, {.height = LEVEL, .ground = fog_Ground_water}};
   fog_Cell inside = corner;
   for (int patches = 1 + rand() % 5; patches > 0; patches--) {
-    fog_Tile kind = kinds[rand() % 3];
+    fog_RawTile kind = kinds[rand() % 3];
     int left = rand() % WINDOW, top = rand() % WINDOW;
     int columns = 1 + rand() % (WINDOW - left), rows = 1 + rand() % (WINDOW - top);
     for (int i = 0; i < columns * rows; i++) tiles[corner.y + top + i / columns][corner.x + left + i % columns] = kind;
@@ -82,7 +82,7 @@ static fog_Cell make_place(fog_Cell corner) {
 }
 
 static void check_random_place(void) {
-  for (int i = 0; i < WIDTH * WIDTH; i++) tiles[i / WIDTH][i % WIDTH] = (fog_Tile){.height = LEVEL};
+  for (int i = 0; i < WIDTH * WIDTH; i++) tiles[i / WIDTH][i % WIDTH] = (fog_RawTile){.height = LEVEL};
   fog_Cell corner = {random_start(), random_start()}, goal = make_place(corner);
   fog_World world = new_world();
 

@@ -38,10 +38,10 @@ static const fog_ScoutId green = {.side = GREEN, .number = 1};
     answer; \
   })
 
-static fog_Tile tile_of(char mark) {
-  if (mark == 'T') return (fog_Tile){.ground = fog_Ground_forest};
-  if (mark == '~') return (fog_Tile){.ground = fog_Ground_water};
-  return (fog_Tile){.height = mark == '.' ? 0 : mark - '0', .ground = fog_Ground_grass};
+static fog_RawTile tile_of(char mark) {
+  if (mark == 'T') return (fog_RawTile){.ground = fog_Ground_forest};
+  if (mark == '~') return (fog_RawTile){.ground = fog_Ground_water};
+  return (fog_RawTile){.height = mark == '.' ? 0 : mark - '0', .ground = fog_Ground_grass};
 }
 
 static char mark_of(fog_Place place) {
@@ -128,9 +128,9 @@ int main(int argc, char **argv) {
     return 2;
   }
 
-  fog_Tile tiles[WIDTH * HEIGHT];
+  fog_RawTile tiles[WIDTH * HEIGHT];
   for (int i = 0; i < WIDTH * HEIGHT; i++) tiles[i] = tile_of(land[i / WIDTH][i % WIDTH]);
-  fog_World world = MUST(fog_World_new(WIDTH, HEIGHT, (fog_TileSlice){tiles, WIDTH * HEIGHT}, SIDE_COUNT)).ok;
+  fog_World world = MUST(fog_World_new(WIDTH, HEIGHT, (fog_RawTileSlice){tiles, WIDTH * HEIGHT}, SIDE_COUNT)).ok;
 
   puts("R B G  scouts        b  stale marker     ?  blue could be here");
   puts(". 4 T  watched       - ^ t  remembered   ~  water");

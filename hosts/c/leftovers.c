@@ -98,12 +98,12 @@ int main(void) {
 
   size_t stale = 0, lost = 0;
   for (int game = 0; game < GAMES; game++) {
-    fog_Tile tiles[AREA];
-    for (int i = 0; i < AREA; i++) tiles[i] = (fog_Tile){.height = rand() % 4, .ground = rand() % 5 ? 0 : rand() % 3};
+    fog_RawTile tiles[AREA];
+    for (int i = 0; i < AREA; i++) tiles[i] = (fog_RawTile){.height = rand() % 4, .ground = rand() % 5 ? 0 : rand() % 3};
     fog_World worlds[2];
     for (int twin = 0; twin < 2; twin++) {
       use_junk_of(twin);
-      worlds[twin] = fog_World_new(WIDTH, WIDTH, (fog_TileSlice){tiles, AREA}, SIDES).ok;
+      worlds[twin] = fog_World_new(WIDTH, WIDTH, (fog_RawTileSlice){tiles, AREA}, SIDES).ok;
     }
 
     for (int tick = 0; tick < TICKS; tick++) {

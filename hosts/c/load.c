@@ -25,7 +25,7 @@ static fog_Cell random_cell(void) { return (fog_Cell){.x = rand() % width, .y = 
 
 static fog_World new_world(void) {
   size_t area = (size_t)width * width;
-  fog_Tile *tiles = malloc(area * sizeof *tiles);
+  fog_RawTile *tiles = malloc(area * sizeof *tiles);
   require(tiles, "there's memory for the map");
   for (size_t i = 0; i < area; i++) {
     double x = i % width, y = i / width;
@@ -35,7 +35,7 @@ static fog_World new_world(void) {
     tiles[i].ground = height < 5 ? fog_Ground_water : is_forest ? fog_Ground_forest : fog_Ground_grass;
   }
 
-  fog_WorldOrProblem made = fog_World_new(width, width, (fog_TileSlice){tiles, area}, side_count);
+  fog_WorldOrProblem made = fog_World_new(width, width, (fog_RawTileSlice){tiles, area}, side_count);
   require(made.kind == fog_WorldOrProblem_ok, "the world is made");
   free(tiles);
   return made.ok;
