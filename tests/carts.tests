@@ -1,0 +1,104 @@
+// A cart is a scout with a sight range of 0, which can't explore.
+
+import fog { Cell, ScoutId, World }
+import ../map/drawn { cell }
+import ./games { blue, run, world_of }
+
+const cart = ScoutId { side: 0, number: 99 }
+
+// Their sight maps a U on 7 by 5 cells, which is open to the north.
+const lookouts_of_u = [(0, 1), (0, 4), (3, 4), (6, 4), (6, 1)]
+
+fn field(width: Size, height: Size) -> World {
+  world_of(List.filled(height, ".".repeat(width)).join("\n"))
+}
+
+fn add_lookouts(edit world: World, places: [(Int, Int)]) {
+  for (x, y) in places {
+    world.add_scout(ScoutId { side: 0, number: u32(10 * x + y) }, cell(x, y), 1)
+  }
+}
+
+fn send_cart(edit world: World, from: Cell, goal: Cell, sight_range: u8 = 0) {
+  world.add_scout(cart, from, sight_range)
+  world.tick()
+  world.order(cart, goal)
+}
+
+// Returns where the cart is after some more ticks, and where it's then going.
+fn cart_after(edit world: World, ticks: Int) -> (Cell?, Cell?) {
+  run(edit world, ticks)
+  (world.view(0).visible.first_where(piece => piece.scout == cart)?.cell, world.goal(cart))
+}
+
+fn ticks_to_arrive(edit world: World) -> Int? {
+  goal = try world.goal(cart)
+  for ticks in 1..=50 {
+    if cart_after(edit world, 1) == (some(goal), none) { return ticks }
+  }
+
+  none
+}
+
+test "a cart takes a mapped way that's as short as an unexplored one" {
+  var world = field(5, 5)
+  add_lookouts(edit world, [(0, 1), (0, 4), (3, 4)])
+  send_cart(edit world, cell(0, 0), cell(4, 4))
+  expect ticks_to_arrive(edit world) == 8
+}
+
+test "a cart takes a mapped way even where unexplored ground might be shorter" {
+  var world = field(7, 5)
+  add_lookouts(edit world, lookouts_of_u)
+  send_cart(edit world, cell(1, 0), cell(5, 0))
+  expect cart_after(edit world, 3).0 == cell(1, 3)
+  expect cart_after(edit world, 4).0 == cell(5, 3)
+  expect ticks_to_arrive(edit world) == 3
+}
+
+test "a scout that can see goes straight across unexplored ground" {
+  var world = field(7, 5)
+  add_lookouts(edit world, lookouts_of_u)
+  send_cart(edit world, cell(1, 0), cell(5, 0), sight_range: 1)
+  expect ticks_to_arrive(edit world) == 4
+}
+
+test "a cart uses an ally's map, and not a rival's" {
+  are_allied = each(false, true)
+  var world = field(7, 5)
+  add_lookouts(edit world, lookouts_of_u)
+  world.add_scout(blue, cell(3, 4), 10)
+  send_cart(edit world, cell(1, 0), cell(5, 0))
+  world.set_alliance(0, 1, are_allied)
+  expect ticks_to_arrive(edit world) == if are_allied { 4 } else { 10 }
+}
+
+test "a cart takes a short cut that's mapped after it has set out" {
+  var world = field(7, 5)
+  add_lookouts(edit world, lookouts_of_u)
+  world.add_scout(blue, cell(3, 4), 10)
+  send_cart(edit world, cell(1, 0), cell(5, 0))
+  expect cart_after(edit world, 1).0 == cell(1, 1)
+  world.set_alliance(0, 1, true)
+  expect ticks_to_arrive(edit world) == 5
+}
+
+test "a cart waits with its goal until a way is mapped" {
+  var world = field(7, 5)
+  add_lookouts(edit world, [(0, 1), (0, 4), (6, 4), (6, 1)])
+  send_cart(edit world, cell(1, 0), cell(5, 0))
+  expect cart_after(edit world, 5) == (cell(1, 0), cell(5, 0))
+  add_lookouts(edit world, [(3, 4)])
+  expect cart_after(edit world, 1) == (cell(1, 0), cell(5, 0))
+  expect ticks_to_arrive(edit world) == 10
+}
+
+test "with no mapped way, a cart goes as far as it can, and gives up once there's no way at all" {
+  var world = world_of("...~.")
+  add_lookouts(edit world, [(1, 0)])
+  send_cart(edit world, cell(0, 0), cell(4, 0))
+  expect cart_after(edit world, 2) == (cell(2, 0), cell(4, 0))
+  expect cart_after(edit world, 3) == (cell(2, 0), cell(4, 0))
+  add_lookouts(edit world, [(4, 0)])
+  expect cart_after(edit world, 2) == (cell(2, 0), none)
+}
