@@ -20,6 +20,9 @@
 10. Ground that stays hidden from me never changes what I see.
 11. No order, alliance or map crashes or hangs my game, whatever bytes its tiles hold, unless memory
     runs out.
+12. If my map shows a walkable way of n steps over mapped ground, my scout with range 0 arrives
+    within n ticks, unless I give it another order.
+13. Ground that neither I nor an ally saw never changes how my scouts walk.
 
 ## Other rules
 Movement

@@ -1,0 +1,63 @@
+// Random games in which half of the scouts have a range of 0, and maps grow while they walk.
+
+import fog { ScoutId }
+import random
+import ./random_play { Command, Game, random_command, random_tile }
+import ./walking_model { Errand, allowed_walks, mapped_steps, walked_by }
+
+const width = 12
+const height = 10
+
+fn errands(game: Game) -> Map<ScoutId, Errand> {
+  Map.of_pairs(game.positions.map((id, cell) => (id, Errand { cell, goal: game.world.goal(id) })))
+}
+
+// Each side's scout 0 is blind, and its scout 1 is short-sighted, so that its map has gaps.
+fn with_short_range(command: Command) -> Command {
+  if command is :add(id, cell, _) { :add(id, cell, u8(id.number)) } else { command }
+}
+
+// Returns the number of steps that scouts with range 0 took by a mapped way.
+fn play(seed: u32) -> Int {
+  var rng = random.new(seed)
+  var game = Game(width, height, List.filled_by(width * height, _ => random_tile(edit rng)))
+  cells = game.model.land.keys()
+  var due_at = Map<ScoutId, Int>(), mapped_walks = 0
+  for tick in 1..=60 {
+    for _ in 0..if tick == 1 { 30 } else { 2 } {
+      command = with_short_range(random_command(edit rng, cells))
+      game.apply(command)
+      if command is :order(id, _) { _ = due_at.swap_remove(id) }
+    }
+
+    before = errands(game)
+    game.tick()
+    for id, after in errands(game) {
+      (was, range) = (before[id], game.model.ranges[id])
+      mapped = walked_by(game.model, id.side)
+      expect allowed_walks(game.model, mapped, was, range).has(after)
+
+      // Rule 12, without the model's choice of steps.
+      goal = was.goal else continue
+      if range == 0 and mapped_steps(mapped, goal).get(was.cell) is some(steps) {
+        due_at[id] = min(due_at.get(id) else Int.max_value(), tick - 1 + steps)
+        mapped_walks += 1
+      }
+
+      if due_at.get(id) is some(due) {
+        expect after.cell == goal or (after.goal == goal and tick < due)
+      }
+    }
+  }
+
+  mapped_walks
+}
+
+test "scouts walk as the model allows, and one with range 0 is never late by a mapped way" {
+  set_time_limit(120s)
+  var mapped_walks = 0
+  for seed in 0..30 { mapped_walks += play(u32(seed)) }
+
+  // Games in which no way was ever mapped would show nothing.
+  expect mapped_walks > 1000
+}
