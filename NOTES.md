@@ -1,8 +1,7 @@
 # Notes
 
 ## Open questions
-- **Should a scout with a range of 0 keep to mapped ground?** Today it takes any shortest route, and
-  can wait for ever at an unexplored cell, even where a mapped route is just as short.
+None.
 
 ## Rules that must always hold
 1. My view never changes because of something that neither I nor an ally saw.
@@ -35,7 +34,11 @@ Movement
 - A scout takes a shortest route on its side's map, treating unexplored ground as walkable. It plans
   again when that route is seen to be blocked, and stops where it is once the map shows no way.
 - A scout steps only onto ground that's on its side's map. So a new one may spend a tick looking, and
-  one with a sight range of 0 waits until someone else has seen the next cell.
+  one with a sight range of 0 waits, with its goal kept, until someone else has seen the next cell.
+- A scout with a range of 0 can't explore, so it puts mapped ground first. In each tick in which its
+  side's map has a walkable route to its goal over mapped ground alone, it takes the first step of a
+  shortest such route, even where unexplored ground might offer a shorter one. Its own cell and its
+  goal have to be mapped too, and ground from allies counts. With no such route, it does as any other.
 - A scout's number only has to be unique on its side. Rivals who see the scout see its number.
 
 Sight

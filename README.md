@@ -113,6 +113,8 @@ refusals, in the same order, and its scouts walk the same way.
 - No scout moves more than one cell in a tick, enters water or crosses a cliff.
 - Each tick, a scout with a goal takes the first step of a shortest route on its side's map, or
   waits if that step's ground is unexplored. It gives up exactly when that map shows no way.
+- If a scout has a range of 0, and that map has a route over mapped ground alone, it takes the first
+  step of a shortest such route instead.
 - `set_alliance` makes or ends that one alliance, for both sides. A side gets from each new ally
   just what that ally's own scouts saw: the ground, the later sightings, and the overlap of regions.
 
@@ -134,9 +136,9 @@ since a build proves none.
 
 ## What's only tested
 - That the rules in the claims are the ones in NOTES.md. Random games are compared after every tick
-  with a plain model, which works out sight by angles.
+  with a plain model, which works out sight by angles and routes by a breadth-first search.
 - That a scout with a range of 1 or more arrives in the end if there's a way. Only each tick's step
-  is proved. One with a range of 0 may wait for ever.
+  is proved.
 - That a scout soon gives up on a small place that's cut off, however large the map is.
 - Which `fog_Problem` any call but `new` names, and that `possible_cells` lists its cells in rows.
 - That a narrow camera shows just a part of what a wide one does, in the demo.

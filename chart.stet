@@ -228,10 +228,15 @@ pub fn Chart.may_walk(self, from: Cell, direction: Direction) -> Bool {
   @passages.is_open(from, direction)
 }
 
-// Returns true only if the chart shows that this step is possible.
+// Returns whether the chart shows that this step is possible.
 pub fn Chart.shows_way(self, from: Cell, direction: Direction) -> Bool {
   claim every terrain: Terrain {
-    if result and @fits(terrain) { is_step(terrain, from, direction) }
+    if @fits(terrain) {
+      result
+        == (@tile(from) is not none
+          and @tile(neighbor(from, direction)) is not none
+          and is_step(terrain, from, direction))
+    }
   }
 
   @tile(from) is some(a) and @tile(neighbor(from, direction)) is some(b) and can_walk(a, b)

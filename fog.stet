@@ -106,7 +106,8 @@ export fn World.add_scout(edit self, id: ScoutId, cell: Cell, sight_range: u8) f
 
 // Orders a scout to walk to a cell, in place of any earlier order. To halt it, send it to its own
 // cell. It takes a shortest route on its side's map, hoping that unexplored ground is walkable, and
-// gives up once that map shows there's no way.
+// gives up once that map shows there's no way. A scout with a range of 0 can't explore, so whenever
+// there's a route over mapped ground alone, it takes a shortest one of those.
 export fn World.order(edit self, id: ScoutId, goal: Cell) fails Problem {
   claim never panics
   claim terminates

@@ -4,7 +4,41 @@
 part proofs/route
 
 import ./chart { Chart }
-import ./map/grid { Cell, Direction, Grid, is_near_a_map, neighbor, opposite }
+import ./map/grid { Cell, Direction, Extent, Grid, is_near_a_map, neighbor, opposite }
+
+// The steps on a chart that a route may take. The claims about routes are in terms of these, so
+// it's those of `hoped` and `mapped` that tie them to the chart.
+pub type Ways { chart: read Chart, must_be_mapped: Bool }
+
+// Every step that the chart doesn't rule out.
+pub fn hoped(chart: Chart) -> Ways {
+  claim result.extent() == chart.extent() and every from: Cell {
+    every way: Direction {
+      if chart.extent().has(from) { result.allow(from, way) == chart.may_walk(from, way) }
+    }
+  }
+
+  Ways { chart, must_be_mapped: false }
+}
+
+// Just the steps that the chart shows to be possible.
+pub fn mapped(chart: Chart) -> Ways {
+  claim result.extent() == chart.extent() and every from: Cell {
+    every way: Direction {
+      if chart.extent().has(from) { result.allow(from, way) == chart.shows_way(from, way) }
+    }
+  }
+
+  Ways { chart, must_be_mapped: true }
+}
+
+pub fn Ways.extent(self) -> Extent { @chart.extent() }
+
+pub inline fn Ways.allow(self, from: Cell, direction: Direction) -> Bool {
+  proved require is_near_a_map(from)
+
+  @chart.may_walk(from, direction) and (not @must_be_mapped or @chart.shows_way(from, direction))
+}
 
 // The steps that are left to take, with the next one last.
 pub type Route = List<Direction>
@@ -12,25 +46,25 @@ pub type Route = List<Direction>
 // A route of any length, for proofs.
 pub spec data AnyRoute { steps: List<Direction> }
 
-// Whether a route gets from one cell to another, by steps that the chart doesn't rule out.
-pub spec fn leads(route: [Direction], chart: Chart, from: Cell, goal: Cell) -> Bool {
+// Whether a route gets from one cell to another, by steps that are allowed.
+pub spec fn leads(route: [Direction], ways: Ways, from: Cell, goal: Cell) -> Bool {
   way = route.last() else return from == goal
-  chart.extent().has(from)
-    and chart.may_walk(from, way)
-    and leads(route[..route.size - 1], chart, neighbor(from, way), goal)
+  ways.extent().has(from)
+    and ways.allow(from, way)
+    and leads(route[..route.size - 1], ways, neighbor(from, way), goal)
 }
 
-// Whether the chart rules out every route of fewer than `steps` steps.
-pub spec fn takes_at_least(steps: Int, chart: Chart, from: Cell, goal: Cell) -> Bool {
+// Whether no route of fewer than `steps` steps is allowed.
+pub spec fn takes_at_least(steps: Int, ways: Ways, from: Cell, goal: Cell) -> Bool {
   opaque
   every route: AnyRoute {
-    if leads(route.steps, chart, from, goal) { route.steps.size >= steps }
+    if leads(route.steps, ways, from, goal) { route.steps.size >= steps }
   }
 }
 
-pub spec fn is_cut_off(chart: Chart, from: Cell, goal: Cell) -> Bool {
+pub spec fn is_cut_off(ways: Ways, from: Cell, goal: Cell) -> Bool {
   opaque
-  every route: AnyRoute { not leads(route.steps, chart, from, goal) }
+  every route: AnyRoute { not leads(route.steps, ways, from, goal) }
 }
 
 // Whether a route gets from one cell to another, whatever is in its way.
@@ -39,66 +73,66 @@ pub spec fn heads_for(route: [Direction], x: Int, y: Int, goal: Cell) -> Bool {
   heads_for(route[..route.size - 1], x + way.dx, y + way.dy, goal)
 }
 
-// Returns whether every step of a route may still be possible.
-pub fn is_open(route: Route, chart: Chart, from: Cell) -> Bool {
-  proved require chart.extent().has(from)
+// Returns whether every step of a route is still allowed.
+pub fn is_open(route: Route, ways: Ways, from: Cell) -> Bool {
+  proved require ways.extent().has(from)
   claim every goal: Cell {
-    if heads_for(route, from.x, from.y, goal) { result == leads(route, chart, from, goal) }
+    if heads_for(route, from.x, from.y, goal) { result == leads(route, ways, from, goal) }
   }
 
   var cell = from
   for left, direction in reverse route {
-    invariant chart.extent().has(cell)
+    invariant ways.extent().has(cell)
     invariant every goal: Cell {
       heads_for(route, from.x, from.y, goal) == heads_for(route[..left], cell.x, cell.y, goal)
-        and leads(route, chart, from, goal) == leads(route[..left], chart, cell, goal)
+        and leads(route, ways, from, goal) == leads(route[..left], ways, cell, goal)
     }
 
-    if not chart.may_walk(cell, direction) { return false }
+    if not ways.allow(cell, direction) { return false }
     cell = neighbor(cell, direction)
   }
 
   true
 }
 
-// Returns a shortest route that may be possible, or none if the chart rules them all out.
-pub fn shortest(chart: Chart, from: Cell, goal: Cell) -> Route? {
-  proved require chart.extent().has(from), chart.extent().has(goal), from != goal
+// Returns a shortest route of steps that are allowed, or none if there's no such route.
+pub fn shortest(ways: Ways, from: Cell, goal: Cell) -> Route? {
+  proved require ways.extent().has(from), ways.extent().has(goal), from != goal
   claim if result is some(route) {
-    leads(route, chart, from, goal) and takes_at_least(route.size, chart, from, goal)
+    leads(route, ways, from, goal) and takes_at_least(route.size, ways, from, goal)
   } else {
-    is_cut_off(chart, from, goal)
+    is_cut_off(ways, from, goal)
   }
 
   // A second search goes back from the goal, so that an island is ruled out without covering all
   // the rest of the map. It gets one turn in eight, which adds little to a long search.
-  var search = Search(chart, from, goal), cell = from
-  var back = Search(chart, goal, from), back_cell = goal, turn = 0
+  var search = Search(ways, from, goal), cell = from
+  var back = Search(ways, goal, from), back_cell = goal, turn = 0
   while cell != goal {
     // Each cell has been entered by a shortest way, and each step out of the others is dealt with.
-    invariant search.is_at(cell, chart) and search.from == from and search.goal == goal
+    invariant search.is_at(cell, ways) and search.from == from and search.goal == goal
     invariant cell == goal or not search.has_entered(goal)
-    invariant back.is_at(back_cell, chart) and back.from == goal and back.goal == from
+    invariant back.is_at(back_cell, ways) and back.from == goal and back.goal == from
     invariant back_cell == from or not back.has_entered(from)
     decreases search.unentered()
 
-    search.add_steps_from(cell, chart)
-    cell = search.enter_next(proof_only(chart)) else {
-      proof finished_search_is_cut_off(search, chart)
+    search.add_steps_from(cell, ways)
+    cell = search.enter_next(proof_only(ways)) else {
+      proof finished_search_is_cut_off(search, ways)
       return none
     }
 
     turn = (turn + 1) % 8
     if turn != 0 or back_cell == from { continue }
-    back.add_steps_from(back_cell, chart)
-    back_cell = back.enter_next(proof_only(chart)) else {
-      proof finished_search_is_cut_off(back, chart)
+    back.add_steps_from(back_cell, ways)
+    back_cell = back.enter_next(proof_only(ways)) else {
+      proof finished_search_is_cut_off(back, ways)
       return none
     }
   }
 
-  proof no_route_is_shorter(search, chart)
-  search.traced_back(proof_only(chart))
+  proof no_route_is_shorter(search, ways)
+  search.traced_back(proof_only(ways))
 }
 
 data Step { to: Cell, direction: Direction }
@@ -114,9 +148,9 @@ type Search {
   lengths: ProofOnly<Lengths>,
 }
 
-fn Search.new(chart: Chart, from: Cell, goal: Cell) -> Search {
-  proved require chart.extent().has(from), chart.extent().has(goal), from != goal
-  claim result.is_at(from, chart)
+fn Search.new(ways: Ways, from: Cell, goal: Cell) -> Search {
+  proved require ways.extent().has(from), ways.extent().has(goal), from != goal
+  claim result.is_at(from, ways)
     and result.from == from
     and result.goal == goal
     and not result.has_entered(goal)
@@ -124,7 +158,7 @@ fn Search.new(chart: Chart, from: Cell, goal: Cell) -> Search {
   Search {
     from,
     goal,
-    entered_by: Grid<Direction?>.filled(chart.extent(), none),
+    entered_by: Grid<Direction?>.filled(ways.extent(), none),
     lengths: proof_only(
       Lengths {
         to: SpecMap<Cell, Length>().with_entry(from, Length { steps: 0 }),
@@ -134,61 +168,61 @@ fn Search.new(chart: Chart, from: Cell, goal: Cell) -> Search {
   }
 }
 
-inline fn Search.add_steps_from(edit self, cell: Cell, chart: Chart) {
-  proved require @is_at(cell, chart)
+inline fn Search.add_steps_from(edit self, cell: Cell, ways: Ways) {
+  proved require @is_at(cell, ways)
   claim identical(self, Search { ..old self, direct: @direct, detours: @detours })
-  claim @is_sound(chart) and @covers_all(chart)
+  claim @is_sound(ways) and @covers_all(ways)
 
   for done, direction in worst_first(cell, @goal) {
     invariant identical(self, Search { ..old self, direct: @direct, detours: @detours })
-    invariant @is_at(cell, chart)
-    invariant every i in 0..done { @covers(cell, worst_first(cell, @goal)[i], chart) }
+    invariant @is_at(cell, ways)
+    invariant every i in 0..done { @covers(cell, worst_first(cell, @goal)[i], ways) }
 
-    @add_step(cell, direction, chart)
+    @add_step(cell, direction, ways)
   }
 }
 
-inline fn Search.add_step(edit self, cell: Cell, direction: Direction, chart: Chart) {
-  proved require @is_at(cell, chart)
+inline fn Search.add_step(edit self, cell: Cell, direction: Direction, ways: Ways) {
+  proved require @is_at(cell, ways)
   claim identical(self, Search { ..old self, direct: @direct, detours: @detours })
-  claim @is_at(cell, chart) and @covers(cell, direction, chart)
+  claim @is_at(cell, ways) and @covers(cell, direction, ways)
   claim every way: Direction {
-    if (old self).covers(cell, way, chart) { @covers(cell, way, chart) }
+    if (old self).covers(cell, way, ways) { @covers(cell, way, ways) }
   }
 
   to = neighbor(cell, direction)
-  if not chart.may_walk(cell, direction) or to == @from or @entered_by.at(to) is not none { return }
+  if not ways.allow(cell, direction) or to == @from or @entered_by.at(to) is not none { return }
   step = Step { to, direction }
   if distance(to, @goal) < distance(cell, @goal) { @direct.push(step) } else { @detours.push(step) }
 }
 
 // Takes the most promising step into a cell that hasn't been entered, and returns that cell.
-inline fn Search.enter_next(edit self, chart: ProofOnly<Chart>) -> Cell? {
-  proved require @is_sound(chart), @covers_all(chart)
+inline fn Search.enter_next(edit self, ways: ProofOnly<Ways>) -> Cell? {
+  proved require @is_sound(ways), @covers_all(ways)
   claim @from == old @from and @goal == old @goal
   claim every cell: Cell {
     @has_entered(cell) == ((old self).has_entered(cell) or result == cell)
   }
 
   claim if result is some(cell) {
-    @is_at(cell, chart) and 0 <= @unentered() < (old self).unentered()
+    @is_at(cell, ways) and 0 <= @unentered() < (old self).unentered()
   } else {
-    @is_sound(chart) and @covers_all(chart) and @direct.is_empty() and @detours.is_empty()
+    @is_sound(ways) and @covers_all(ways) and @direct.is_empty() and @detours.is_empty()
   }
 
   loop {
-    invariant @is_sound(chart) and @covers_all(chart)
+    invariant @is_sound(ways) and @covers_all(ways)
     decreases @direct.size + @detours.size
 
-    if @direct.is_empty() { @turn_to_detours(chart) }
+    if @direct.is_empty() { @turn_to_detours(ways) }
     spec before = self
     step = try @direct.pop()
     if @entered_by.at(step.to) is not none {
-      proof step_is_spare(self, before, step, chart)
+      proof step_is_spare(self, before, step, ways)
       continue
     }
 
-    prove before.is_step(step.to, step.direction, @lengths.best - 1 - gap(step.to, @goal), chart)
+    prove before.is_step(step.to, step.direction, @lengths.best - 1 - gap(step.to, @goal), ways)
     enter(edit @entered_by, step)
     @lengths = proof_only(
       Lengths {
@@ -196,7 +230,7 @@ inline fn Search.enter_next(edit self, chart: ProofOnly<Chart>) -> Cell? {
         to: @lengths.to.with_entry(step.to, Length { steps: @lengths.best - gap(step.to, @goal) }),
       }
     )
-    proof step_is_taken(self, before, step, chart)
+    proof step_is_taken(self, before, step, ways)
     return step.to
   }
 }
@@ -209,22 +243,22 @@ inline fn enter(edit entered_by: Grid<Direction?>, step: Step) {
   entered_by.set(step.to, step.direction)
 }
 
-inline fn Search.turn_to_detours(edit self, chart: ProofOnly<Chart>) {
-  proved require @is_sound(chart), @covers_all(chart), @direct.is_empty()
+inline fn Search.turn_to_detours(edit self, ways: ProofOnly<Ways>) {
+  proved require @is_sound(ways), @covers_all(ways), @direct.is_empty()
   claim @from == old @from and @goal == old @goal and identical(@entered_by, old @entered_by)
-  claim @is_sound(chart) and @covers_all(chart) and @direct == old @detours and @detours.is_empty()
+  claim @is_sound(ways) and @covers_all(ways) and @direct == old @detours and @detours.is_empty()
 
   swap(edit @direct, edit @detours)
   @lengths = proof_only(Lengths { ..@lengths, best: @lengths.best + 2 })
 }
 
-fn Search.traced_back(self, chart: ProofOnly<Chart>) -> Route {
-  proved require @is_sound(chart), @has_entered(@goal)
-  claim leads(result, chart, @from, @goal) and result.size == @length_to(@goal)
+fn Search.traced_back(self, ways: ProofOnly<Ways>) -> Route {
+  proved require @is_sound(ways), @has_entered(@goal)
+  claim leads(result, ways, @from, @goal) and result.size == @length_to(@goal)
 
   var route = Route(), cell = @goal
   while @entered_by.at(cell) is some(direction) {
-    invariant @has_entered(cell) and leads(route, chart, cell, @goal)
+    invariant @has_entered(cell) and leads(route, ways, cell, @goal)
     invariant route.size + @length_to(cell) == @length_to(@goal)
     decreases @length_to(cell)
 

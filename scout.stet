@@ -3,7 +3,9 @@
 import ./chart { Chart }
 import ./map/grid { Cell, Direction, neighbor }
 import ./map/terrain { Terrain, is_move }
-import ./route { AnyRoute, Route, heads_for, is_cut_off, leads, takes_at_least }
+import ./route {
+  AnyRoute, Route, Ways, heads_for, hoped, is_cut_off, leads, mapped, takes_at_least,
+}
 
 // The game chooses each scout's number, which only has to differ from the others on its side. If
 // the library counted them out, a number would reveal how many scouts had been added unseen.
@@ -16,7 +18,7 @@ pub type Scout {
   pub readonly cell: Cell,
   pub readonly sight_range: u8,
   pub readonly goal: Cell? = none,
-  // It's empty until the first step toward a goal.
+  // This hopes for the best. It's empty until the first step toward a goal, and on a mapped way.
   route: Route = [],
 }
   claim @goal != @cell
@@ -27,7 +29,7 @@ pub spec fn Scout.has_planned_on(self, chart: Chart) -> Bool {
   chart.extent().has(@cell)
     and if @goal is some(goal) {
       chart.extent().has(goal)
-        and (@route.is_empty() or takes_at_least(@route.size, chart, @cell, goal))
+        and (@route.is_empty() or takes_at_least(@route.size, hoped(chart), @cell, goal))
     }
 }
 
@@ -48,27 +50,59 @@ pub fn Scout.walk(edit self, chart: Chart) {
   }
 
   goal = @goal else return
-  if @route.is_empty() or not route.is_open(@route, chart, @cell) {
-    @route = route.shortest(chart, @cell, goal) else []
+
+  // A scout that can't explore keeps to mapped ground if it can. That way is found afresh each
+  // tick, since new ground may open a shorter one.
+  if @sight_range == 0 and first_mapped_step(chart, @cell, goal) is some(direction) {
+    @cell = neighbor(@cell, direction)
+    @route.clear()
+    if @cell == goal { @goal = none }
+    return
   }
 
-  prove @route.is_empty() and is_cut_off(chart, @cell, goal)
-    or begins_shortest_route(@route[@route.size - 1], chart, @cell, goal)
+  if @route.is_empty() or not route.is_open(@route, hoped(chart), @cell) {
+    @route = route.shortest(hoped(chart), @cell, goal) else []
+  }
 
-  proof if not @route.is_empty() { route.open_route_heads_for_goal(@route, chart, @cell, goal) }
+  prove @route.is_empty() and is_cut_off(hoped(chart), @cell, goal)
+    or begins_shortest_route(@route[@route.size - 1], hoped(chart), @cell, goal)
+
+  proof if not @route.is_empty() {
+    route.open_route_heads_for_goal(@route, hoped(chart), @cell, goal)
+  }
+
   direction = @route.last() else {
     @goal = none
     return
   }
 
   if not chart.shows_way(@cell, direction) { return }
-  proof route.rest_is_shortest(@route.size, chart, @cell, direction, goal)
+  proof route.rest_is_shortest(@route.size, hoped(chart), @cell, direction, goal)
   @cell = neighbor(@cell, direction)
   _ = @route.pop()
   if @cell == goal {
-    proof route.no_steps_are_left(@route.size, chart, goal)
+    proof route.no_steps_are_left(@route.size, hoped(chart), goal)
     @goal = none
   }
+}
+
+// Returns how a shortest route over mapped ground begins, or none if there's no such route.
+fn first_mapped_step(chart: Chart, from: Cell, goal: Cell) -> Direction? {
+  proved require chart.extent().has(from), chart.extent().has(goal), from != goal
+  claim if result is some(way) {
+    begins_shortest_route(way, mapped(chart), from, goal) and chart.shows_way(from, way)
+  } else {
+    is_cut_off(mapped(chart), from, goal)
+  }
+
+  // A scout may wait long for its goal to be seen, and this saves it a search in each of those
+  // ticks.
+  if chart.tile(goal) is none {
+    proof route.unmapped_goal_is_cut_off(chart, from, goal)
+    return none
+  }
+
+  (try route.shortest(mapped(chart), from, goal)).last()
 }
 
 // The same walk, for claims. They can then say that it depends only on the scout and the chart.
@@ -92,14 +126,22 @@ pub spec fn Scout.is_walk_of(self, before: Scout, chart: Chart) -> Bool {
 }
 
 // Whether a scout has done as it should in a tick. It gives up just when the chart shows no way.
-// Otherwise it takes the first step of a shortest route, unless that ground is unexplored.
+// Otherwise it takes the first step of a shortest route, unless that ground is unexplored. With a
+// range of 0, it chooses among the routes over mapped ground, if there are any.
 pub spec fn Scout.has_walked(self, before: Scout, chart: Chart) -> Bool {
   opaque
   goal = before.goal else return identical(self, before)
   if @sight_range != before.sight_range { return false }
-  if is_cut_off(chart, before.cell, goal) { return @cell == before.cell and @goal is none }
+  if before.sight_range == 0 and not is_cut_off(mapped(chart), before.cell, goal) {
+    return @goal == (if @cell == goal { none } else { some(goal) }) and any way: Direction {
+      begins_shortest_route(way, mapped(chart), before.cell, goal)
+        and @cell == neighbor(before.cell, way)
+    }
+  }
+
+  if is_cut_off(hoped(chart), before.cell, goal) { return @cell == before.cell and @goal is none }
   @goal == (if @cell == goal { none } else { some(goal) }) and any way: Direction {
-    begins_shortest_route(way, chart, before.cell, goal)
+    begins_shortest_route(way, hoped(chart), before.cell, goal)
       and @cell
         == if chart.tile(before.cell) is none or chart.tile(neighbor(before.cell, way)) is none {
           before.cell
@@ -109,15 +151,15 @@ pub spec fn Scout.has_walked(self, before: Scout, chart: Chart) -> Bool {
   }
 }
 
-spec fn begins_shortest_route(way: Direction, chart: Chart, from: Cell, goal: Cell) -> Bool {
+spec fn begins_shortest_route(way: Direction, ways: Ways, from: Cell, goal: Cell) -> Bool {
   any shortest: AnyRoute {
-    is_shortest(shortest, chart, from, goal) and shortest.steps.last() == way
+    is_shortest(shortest, ways, from, goal) and shortest.steps.last() == way
   }
 }
 
-spec fn is_shortest(candidate: AnyRoute, chart: Chart, from: Cell, goal: Cell) -> Bool {
-  leads(candidate.steps, chart, from, goal)
-    and takes_at_least(candidate.steps.size, chart, from, goal)
+spec fn is_shortest(candidate: AnyRoute, ways: Ways, from: Cell, goal: Cell) -> Bool {
+  leads(candidate.steps, ways, from, goal)
+    and takes_at_least(candidate.steps.size, ways, from, goal)
 }
 
 pub proof fn plan_still_holds(scout: Scout, chart: Chart, earlier: Chart) {

@@ -21,19 +21,19 @@ spec fn Search.length_to(self, cell: Cell) -> Int { @lengths.to.get(cell)?.steps
 spec fn Search.length_through(self, cell: Cell) -> Int { @length_to(cell) + gap(cell, @goal) }
 
 // Whether a step is an open one, from an entered cell that's `length` steps from the start.
-spec fn Search.is_step(self, to: Cell, way: Direction, length: Int, chart: Chart) -> Bool {
-  chart.extent().has(to)
+spec fn Search.is_step(self, to: Cell, way: Direction, length: Int, ways: Ways) -> Bool {
+  ways.extent().has(to)
     and to != @from
     and @has_entered(neighbor(to, opposite(way)))
-    and chart.may_walk(neighbor(to, opposite(way)), way)
+    and ways.allow(neighbor(to, opposite(way)), way)
     and @length_to(neighbor(to, opposite(way))) == length
 }
 
 // Whether each entered cell and each waiting step has the length that it should.
-spec fn Search.is_sound(self, chart: Chart) -> Bool {
-  @entered_by.extent == chart.extent()
-    and chart.extent().has(@from)
-    and chart.extent().has(@goal)
+spec fn Search.is_sound(self, ways: Ways) -> Bool {
+  @entered_by.extent == ways.extent()
+    and ways.extent().has(@from)
+    and ways.extent().has(@goal)
     and @entered_by.at(@from) is none
     and @length_to(@from) == 0
     and every cell: Cell {
@@ -41,21 +41,21 @@ spec fn Search.is_sound(self, chart: Chart) -> Bool {
         0 <= @length_to(cell)
           and @length_through(cell) <= @lengths.best
           and if @entered_by.at(cell) is some(way) {
-            @is_step(cell, way, @length_to(cell) - 1, chart)
+            @is_step(cell, way, @length_to(cell) - 1, ways)
           }
       }
     }
     and every step in @direct {
-      @is_step(step.to, step.direction, @lengths.best - 1 - gap(step.to, @goal), chart)
+      @is_step(step.to, step.direction, @lengths.best - 1 - gap(step.to, @goal), ways)
     }
     and every step in @detours {
-      @is_step(step.to, step.direction, @lengths.best + 1 - gap(step.to, @goal), chart)
+      @is_step(step.to, step.direction, @lengths.best + 1 - gap(step.to, @goal), ways)
     }
 }
 
 // Whether a step from an entered cell is ruled out, is no short cut, or is waiting.
-spec fn Search.covers(self, cell: Cell, way: Direction, chart: Chart) -> Bool {
-  if @has_entered(cell) and chart.may_walk(cell, way) {
+spec fn Search.covers(self, cell: Cell, way: Direction, ways: Ways) -> Bool {
+  if @has_entered(cell) and ways.allow(cell, way) {
     to = neighbor(cell, way)
     if @has_entered(to) {
       @length_to(to) <= @length_to(cell) + 1
@@ -65,38 +65,38 @@ spec fn Search.covers(self, cell: Cell, way: Direction, chart: Chart) -> Bool {
   }
 }
 
-spec fn Search.covers_all(self, chart: Chart) -> Bool {
+spec fn Search.covers_all(self, ways: Ways) -> Bool {
   every cell: Cell {
-    every way: Direction { @covers(cell, way, chart) }
+    every way: Direction { @covers(cell, way, ways) }
   }
 }
 
 // Whether a search has just entered a cell, and has dealt with the steps from all the others.
-spec fn Search.is_at(self, latest: Cell, chart: Chart) -> Bool {
-  @is_sound(chart)
+spec fn Search.is_at(self, latest: Cell, ways: Ways) -> Bool {
+  @is_sound(ways)
     and @has_entered(latest)
     and @length_through(latest) == @lengths.best
     and every cell: Cell {
-      every way: Direction { cell == latest or @covers(cell, way, chart) }
+      every way: Direction { cell == latest or @covers(cell, way, ways) }
     }
 }
 
-proof fn step_is_spare(search: Search, before: Search, step: Step, chart: Chart) {
-  require before.is_sound(chart), before.covers_all(chart), before.has_entered(step.to)
+proof fn step_is_spare(search: Search, before: Search, step: Step, ways: Ways) {
+  require before.is_sound(ways), before.covers_all(ways), before.has_entered(step.to)
   require identical(before, Search { ..search, direct: before.direct }),
     before.direct == search.direct + [step]
-  claim search.is_sound(chart) and search.covers_all(chart)
+  claim search.is_sound(ways) and search.covers_all(ways)
 }
 
-proof fn step_is_taken(search: Search, before: Search, step: Step, chart: Chart) {
-  require before.is_sound(chart), before.covers_all(chart), not before.has_entered(step.to)
+proof fn step_is_taken(search: Search, before: Search, step: Step, ways: Ways) {
+  require before.is_sound(ways), before.covers_all(ways), not before.has_entered(step.to)
   require search.from == before.from,
     search.goal == before.goal,
     search.lengths.best == before.lengths.best
   require before.direct == search.direct + [step], search.detours == before.detours
   require search.entered_by.extent == before.entered_by.extent
   require every cell: Cell {
-    if chart.extent().has(cell) {
+    if ways.extent().has(cell) {
       search.entered_by.at(cell)
         == if cell == step.to { some(step.direction) } else { before.entered_by.at(cell) }
     }
@@ -111,23 +111,23 @@ proof fn step_is_taken(search: Search, before: Search, step: Step, chart: Chart)
       }
   }
 
-  claim search.is_at(step.to, chart)
+  claim search.is_at(step.to, ways)
 
   prove before.is_step(
     step.to,
     step.direction,
     before.lengths.best - 1 - gap(step.to, before.goal),
-    chart,
+    ways,
   )
   prove every cell: Cell {
     search.has_entered(cell) == (cell == step.to or before.has_entered(cell))
   }
 
-  prove search.is_sound(chart)
+  prove search.is_sound(ways)
   prove every cell: Cell {
-    every way: Direction { cell == step.to or search.covers(cell, way, chart) }
+    every way: Direction { cell == step.to or search.covers(cell, way, ways) }
   } by {
-    prove before.covers(cell, way, chart)
+    prove before.covers(cell, way, ways)
   }
 }
 
@@ -136,85 +136,83 @@ spec fn Search.least_length(self, cell: Cell) -> Int {
   if @has_entered(cell) { @length_to(cell) } else { @lengths.best - gap(cell, @goal) }
 }
 
-proof fn no_route_is_shorter(search: Search, chart: Chart) {
-  require search.is_at(search.goal, chart)
-  claim takes_at_least(search.length_to(search.goal), chart, search.from, search.goal)
+proof fn no_route_is_shorter(search: Search, ways: Ways) {
+  require search.is_at(search.goal, ways)
+  claim takes_at_least(search.length_to(search.goal), ways, search.from, search.goal)
 
   prove every route: AnyRoute {
-    if leads(route.steps, chart, search.from, search.goal) {
+    if leads(route.steps, ways, search.from, search.goal) {
       route.steps.size >= search.length_to(search.goal)
     }
   } by {
-    route_is_no_shorter(search, chart, route.steps, search.from)
+    route_is_no_shorter(search, ways, route.steps, search.from)
   }
 }
 
-proof fn route_is_no_shorter(search: Search, chart: Chart, route: [Direction], cell: Cell) {
-  require search.is_at(search.goal, chart), leads(route, chart, cell, search.goal)
+proof fn route_is_no_shorter(search: Search, ways: Ways, route: [Direction], cell: Cell) {
+  require search.is_at(search.goal, ways), leads(route, ways, cell, search.goal)
   claim search.least_length(cell) + route.size >= search.length_to(search.goal)
 
   if route.last() is some(way) {
-    route_is_no_shorter(search, chart, route[..route.size - 1], neighbor(cell, way))
-    prove cell == search.goal or search.covers(cell, way, chart)
+    route_is_no_shorter(search, ways, route[..route.size - 1], neighbor(cell, way))
+    prove cell == search.goal or search.covers(cell, way, ways)
     prove search.least_length(neighbor(cell, way)) <= search.least_length(cell) + 1
   }
 }
 
 // A step is open both ways or neither, so no route leaves a finished search, or gets into it.
-proof fn finished_search_is_cut_off(search: Search, chart: Chart) {
-  require search.is_sound(chart), search.covers_all(chart), not search.has_entered(search.goal)
+proof fn finished_search_is_cut_off(search: Search, ways: Ways) {
+  require search.is_sound(ways), search.covers_all(ways), not search.has_entered(search.goal)
   require search.direct.is_empty(), search.detours.is_empty()
-  claim is_cut_off(chart, search.from, search.goal) and is_cut_off(chart, search.goal, search.from)
+  claim is_cut_off(ways, search.from, search.goal) and is_cut_off(ways, search.goal, search.from)
 
-  prove every route: AnyRoute { not leads(route.steps, chart, search.from, search.goal) } by {
-    route_keeps_to_one_side(search, chart, route.steps, search.from, search.goal)
+  prove every route: AnyRoute { not leads(route.steps, ways, search.from, search.goal) } by {
+    route_keeps_to_one_side(search, ways, route.steps, search.from, search.goal)
   }
 
-  prove every route: AnyRoute { not leads(route.steps, chart, search.goal, search.from) } by {
-    route_keeps_to_one_side(search, chart, route.steps, search.goal, search.from)
+  prove every route: AnyRoute { not leads(route.steps, ways, search.goal, search.from) } by {
+    route_keeps_to_one_side(search, ways, route.steps, search.goal, search.from)
   }
 }
 
 proof fn route_keeps_to_one_side(
   search: Search,
-  chart: Chart,
+  ways: Ways,
   route: [Direction],
   cell: Cell,
   end: Cell,
 ) {
-  require search.covers_all(chart), search.direct.is_empty(), search.detours.is_empty()
-  require leads(route, chart, cell, end)
+  require search.covers_all(ways), search.direct.is_empty(), search.detours.is_empty()
+  require leads(route, ways, cell, end)
   claim search.has_entered(cell) == search.has_entered(end)
 
   if route.last() is some(way) {
-    route_keeps_to_one_side(search, chart, route[..route.size - 1], neighbor(cell, way), end)
+    route_keeps_to_one_side(search, ways, route[..route.size - 1], neighbor(cell, way), end)
 
     // If either end of this step had been entered, the search would have crossed it.
-    prove search.covers(cell, way, chart)
-    prove search.covers(neighbor(cell, way), opposite(way), chart)
+    prove search.covers(cell, way, ways)
+    prove search.covers(neighbor(cell, way), opposite(way), ways)
   }
 }
 
-pub proof fn open_route_heads_for_goal(route: [Direction], chart: Chart, from: Cell, goal: Cell) {
-  require leads(route, chart, from, goal)
+pub proof fn open_route_heads_for_goal(route: [Direction], ways: Ways, from: Cell, goal: Cell) {
+  require leads(route, ways, from, goal)
   claim heads_for(route, from.x, from.y, goal)
 
   if route.last() is some(way) {
-    open_route_heads_for_goal(route[..route.size - 1], chart, neighbor(from, way), goal)
+    open_route_heads_for_goal(route[..route.size - 1], ways, neighbor(from, way), goal)
   }
 }
 
 // What's left of a shortest route is a shortest route.
-pub proof fn rest_is_shortest(steps: Int, chart: Chart, from: Cell, way: Direction, goal: Cell) {
-  require takes_at_least(steps, chart, from, goal),
-    chart.extent().has(from),
-    chart.may_walk(from, way)
-  claim takes_at_least(steps - 1, chart, neighbor(from, way), goal)
+pub proof fn rest_is_shortest(steps: Int, ways: Ways, from: Cell, way: Direction, goal: Cell) {
+  require takes_at_least(steps, ways, from, goal), ways.extent().has(from), ways.allow(from, way)
+  claim takes_at_least(steps - 1, ways, neighbor(from, way), goal)
 
   prove every route: AnyRoute {
-    if leads(route.steps, chart, neighbor(from, way), goal) { route.steps.size >= steps - 1 }
+    if leads(route.steps, ways, neighbor(from, way), goal) { route.steps.size >= steps - 1 }
   } by {
-    prove leads(route.steps + [way], chart, from, goal)
+    prove leads(route.steps + [way], ways, from, goal)
   }
 }
 
@@ -226,26 +224,48 @@ pub proof fn no_short_cut_appears(
   from: Cell,
   goal: Cell,
 ) {
-  require chart.keeps(earlier), takes_at_least(steps, earlier, from, goal)
-  claim takes_at_least(steps, chart, from, goal)
+  require chart.keeps(earlier), takes_at_least(steps, hoped(earlier), from, goal)
+  claim takes_at_least(steps, hoped(chart), from, goal)
 
   prove every route: AnyRoute {
-    if leads(route.steps, chart, from, goal) { leads(route.steps, earlier, from, goal) }
+    if leads(route.steps, hoped(chart), from, goal) {
+      leads(route.steps, hoped(earlier), from, goal)
+    }
   } by {
     route_was_open(route.steps, chart, earlier, from, goal)
   }
 }
 
 proof fn route_was_open(route: [Direction], chart: Chart, earlier: Chart, from: Cell, goal: Cell) {
-  require chart.keeps(earlier), leads(route, chart, from, goal)
-  claim leads(route, earlier, from, goal)
+  require chart.keeps(earlier), leads(route, hoped(chart), from, goal)
+  claim leads(route, hoped(earlier), from, goal)
 
   if route.last() is some(way) {
     route_was_open(route[..route.size - 1], chart, earlier, neighbor(from, way), goal)
   }
 }
 
-pub proof fn no_steps_are_left(steps: Int, chart: Chart, goal: Cell) {
-  require takes_at_least(steps, chart, goal, goal)
+pub proof fn no_steps_are_left(steps: Int, ways: Ways, goal: Cell) {
+  require takes_at_least(steps, ways, goal, goal)
   claim steps <= 0
+}
+
+pub proof fn unmapped_goal_is_cut_off(chart: Chart, from: Cell, goal: Cell) {
+  require chart.tile(goal) is none, from != goal
+  claim is_cut_off(mapped(chart), from, goal)
+
+  prove every route: AnyRoute { not leads(route.steps, mapped(chart), from, goal) } by {
+    if leads(route.steps, mapped(chart), from, goal) {
+      mapped_route_ends_on_map(route.steps, chart, from, goal)
+    }
+  }
+}
+
+proof fn mapped_route_ends_on_map(route: [Direction], chart: Chart, from: Cell, goal: Cell) {
+  require leads(route, mapped(chart), from, goal)
+  claim from == goal or chart.tile(goal) is not none
+
+  if route.last() is some(way) {
+    mapped_route_ends_on_map(route[..route.size - 1], chart, neighbor(from, way), goal)
+  }
 }

@@ -56,7 +56,7 @@ fn play(seed: u32) -> Int {
 test "scouts walk as the model allows, and one with range 0 is never late by a mapped way" {
   set_time_limit(120s)
   var mapped_walks = 0
-  for seed in 0..30 { mapped_walks += play(u32(seed)) }
+  for seed in 0..40 { mapped_walks += play(u32(seed)) }
 
   // Games in which no way was ever mapped would show nothing.
   expect mapped_walks > 1000

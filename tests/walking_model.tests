@@ -23,16 +23,24 @@ pub fn mapped_steps(mapped: Map<Cell, Tile>, goal: Cell) -> Map<Cell, Int> {
 }
 
 // Returns everything that a scout may do in a tick.
-pub fn allowed_walks(model: Model, mapped: Map<Cell, Tile>, before: Errand, range: Int) -> List<Errand> {
+pub fn allowed_walks(
+  model: Model,
+  mapped: Map<Cell, Tile>,
+  before: Errand,
+  range: Int,
+) -> List<Errand> {
   goal = before.goal else return [before]
   var steps = mapped_steps(mapped, goal)
   if range > 0 or not steps.has(before.cell) {
-    steps = steps_to(goal, (a, b) => model.land.has(b) and may_be_step(mapped.get(a), mapped.get(b)))
+    steps =
+      steps_to(goal, (a, b) => model.land.has(b) and may_be_step(mapped.get(a), mapped.get(b)))
   }
 
   left = steps.get(before.cell) else return [Errand { cell: before.cell, goal: none }]
   neighbors(before.cell)
-    .filter(to => steps.get(to) == left - 1 and may_be_step(mapped.get(before.cell), mapped.get(to)))
+    .filter(
+      to => steps.get(to) == left - 1 and may_be_step(mapped.get(before.cell), mapped.get(to))
+    )
     .map(to => if mapped.has(before.cell) and mapped.has(to) {
       Errand { cell: to, goal: if to == goal { none } else { goal } }
     } else {
