@@ -115,6 +115,8 @@ refusals, in the same order, and its scouts walk the same way.
   waits if that step's ground is unexplored. It gives up exactly when that map shows no way.
 - If a scout has a range of 0, and that map has a route over mapped ground alone, it takes the first
   step of a shortest such route instead.
+- So once the map shows such a route of n steps, that scout is at its goal, with its order done,
+  after n ticks, whatever calls are made between them, apart from a new order to it (deadline.stet).
 - `set_alliance` makes or ends that one alliance, for both sides. A side gets from each new ally
   just what that ally's own scouts saw: the ground, the later sightings, and the overlap of regions.
 

@@ -5,7 +5,7 @@ pub module
 // A panic would abort the game's process.
 must only panic explicitly
 
-part secrecy, proofs/secrecy
+part deadline, secrecy, proofs/secrecy
 
 import ./alliances { Alliances }
 import ./chart

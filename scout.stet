@@ -1,5 +1,7 @@
 // The scouts, as they really are.
 
+part proofs/scout
+
 import ./chart { Chart }
 import ./map/grid { Cell, Direction, neighbor }
 import ./map/terrain { Terrain, is_move }
@@ -169,4 +171,14 @@ pub proof fn plan_still_holds(scout: Scout, chart: Chart, earlier: Chart) {
   if scout.goal is some(goal) and not scout.route.is_empty() {
     route.no_short_cut_appears(scout.route.size, chart, earlier, scout.cell, goal)
   }
+}
+
+// Whether a scout with range 0 has arrived at a goal, or is going there and the chart shows a way
+// of at most `steps` steps over mapped ground.
+pub spec fn Scout.is_within(self, steps: Int, goal: Cell, chart: Chart) -> Bool {
+  @sight_range == 0
+    and @goal == (if @cell == goal { none } else { some(goal) })
+    and any way: AnyRoute {
+      leads(way.steps, mapped(chart), @cell, goal) and way.steps.size <= steps
+    }
 }

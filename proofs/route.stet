@@ -269,3 +269,19 @@ proof fn mapped_route_ends_on_map(route: [Direction], chart: Chart, from: Cell, 
     mapped_route_ends_on_map(route[..route.size - 1], chart, neighbor(from, way), goal)
   }
 }
+
+// A chart never loses any ground, so a mapped route is one for good.
+pub proof fn mapped_route_stays_open(
+  route: [Direction],
+  chart: Chart,
+  earlier: Chart,
+  from: Cell,
+  goal: Cell,
+) {
+  require chart.keeps(earlier), leads(route, mapped(earlier), from, goal)
+  claim leads(route, mapped(chart), from, goal)
+
+  if route.last() is some(way) {
+    mapped_route_stays_open(route[..route.size - 1], chart, earlier, neighbor(from, way), goal)
+  }
+}

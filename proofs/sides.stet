@@ -139,6 +139,56 @@ pub proof fn tick_shows_what_is_seen(
   }
 }
 
+// Neither part of a tick loses any of a side's chart.
+pub proof fn charts_are_kept(
+  before: Sides,
+  shared: Sides,
+  after: Sides,
+  terrain: Terrain,
+  scouts: Map<ScoutId, Scout>,
+  side: u8,
+) {
+  require side < shared.known.size == before.known.size,
+    shared.has_shared(before),
+    after.has_looked(shared, terrain, scouts)
+  claim shared.known[side].chart.keeps(before.known[side].chart)
+  claim side < after.known.size and after.known[side].chart.keeps(shared.known[side].chart)
+
+  unfold shared.has_shared(before)
+  unfold after.has_looked(shared, terrain, scouts)
+  hearing_keeps_chart(
+    shared.known[side],
+    before.known[side],
+    side,
+    before.firsthand,
+    before.alliances,
+    before.known.size,
+  )
+}
+
+proof fn hearing_keeps_chart(
+  memory: Memory,
+  before: Memory,
+  side: u8,
+  firsthand: [Memory],
+  alliances: Alliances,
+  count: Int,
+) {
+  require 0 <= count <= firsthand.size <= 255,
+    has_heard(memory, before, side, firsthand, alliances, count)
+  decreases count
+  claim memory.chart.keeps(before.chart)
+
+  if count == 0 { return }
+  prove every earlier: Memory {
+    if has_heard(earlier, before, side, firsthand, alliances, count - 1) {
+      earlier.chart.keeps(before.chart)
+    }
+  } by {
+    hearing_keeps_chart(earlier, before, side, firsthand, alliances, count - 1)
+  }
+}
+
 pub proof fn sharing_is_alike(a: Sides, b: Sides, old_a: Sides, old_b: Sides, side: u8) {
   require side < a.known.size, a.known.size == b.known.size == old_a.known.size == old_b.known.size
   require a.has_shared(old_a),

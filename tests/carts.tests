@@ -1,8 +1,9 @@
 // A cart is a scout with a sight range of 0, which can't explore.
 
-import fog { Cell, ScoutId, World }
+import fog { Cell, RawTile, ScoutId, World }
+import random
 import ../map/drawn { cell }
-import ./games { blue, run, world_of }
+import ./games { blue, red, run, world_of }
 
 const cart = ScoutId { side: 0, number: 99 }
 
@@ -101,4 +102,38 @@ test "with no mapped way, a cart goes as far as it can, and gives up once there'
   expect cart_after(edit world, 3) == (cell(2, 0), cell(4, 0))
   add_lookouts(edit world, [(4, 0)])
   expect cart_after(edit world, 2) == (cell(2, 0), none)
+}
+
+fn hills(width: u16) -> List<RawTile> {
+  List.filled_by(width * width, i => {
+    (x, y) = (F64(i % width), F64(i / width))
+    height = (
+      12.0 + 9.0 * (x / 11.0).sin() * (y / 13.0).cos() + 3.0 * ((x + y) / 4.0).sin()
+    ).to_int_clamped(0, 255)
+    is_forest = (x / 5.0 + 1.0).sin() * (y / 7.0).sin() > 0.6
+    RawTile { height: u8(height), ground: if height < 5 { 2 } else if is_forest { 1 } else { 0 } }
+  })
+}
+
+test "a cart that follows a scout over hills takes no longer than the scout did" {
+  set_time_limit(120s)
+  tiles = hills(64)
+  dry = List
+    .filled_by(tiles.size, i => cell(i % 64, i / 64))
+    .filter(at => tiles[at.y * 64 + at.x].ground != 2)
+  var rng = random.new(1)
+  for _ in 0..300 {
+    (from, goal) = (dry[rng.below(dry.size)], dry[rng.below(dry.size)])
+    var world = World.new(64, 64, tiles, 1), ticks = 0
+    world.add_scout(red, from, 6)
+    world.tick()
+    world.order(red, goal)
+    while world.goal(red) is not none {
+      world.tick()
+      ticks += 1
+    }
+
+    send_cart(edit world, from, goal)
+    expect cart_after(edit world, ticks) == (goal, none)
+  }
 }
