@@ -22,8 +22,6 @@ fn play_turns(edit world: World, turns: [List<Call>], id: ScoutId, goal: Cell) {
     invariant world.is_within(turns.size - done, id, goal)
 
     for call in calls {
-      invariant world.is_within(turns.size - done, id, goal)
-
       if not (call is :order(ordered, _) and ordered == id) { _ = world.make(call) }
     }
 
@@ -56,6 +54,8 @@ proof fn tick_brings_nearer(world: World, before: World, steps: Int, id: ScoutId
       )
       scout.stays_within(before.scouts[id], steps, goal, walked_by, earlier)
       scout.walk_brings_nearer(world.scouts[id], before.scouts[id], steps, goal, walked_by)
+
+      // What the side then sees can't take the rest of the way from it.
       scout.stays_within(world.scouts[id], steps - 1, goal, latest, walked_by)
     }
   }

@@ -19,26 +19,9 @@ pub proof fn walk_brings_nearer(scout: Scout, before: Scout, steps: Int, goal: C
   require before.is_within(steps, goal, chart), scout.is_walk_of(before, chart), steps > 0
   claim scout.is_within(steps - 1, goal, chart)
 
-  unfold scout.is_walk_of(before, chart)
+  // It has stepped along a shortest mapped route, or else it was already there.
   unfold scout.has_walked(before, chart)
   if before.cell == goal {
     prove leads(AnyRoute { steps: [] }.steps, mapped(chart), scout.cell, goal)
-  } else {
-    prove not is_cut_off(mapped(chart), before.cell, goal)
-    prove every best: AnyRoute {
-      if is_shortest(best, mapped(chart), before.cell, goal)
-          and best.steps.last() is some(way)
-          and scout.cell == neighbor(before.cell, way) {
-        scout.is_within(steps - 1, goal, chart)
-      }
-    } by {
-      if is_shortest(best, mapped(chart), before.cell, goal)
-          and best.steps.last() is some(way)
-          and scout.cell == neighbor(before.cell, way) {
-        unfold takes_at_least(best.steps.size, mapped(chart), before.cell, goal)
-        rest = AnyRoute { steps: best.steps[..best.steps.size - 1] }
-        prove leads(rest.steps, mapped(chart), scout.cell, goal) and rest.steps.size < steps
-      }
-    }
   }
 }

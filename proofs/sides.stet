@@ -154,8 +154,6 @@ pub proof fn charts_are_kept(
   claim shared.known[side].chart.keeps(before.known[side].chart)
   claim side < after.known.size and after.known[side].chart.keeps(shared.known[side].chart)
 
-  unfold shared.has_shared(before)
-  unfold after.has_looked(shared, terrain, scouts)
   hearing_keeps_chart(
     shared.known[side],
     before.known[side],
