@@ -170,3 +170,16 @@ area.
   map takes about 10 ms for each scout at 1,024 by 1,024, and 200 ms at 4,096 by 4,096.
 - Each new alliance takes about 3 ms at the first of those sizes, and 50 ms at the second. If 255
   sides all ally at once on 256 by 256 cells, that tick takes about 9 s.
+
+A scout with a range of 0 adds a search of its side's mapped ground to **every** tick in which it has
+a goal that's mapped, whether it moves or waits. Other scouts search only when they get an order or
+find their route blocked. hosts/c/carts.c times what each such scout adds to a tick, on a plain where
+its goal is 200 cells away.
+
+| Between it and its goal | 256 by 256 | 1,024 by 1,024 | 4,096 by 4,096 |
+|-|-|-|-|
+| Open, mapped ground | 0.01 ms | under 1 ms | 1 ms |
+| A river that it has to go around, by the far edge | 1 ms | 15 ms | 330 ms |
+| An unexplored strip between two mapped halves | 1.3 ms | 20 ms | 400 ms |
+
+With no goal, or one that's unexplored, it searches no more than any other scout does.

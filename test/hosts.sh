@@ -44,3 +44,6 @@ compile load -O2
 dist/load 512 8 32 12 100
 dist/load 1024 2 4 255 10
 dist/load 64 255 1 8 5
+
+compile carts -O2
+dist/carts 512
