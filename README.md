@@ -140,7 +140,7 @@ since a build proves none.
 - That the rules in the claims are the ones in NOTES.md. Random games are compared after every tick
   with a plain model, which works out sight by angles and routes by a breadth-first search.
 - That a scout with a range of 1 or more arrives in the end if there's a way. Only each tick's step
-  is proved.
+  is proved. One with a range of 0 may wait for ever if no way is mapped.
 - That a scout soon gives up on a small place that's cut off, however large the map is.
 - Which `fog_Problem` any call but `new` names, and that `possible_cells` lists its cells in rows.
 - That a narrow camera shows just a part of what a wide one does, in the demo.
