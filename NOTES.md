@@ -4,11 +4,12 @@
 None.
 
 ## Rules that must always hold
-1. My view never changes because of something that neither I nor an ally saw.
+1. My view never changes because of something that neither I nor an ally saw or suffered.
 2. A stale marker disappears when I or an ally see its cell empty, and not before, unless we find
-   that rival somewhere else.
-3. A rival's true cell is always inside the region that I'm told it could be in.
-4. I see every piece in a cell that I or an ally can see into, where it really is, and no other.
+   that rival somewhere else, or I learn that it has fallen.
+3. A rival's true cell, alive or fallen, is always inside the region that I'm told it could be in.
+4. I see every piece in a cell that I or an ally can see into, where it really is, and no other. One
+   that's removed stays in my view until the next tick.
 5. The ground on my map is the real ground, and I never forget it.
 6. No scout moves more than one cell in a tick, enters water or climbs a cliff.
 7. Nobody learns more by having a wider screen.
@@ -17,15 +18,18 @@ None.
    leave no gap.
 9. From the same spot, a longer range never sees less.
 10. Ground that stays hidden from me never changes what I see.
-11. No order, alliance or map crashes or hangs my game, whatever bytes its tiles hold, unless memory
-    runs out.
+11. No order, removal, alliance or map crashes or hangs my game, whatever bytes its tiles hold,
+    unless memory runs out.
 12. If my map shows a walkable way of n steps over mapped ground, my scout with range 0 arrives
-    within n ticks, unless I give it another order.
+    within n ticks, unless I give it another order or it's removed.
 13. Ground that neither I nor an ally saw never changes how my scouts walk.
+14. I'm told that a scout has fallen only if it has, and in the cell where it fell. Once I'm told, it
+    never comes back to life.
+15. A fall that neither I nor an ally saw, suffered or found changes nothing that I'm told.
 
 ## Other rules
 Movement
-- The terrain is sent once and never changes, and scouts are never removed.
+- The terrain is sent once and never changes.
 - The game chooses where scouts start, and players don't. `add_scout` refuses water even where the
   side has never seen it, so a player who could try cells would map the lakes for free.
 - A scout steps north, east, south or west, and every kind of dry ground takes one tick. A difference
@@ -75,3 +79,21 @@ Alliances
 - An ally's ally shares nothing, since a side passes on only what its own scouts saw.
 - Where new allies both know of a rival, each keeps the later sighting, and the cells that both
   regions have. Otherwise the region is taken over as it is, whatever the receiver watched earlier.
+
+Falls
+- A scout that's removed falls where it stands, and never moves or looks again. From that call on,
+  `order`, `goal` and `remove_scout` refuse it with `no_such_scout`, and `add_scout` with
+  `number_in_use`.
+- Its remains stay in that cell for ever. They block neither sight nor steps, and may share the cell.
+- In the next tick its own side learns, and so does each side that's then its ally. That news maps no
+  ground, and clears no other scout's marker.
+- Any other side learns when it or an ally watches that cell, even if it never saw the scout alive.
+  Until then it's told just what it would be if the scout had halted there.
+- A new ally is told of a side's own fallen, and of the remains that the side's own scouts found. For
+  a fall that the side only heard of, the new ally gets the sighting and the region that the side's
+  own scouts would have had.
+- A fall's tick is the one in which the side learned of it. A new ally passes on the tick in which it
+  knew for itself, and the earlier of the two is kept. Nothing else changes it.
+- A scout that's listed as fallen is in no other list, and its region is just its cell, whatever a new
+  ally knew and whichever alliance ends.
+- A side stores no region for its own fallen, or for remains that its own scouts found.
