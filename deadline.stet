@@ -1,5 +1,5 @@
 // Rule 12: if a side's map shows a walkable way of n steps over mapped ground, its scout with range
-// 0 arrives within n ticks, unless it's given another order.
+// 0 arrives within n ticks, unless it's given another order or is removed.
 //
 // Nothing calls the function here. It makes the real calls so that its claim can be proved.
 
@@ -13,7 +13,8 @@ spec fn World.is_within(self, steps: Int, id: ScoutId, goal: Cell) -> Bool {
     and cart.is_within(steps, goal, @sides.known[id.side].chart)
 }
 
-// Plays a tick for each turn, after that turn's calls. They can be any but an order to this scout.
+// Plays a tick for each turn, after that turn's calls. They can be any that don't order or remove
+// this scout.
 fn play_turns(edit world: World, turns: [List<Call>], id: ScoutId, goal: Cell) {
   proved require world.is_within(turns.size, id, goal)
   claim world.scouts.get(id) is some(cart) and cart.cell == goal and cart.goal is none
@@ -22,7 +23,8 @@ fn play_turns(edit world: World, turns: [List<Call>], id: ScoutId, goal: Cell) {
     invariant world.is_within(turns.size - done, id, goal)
 
     for call in calls {
-      if not (call is :order(ordered, _) and ordered == id) { _ = world.make(call) }
+      if call is :order(named, _) | :remove_scout(named) and named == id { continue }
+      _ = world.make(call)
     }
 
     spec before = world

@@ -93,6 +93,7 @@ export fn World.add_scout(edit self, id: ScoutId, cell: Cell, sight_range: u8) f
   claim if succeeds {
     @scouts.get(id) is some(scout)
       and (scout.cell, scout.sight_range, scout.goal) == (cell, sight_range, none)
+      and not scout.has_fallen
   }
 
   claim @changed_only(id, old self)
@@ -104,6 +105,23 @@ export fn World.add_scout(edit self, id: ScoutId, cell: Cell, sight_range: u8) f
   @scouts[id] = Scout(cell, sight_range)
 }
 
+// Has a scout fall where it stands. It never moves or looks again, and its number stays in use.
+export fn World.remove_scout(edit self, id: ScoutId) fails Problem {
+  claim never panics
+  claim terminates
+  claim succeeds == (old self).is_alive(id)
+  claim if fails problem { problem == :no_such_scout }
+  claim if succeeds {
+    @scouts.get(id) is some(scout) and scout.has_fallen and scout.cell == (old @scouts)[id].cell
+  }
+
+  claim @changed_only(id, old self)
+
+  edit scout = @scouts.get(id) else fail :no_such_scout
+  check_alive(scout)
+  scout.fall()
+}
+
 // Orders a scout to walk to a cell, in place of any earlier order. To halt it, send it to its own
 // cell. It takes a shortest route on its side's map, hoping that unexplored ground is walkable, and
 // gives up once that map shows there's no way. A scout with a range of 0 can't explore, so whenever
@@ -111,7 +129,7 @@ export fn World.add_scout(edit self, id: ScoutId, cell: Cell, sight_range: u8) f
 export fn World.order(edit self, id: ScoutId, goal: Cell) fails Problem {
   claim never panics
   claim terminates
-  claim succeeds == ((old @scouts).has(id) and @terrain.extent.has(goal))
+  claim succeeds == ((old self).is_alive(id) and @terrain.extent.has(goal))
   claim if succeeds {
     (old @scouts).get(id) is some(before)
       and @scouts.get(id) is some(scout)
@@ -122,6 +140,7 @@ export fn World.order(edit self, id: ScoutId, goal: Cell) fails Problem {
   claim @changed_only(id, old self)
 
   edit scout = @scouts.get(id) else fail :no_such_scout
+  check_alive(scout)
   if not @terrain.extent.has(goal) { fail :off_the_map }
   scout.send_to(goal)
 }
@@ -131,9 +150,11 @@ export fn World.order(edit self, id: ScoutId, goal: Cell) fails Problem {
 export fn World.goal(self, id: ScoutId) -> Cell? fails Problem {
   claim never panics
   claim terminates
-  claim if @scouts.get(id) is some(scout) { succeeds and result == scout.goal } else { fails }
+  claim if @is_alive(id) { succeeds and result == @scouts[id].goal } else { fails }
 
-  (@scouts.get(id) else fail :no_such_scout).goal
+  scout = @scouts.get(id) else fail :no_such_scout
+  check_alive(scout)
+  scout.goal
 }
 
 // Makes or ends an alliance between two sides, from the next tick. Allies share all that their own
@@ -267,6 +288,15 @@ export fn World.possible_cells(self, side: u32, scout: ScoutId) -> List<Cell> fa
 
 fn World.check_side(self, side: u32) fails Problem {
   if side >= @sides.known.size { fail :no_such_side }
+}
+
+// A scout that has fallen is refused just as one that never existed is.
+fn check_alive(scout: Scout) fails Problem {
+  if scout.has_fallen { fail :no_such_scout }
+}
+
+spec fn World.is_alive(self, id: ScoutId) -> Bool {
+  @scouts.get(id) is some(scout) and not scout.has_fallen
 }
 
 spec fn World.is_tick_after(self, before: World) -> Bool {

@@ -22,8 +22,11 @@ pub type Scout {
   pub readonly goal: Cell? = none,
   // This hopes for the best. It's empty until the first step toward a goal, and on a mapped way.
   route: Route = [],
+  // If it has, `cell` is where its remains lie.
+  pub readonly has_fallen: Bool = false,
 }
   claim @goal != @cell
+  claim if @has_fallen { @goal is none }
   claim @route.is_empty() or @goal is some(goal) and heads_for(@route, @cell.x, @cell.y, goal)
 
 // Whether it and its goal are on a chart, which allows no shorter route than the one it has.
@@ -38,8 +41,14 @@ pub spec fn Scout.has_planned_on(self, chart: Chart) -> Bool {
 pub fn Scout.new(cell: Cell, sight_range: u8) -> Scout { Scout { cell, sight_range } }
 
 pub fn Scout.send_to(edit self, goal: Cell) {
+  proved require not @has_fallen
+
   @goal = if goal == @cell { none } else { goal }
   @route.clear()
+}
+
+pub fn Scout.fall(edit self) {
+  self = Scout { cell: @cell, sight_range: @sight_range, has_fallen: true }
 }
 
 // Takes up to one step toward its goal, going only by its side's chart. A chart never loses an
@@ -133,7 +142,7 @@ pub spec fn Scout.is_walk_of(self, before: Scout, chart: Chart) -> Bool {
 pub spec fn Scout.has_walked(self, before: Scout, chart: Chart) -> Bool {
   opaque
   goal = before.goal else return identical(self, before)
-  if @sight_range != before.sight_range { return false }
+  if @sight_range != before.sight_range or @has_fallen { return false }
   if before.sight_range == 0 and not is_cut_off(mapped(chart), before.cell, goal) {
     return @goal == (if @cell == goal { none } else { some(goal) }) and any way: Direction {
       begins_shortest_route(way, mapped(chart), before.cell, goal)

@@ -86,11 +86,15 @@ fn begin_both(
 }
 
 // The calls that change a game between ticks.
-type Call = add_scout(ScoutId, Cell, u8) | order(ScoutId, Cell) | set_alliance(u32, u32, Bool)
+type Call =
+  | add_scout(ScoutId, Cell, u8)
+  | remove_scout(ScoutId)
+  | order(ScoutId, Cell)
+  | set_alliance(u32, u32, Bool)
 
 spec fn Call.is_by(self, side: u8) -> Bool {
   match self {
-    :add_scout(id, _, _) | :order(id, _) => id.side == side
+    :add_scout(id, _, _) | :remove_scout(id) | :order(id, _) => id.side == side
     :set_alliance(a, b, _) => a == side or b == side
   }
 }
@@ -100,6 +104,7 @@ fn World.make(edit self, call: Call) -> Problem? {
   {
     match call {
       :add_scout(id, cell, range) => @add_scout(id, cell, range)
+      :remove_scout(id) => @remove_scout(id)
       :order(id, goal) => @order(id, goal)
       :set_alliance(a, b, are_allied) => @set_alliance(a, b, are_allied)
     }

@@ -349,7 +349,7 @@ fn sights(side_count: Size, terrain: Terrain, scouts: Map<ScoutId, Scout>) -> Li
     }
 
     invariant every done, other in scouts {
-      _rest.has(done) or every cell: Cell {
+      _rest.has(done) or other.has_fallen or every cell: Cell {
         (by_side[done.side].ground.has(cell)
             or not sees(terrain, other.cell, other.sight_range, cell))
           and (by_side[done.side].watched.has(cell)
@@ -357,6 +357,7 @@ fn sights(side_count: Size, terrain: Terrain, scouts: Map<ScoutId, Scout>) -> Li
       }
     }
 
+    if scout.has_fallen { continue }
     by_side[id.side].look_around(terrain, scout.cell, scout.sight_range)
   }
 
@@ -383,7 +384,7 @@ pub spec fn is_seen_by(
   cell: Cell,
 ) -> Bool {
   any id, scout in scouts {
-    id.side == side and sees(terrain, scout.cell, scout.sight_range, cell)
+    id.side == side and not scout.has_fallen and sees(terrain, scout.cell, scout.sight_range, cell)
   }
 }
 
@@ -394,7 +395,9 @@ pub spec fn is_watched_by(
   cell: Cell,
 ) -> Bool {
   any id, scout in scouts {
-    id.side == side and watches(terrain, scout.cell, scout.sight_range, cell)
+    id.side == side
+      and not scout.has_fallen
+      and watches(terrain, scout.cell, scout.sight_range, cell)
   }
 }
 
@@ -420,7 +423,9 @@ pub spec fn is_seen_for(
   cell: Cell,
 ) -> Bool {
   any id, scout in scouts {
-    alliances.are_friends(side, id.side) and sees(terrain, scout.cell, scout.sight_range, cell)
+    alliances.are_friends(side, id.side)
+      and not scout.has_fallen
+      and sees(terrain, scout.cell, scout.sight_range, cell)
   }
 }
 
@@ -432,7 +437,9 @@ pub spec fn is_watched_for(
   cell: Cell,
 ) -> Bool {
   any id, scout in scouts {
-    alliances.are_friends(side, id.side) and watches(terrain, scout.cell, scout.sight_range, cell)
+    alliances.are_friends(side, id.side)
+      and not scout.has_fallen
+      and watches(terrain, scout.cell, scout.sight_range, cell)
   }
 }
 

@@ -7,10 +7,10 @@ pub const red = ScoutId { side: 0, number: 1 }
 pub const blue = ScoutId { side: 1, number: 1 }
 pub const green = ScoutId { side: 2, number: 1 }
 
-// Begins a game of three sides, on a map that's drawn as for `drawn_terrain`.
-pub fn world_of(picture: Str) -> World {
+// Begins a game, on a map that's drawn as for `drawn_terrain`.
+pub fn world_of(picture: Str, side_count: u8 = 3) -> World {
   terrain = drawn_terrain(picture)
-  World.new(terrain.extent.width, terrain.extent.height, terrain.items.map(raw), 3)
+  World.new(terrain.extent.width, terrain.extent.height, terrain.items.map(raw), side_count)
 }
 
 pub fn raw(tile: Tile) -> RawTile {
