@@ -24,6 +24,7 @@ pub type Place = chart.Place
 pub type ScoutId = scout.ScoutId
 pub type Piece = memory.Piece
 pub type Sighting = memory.Sighting
+pub type Fall = memory.Fall
 pub type View = memory.View
 
 // Why a call was refused. A call that's refused changes nothing.
@@ -106,6 +107,8 @@ export fn World.add_scout(edit self, id: ScoutId, cell: Cell, sight_range: u8) f
 }
 
 // Has a scout fall where it stands. It never moves or looks again, and its number stays in use.
+// Its side and that side's allies learn of it in the next tick, and any other when it or an ally
+// watches that cell.
 export fn World.remove_scout(edit self, id: ScoutId) fails Problem {
   claim never panics
   claim terminates
@@ -234,7 +237,8 @@ export fn World.map(self, side: u32) -> List<Place> fails Problem {
   @sides.known[side].chart.places()
 }
 
-// Returns the scouts that a side can see, and what it remembers of those that it has lost sight of.
+// Returns the scouts that a side can see, what it remembers of those that it has lost sight of, and
+// those that it knows have fallen.
 export fn World.view(self, side: u32) -> View fails Problem {
   claim never panics
   claim terminates

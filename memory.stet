@@ -16,8 +16,11 @@ pub data Piece { scout: ScoutId, cell: Cell }
 // Where and when a scout was last seen.
 pub data Sighting { scout: ScoutId, cell: Cell, tick: Tick }
 
-// The scouts that a side has ever seen. Each is in one of the lists, which are sorted by side and
-// then by number.
+// Where a scout fell, and the tick in which a side learned of it.
+pub data Fall { scout: ScoutId, cell: Cell, tick: Tick }
+
+// The scouts that a side has ever seen or been told of. Each is in one of the lists, which are
+// sorted by side and then by number.
 pub data View {
   tick: Tick,
   // Those in sight now, including the side's own.
@@ -26,6 +29,8 @@ pub data View {
   stale: List<Sighting>,
   // Those that have no marker, because their last known cell has been seen without them.
   lost: List<ScoutId>,
+  // Those that it knows have fallen, including its own.
+  fallen: List<Fall> = [],
 }
 
 pub type Memory { pub readonly chart: Chart, pub readonly tracks: Map<ScoutId, Track> }
@@ -117,6 +122,7 @@ pub fn Memory.advance(edit self, report: Report) {
   @chart.advance(report)
   widen_unseen(edit @tracks, @chart, report)
   note_seen(edit @tracks, report.pieces, @chart.now)
+  note_fallen(edit @tracks, report.remains, @chart.now)
 }
 
 fn widen_unseen(edit tracks: Map<ScoutId, Track>, chart: Chart, report: Report) {
@@ -140,7 +146,7 @@ fn widen_unseen(edit tracks: Map<ScoutId, Track>, chart: Chart, report: Report) 
       }
     }
 
-    if report.pieces.has(id) { continue }
+    if track.has_fallen or report.pieces.has(id) { continue }
     spec before = track
     track.widen(chart, ruled_out)
     prove is_widened(track, before, chart, report)
@@ -160,6 +166,15 @@ fn note_seen(edit tracks: Map<ScoutId, Track>, pieces: Map<ScoutId, Cell>, now: 
   }
 
   for id, cell in pieces { tracks[id] = Track { cell, tick: now } }
+}
+
+// A fall that's already known keeps its tick.
+fn note_fallen(edit tracks: Map<ScoutId, Track>, remains: [(ScoutId, Cell)], now: Tick) {
+  for (id, cell) in remains {
+    if tracks.get(id)?.has_fallen != true {
+      tracks[id] = Track { cell, tick: now, has_fallen: true }
+    }
+  }
 }
 
 // Whether a track has its old sighting, and just the cells that the scout could have reached
@@ -255,13 +270,16 @@ pub fn Memory.view(self) -> View {
   ids = @tracks.keys().sorted_by(id => (id.side, id.number))
   prove ids.strictly_sorted((a, b) => rank(a) < rank(b))
   var visible = List<Piece>(), stale = List<Sighting>(), lost = List<ScoutId>()
+  var fallen = List<Fall>()
   for done, scout in ids {
     invariant @is_listed_in(visible, stale, lost, ids[..done])
     invariant are_in_order(visible, stale, lost)
     invariant done == ids.size or are_before(visible, stale, lost, rank(ids[done]))
 
-    Track { cell, tick, .. } = @tracks[scout]
-    if tick == @chart.now {
+    Track { cell, tick, has_fallen, .. } = @tracks[scout]
+    if has_fallen {
+      fallen.push(Fall { scout, cell, tick })
+    } else if tick == @chart.now {
       visible.push(Piece { scout, cell })
     } else if @chart.last_watched(cell) > tick {
       lost.push(scout)
@@ -270,7 +288,7 @@ pub fn Memory.view(self) -> View {
     }
   }
 
-  View { tick: @chart.now, visible, stale, lost }
+  View { tick: @chart.now, visible, stale, lost, fallen }
 }
 
 spec fn rank(id: ScoutId) -> Int { id.side * 0x1_0000_0000 + id.number }

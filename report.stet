@@ -1,24 +1,34 @@
 // The only way for a fact about the real world to reach a side's memory.
 
+import ./alliances { Alliances }
 import ./map/cell_set { CellSet }
 import ./map/grid { Cell, Extent }
 import ./map/terrain { Terrain, Tile }
 import ./scout { Scout, ScoutId }
 import ./sight { Sight }
 
-// All that some scouts saw in one tick. Only this module can make one.
+// All that some scouts saw or suffered in one tick. Only this module can make one.
 pub type Report {
   pub readonly ground: List<(Cell, Tile)>,
   pub readonly watched: CellSet,
   pub readonly pieces: Map<ScoutId, Cell>,
+  // The remains that they saw, and their own sides' fallen, whether or not that's news.
+  pub readonly remains: List<(ScoutId, Cell)>,
 }
   claim every _, cell in @pieces { @watched.has(cell) }
   claim every (cell, _) in @ground { @watched.extent.has(cell) }
 
 pub spec fn Report.extent(self) -> Extent { @watched.extent }
 
-pub fn Report.of(sight: Sight, terrain: Terrain, scouts: Map<ScoutId, Scout>) -> Report {
-  proved require sight.is_on(terrain.extent)
+// `sight` is what the scouts of a side and its allies see.
+pub fn Report.of(
+  sight: Sight,
+  side: u8,
+  alliances: Alliances,
+  terrain: Terrain,
+  scouts: Map<ScoutId, Scout>,
+) -> Report {
+  proved require sight.is_on(terrain.extent), every id, _ in scouts { id.side <= 255 }
 
   // It has the real ground and pieces that are in sight, and no others.
   claim identical(result.watched, sight.watched)
@@ -34,21 +44,39 @@ pub fn Report.of(sight: Sight, terrain: Terrain, scouts: Map<ScoutId, Scout>) ->
 
   claim every id: ScoutId {
     result.pieces.get(id)
-      == if scouts.get(id) is some(scout) and sight.watched.has(scout.cell) {
-        some(scout.cell)
-      } else {
-        none
-      }
+      == if scouts.get(id) is some(scout)
+          and not scout.has_fallen
+          and sight.watched.has(scout.cell) {
+            some(scout.cell)
+          } else {
+            none
+          }
   }
 
-  var pieces = Map<ScoutId, Cell>()
+  claim every id: ScoutId {
+    every cell: Cell {
+      result.remains.has((id, cell))
+        == (scouts.get(id) is some(scout)
+          and scout.has_fallen
+          and scout.cell == cell
+          and (sight.watched.has(cell) or alliances.are_friends(side, id.side)))
+    }
+  }
+
+  var pieces = Map<ScoutId, Cell>(), remains = List<(ScoutId, Cell)>()
   for id, scout in scouts {
-    if sight.watched.has(scout.cell) { pieces[id] = scout.cell }
+    is_watched = sight.watched.has(scout.cell)
+    if not scout.has_fallen {
+      if is_watched { pieces[id] = scout.cell }
+    } else if is_watched or id.side == side or alliances.has(side, u8(id.side)) {
+      remains.push((id, scout.cell))
+    }
   }
 
   Report {
     ground: sight.ground.cells().map(cell => (cell, terrain.at(cell))),
     watched: sight.watched,
     pieces,
+    remains,
   }
 }

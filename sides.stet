@@ -164,7 +164,7 @@ pub fn Sides.look_around(edit self, terrain: Terrain, scouts: Map<ScoutId, Scout
   claim @has_looked(old self, terrain, scouts)
 
   own = sights(@known.size, terrain, scouts)
-  inform_each(edit @firsthand, own, terrain, scouts)
+  inform_each(edit @firsthand, own, Alliances(), terrain, scouts)
   shared = List.filled_by(own.size, side => pooled(u8(side), own, @alliances))
   prove every side, sight in shared {
     is_shared_sight(sight, u8(side), @alliances, terrain, scouts)
@@ -172,7 +172,7 @@ pub fn Sides.look_around(edit self, terrain: Terrain, scouts: Map<ScoutId, Scout
     pooled_is_shared(sight, u8(side), own, @alliances, terrain, scouts)
   }
 
-  inform_each(edit @known, shared, terrain, scouts)
+  inform_each(edit @known, shared, @alliances, terrain, scouts)
 }
 
 // Whether each side has been told what it and its allies see, and has noted what it sees itself.
@@ -252,6 +252,7 @@ pub spec fn shows_all_watched(memory: Memory, scouts: Map<ScoutId, Scout>) -> Bo
 fn inform_each(
   edit memories: [Memory],
   sights: [Sight],
+  alliances: Alliances,
   terrain: Terrain,
   scouts: Map<ScoutId, Scout>,
 ) {
@@ -262,15 +263,24 @@ fn inform_each(
     memory.fits(terrain, scouts) and is_informed(memory, (old memories)[side], sights[side], scouts)
   }
 
-  for side, edit memory in memories { inform(edit memory, sights[side], terrain, scouts) }
+  for side, edit memory in memories {
+    inform(edit memory, sights[side], u8(side), alliances, terrain, scouts)
+  }
 }
 
-fn inform(edit memory: Memory, sight: Sight, terrain: Terrain, scouts: Map<ScoutId, Scout>) {
+fn inform(
+  edit memory: Memory,
+  sight: Sight,
+  side: u8,
+  alliances: Alliances,
+  terrain: Terrain,
+  scouts: Map<ScoutId, Scout>,
+) {
   proved require memory.fits_before_moves(terrain, scouts), sight.is_on(terrain.extent)
   claim memory.fits(terrain, scouts)
   claim is_informed(memory, old memory, sight, scouts)
 
-  memory.advance(Report.of(sight, terrain, scouts))
+  memory.advance(Report.of(sight, side, alliances, terrain, scouts))
   prove memory.chart.fits(terrain)
   proof chart.allows_the_truth(memory.chart, terrain)
 }

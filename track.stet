@@ -5,11 +5,13 @@ import ./map/cell_set { CellSet }
 import ./map/grid { Cell, Direction, Extent, neighbor }
 
 pub data Track {
-  // Where and when it was last seen.
+  // Where and when it was last seen, or else where it fell and when the side learned that.
   cell: Cell,
   tick: Tick,
-  // Where it could be now. It's none while the scout is in sight, which saves a bit for each cell.
+  // Where it could be now. It's none while the scout is in sight, and once it's known to have
+  // fallen, which saves a bit for each cell.
   region: CellSet? = none,
+  has_fallen: Bool = false,
 }
 
 pub spec fn Track.is_on(self, extent: Extent) -> Bool {
@@ -35,6 +37,7 @@ pub fn Track.widen(edit self, chart: Chart, ruled_out: CellSet) {
   proved require @is_on(chart.extent()), ruled_out.extent == chart.extent()
   claim @is_on(chart.extent())
   claim @cell == old @cell and @tick == old @tick and @region is not none
+  claim @has_fallen == old @has_fallen
   claim every cell: Cell {
     @allows(cell) == ((old self).reaches(cell, chart) and not ruled_out.has(cell))
   }

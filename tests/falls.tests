@@ -1,14 +1,37 @@
 // Scouts that fall. Each game is on one row, so a cell is given by its x.
 
-import fog { ScoutId, World }
+import fog { Fall, Piece, ScoutId, Sighting, World }
 import ../map/drawn { cell }
-import ./games { blue, fog_of, red, run, world_of }
+import ./games { blue, fog_of, green, red, run, world_of }
 
 // Begins a game of four sides. Each scout is given with its x and its range.
 fn game_of(scouts: [(ScoutId, Int, u8)], picture: Str = "............") -> World {
   var world = world_of(picture, side_count: 4)
   for (id, x, range) in scouts { world.add_scout(id, cell(x, 0), range) }
   world
+}
+
+// Checks that a side lists blue as fallen, and in no other way.
+fn check_fallen(world: World, side: u8, x: Int, tick: Int) {
+  view = world.view(side)
+  expect view.fallen == [Fall { scout: blue, cell: cell(x, 0), tick }]
+  expect view.visible.all(piece => piece.scout != blue)
+  expect view.stale.all(marker => marker.scout != blue) and not view.lost.has(blue)
+  check_region(world, side, x, x)
+}
+
+fn check_lost(world: World, side: u8) {
+  expect world.view(side).lost == [blue] and world.view(side).fallen.is_empty()
+}
+
+fn check_marker(world: World, side: u8, x: Int, tick: Int) {
+  expect world.view(side).stale == [Sighting { scout: blue, cell: cell(x, 0), tick }]
+  expect world.view(side).fallen.is_empty()
+}
+
+fn check_region(world: World, side: u8, first: Int, last: Int) {
+  expect world.possible_cells(side, blue)
+    == List.filled_by(last - first + 1, i => cell(first + i, 0))
 }
 
 fn check_blue_is_refused(edit world: World) {
@@ -19,7 +42,7 @@ fn check_blue_is_refused(edit world: World) {
   expect world.add_scout(blue, cell(8, 0), 1) fails :number_in_use
 }
 
-test "a fallen scout is refused at once, and stops looking from the next tick" {
+test "a fallen scout is refused at once, and is listed as fallen from the next tick" {
   var world = game_of([(red, 0, 3), (blue, 2, 3)])
   world.tick()
   world.order(blue, cell(8, 0))
@@ -28,14 +51,16 @@ test "a fallen scout is refused at once, and stops looking from the next tick" {
   check_blue_is_refused(edit world)
   for side in [u8(0), 1] {
     expect world.view(side) == before.view(side) and world.map(side) == before.map(side)
-    expect world.possible_cells(side, blue) == [cell(2, 0)]
+    expect world.view(side).visible.has(Piece { scout: blue, cell: cell(2, 0) })
+    check_region(world, side, 2, 2)
   }
 
   for ticks in [1, 10] {
     run(edit world, ticks)
     check_blue_is_refused(edit world)
     expect fog_of(world, 1) == "------######"
-    expect world.possible_cells(0, blue) == [cell(2, 0)]
+    expect world.view(1).stale == [Sighting { scout: red, cell: cell(0, 0), tick: 1 }]
+    for side in [u8(0), 1] { check_fallen(world, side, 2, tick: 2) }
   }
 }
 
@@ -53,4 +78,66 @@ test "remains block neither sight nor steps" {
   world.order(red, cell(2, 0))
   run(edit world, 2)
   expect world.possible_cells(0, red) == [cell(2, 0)]
+}
+
+test "the region of a scout that fell unseen grows until its remains are found" {
+  var world = game_of([(red, 0, 2), (blue, 2, 2)])
+  world.tick()
+  world.order(blue, cell(5, 0))
+  run(edit world, 3)
+  world.remove_scout(blue)
+  run(edit world, 4)
+  check_fallen(world, 1, 5, tick: 5)
+  check_lost(world, 0)
+  check_region(world, 0, 3, 9)
+
+  world.order(red, cell(4, 0))
+  run(edit world, 2)
+  check_lost(world, 0)
+  check_region(world, 0, 5, 11)
+  world.tick()
+  check_fallen(world, 0, 5, tick: 11)
+}
+
+test "remains in a forest are found only from beside them" {
+  var world = game_of([(red, 2, 4), (blue, 3, 1)], "...T........")
+  world.tick()
+  world.order(red, cell(0, 0))
+  run(edit world, 2)
+  world.remove_scout(blue)
+  run(edit world, 2)
+  world.order(red, cell(2, 0))
+  world.tick()
+  check_marker(world, 0, 3, tick: 1)
+  world.tick()
+  check_fallen(world, 0, 3, tick: 7)
+}
+
+test "scouts may fall before they ever look, and are listed by side and number" {
+  seventh = ScoutId { side: 1, number: 7 }
+  var world = game_of([(red, 4, 1), (seventh, 5, 3), (blue, 5, 3)])
+  world.remove_scout(seventh)
+  world.remove_scout(blue)
+  world.tick()
+  for side in [u8(0), 1] {
+    expect world.view(side).fallen
+      == [blue, seventh].map(scout => Fall { scout, cell: cell(5, 0), tick: 1 })
+  }
+
+  expect fog_of(world, 1) == "############"
+  expect world.possible_cells(1, red) fails :never_seen
+}
+
+test "news of a fall reaches an ally, but maps no ground and clears no other marker" {
+  var world = game_of([(red, 0, 0), (blue, 5, 1), (green, 5, 0)])
+  world.set_alliance(0, 1, true)
+  world.tick()
+  world.remove_scout(blue)
+  world.order(green, cell(6, 0))
+  world.tick()
+  for side in [u8(0), 1] {
+    check_fallen(world, side, 5, tick: 2)
+    expect fog_of(world, side) == "o###---#####"
+    expect world.view(side).stale == [Sighting { scout: green, cell: cell(5, 0), tick: 1 }]
+  }
 }
