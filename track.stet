@@ -46,7 +46,8 @@ pub fn Track.widen(edit self, chart: Chart, ruled_out: CellSet) {
   @region = chart.passages.reach(before, ruled_out)
 }
 
-// Keeps the later sighting, and only the cells that both tracks allow.
+// Keeps the later sighting, and only the cells that both tracks allow. If either knows that the
+// scout has fallen, it keeps just the earlier news of that.
 pub fn Track.combine(edit self, other: Track, extent: ProofOnly<Extent>) {
   proved require @is_on(extent), other.is_on(extent)
   proved require @region is not none or other.tick <= @tick,
@@ -56,6 +57,9 @@ pub fn Track.combine(edit self, other: Track, extent: ProofOnly<Extent>) {
   claim (@cell, @tick)
     == if other.tick > old @tick { (other.cell, other.tick) } else { old (@cell, @tick) }
   claim (@region is none) == (old @region is none or other.region is none)
+
+  if other.has_fallen and (not @has_fallen or other.tick < @tick) { self = other }
+  if @has_fallen { return }
 
   if other.tick > @tick { (@cell, @tick) = (other.cell, other.tick) }
   if other.region is some(theirs) {

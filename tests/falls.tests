@@ -1,6 +1,6 @@
 // Scouts that fall. Each game is on one row, so a cell is given by its x.
 
-import fog { Fall, Piece, ScoutId, Sighting, World }
+import fog { Fall, Piece, ScoutId, Sighting, View, World }
 import ../map/drawn { cell }
 import ./games { blue, fog_of, green, red, run, world_of }
 
@@ -140,4 +140,91 @@ test "news of a fall reaches an ally, but maps no ground and clears no other mar
     expect fog_of(world, side) == "o###---#####"
     expect world.view(side).stale == [Sighting { scout: green, cell: cell(5, 0), tick: 1 }]
   }
+}
+
+test "a new ally is told of a side's own fallen, but not of a fall that it only heard of" {
+  var world = game_of([(red, 4, 1), (blue, 5, 1)])
+  world.set_alliance(0, 1, true)
+  world.tick()
+  world.order(red, cell(0, 0))
+  world.tick()
+  world.remove_scout(blue)
+  world.tick()
+  check_fallen(world, 0, 5, tick: 3)
+
+  world.set_alliance(0, 2, true)
+  world.tick()
+  check_fallen(world, 0, 5, tick: 3)
+  check_marker(world, 2, 5, tick: 1)
+  check_region(world, 2, 3, 8)
+
+  world.set_alliance(1, 2, true)
+  world.tick()
+  check_fallen(world, 2, 5, tick: 3)
+  expect world.possible_cells(3, blue) fails :never_seen
+  expect world.view(3) == View { tick: 5, visible: [], stale: [], lost: [], fallen: [] }
+}
+
+test "a former ally isn't told of a fall, and once it is, parting doesn't undo that" {
+  var world = game_of([(blue, 5, 1)])
+  world.set_alliance(0, 1, true)
+  world.tick()
+  world.remove_scout(blue)
+  world.set_alliance(0, 1, false)
+  world.tick()
+  check_marker(world, 0, 5, tick: 1)
+  check_region(world, 0, 4, 6)
+
+  world.set_alliance(0, 1, true)
+  world.tick()
+  check_fallen(world, 0, 5, tick: 2)
+  world.set_alliance(0, 1, false)
+  run(edit world, 3)
+  check_fallen(world, 0, 5, tick: 2)
+}
+
+test "new allies who have both found the remains keep the earlier tick" {
+  var world = game_of([(red, 2, 1), (blue, 5, 1), (green, 11, 1)])
+  world.tick()
+  world.remove_scout(blue)
+  for id in [red, green] { world.order(id, cell(5, 0)) }
+  world.tick()
+  expect world.possible_cells(0, blue) fails :never_seen
+
+  run(edit world, 5)
+  for (side, tick) in [(u8(0), 3), (2, 6)] {
+    expect world.view(side).visible == [red, green].map(scout => Piece { scout, cell: cell(5, 0) })
+    check_fallen(world, side, 5, tick)
+  }
+
+  world.set_alliance(0, 2, true)
+  world.tick()
+  for side in [u8(0), 2] { check_fallen(world, side, 5, tick: 3) }
+}
+
+test "a side passes on the tick in which it found remains, and not the one in which it heard" {
+  var world = game_of([(red, 1, 1), (blue, 5, 1)])
+  world.set_alliance(0, 1, true)
+  world.remove_scout(blue)
+  world.tick()
+  world.order(red, cell(4, 0))
+  run(edit world, 4)
+  world.set_alliance(0, 2, true)
+  world.tick()
+  check_fallen(world, 0, 5, tick: 1)
+  check_fallen(world, 2, 5, tick: 4)
+}
+
+test "a new ally's older sighting doesn't bring a scout back to life" {
+  var world = game_of([(red, 4, 1), (blue, 5, 1)])
+  world.tick()
+  world.order(red, cell(0, 0))
+  world.order(blue, cell(7, 0))
+  run(edit world, 2)
+  world.remove_scout(blue)
+  run(edit world, 2)
+  check_marker(world, 0, 5, tick: 1)
+  world.set_alliance(0, 1, true)
+  world.tick()
+  for side in [u8(0), 1] { check_fallen(world, side, 7, tick: 4) }
 }
