@@ -27,12 +27,15 @@ fn check_side(game: Game, side: u8) {
 }
 
 // The commands name only cells from column `left` on.
-fn play(seed: u32, width: u16, height: u16, left: Int, ticks: Int) {
+fn play(seed: u32, width: u16, height: u16, left: Int, ticks: Int, has_falls: Bool = false) {
   var rng = random.new(seed)
   var game = Game(width, height, List.filled_by(width * height, _ => random_tile(edit rng)))
   cells = game.model.land.keys().filter(cell => cell.x >= left)
   for tick in 0..ticks {
-    for _ in 0..if tick == 0 { 12 } else { 2 } { game.apply(random_command(edit rng, cells)) }
+    for _ in 0..if tick == 0 { 12 } else { 2 } {
+      game.apply(random_command(edit rng, cells, has_falls))
+    }
+
     before = game.positions
     game.tick()
     check_moves(game, before)
@@ -43,6 +46,11 @@ fn play(seed: u32, width: u16, height: u16, left: Int, ticks: Int) {
 test "random games agree with the model" {
   set_time_limit(120s)
   play(u32(each(0..40)), 11, 9, left: 0, ticks: 30)
+}
+
+test "so do games in which scouts fall" {
+  set_time_limit(120s)
+  play(u32(each(0..80)), 9, 7, left: 0, ticks: 30, has_falls: true)
 }
 
 test "so do games where a row's words meet, and at the end of a full word" {

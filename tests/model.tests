@@ -1,12 +1,18 @@
 // A slow, plain model of what each side should know. It shares only data types with the library. It
 // keeps all that every side has ever seen, and works out each view from that log.
 
-import fog { Cell, Piece, Place, ScoutId, Sighting, Tile, View }
+import fog { Cell, Fall, Piece, Place, ScoutId, Sighting, Tile, View }
 
 pub const side_count = 4
 
-// What one side's own scouts saw in one tick.
-pub data Look { tick: Int, ground: Map<Cell, Tile>, watched: Set<Cell>, pieces: Map<ScoutId, Cell> }
+// What one side's own scouts saw in one tick, and which of them had just fallen.
+pub data Look {
+  tick: Int,
+  ground: Map<Cell, Tile>,
+  watched: Set<Cell>,
+  pieces: Map<ScoutId, Cell>,
+  remains: Map<ScoutId, Cell>,
+}
 
 type Regions = Map<ScoutId, Set<Cell>>
 
@@ -14,6 +20,8 @@ pub data Model {
   // Its cells are in rows from the north.
   land: Map<Cell, Tile>,
   ranges: Map<ScoutId, Int> = Map(),
+  // The tick after which each fallen scout was removed.
+  removed_at: Map<ScoutId, Int> = Map(),
   alliances: Set<(Int, Int)> = Set(),
   now: Int = 0,
   log: List<List<Look>> = List.filled(side_count, List<Look>()),
@@ -68,6 +76,11 @@ pub fn Model.view(self, side: Int) -> View {
   looks = @looks(side)
   var view = View { tick: @now, visible: [], stale: [], lost: [] }
   for scout in @ranges.keys().sorted_by(id => (id.side, id.number)) {
+    if looks.filter(look => look.remains.has(scout)).min_by(look => look.tick) is some(first) {
+      view.fallen.push(Fall { scout, cell: first.remains[scout], tick: first.tick })
+      continue
+    }
+
     last = looks.filter(look => look.pieces.has(scout)).max_by(look => look.tick) else continue
     cell = last.pieces[scout]
     if last.tick == @now {
@@ -90,6 +103,7 @@ fn Model.grown(self, regions: Regions, looks: [read Look]) -> Regions {
   var charted = Map<Cell, Tile>(), watched = Set<Cell>(), next = Regions()
   for look in looks {
     for cell, tile in look.ground { charted[cell] = tile }
+    for id, cell in look.remains { next[id] = Set.of([cell]) }
     if look.tick < @now { continue }
     watched.add_all(look.watched)
     for id, cell in look.pieces { next[id] = Set.of([cell]) }
@@ -120,14 +134,22 @@ fn Model.grown(self, regions: Regions, looks: [read Look]) -> Regions {
 fn Model.look(self, side: Int, positions: Map<ScoutId, Cell>) -> Look {
   var ground = Map<Cell, Tile>(), watched = Set<Cell>()
   for id, from in positions {
-    if id.side != side { continue }
+    if id.side != side or @removed_at.has(id) { continue }
     for cell in @cells_in_sight(from, @ranges[id]) {
       ground[cell] = @land[cell]
       if steps(from, cell) <= 1 or @land[cell].ground != :forest { watched.add(cell) }
     }
   }
 
-  Look { tick: @now, ground, watched, pieces: positions.filter((_, cell) => watched.has(cell)) }
+  pieces = positions.filter((id, cell) => watched.has(cell) and not @removed_at.has(id))
+  var remains = Map<ScoutId, Cell>()
+  for id, tick in @removed_at {
+    if watched.has(positions[id]) or (id.side == side and tick == @now - 1) {
+      remains[id] = positions[id]
+    }
+  }
+
+  Look { tick: @now, ground, watched, pieces, remains }
 }
 
 fn Model.cells_in_sight(self, from: Cell, range: Int) -> List<Cell> {

@@ -5,7 +5,11 @@ import random { Rng }
 import ./games { raw }
 import ./model { Model, side_count }
 
-pub type Command = add(ScoutId, Cell, u8) | order(ScoutId, Cell) | ally(u8, u8, Bool)
+pub type Command =
+  | add(ScoutId, Cell, u8)
+  | remove(ScoutId)
+  | order(ScoutId, Cell)
+  | ally(u8, u8, Bool)
 
 pub data Game { world: World, model: Model, positions: Map<ScoutId, Cell> = Map() }
 
@@ -23,7 +27,11 @@ pub fn Game.apply(edit self, command: Command) {
       @model.ranges[id] = range
       @positions[id] = cell
     }
-    :order(id, goal) => if @positions.has(id) { @world.order(id, goal) }
+    :remove(id) => if @is_alive(id) {
+      @world.remove_scout(id)
+      @model.removed_at[id] = @model.now
+    }
+    :order(id, goal) => if @is_alive(id) { @world.order(id, goal) }
     :ally(a, b, are_allied) => {
       @world.set_alliance(a, b, are_allied)
       for pair in [(Int(a), Int(b)), (Int(b), Int(a))] {
@@ -33,10 +41,15 @@ pub fn Game.apply(edit self, command: Command) {
   }
 }
 
+pub fn Game.is_alive(self, id: ScoutId) -> Bool {
+  @positions.has(id) and not @model.removed_at.has(id)
+}
+
 // Each side can see its own scouts, which is how a test finds out where they really are.
 pub fn Game.tick(edit self) {
   @world.tick()
   for id, edit cell in @positions {
+    if @model.removed_at.has(id) { continue }
     own = @world.view(id.side).visible.first_where(piece => piece.scout == id)
     cell = own?.cell else panic("a side can't see its own scout")
   }
@@ -54,9 +67,10 @@ pub fn random_tile(edit rng: Rng) -> Tile {
   Tile { height: u8(if rng.below(4) == 0 { rng.below(7) } else { rng.below(2) }), ground }
 }
 
-pub fn random_command(edit rng: Rng, cells: [Cell]) -> Command {
+pub fn random_command(edit rng: Rng, cells: [Cell], has_falls: Bool = false) -> Command {
   side = u8(rng.below(side_count))
   id = ScoutId { side, number: u32(rng.below(2)) }
+  if has_falls and rng.below(10) == 0 { return :remove(id) }
   cell = cells[rng.below(cells.size)]
   match rng.below(12) {
     0..=4 => :add(id, cell, u8(rng.below(5)))
@@ -65,11 +79,11 @@ pub fn random_command(edit rng: Rng, cells: [Cell]) -> Command {
   }
 }
 
-// Returns where side 0's scouts are, and where they're going.
+// Returns where side 0's living scouts are, and where they're going.
 pub fn own_scouts(game: Game) -> Map<ScoutId, (Cell, Cell?)> {
   Map.of_pairs(
     game.positions
-      .filter((id, _) => id.side == 0)
+      .filter((id, _) => id.side == 0 and game.is_alive(id))
       .map((id, cell) => (id, (cell, game.world.goal(id))))
   )
 }

@@ -14,13 +14,16 @@ data Script { tiles: List<Tile>, commands: List<List<Command>> }
 
 fn cell_at(i: Int) -> Cell { Cell { x: i % width, y: i / width } }
 
-fn random_script(edit rng: Rng) -> Script {
+fn random_script(edit rng: Rng, has_falls: Bool) -> Script {
   cells = List.filled_by(width * height, cell_at)
   Script {
     tiles: cells.map(_ => random_tile(edit rng)),
     commands: List.filled_by(
       ticks,
-      tick => List.filled_by(if tick == 0 { 12 } else { 1 }, _ => random_command(edit rng, cells)),
+      tick => List.filled_by(
+        if tick == 0 { 12 } else { 1 },
+        _ => random_command(edit rng, cells, has_falls),
+      ),
     ),
   }
 }
@@ -37,7 +40,7 @@ fn played(script: Script) -> Game {
 }
 
 fn is_unseen(game: Game, id: ScoutId) -> Bool {
-  game.model.looks(0).all(look => not look.pieces.has(id))
+  game.model.looks(0).all(look => not look.pieces.has(id) and not look.remains.has(id))
 }
 
 // Returns a script with new ground in every cell that side 0 never saw, and without the scouts that
@@ -78,10 +81,11 @@ fn unnoticed_twin(script: Script, game: Game, edit rng: Rng) -> Script {
 
 test "a whole game is the same for a side when all that it never saw is changed" {
   set_time_limit(120s)
+  has_falls = each(false, true)
   var changed_cells = 0, removed_scouts = 0
   for seed in 0..40 {
     var rng = random.new(u32(seed))
-    script = random_script(edit rng)
+    script = random_script(edit rng, has_falls)
     twin = unnoticed_twin(script, played(script), edit rng)
     var a = Game(width, height, script.tiles), b = Game(width, height, twin.tiles)
     for tick in 0..ticks {

@@ -8,12 +8,13 @@ const width = 16
 const height = 10
 
 table is_by_side_0(command: Command) -> Bool {
-  :add(id, _, _) or :order(id, _) => id.side == 0
-  :ally(a, b, _)                  => a == 0 or b == 0
+  :add(id, _, _) or :remove(id) or :order(id, _) => id.side == 0
+  :ally(a, b, _)                                 => a == 0 or b == 0
 }
 
 fn is_by_ally(game: Game, command: Command) -> Bool {
-  command is :add(id, _, _) | :order(id, _) and game.model.alliances.has((0, Int(id.side)))
+  command is :add(id, _, _) | :remove(id) | :order(id, _)
+    and game.model.alliances.has((0, Int(id.side)))
 }
 
 // Returns whether side 0 has been given the same looks in both games, up to a tick.
@@ -36,7 +37,7 @@ fn twins(edit rng: Rng) -> (Game, Game) {
 }
 
 // Returns the number of ticks in which the games were compared while a rival was out of sight.
-fn play_twins(seed: u32) -> Int {
+fn play_twins(seed: u32, has_falls: Bool) -> Int {
   var rng = random.new(seed)
   var (a, b) = twins(edit rng)
   everywhere = a.model.land.keys()
@@ -45,14 +46,14 @@ fn play_twins(seed: u32) -> Int {
   var compared = 0
   for tick in 1..=40 {
     for _ in 0..if tick == 1 { 14 } else { 1 } {
-      command = random_command(edit rng, if tick == 1 { west } else { everywhere })
+      command = random_command(edit rng, if tick == 1 { west } else { everywhere }, has_falls)
       if command is :add(_, cell, _) and a.model.land[cell] != b.model.land[cell] { continue }
       a.apply(command)
       b.apply(command)
     }
 
     // An ally's secret orders are seen at once, which would end the comparison.
-    secret = random_command(edit rng, east)
+    secret = random_command(edit rng, east, has_falls)
     if not is_by_side_0(secret) and not is_by_ally(b, secret) { b.apply(secret) }
     a.tick()
     b.tick()
@@ -74,8 +75,9 @@ fn play_twins(seed: u32) -> Int {
 
 test "nothing that a side and its allies haven't seen changes what it's told" {
   set_time_limit(120s)
+  has_falls = each(false, true)
   var compared = 0
-  for seed in 0..300 { compared += play_twins(u32(seed)) }
+  for seed in 0..300 { compared += play_twins(u32(seed), has_falls) }
 
   // Twins that always parted at once would show nothing.
   expect compared > 500
