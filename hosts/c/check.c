@@ -127,6 +127,20 @@ static void check_alliances(void) {
   fog_drop_World(&world);
 }
 
+static void check_falls(void) {
+  fog_World world = new_world();
+  EXPECT_OK(fog_World_remove_scout(&world, &blue));
+  EXPECT_REFUSED(fog_World_remove_scout(&world, &blue), fog_Problem_no_such_scout);
+  EXPECT_REFUSED(fog_World_remove_scout(&world, &(fog_ScoutId){.side = UINT32_MAX}), fog_Problem_no_such_scout);
+  fog_World_tick(&world);
+  fog_View view = fog_World_view(&world, red.side).ok;
+  EXPECT(view.visible.size == 1 && view.fallen.size == 1);
+  fog_Fall fall = view.fallen.data[0];
+  EXPECT(is_blue(fall.scout) && fall.cell.x == 2 && fall.cell.y == 0 && fall.tick == 2);
+  fog_drop_View(&view);
+  fog_drop_World(&world);
+}
+
 // Two scouts with the widest sight walk apart at the far end of the longest map.
 static void check_longest_map(uint16_t width, uint16_t height) {
   static fog_RawTile tiles[2 * 65535];
@@ -201,6 +215,7 @@ int main(void) {
   check_orders();
   check_sightings();
   check_alliances();
+  check_falls();
   check_longest_map(65535, 2);
   check_longest_map(2, 65535);
   check_refusals();

@@ -5,7 +5,7 @@
 #include <stdlib.h>
 #include "fog.h"
 
-enum { WIDTH = 36, HEIGHT = 11, LAST_TICK = 22 };
+enum { WIDTH = 36, HEIGHT = 11, LAST_TICK = 40 };
 enum { RED, BLUE, GREEN, SIDE_COUNT };
 
 // A digit is grass at that height, T is forest and ~ is water.
@@ -79,6 +79,10 @@ static Picture draw(const fog_World *world) {
     shade_region(&picture, world, marker.scout);
     picture.cells[marker.cell.y][marker.cell.x][0] = "rbg"[marker.scout.side];
   }
+  for (size_t i = 0; i < view.fallen.size; i++) {
+    fog_Cell cell = view.fallen.data[i].cell;
+    picture.cells[cell.y][cell.x][0] = 'x';
+  }
   for (size_t i = 0; i < view.visible.size; i++) {
     fog_Piece piece = view.visible.data[i];
     picture.cells[piece.cell.y][piece.cell.x][0] = "RBG"[piece.scout.side];
@@ -113,9 +117,20 @@ static const char *play(fog_World *world, int tick) {
       return NULL;
     case 14:
       return "From the hilltop, red sees the marker's cell empty.";
-    case LAST_TICK:
+    case 22:
       MUST(fog_World_set_alliance(world, RED, GREEN, true));
       return "Red allies with green, whose lookout has blue in sight.";
+    case 23:
+      MUST(fog_World_order(world, &blue, &(fog_Cell){.x = 27, .y = 9}));
+      MUST(fog_World_order(world, &red, &(fog_Cell){.x = 26, .y = 8}));
+      return NULL;
+    case 27:
+      MUST(fog_World_remove_scout(world, &blue));
+      return NULL;
+    case 30:
+      return "Blue has fallen among the trees. Red doesn't know, so the region still grows.";
+    case LAST_TICK:
+      return "At the edge of the wood, red finds blue's remains.";
     default:
       return NULL;
   }
@@ -132,7 +147,7 @@ int main(int argc, char **argv) {
   for (int i = 0; i < WIDTH * HEIGHT; i++) tiles[i] = tile_of(land[i / WIDTH][i % WIDTH]);
   fog_World world = MUST(fog_World_new(WIDTH, HEIGHT, (fog_RawTileSlice){tiles, WIDTH * HEIGHT}, SIDE_COUNT)).ok;
 
-  puts("R B G  scouts        b  stale marker     ?  blue could be here");
+  puts("R B G  scouts        b  stale marker     ?  blue could be here     x  remains");
   puts(". 4 T  watched       - ^ t  remembered   ~  water");
   for (int tick = 1; tick <= LAST_TICK; tick++) {
     const char *caption = play(&world, tick);

@@ -8,7 +8,7 @@
 #include <string.h>
 #include "fog.h"
 
-enum { WIDTH = 20, AREA = WIDTH * WIDTH, SIDES = 3, SCOUTS = 12, GAMES = 20, TICKS = 40 };
+enum { WIDTH = 20, AREA = WIDTH * WIDTH, SIDES = 3, SCOUTS = 12, GAMES = 40, TICKS = 40 };
 
 static uint8_t junk;
 
@@ -43,13 +43,14 @@ static const fog_ScoutId *scout(int index) {
   return &id;
 }
 
-static void play_tick(fog_World *world, unsigned seed) {
+static void play_tick(fog_World *world, unsigned seed, bool has_falls) {
   srand(seed);
   for (int i = 0; i < SCOUTS; i++) {
     fog_Cell cell = {.x = rand() % WIDTH, .y = rand() % WIDTH};
     // The library refuses a scout that's already there, and an order for one that isn't.
     fog_World_add_scout(world, scout(i), &cell, rand() % 5);
     if (rand() % 8 == 0) fog_World_order(world, scout(i), &cell);
+    if (has_falls && rand() % 40 == 0) fog_World_remove_scout(world, scout(i));
   }
   int side = rand() % SIDES;
   fog_World_set_alliance(world, side, (side + 1) % SIDES, rand() % 8 == 0);
@@ -89,6 +90,7 @@ static void compare(const Answers *a, const Answers *b) {
   EXPECT_SAME(view.visible);
   EXPECT_SAME(view.stale);
   EXPECT_SAME(view.lost);
+  EXPECT_SAME(view.fallen);
   for (int i = 0; i < SCOUTS; i++) EXPECT_SAME(regions[i]);
 }
 
@@ -96,7 +98,7 @@ int main(void) {
   static const fog_Allocator allocator = {allocate, allocate_zeros, resize, release};
   fog_use_allocator(&allocator);
 
-  size_t stale = 0, lost = 0;
+  size_t stale = 0, lost = 0, fallen = 0;
   for (int game = 0; game < GAMES; game++) {
     fog_RawTile tiles[AREA];
     for (int i = 0; i < AREA; i++) tiles[i] = (fog_RawTile){.height = rand() % 4, .ground = rand() % 5 ? 0 : rand() % 3};
@@ -110,12 +112,13 @@ int main(void) {
       Answers answers[2];
       for (int twin = 0; twin < 2; twin++) {
         use_junk_of(twin);
-        play_tick(&worlds[twin], game * TICKS + tick);
+        play_tick(&worlds[twin], game * TICKS + tick, game >= GAMES / 2);
         answers[twin] = ask(&worlds[twin], tick % SIDES);
       }
       compare(&answers[0], &answers[1]);
       stale += answers[0].view.stale.size;
       lost += answers[0].view.lost.size;
+      fallen += answers[0].view.fallen.size;
       for (int twin = 0; twin < 2; twin++) drop(&answers[twin]);
     }
     for (int twin = 0; twin < 2; twin++) fog_drop_World(&worlds[twin]);
@@ -123,5 +126,6 @@ int main(void) {
 
   // Lists that were always empty would show nothing.
   if (stale == 0 || lost == 0) return puts("failed: no rival went out of sight"), 1;
+  if (fallen == 0) return puts("failed: no scout fell"), 1;
   puts("No list has leftover bytes.");
 }
