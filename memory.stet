@@ -120,9 +120,9 @@ pub fn Memory.advance(edit self, report: Report) {
   }
 
   @chart.advance(report)
+  note_fallen(edit @tracks, report.remains, @chart.now)
   widen_unseen(edit @tracks, @chart, report)
   note_seen(edit @tracks, report.pieces, @chart.now)
-  note_fallen(edit @tracks, report.remains, @chart.now)
 }
 
 fn widen_unseen(edit tracks: Map<ScoutId, Track>, chart: Chart, report: Report) {

@@ -47,3 +47,6 @@ dist/load 64 255 1 8 5
 
 compile carts -O2
 dist/carts 512
+
+compile fallen -O2
+dist/fallen 1000
