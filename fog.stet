@@ -48,7 +48,7 @@ pub type World { terrain: Terrain, scouts: Map<ScoutId, Scout> = Map(), sides: S
   claim every id, scout in @scouts {
     id.side < @sides.known.size and is_land(@terrain, scout.cell)
   }
-  // Each side's ground is the real ground, and each scout is in every region that's kept for it.
+  // Each side's ground and falls are real, and each scout is in every region that's kept for it.
   claim @sides.fit(@terrain, @scouts)
   // No scout has a longer route than its side's map calls for.
   claim have_planned(@scouts, @sides.known)
@@ -196,7 +196,7 @@ export fn World.tick(edit self) {
   // No side forgets any ground, or that it has watched a cell.
   claim every side, known in @sides.known { known.chart.keeps((old @sides.known)[side].chart) }
 
-  // Each scout that stands in a watched cell is visible.
+  // Each scout that stands in a watched cell is visible, and all remains there are found.
   claim every known in @sides.known { sides.shows_all_watched(known, @scouts) }
 
   // A side watches just the cells that its scouts or its allies' do, by the rule of sight.
@@ -245,7 +245,13 @@ export fn World.view(self, side: u32) -> View fails Problem {
   claim succeeds == (side < @sides.known.size)
   claim if succeeds {
     known = @sides.known[side]
-    known.is_listed_in(result.visible, result.stale, result.lost, known.tracks.keys())
+    known.is_listed_in(
+      result.visible,
+      result.stale,
+      result.lost,
+      result.fallen,
+      known.tracks.keys(),
+    )
   }
 
   // Each visible piece really is in that cell, and the cell is watched.

@@ -35,19 +35,30 @@ pub data View {
 
 pub type Memory { pub readonly chart: Chart, pub readonly tracks: Map<ScoutId, Track> }
   claim every _, track in @tracks { track.is_on(@chart.extent()) }
-  claim every _, track in @tracks { track.tick <= @chart.last_watched(track.cell) }
-  claim every _, track in @tracks { (track.region is none) == (track.tick == @chart.now) }
+  claim every _, track in @tracks {
+    track.has_fallen or track.tick <= @chart.last_watched(track.cell)
+  }
+  claim every _, track in @tracks { track.is_kept_at(@chart.now) }
 
-// Whether all that it says of the ground is true, and each scout is somewhere that it allows.
+// Whether all that it says of the ground and of falls is true, and each scout is somewhere that it
+// allows.
 pub spec fn Memory.fits(self, terrain: Terrain, scouts: Map<ScoutId, Scout>) -> Bool {
-  @chart.fits(terrain)
-    and every id, track in @tracks { scouts.get(id) is some(scout) and track.allows(scout.cell) }
+  @chart.fits(terrain) and every id, track in @tracks {
+    scouts.get(id) is some(scout)
+      and track.allows(scout.cell)
+      and (scout.has_fallen or not track.has_fallen)
+  }
 }
 
 // The same, once the scouts have moved and before anyone has looked.
 pub spec fn Memory.fits_before_moves(self, terrain: Terrain, scouts: Map<ScoutId, Scout>) -> Bool {
   @chart.fits(terrain) and every id, track in @tracks {
-    scouts.get(id) is some(scout) and is_a_move_away(track, terrain, scout.cell)
+    scouts.get(id) is some(scout)
+      and if track.has_fallen {
+        scout.has_fallen and scout.cell == track.cell
+      } else {
+        is_a_move_away(track, terrain, scout.cell)
+      }
   }
 }
 
@@ -58,15 +69,36 @@ pub spec fn is_a_move_away(track: Track, terrain: Terrain, cell: Cell) -> Bool {
     })
 }
 
+// This is none for a scout that's known to have fallen.
 pub spec fn Memory.last_sighting(self, id: ScoutId) -> (Cell, Int)? {
-  if @tracks.get(id) is some(track) { some((track.cell, track.tick)) } else { none }
+  if @tracks.get(id) is some(track) and not track.has_fallen {
+    some((track.cell, track.tick))
+  } else {
+    none
+  }
+}
+
+// Where a scout is known to have fallen, and since when.
+pub spec fn Memory.known_fall(self, id: ScoutId) -> (Cell, Int)? {
+  if @tracks.get(id) is some(track) and track.has_fallen {
+    some((track.cell, track.tick))
+  } else {
+    none
+  }
+}
+
+// Whether a scout is known to have fallen, since this tick or an earlier one.
+pub spec fn Memory.knows_fall_by(self, id: ScoutId, tick: Int) -> Bool {
+  @known_fall(id) is some((_, since)) and since <= tick
 }
 
 // Whether the region of each scout that's out of sight is its last one, with the cells that are an
-// open step away, and without those that are watched or are known to be water.
+// open step away, and without those that are watched or are known to be water. A known fall has
+// none.
 pub spec fn Memory.has_grown_from(self, before: Memory) -> Bool {
   every id, track in @tracks {
-    track.tick == @chart.now
+    track.has_fallen
+      or track.tick == @chart.now
       or before.tracks.get(id) is some(earlier) and every cell: Cell {
         track.allows(cell)
           == (earlier.reaches(cell, @chart)
@@ -86,6 +118,7 @@ pub spec fn Memory.is_like(self, other: Memory) -> Bool {
   opaque
   @chart.is_like(other.chart) and every id: ScoutId {
     @last_sighting(id) == other.last_sighting(id)
+      and @known_fall(id) == other.known_fall(id)
       and every cell: Cell { @allows(id, cell) == other.allows(id, cell) }
   }
 }
@@ -108,12 +141,16 @@ pub fn Memory.advance(edit self, report: Report) {
   proved require report.extent() == @chart.extent()
   claim @chart.is_advanced(old @chart, report) and @has_grown_from(old self)
   claim every id: ScoutId {
-    @tracks.has(id) == ((old @tracks).has(id) or report.pieces.has(id))
+    @tracks.has(id) == ((old @tracks).has(id) or report.pieces.has(id) or report.has_remains_of(id))
   }
 
   claim every id, track in @tracks {
     if report.pieces.get(id) is some(cell) {
-      track.cell == cell and track.tick == @chart.now
+      identical(track, Track { cell, tick: @chart.now })
+    } else if (old self).known_fall(id) is not none {
+      identical(track, (old @tracks)[id])
+    } else if report.has_remains_of(id) {
+      track.has_fallen and track.tick == @chart.now and report.remains.has((id, track.cell))
     } else {
       (old @tracks).get(id) is some(before) and is_widened(track, before, @chart, report)
     }
@@ -131,7 +168,7 @@ fn widen_unseen(edit tracks: Map<ScoutId, Track>, chart: Chart, report: Report) 
   claim every _, track in tracks { track.is_on(chart.extent()) }
   claim every id: ScoutId { tracks.has(id) == (old tracks).has(id) }
   claim every id, track in tracks {
-    report.pieces.has(id) or is_widened(track, (old tracks)[id], chart, report)
+    report.pieces.has(id) or is_carried_on(track, (old tracks)[id], chart, report)
   }
 
   var ruled_out = copy report.watched
@@ -142,7 +179,7 @@ fn widen_unseen(edit tracks: Map<ScoutId, Track>, chart: Chart, report: Report) 
       if _rest.has(other) {
         identical(each_track, (old tracks)[other])
       } else {
-        report.pieces.has(other) or is_widened(each_track, (old tracks)[other], chart, report)
+        report.pieces.has(other) or is_carried_on(each_track, (old tracks)[other], chart, report)
       }
     }
 
@@ -170,10 +207,42 @@ fn note_seen(edit tracks: Map<ScoutId, Track>, pieces: Map<ScoutId, Cell>, now: 
 
 // A fall that's already known keeps its tick.
 fn note_fallen(edit tracks: Map<ScoutId, Track>, remains: [(ScoutId, Cell)], now: Tick) {
-  for (id, cell) in remains {
+  claim every id: ScoutId {
+    is_noted(id, tracks.get(id), (old tracks).get(id), remains, now)
+  }
+
+  for done, (id, cell) in remains {
+    invariant every other: ScoutId {
+      is_noted(other, tracks.get(other), (old tracks).get(other), remains[..done], now)
+    }
+
     if tracks.get(id)?.has_fallen != true {
       tracks[id] = Track { cell, tick: now, has_fallen: true }
     }
+  }
+}
+
+spec fn is_noted(
+  id: ScoutId,
+  track: Track?,
+  before: Track?,
+  remains: [(ScoutId, Cell)],
+  now: Tick,
+) -> Bool {
+  if before?.has_fallen != true and any (fallen, _) in remains { fallen == id } {
+    track is some(news)
+      and identical(news, Track { cell: news.cell, tick: now, has_fallen: true })
+      and remains.has((id, news.cell))
+  } else {
+    identical(track, before)
+  }
+}
+
+spec fn is_carried_on(track: Track, before: Track, chart: Chart, report: Report) -> Bool {
+  if before.has_fallen {
+    identical(track, before)
+  } else {
+    is_widened(track, before, chart, report)
   }
 }
 
@@ -183,6 +252,7 @@ pub spec fn is_widened(track: Track, before: Track, chart: Chart, report: Report
   track.cell == before.cell
     and track.tick == before.tick
     and track.region is not none
+    and not track.has_fallen
     and every cell: Cell {
       track.allows(cell)
         == (before.reaches(cell, chart)
@@ -222,7 +292,7 @@ pub fn Memory.absorb(
     }
 
     if edit @tracks.get(id) is some(ours) {
-      ours.combine(theirs, proof_only(terrain.extent))
+      ours.combine(theirs, proof_only(terrain.extent), proof_only(@chart.now))
     } else {
       @tracks[id] = theirs
     }
@@ -230,7 +300,8 @@ pub fn Memory.absorb(
 }
 
 // Whether this has the ground of two memories, their later look at each cell and sighting of each
-// scout, and the cells that both allow for it.
+// scout, and the cells that both allow for it. If either knows of a fall, it has the earlier news
+// of that in place of a sighting.
 pub spec fn Memory.is_union(self, ours: Memory, theirs: Memory) -> Bool {
   @chart.now == ours.chart.now
     and @chart.extent() == ours.chart.extent()
@@ -240,7 +311,9 @@ pub spec fn Memory.is_union(self, ours: Memory, theirs: Memory) -> Bool {
           == max(ours.chart.last_watched(cell), theirs.chart.last_watched(cell))
     }
     and every id: ScoutId {
-      @last_sighting(id) == later(ours.last_sighting(id), theirs.last_sighting(id))
+      @known_fall(id) == sooner(ours.known_fall(id), theirs.known_fall(id))
+        and (@known_fall(id) is not none
+          or @last_sighting(id) == later(ours.last_sighting(id), theirs.last_sighting(id)))
         and every cell: Cell {
           @allows(id, cell) == (ours.allows(id, cell) and theirs.allows(id, cell))
         }
@@ -251,20 +324,24 @@ spec fn later(ours: (Cell, Int)?, theirs: (Cell, Int)?) -> (Cell, Int)? {
   if ours is some((_, a)) and theirs is some((_, b)) and b > a { theirs } else { ours else theirs }
 }
 
-// Whether a track comes from two others, either of which may be missing. It has the later sighting,
-// and allows all that both do. If they agree on any cell, it allows no more than that.
+spec fn sooner(ours: (Cell, Int)?, theirs: (Cell, Int)?) -> (Cell, Int)? {
+  if ours is some((_, a)) and theirs is some((_, b)) and b < a { theirs } else { ours else theirs }
+}
+
+// Whether a track comes from two others, either of which may be missing. It has the earlier fall or
+// the later sighting, and allows all that both do. If they agree on any cell, it allows no more.
 pub spec fn is_combined(track: Track, ours: Track?, theirs: Track?) -> Bool {
   if ours is some(a) and theirs is some(b) {
-    (track.cell, track.tick) == (if b.tick > a.tick { (b.cell, b.tick) } else { (a.cell, a.tick) })
-      and track.is_overlap(a, b)
+    track.has_news_of(a, b) and track.is_overlap(a, b)
   } else {
     identical(some(track), ours else theirs)
   }
 }
 
 pub fn Memory.view(self) -> View {
-  claim result.tick == @chart.now and are_in_order(result.visible, result.stale, result.lost)
-  claim @is_listed_in(result.visible, result.stale, result.lost, @tracks.keys())
+  claim result.tick == @chart.now
+    and are_in_order(result.visible, result.stale, result.lost, result.fallen)
+  claim @is_listed_in(result.visible, result.stale, result.lost, result.fallen, @tracks.keys())
 
   // Unsorted, the tracks would show the order in which the game added its scouts.
   ids = @tracks.keys().sorted_by(id => (id.side, id.number))
@@ -272,9 +349,9 @@ pub fn Memory.view(self) -> View {
   var visible = List<Piece>(), stale = List<Sighting>(), lost = List<ScoutId>()
   var fallen = List<Fall>()
   for done, scout in ids {
-    invariant @is_listed_in(visible, stale, lost, ids[..done])
-    invariant are_in_order(visible, stale, lost)
-    invariant done == ids.size or are_before(visible, stale, lost, rank(ids[done]))
+    invariant @is_listed_in(visible, stale, lost, fallen, ids[..done])
+    invariant are_in_order(visible, stale, lost, fallen)
+    invariant done == ids.size or are_before(visible, stale, lost, fallen, rank(ids[done]))
 
     Track { cell, tick, has_fallen, .. } = @tracks[scout]
     if has_fallen {
@@ -293,10 +370,11 @@ pub fn Memory.view(self) -> View {
 
 spec fn rank(id: ScoutId) -> Int { id.side * 0x1_0000_0000 + id.number }
 
-spec fn are_in_order(visible: [Piece], stale: [Sighting], lost: [ScoutId]) -> Bool {
+spec fn are_in_order(visible: [Piece], stale: [Sighting], lost: [ScoutId], fallen: [Fall]) -> Bool {
   visible.strictly_sorted((a, b) => rank(a.scout) < rank(b.scout))
     and stale.strictly_sorted((a, b) => rank(a.scout) < rank(b.scout))
     and lost.strictly_sorted((a, b) => rank(a) < rank(b))
+    and fallen.strictly_sorted((a, b) => rank(a.scout) < rank(b.scout))
 }
 
 // Whether a view's lists have these scouts and no others, each where it belongs.
@@ -305,6 +383,7 @@ pub spec fn Memory.is_listed_in(
   visible: [Piece],
   stale: [Sighting],
   lost: [ScoutId],
+  fallen: [Fall],
   ids: [ScoutId],
 ) -> Bool {
   every piece: Piece {
@@ -322,5 +401,9 @@ pub spec fn Memory.is_listed_in(
         == (ids.has(id)
           and @last_sighting(id) is some((cell, tick))
           and @chart.last_watched(cell) > tick)
+    }
+    and every fall: Fall {
+      fallen.has(fall)
+        == (ids.has(fall.scout) and @known_fall(fall.scout) == (fall.cell, fall.tick))
     }
 }

@@ -16,9 +16,14 @@ pub type Report {
   pub readonly remains: List<(ScoutId, Cell)>,
 }
   claim every _, cell in @pieces { @watched.has(cell) }
+  claim every (_, cell) in @remains { @watched.extent.has(cell) }
   claim every (cell, _) in @ground { @watched.extent.has(cell) }
 
 pub spec fn Report.extent(self) -> Extent { @watched.extent }
+
+pub spec fn Report.has_remains_of(self, id: ScoutId) -> Bool {
+  any (fallen, _) in @remains { fallen == id }
+}
 
 // `sight` is what the scouts of a side and its allies see.
 pub fn Report.of(
@@ -28,7 +33,8 @@ pub fn Report.of(
   terrain: Terrain,
   scouts: Map<ScoutId, Scout>,
 ) -> Report {
-  proved require sight.is_on(terrain.extent), every id, _ in scouts { id.side <= 255 }
+  proved require sight.is_on(terrain.extent),
+    every id, scout in scouts { id.side <= 255 and terrain.extent.has(scout.cell) }
 
   // It has the real ground and pieces that are in sight, and no others.
   claim identical(result.watched, sight.watched)
@@ -53,18 +59,24 @@ pub fn Report.of(
           }
   }
 
+  // It has the remains that are in sight or are a friend's, where they really are, and no others.
+  claim every (id, cell) in result.remains { scouts.get(id)?.cell == cell }
   claim every id: ScoutId {
-    every cell: Cell {
-      result.remains.has((id, cell))
-        == (scouts.get(id) is some(scout)
-          and scout.has_fallen
-          and scout.cell == cell
-          and (sight.watched.has(cell) or alliances.are_friends(side, id.side)))
-    }
+    result.has_remains_of(id) == is_fall_reported(id, sight, side, alliances, scouts)
   }
 
   var pieces = Map<ScoutId, Cell>(), remains = List<(ScoutId, Cell)>()
   for id, scout in scouts {
+    invariant every (fallen, cell) in remains {
+      is_fall_reported(fallen, sight, side, alliances, scouts) and scouts[fallen].cell == cell
+    }
+
+    invariant every done, other in scouts {
+      if not _rest.has(done) and is_fall_reported(done, sight, side, alliances, scouts) {
+        remains.has((done, other.cell))
+      }
+    }
+
     is_watched = sight.watched.has(scout.cell)
     if not scout.has_fallen {
       if is_watched { pieces[id] = scout.cell }
@@ -79,4 +91,16 @@ pub fn Report.of(
     pieces,
     remains,
   }
+}
+
+pub spec fn is_fall_reported(
+  id: ScoutId,
+  sight: Sight,
+  side: u8,
+  alliances: Alliances,
+  scouts: Map<ScoutId, Scout>,
+) -> Bool {
+  scouts.get(id) is some(scout)
+    and scout.has_fallen
+    and (sight.watched.has(scout.cell) or alliances.are_friends(side, id.side))
 }

@@ -1,4 +1,5 @@
-// Rule 1: a side's view never changes because of something that neither it nor an ally saw.
+// Rules 1 and 15: a side's view never changes because of something that neither it nor an ally saw
+// or suffered.
 //
 // Take any two games that look alike to a side, however else they differ. It's given the same
 // answers in both. They look alike when they begin, and after each call they still do, unless the
@@ -39,7 +40,8 @@ spec fn World.hands_over_the_same(self, other: World, side: u8) -> Bool {
   }
 }
 
-// Whether all that a side and its allies can see in one game is there in the other too.
+// Whether all that a side and its allies can see in one game is there in the other too, and so are
+// their own fallen.
 spec fn World.shows_nothing_else(self, other: World, side: u8) -> Bool {
   sides.shows_nothing_else(side, @sides.alliances, @terrain, @scouts, other.terrain, other.scouts)
 }

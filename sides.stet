@@ -7,7 +7,7 @@ import ./chart
 import ./map/grid { Cell, Extent }
 import ./map/terrain { Terrain, is_land, is_move }
 import ./memory { Memory }
-import ./report { Report }
+import ./report { Report, is_fall_reported }
 import ./scout { Scout, ScoutId }
 import ./sight { Sight }
 import ./sight_rule { sees, watches }
@@ -188,11 +188,18 @@ pub spec fn Sides.has_looked(
     and every side in 0..@known.size {
       (any sight: Sight {
         is_sight_of(sight, side, terrain, scouts)
-          and is_informed(@firsthand[side], before.firsthand[side], sight, scouts)
+          and is_informed(
+            @firsthand[side],
+            before.firsthand[side],
+            sight,
+            u8(side),
+            Alliances(),
+            scouts,
+          )
       })
         and any sight: Sight {
           is_shared_sight(sight, u8(side), @alliances, terrain, scouts)
-            and is_informed(@known[side], before.known[side], sight, scouts)
+            and is_informed(@known[side], before.known[side], sight, u8(side), @alliances, scouts)
         }
     }
 }
@@ -240,11 +247,15 @@ spec fn Sides.is_handed_over(self, side: u8, cell: Cell) -> Bool {
   }
 }
 
-// Whether each scout that stands in a watched cell is shown as visible.
+// Whether each scout that's in a watched cell is shown as visible, or as fallen if it has.
 pub spec fn shows_all_watched(memory: Memory, scouts: Map<ScoutId, Scout>) -> Bool {
   every id, scout in scouts {
     if memory.chart.last_watched(scout.cell) == memory.chart.now {
-      memory.tracks.get(id)?.tick == memory.chart.now
+      if scout.has_fallen {
+        memory.known_fall(id) is not none
+      } else {
+        memory.last_sighting(id) == (scout.cell, memory.chart.now)
+      }
     }
   }
 }
@@ -257,10 +268,12 @@ fn inform_each(
   scouts: Map<ScoutId, Scout>,
 ) {
   require sights.size == memories.size
+  proved require memories.size <= 255, are_placed(scouts, terrain, 255)
   proved require every sight in sights { sight.is_on(terrain.extent) }
   proved require every memory in memories { memory.fits_before_moves(terrain, scouts) }
   claim every side, memory in memories {
-    memory.fits(terrain, scouts) and is_informed(memory, (old memories)[side], sights[side], scouts)
+    memory.fits(terrain, scouts)
+      and is_informed(memory, (old memories)[side], sights[side], u8(side), alliances, scouts)
   }
 
   for side, edit memory in memories {
@@ -277,20 +290,24 @@ fn inform(
   scouts: Map<ScoutId, Scout>,
 ) {
   proved require memory.fits_before_moves(terrain, scouts), sight.is_on(terrain.extent)
+  proved require are_placed(scouts, terrain, 255)
   claim memory.fits(terrain, scouts)
-  claim is_informed(memory, old memory, sight, scouts)
+  claim is_informed(memory, old memory, sight, side, alliances, scouts)
 
   memory.advance(Report.of(sight, side, alliances, terrain, scouts))
   prove memory.chart.fits(terrain)
   proof chart.allows_the_truth(memory.chart, terrain)
 }
 
-// Whether a memory has moved on by a tick, with the ground that's in sight and a sighting of each
-// scout in a watched cell. It has no other new ground or sighting, and its regions have grown.
+// Whether a memory has moved on by a tick, with the ground that's in sight, a sighting of each
+// living scout in a watched cell, and each fall that's there or is a friend's. It has no other new
+// ground, sighting or fall, and its regions have grown.
 spec fn is_informed(
   memory: Memory,
   before: Memory,
   sight: Sight,
+  side: u8,
+  alliances: Alliances,
   scouts: Map<ScoutId, Scout>,
 ) -> Bool {
   now = memory.chart.now
@@ -306,12 +323,22 @@ spec fn is_informed(
           == if sight.watched.has(cell) { now } else { before.chart.last_watched(cell) }
     }
     and every id: ScoutId {
-      memory.last_sighting(id)
-        == if scouts.get(id) is some(scout) and sight.watched.has(scout.cell) {
-          some((scout.cell, now))
-        } else {
-          before.last_sighting(id)
-        }
+      memory.known_fall(id)
+        == if before.known_fall(id) is none
+            and is_fall_reported(id, sight, side, alliances, scouts) {
+              some((scouts[id].cell, now))
+            } else {
+              before.known_fall(id)
+            }
+    }
+    and every id: ScoutId {
+      memory.known_fall(id) is not none
+        or memory.last_sighting(id)
+          == if scouts.get(id) is some(scout) and sight.watched.has(scout.cell) {
+            some((scout.cell, now))
+          } else {
+            before.last_sighting(id)
+          }
     }
     and memory.has_grown_from(before)
 }
@@ -453,8 +480,8 @@ pub spec fn is_watched_for(
   }
 }
 
-// Whether the ground and the pieces that a side and its allies see are in another world too, where
-// their scouts have the same ranges.
+// Whether the ground, the pieces and the remains that a side and its allies see are in another
+// world too, where their scouts have the same ranges, and their fallen lie in the same cells.
 pub spec fn shows_nothing_else(
   side: u8,
   alliances: Alliances,
@@ -469,10 +496,13 @@ pub spec fn shows_nothing_else(
     }
   })
     and every id, scout in scouts {
-      if is_watched_for(side, alliances, terrain, scouts, scout.cell) {
+      if is_watched_for(side, alliances, terrain, scouts, scout.cell)
+          or (scout.has_fallen and alliances.are_friends(side, id.side)) {
         other_scouts.get(id) is some(twin)
-          and twin.cell == scout.cell
-          and if alliances.are_friends(side, id.side) { twin.sight_range == scout.sight_range }
+          and (twin.cell, twin.has_fallen) == (scout.cell, scout.has_fallen)
+          and if alliances.are_friends(side, id.side) and not scout.has_fallen {
+            twin.sight_range == scout.sight_range
+          }
       }
     }
 }

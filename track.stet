@@ -18,6 +18,11 @@ pub spec fn Track.is_on(self, extent: Extent) -> Bool {
   extent.has(@cell) and (@region?.extent else extent) == extent
 }
 
+// Whether it has a region just when the scout is out of sight, and isn't known to have fallen.
+pub spec fn Track.is_kept_at(self, now: Int) -> Bool {
+  @tick <= now and (@region is none) == (@has_fallen or @tick == now)
+}
+
 // Whether the scout could be in a cell.
 pub spec fn Track.allows(self, cell: Cell) -> Bool {
   if @region is some(region) { region.has(cell) } else { cell == @cell }
@@ -48,15 +53,11 @@ pub fn Track.widen(edit self, chart: Chart, ruled_out: CellSet) {
 
 // Keeps the later sighting, and only the cells that both tracks allow. If either knows that the
 // scout has fallen, it keeps just the earlier news of that.
-pub fn Track.combine(edit self, other: Track, extent: ProofOnly<Extent>) {
+pub fn Track.combine(edit self, other: Track, extent: ProofOnly<Extent>, now: ProofOnly<Tick>) {
   proved require @is_on(extent), other.is_on(extent)
-  proved require @region is not none or other.tick <= @tick,
-    other.region is not none or @tick <= other.tick
-  proved require @tick != other.tick or (@region is none) == (other.region is none)
-  claim @is_on(extent) and @is_overlap(old self, other)
-  claim (@cell, @tick)
-    == if other.tick > old @tick { (other.cell, other.tick) } else { old (@cell, @tick) }
-  claim (@region is none) == (old @region is none or other.region is none)
+  proved require @is_kept_at(now), other.is_kept_at(now)
+  claim @is_on(extent) and @is_kept_at(now) and @is_overlap(old self, other)
+  claim @has_news_of(old self, other)
 
   if other.has_fallen and (not @has_fallen or other.tick < @tick) { self = other }
   if @has_fallen { return }
@@ -67,6 +68,18 @@ pub fn Track.combine(edit self, other: Track, extent: ProofOnly<Extent>) {
   } else {
     @region = none
   }
+}
+
+// Whether it has the earlier fall of two tracks, or if neither has one, the later sighting.
+pub spec fn Track.has_news_of(self, a: Track, b: Track) -> Bool {
+  is_from_b = match (a.has_fallen, b.has_fallen) {
+    (false, false) => b.tick > a.tick
+    (true, true) => b.tick < a.tick
+    else => b.has_fallen
+  }
+
+  source = if is_from_b { b } else { a }
+  (@cell, @tick, @has_fallen) == (source.cell, source.tick, source.has_fallen)
 }
 
 // Whether it allows just the cells that two tracks both do, provided that they share one.

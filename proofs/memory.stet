@@ -2,10 +2,17 @@
 
 part of memory
 
-spec fn are_before(visible: [Piece], stale: [Sighting], lost: [ScoutId], limit: Int) -> Bool {
+spec fn are_before(
+  visible: [Piece],
+  stale: [Sighting],
+  lost: [ScoutId],
+  fallen: [Fall],
+  limit: Int,
+) -> Bool {
   (every piece in visible { rank(piece.scout) < limit })
     and (every marker in stale { rank(marker.scout) < limit })
-    and every id in lost { rank(id) < limit }
+    and (every id in lost { rank(id) < limit })
+    and every fall in fallen { rank(fall.scout) < limit }
 }
 
 pub proof fn like_memories_have_one_view(a: Memory, b: Memory) {
@@ -19,9 +26,11 @@ pub proof fn like_memories_have_one_view(a: Memory, b: Memory) {
   prove every piece: Piece { ours.visible.has(piece) == theirs.visible.has(piece) }
   prove every marker: Sighting { ours.stale.has(marker) == theirs.stale.has(marker) }
   prove every id: ScoutId { ours.lost.has(id) == theirs.lost.has(id) }
+  prove every fall: Fall { ours.fallen.has(fall) == theirs.fallen.has(fall) }
   same_members_sorted(ours.visible, theirs.visible, (x, y) => rank(x.scout) < rank(y.scout))
   same_members_sorted(ours.stale, theirs.stale, (x, y) => rank(x.scout) < rank(y.scout))
   same_members_sorted(ours.lost, theirs.lost, (x, y) => rank(x) < rank(y))
+  same_members_sorted(ours.fallen, theirs.fallen, (x, y) => rank(x.scout) < rank(y.scout))
 }
 
 pub proof fn like_memories_have_one_track(a: Memory, b: Memory, id: ScoutId) {

@@ -11,7 +11,9 @@ pub proof fn moves_fit(
 ) {
   require sides.fit(terrain, before), are_placed(before, terrain, sides.known.size)
   require every id, was in before {
-    scouts.get(id) is some(scout) and is_move(terrain, was.cell, scout.cell)
+    scouts.get(id) is some(scout)
+      and is_move(terrain, was.cell, scout.cell)
+      and if was.has_fallen { identical(scout, was) }
   }
 
   claim sides.fit_before_moves(terrain, scouts)
@@ -38,6 +40,7 @@ proof fn move_fits(
     is_land(terrain, was.cell)
       and scouts.get(id) is some(scout)
       and is_move(terrain, was.cell, scout.cell)
+      and if was.has_fallen { identical(scout, was) }
   }
 
   claim memory.fits_before_moves(terrain, scouts)
@@ -288,8 +291,8 @@ pub proof fn looking_is_alike(
     every theirs: Sight {
       if is_shared_sight(ours, side, a.alliances, terrain_a, scouts_a)
           and is_shared_sight(theirs, side, b.alliances, terrain_b, scouts_b)
-          and is_informed(a.known[side], old_a.known[side], ours, scouts_a)
-          and is_informed(b.known[side], old_b.known[side], theirs, scouts_b) {
+          and is_informed(a.known[side], old_a.known[side], ours, side, a.alliances, scouts_a)
+          and is_informed(b.known[side], old_b.known[side], theirs, side, b.alliances, scouts_b) {
         a.known[side].is_like(b.known[side])
       }
     }
@@ -303,6 +306,9 @@ pub proof fn looking_is_alike(
       old_b.known[side],
       ours,
       theirs,
+      side,
+      a.alliances,
+      b.alliances,
       terrain_a,
       terrain_b,
       scouts_a,
@@ -311,7 +317,7 @@ pub proof fn looking_is_alike(
   }
 }
 
-// Each friendly scout is in both games, and by rule 10 it sees the same in both.
+// Each living, friendly scout is in both games, and by rule 10 it sees the same in both.
 proof fn seen_in_both(
   side: u8,
   ours: Alliances,
@@ -339,8 +345,9 @@ proof fn seen_in_both(
   }
 
   prove every id, scout in scouts_a {
-    if ours.are_friends(side, id.side) {
+    if ours.are_friends(side, id.side) and not scout.has_fallen {
       scouts_b.get(id) is some(twin)
+        and not twin.has_fallen
         and (twin.cell, twin.sight_range) == (scout.cell, scout.sight_range)
     }
   } by {
@@ -350,7 +357,7 @@ proof fn seen_in_both(
 
   prove every id, scout in scouts_a {
     every cell: Cell {
-      if ours.are_friends(side, id.side) {
+      if ours.are_friends(side, id.side) and not scout.has_fallen {
         sees(terrain_a, scout.cell, scout.sight_range, cell)
             == sees(terrain_b, scout.cell, scout.sight_range, cell)
           and watches(terrain_a, scout.cell, scout.sight_range, cell)
@@ -371,13 +378,18 @@ proof fn news_is_alike(
   old_b: Memory,
   ours: Sight,
   theirs: Sight,
+  side: u8,
+  alliances_a: Alliances,
+  alliances_b: Alliances,
   terrain_a: Terrain,
   terrain_b: Terrain,
   scouts_a: Map<ScoutId, Scout>,
   scouts_b: Map<ScoutId, Scout>,
 ) {
   require old_a.is_like(old_b), a.chart.fits(terrain_a), b.chart.fits(terrain_b)
-  require is_informed(a, old_a, ours, scouts_a), is_informed(b, old_b, theirs, scouts_b)
+  require is_informed(a, old_a, ours, side, alliances_a, scouts_a),
+    is_informed(b, old_b, theirs, side, alliances_b, scouts_b)
+  require alliances_a.are_same_for(side, alliances_b)
   require every cell: Cell {
     ours.ground.has(cell) == theirs.ground.has(cell)
       and ours.watched.has(cell) == theirs.watched.has(cell)
@@ -385,16 +397,23 @@ proof fn news_is_alike(
   }
 
   require every id, scout in scouts_a {
-    if ours.watched.has(scout.cell) { scouts_b.get(id)?.cell == scout.cell }
+    if ours.watched.has(scout.cell) or is_fall_reported(id, ours, side, alliances_a, scouts_a) {
+      scouts_b.get(id) is some(twin)
+        and (twin.cell, twin.has_fallen) == (scout.cell, scout.has_fallen)
+    }
   }
 
   require every id, scout in scouts_b {
-    if ours.watched.has(scout.cell) { scouts_a.get(id)?.cell == scout.cell }
+    if ours.watched.has(scout.cell) or is_fall_reported(id, theirs, side, alliances_b, scouts_b) {
+      scouts_a.get(id) is some(twin)
+        and (twin.cell, twin.has_fallen) == (scout.cell, scout.has_fallen)
+    }
   }
 
   claim a.is_like(b)
 
   chart.like_charts_are_identical(a.chart, b.chart)
+  prove every id: ScoutId { a.known_fall(id) == b.known_fall(id) }
   prove every id: ScoutId { a.last_sighting(id) == b.last_sighting(id) }
   prove every id: ScoutId {
     every cell: Cell { a.allows(id, cell) == b.allows(id, cell) }
@@ -428,8 +447,22 @@ pub proof fn own_looking_is_alike(
     every theirs: Sight {
       if is_sight_of(ours, side, terrain_a, scouts_a)
           and is_sight_of(theirs, side, terrain_b, scouts_b)
-          and is_informed(a.firsthand[side], old_a.firsthand[side], ours, scouts_a)
-          and is_informed(b.firsthand[side], old_b.firsthand[side], theirs, scouts_b) {
+          and is_informed(
+            a.firsthand[side],
+            old_a.firsthand[side],
+            ours,
+            side,
+            Alliances(),
+            scouts_a,
+          )
+          and is_informed(
+            b.firsthand[side],
+            old_b.firsthand[side],
+            theirs,
+            side,
+            Alliances(),
+            scouts_b,
+          ) {
         a.firsthand[side].is_like(b.firsthand[side])
       }
     }
@@ -445,6 +478,9 @@ pub proof fn own_looking_is_alike(
       old_b.firsthand[side],
       ours,
       theirs,
+      side,
+      Alliances(),
+      Alliances(),
       terrain_a,
       terrain_b,
       scouts_a,
