@@ -41,7 +41,7 @@ pub type Problem =
 
 // One game: the real world, and what each side knows of it.
 //
-// A release's header lists the three `every method` claims as not proved, but they are proved, for
+// A release's header lists the `every method` claims as not proved, but they are proved, for
 // each method. `stet prove --list-claims` shows that.
 pub type World { terrain: Terrain, scouts: Map<ScoutId, Scout> = Map(), sides: Sides }
   // Every scout stands on dry land.
@@ -58,6 +58,13 @@ pub type World { terrain: Terrain, scouts: Map<ScoutId, Scout> = Map(), sides: S
   }
   // Only a tick changes what a side knows.
   claim every method except [tick] { identical(@sides.known, old @sides.known) }
+  // Remains stay where they are for ever, and only `remove_scout` has a scout fall.
+  claim every method { @keeps_remains(old self) }
+  claim every pub method except [remove_scout] {
+    every id: ScoutId {
+      if @has_fallen(id) { (old self).has_fallen(id) }
+    }
+  }
 
 // Begins a game with no scouts. `tiles` has one for each cell, in rows from the north. The sides
 // are numbered from 0. If any tile's ground isn't 0, 1 or 2, it fails with `no_such_ground`.
@@ -205,6 +212,17 @@ export fn World.tick(edit self) {
   // Its map gains just the ground that they see, and that its new allies had seen for themselves.
   claim @sides.map_what_friends_saw(old @sides, @terrain, @scouts)
 
+  // It learns of just the falls that it or an ally suffered or found, or that a new ally knew of
+  // for itself, and each has the earliest of those ticks.
+  claim @sides.know_falls_that_friends_do(old @sides, @terrain, @scouts)
+
+  // No scout that it has been told has fallen comes back to life.
+  claim every side, known in @sides.known {
+    every id: ScoutId {
+      if (old @sides.known)[side].known_fall(id) is not none { known.known_fall(id) is not none }
+    }
+  }
+
   @sides.share_maps(proof_only(@terrain), proof_only(@scouts))
   spec shared = @sides
   proof plans_still_hold(@scouts, @sides.known, old @sides.known)
@@ -212,6 +230,7 @@ export fn World.tick(edit self) {
   proof sides.moves_fit(@sides, @terrain, old @scouts, @scouts)
   @sides.look_around(@terrain, @scouts)
   proof sides.tick_shows_what_is_seen(old @sides, shared, @sides, @terrain, @scouts)
+  proof sides.tick_tells_of_falls(old @sides, shared, @sides, @terrain, @scouts)
 }
 
 // Returns a side's map, with a place for each cell, in rows from the north.
@@ -269,6 +288,17 @@ export fn World.view(self, side: u32) -> View fails Problem {
     }
   }
 
+  // Each scout that's listed as fallen has fallen, in that cell, and is in no other list.
+  claim if succeeds {
+    every fall in result.fallen {
+      @has_fallen(fall.scout)
+        and @scouts[fall.scout].cell == fall.cell
+        and (every piece in result.visible { piece.scout != fall.scout })
+        and (every marker in result.stale { marker.scout != fall.scout })
+        and not result.lost.has(fall.scout)
+    }
+  }
+
   claim if succeeds { result == @sides.known[side].view() }
 
   @check_side(side)
@@ -291,6 +321,9 @@ export fn World.possible_cells(self, side: u32, scout: ScoutId) -> List<Cell> fa
     every cell: Cell { result.has(cell) == @sides.known[side].allows(scout, cell) }
   }
 
+  // For a scout that's known to have fallen, that's just the cell where it fell.
+  claim if succeeds and @sides.known[side].known_fall(scout) is some((cell, _)) { result == [cell] }
+
   @check_side(side)
   track = @sides.known[side].tracks.get(scout) else fail :never_seen
   track.possible_cells()
@@ -307,6 +340,18 @@ fn check_alive(scout: Scout) fails Problem {
 
 spec fn World.is_alive(self, id: ScoutId) -> Bool {
   @scouts.get(id) is some(scout) and not scout.has_fallen
+}
+
+spec fn World.has_fallen(self, id: ScoutId) -> Bool {
+  @scouts.get(id) is some(scout) and scout.has_fallen
+}
+
+spec fn World.keeps_remains(self, before: World) -> Bool {
+  every id: ScoutId {
+    if before.has_fallen(id) {
+      @has_fallen(id) and @scouts[id].cell == before.scouts[id].cell
+    }
+  }
 }
 
 spec fn World.is_tick_after(self, before: World) -> Bool {

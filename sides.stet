@@ -247,6 +247,54 @@ spec fn Sides.is_handed_over(self, side: u8, cell: Cell) -> Bool {
   }
 }
 
+// Whether each side knows of the falls that it did, that its new allies knew of for themselves, and
+// that it or an ally has suffered or is watching, and of no others. It knows for itself only those
+// that it has suffered or watched. This is said for each tick, so it settles the ticks too.
+pub spec fn Sides.know_falls_that_friends_do(
+  self,
+  before: Sides,
+  terrain: Terrain,
+  scouts: Map<ScoutId, Scout>,
+) -> Bool {
+  opaque
+  @known.size == before.known.size and every side, memory in @known {
+    every id: ScoutId {
+      every tick: Int {
+        has_come = memory.chart.now <= tick
+        memory.knows_fall_by(id, tick)
+            == (before.known[side].knows_fall_by(id, tick)
+              or before.is_fall_handed_over(u8(side), id, tick)
+              or has_come and is_fall_plain_to(u8(side), @alliances, terrain, scouts, id))
+          and @firsthand[side].knows_fall_by(id, tick)
+            == (before.firsthand[side].knows_fall_by(id, tick)
+              or has_come and is_fall_plain_to(u8(side), Alliances(), terrain, scouts, id))
+      }
+    }
+  }
+}
+
+spec fn Sides.is_fall_handed_over(self, side: u8, id: ScoutId, tick: Int) -> Bool {
+  any ally in 0..@known.size {
+    @alliances.has(side, u8(ally))
+      and not @alliances.had_at_last_tick(side, u8(ally))
+      and @firsthand[ally].knows_fall_by(id, tick)
+  }
+}
+
+// Whether a scout has fallen, and is a side's own or an ally's, or lies where one of them watches.
+spec fn is_fall_plain_to(
+  side: u8,
+  alliances: Alliances,
+  terrain: Terrain,
+  scouts: Map<ScoutId, Scout>,
+  id: ScoutId,
+) -> Bool {
+  scouts.get(id) is some(scout)
+    and scout.has_fallen
+    and (alliances.are_friends(side, id.side)
+      or is_watched_for(side, alliances, terrain, scouts, scout.cell))
+}
+
 // Whether each scout that's in a watched cell is shown as visible, or as fallen if it has.
 pub spec fn shows_all_watched(memory: Memory, scouts: Map<ScoutId, Scout>) -> Bool {
   every id, scout in scouts {

@@ -142,6 +142,89 @@ pub proof fn tick_shows_what_is_seen(
   }
 }
 
+// A side hears of just the falls that its new allies know of for themselves.
+proof fn heard_fall(
+  memory: Memory,
+  before: Memory,
+  side: u8,
+  firsthand: [Memory],
+  alliances: Alliances,
+  count: Int,
+  id: ScoutId,
+  tick: Int,
+) {
+  require 0 <= count <= firsthand.size <= 255,
+    has_heard(memory, before, side, firsthand, alliances, count)
+  decreases count
+  claim memory.chart.now == before.chart.now
+  claim memory.knows_fall_by(id, tick)
+    == (before.knows_fall_by(id, tick) or any ally in 0..count {
+      alliances.is_new(side, u8(ally)) and firsthand[ally].knows_fall_by(id, tick)
+    })
+
+  if count == 0 { return }
+  prove every earlier: Memory {
+    if has_heard(earlier, before, side, firsthand, alliances, count - 1) {
+      earlier.chart.now == before.chart.now
+        and earlier.knows_fall_by(id, tick)
+          == (before.knows_fall_by(id, tick) or any ally in 0..count - 1 {
+            alliances.is_new(side, u8(ally)) and firsthand[ally].knows_fall_by(id, tick)
+          })
+    }
+  } by {
+    heard_fall(earlier, before, side, firsthand, alliances, count - 1, id, tick)
+  }
+}
+
+pub proof fn tick_tells_of_falls(
+  before: Sides,
+  shared: Sides,
+  after: Sides,
+  terrain: Terrain,
+  scouts: Map<ScoutId, Scout>,
+) {
+  require shared.known.size == before.known.size,
+    shared.has_shared(before),
+    after.has_looked(shared, terrain, scouts)
+  claim after.know_falls_that_friends_do(before, terrain, scouts)
+  claim every side, known in after.known {
+    every id: ScoutId {
+      if before.known[side].known_fall(id) is not none { known.known_fall(id) is not none }
+    }
+  }
+
+  unfold shared.has_shared(before)
+  unfold after.has_looked(shared, terrain, scouts)
+  prove every side in 0..after.known.size {
+    every id: ScoutId {
+      every tick: Int {
+        shared.known[side].knows_fall_by(id, tick)
+          == (before.known[side].knows_fall_by(id, tick)
+            or before.is_fall_handed_over(u8(side), id, tick))
+      }
+    }
+  } by {
+    heard_fall(
+      shared.known[side],
+      before.known[side],
+      u8(side),
+      before.firsthand,
+      before.alliances,
+      before.known.size,
+      id,
+      tick,
+    )
+  }
+
+  prove every side in 0..after.known.size {
+    every id: ScoutId {
+      if before.known[side].known_fall(id) is some((_, since)) {
+        shared.known[side].knows_fall_by(id, since)
+      }
+    }
+  }
+}
+
 // Neither part of a tick loses any of a side's chart.
 pub proof fn charts_are_kept(
   before: Sides,
