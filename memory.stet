@@ -211,11 +211,7 @@ fn note_fallen(edit tracks: Map<ScoutId, Track>, remains: [(ScoutId, Cell)], now
     is_noted(id, tracks.get(id), (old tracks).get(id), remains, now)
   }
 
-  for done, (id, cell) in remains {
-    invariant every other: ScoutId {
-      is_noted(other, tracks.get(other), (old tracks).get(other), remains[..done], now)
-    }
-
+  for (id, cell) in remains {
     if tracks.get(id)?.has_fallen != true {
       tracks[id] = Track { cell, tick: now, has_fallen: true }
     }
