@@ -159,6 +159,12 @@ pub fn Memory.advance(edit self, report: Report) {
   @chart.advance(report)
   note_fallen(edit @tracks, report.remains, @chart.now)
   widen_unseen(edit @tracks, @chart, report)
+
+  // Without this step, the proof that no sighting is later than its cell's last look is slow.
+  prove every id, track in @tracks {
+    track.has_fallen or report.pieces.has(id) or track.tick <= @chart.last_watched(track.cell)
+  }
+
   note_seen(edit @tracks, report.pieces, @chart.now)
 }
 
