@@ -10,6 +10,9 @@
 
 enum { WIDTH = 256, AREA = WIDTH * WIDTH, REGION_BYTES = AREA / 8, SIDES = 8, TICKS = 20 };
 
+// The scouts fall in a square that one lookout can watch. A wider view would drown their cost.
+enum { FIELD = 32, RANGE = 24 };
+
 typedef enum { UNKNOWN, WATCHED, FOUND, STAGE_COUNT } Stage;
 typedef struct { double milliseconds, bytes; } Cost;
 
@@ -51,9 +54,9 @@ static void add_scout(fog_World *world, int index, fog_Cell cell, int range) {
   require(fog_World_add_scout(world, &id, &cell, range).kind == fog_NothingOrProblem_ok, "a scout is added");
 }
 
-// Gives each side a scout that watches the whole plain.
+// Gives each side a scout that watches the whole field.
 static void add_lookouts(fog_World *world, int first) {
-  for (int i = first; i < first + SIDES; i++) add_scout(world, i, (fog_Cell){WIDTH / 2, WIDTH / 2}, 255);
+  for (int i = first; i < first + SIDES; i++) add_scout(world, i, (fog_Cell){FIELD / 2, FIELD / 2}, RANGE);
 }
 
 static void remove_scouts(fog_World *world, int first, int count) {
@@ -73,18 +76,23 @@ static int falls_known(const fog_World *world) {
   return count;
 }
 
-// Lets the news arrive, and then returns the average processor time of a tick, and the memory in use.
+// Lets the news arrive, and then returns the least processor time of a tick, and the memory in use.
 static Cost measure(fog_World *world) {
   fog_World_tick(world);
-  clock_t start = clock();
-  for (int tick = 0; tick < TICKS; tick++) fog_World_tick(world);
-  return (Cost){1e3 * (clock() - start) / CLOCKS_PER_SEC / TICKS, bytes_in_use};
+  clock_t least = 0;
+  for (int tick = 0; tick < TICKS; tick++) {
+    clock_t start = clock();
+    fog_World_tick(world);
+    clock_t time = clock() - start;
+    if (tick == 0 || time < least) least = time;
+  }
+  return (Cost){1e3 * least / CLOCKS_PER_SEC, bytes_in_use};
 }
 
 static void play(int count, Cost costs[STAGE_COUNT]) {
   static fog_RawTile tiles[AREA];
   fog_World world = fog_World_new(WIDTH, WIDTH, (fog_RawTileSlice){tiles, AREA}, SIDES).ok;
-  for (int i = 0; i < count; i++) add_scout(&world, i, (fog_Cell){rand() % WIDTH, rand() % WIDTH}, 0);
+  for (int i = 0; i < count; i++) add_scout(&world, i, (fog_Cell){rand() % FIELD, rand() % FIELD}, 0);
   add_lookouts(&world, count);
   fog_World_tick(&world);
 
