@@ -1,9 +1,9 @@
 # What Each Side Has Seen
 Fog of war for a game that's written in C. The game sends terrain, scout orders and alliances. The
 library moves the scouts, works out what they see over hills and forests, and keeps a remembered map
-for each side. It returns visible pieces, stale markers, and the cells that a vanished rival could
-have reached. No call takes a camera or a screen size, so a wide screen shows no more than a narrow
-one can scroll to.
+for each side. It returns visible pieces, stale markers, the fallen scouts that a side knows of, and
+the cells that a vanished rival could have reached. No call takes a camera or a screen size, so a
+wide screen shows no more than a narrow one can scroll to.
 
 ## Trying it
 
@@ -19,6 +19,11 @@ Here `R` has lost sight of a rival, whose marker is `b`, and who could be at any
     |. . . . . R . . . . . . -?-?b? ? ? ? ?
     |. . . . . . . . . . . . -?-?-? ? ? ?
     |. . t t . . . . . . . . t?t?t? ? ?
+
+Later the rival falls in a wood. Red only learns that when it comes beside the remains, `x`.
+
+    |~ ~ ~ . . . . R T t . . .
+    |  ~ ~ ~ . . . T x t t . .
 
 ## Calling it
 out/fog.h describes each call. Compile this as you would the demo.
@@ -46,6 +51,15 @@ int main(void) {
   if (cells.kind != fog_CellListOrProblem_ok) return 1;
   for (size_t i = 0; i < cells.ok.size; i++) printf("Blue could be at x = %d\n", (int)cells.ok.data[i].x);  // 3, 4
   fog_drop_CellList(&cells.ok);
+
+  // Blue falls behind the trees. Its own side learns in the next tick, and red's doesn't.
+  if (fog_World_remove_scout(world, &blue).kind != fog_NothingOrProblem_ok) return 1;
+  fog_World_tick(world);
+
+  fog_ViewOrProblem view = fog_World_view(world, blue.side);
+  if (view.kind != fog_ViewOrProblem_ok) return 1;
+  for (size_t i = 0; i < view.ok.fallen.size; i++) printf("A scout fell at x = %d\n", (int)view.ok.fallen.data[i].cell.x);  // 4
+  fog_drop_View(&view.ok);
   fog_drop_World(world);
 }
 ```
@@ -54,11 +68,12 @@ int main(void) {
 |-|-|
 | `new` | Begins a game on up to 65,535 by 65,535 cells, with up to 255 sides. |
 | `add_scout` | Adds a scout, with a number of your choice and a sight range of up to 255 cells. |
+| `remove_scout` | Has a scout fall where it stands. Its remains stay there, and its number stays in use. |
 | `order`, `goal` | Sends a scout to a cell, and says where it's going. |
 | `set_alliance` | Makes or ends an alliance, from the next tick. |
 | `tick` | Moves each scout by up to one cell, and has them all look around. |
 | `map` | Returns a side's map, with each cell unexplored, remembered or watched. |
-| `view` | Returns the scouts that a side sees, its stale markers, and the scouts that it has lost. |
+| `view` | Returns the scouts that a side sees, its stale markers, the scouts that it has lost, and those that it knows have fallen. |
 | `possible_cells` | Returns where a scout could be, as far as a side knows. |
 
 A `fog_RawTile` is two bytes, its height and then its ground, so a map can be passed just as it was
@@ -67,9 +82,10 @@ read from a file. Grass is 0, forest 1 and water 2. `new` refuses any other grou
 
 The library believes the side that it's given, so give each player only their own side's answers.
 `add_scout` refuses water that nobody has seen, so don't let a player choose where a scout starts.
+The refusals for a scout's id show whether it's alive, so give those only to its own side.
 Free each list and view with its `fog_drop_…`, and don't use a world on another thread while a
 call changes it. Bad input comes back as a `fog_Problem`. Running out of memory aborts the process,
-unless the call is in `fog_TRY`. NOTES.md has the rules of sight, movement and sharing.
+unless the call is in `fog_TRY`. NOTES.md has the rules of sight, movement, sharing and falls.
 
 A server may send the items of any list to a player byte for byte. Read the rest of a result by its
 fields, since its padding, and the `value` of a goal that's none, may hold bytes from earlier calls.
@@ -79,9 +95,10 @@ These hold for every game. `stet prove --list-claims` lists the claims behind th
 
 **Nothing unseen changes what a side is told** (secrecy.stet). Take two games with the same map size
 and number of sides, in which a side makes the same calls and has the same alliances. They may
-differ in any other way. So long as that side and its allies see the same ground and pieces in both,
-and each new ally has seen the same before, the side gets the same maps, views, regions, goals and
-refusals, in the same order, and its scouts walk the same way.
+differ in any other way. So long as that side and its allies see the same ground, pieces and remains
+in both, and have the same fallen of their own, and each new ally has seen and suffered the same
+before, the side gets the same maps, views, regions, goals and refusals, in the same order, and its
+scouts walk the same way. So no other fall changes what it's told.
 - It's proved for the start of a game and for each call. Joining those into a whole game is left to
   the reader, and a new export has to be added there.
 - An ally's sight ranges count as seen. Ground counts as seen if it's seen in either game.
@@ -89,8 +106,9 @@ refusals, in the same order, and its scouts walk the same way.
   game from asking for another side's answers.
 
 **Sight** (sight_rule.stet)
-- After a tick, a side watches just the cells that its own scouts or its allies' do, by the rule in
-  NOTES.md. Its map gains just the ground that they see, and that new allies saw for themselves.
+- After a tick, a side watches just the cells that its own living scouts or its allies' do, by the
+  rule in NOTES.md. Its map gains just the ground that they see, and that new allies saw for
+  themselves.
 - A scout watches its own cell and, with a range of 1 or more, the eight around it. It sees nothing
   out of range, and a longer range never sees less.
 - Beyond those eight cells, it sees nothing outside an unbroken barrier that's taller than both it
@@ -100,14 +118,26 @@ refusals, in the same order, and its scouts walk the same way.
   would is only tested.
 
 **Pieces, markers and regions**
-- Each visible piece really is in that cell, and the cell is watched. After a tick, every scout in
-  a watched cell is visible.
-- A scout has a stale marker exactly when it's out of sight and its last known cell hasn't been
-  watched since.
-- If a side has ever seen a scout, or been told of it, `possible_cells` includes its true cell.
-- Each tick, a region grows by exactly the steps that the side's map allows, and loses exactly the
-  cells that are watched or known to be water.
+- Each visible piece really is in that cell, and the cell is watched. After a tick, every living
+  scout in a watched cell is visible, and every fallen one there is listed as fallen.
+- A scout has a stale marker exactly when it's out of sight, isn't known to have fallen, and its
+  last known cell hasn't been watched since.
+- If a side has ever seen a scout, or been told of it, `possible_cells` includes its true cell,
+  whether it's alive or fallen.
+- Each tick, until a side learns that the scout has fallen, its region grows by exactly the steps
+  that the side's map allows, and loses exactly the cells that are watched or known to be water.
 - All the ground on a side's map is real, and none is ever forgotten.
+
+**Falls**
+- Only `remove_scout` has a scout fall. It falls where it stands, and stays there for ever. `order`,
+  `goal`, `remove_scout` and `add_scout` then refuse it.
+- A scout that's listed as fallen has fallen, in that cell. It's in no other list, `possible_cells`
+  gives just that cell, and no later call takes it off the list.
+- In a tick, a side learns of just its own and its allies' fallen, the remains in cells that they
+  watch, and the falls that a new ally suffered or found for itself. Each has the earliest tick in
+  which the side learned of it, or such an ally knew it for itself.
+- A side stores no region for its own fallen from the next tick on, or for remains that its own
+  scouts found.
 
 **Orders and alliances**
 - No scout moves more than one cell in a tick, enters water or crosses a cliff.
@@ -116,9 +146,11 @@ refusals, in the same order, and its scouts walk the same way.
 - If a scout has a range of 0, and that map has a route over mapped ground alone, it takes the first
   step of a shortest such route instead.
 - So once the map shows such a route of n steps, that scout is at its goal, with its order done,
-  after n ticks, whatever calls are made between them, apart from a new order to it (deadline.stet).
+  after n ticks, whatever calls are made between them, apart from a new order to it or its removal
+  (deadline.stet).
 - `set_alliance` makes or ends that one alliance, for both sides. A side gets from each new ally
-  just what that ally's own scouts saw: the ground, the later sightings, and the overlap of regions.
+  just what that ally's own scouts saw or suffered: the ground, the falls, the later sightings, and
+  the overlap of regions.
 
 **Every call**
 - A valid call is accepted and any other is refused. A refused call changes nothing, and only `tick`
@@ -129,12 +161,12 @@ refusals, in the same order, and its scouts walk the same way.
 - `new` accepts a map just when it has a tile for each cell and every ground is 0, 1 or 2, and says
   which was wrong. The game is played on the very tiles that were sent.
 
-out/fog.h lists three of `World`'s claims, those that begin `every method`, as "not proved". They
-say that the terrain never changes, that a refused call changes nothing, and that only `tick`
-changes what a side knows. They are proved, and a release fails if one isn't. The prover gives a
-verdict on such a claim for each method, which the header doesn't show. They stay in that form so
-that they cover any method that's added. A header from `stet build` calls every claim "not proved",
-since a build proves none.
+out/fog.h lists five of `World`'s claims, those about every method, as "not proved". They say that
+the terrain never changes, that a refused call changes nothing, that only `tick` changes what a side
+knows, that remains stay where they are, and that only `remove_scout` has a scout fall. They are
+proved, and a release fails if one isn't. The prover gives a verdict on such a claim for each
+method, which the header doesn't show. They stay in that form so that they cover any method that's
+added. A header from `stet build` calls every claim "not proved", since a build proves none.
 
 ## What's only tested
 - That the rules in the claims are the ones in NOTES.md. Random games are compared after every tick
@@ -142,13 +174,14 @@ since a build proves none.
 - That a scout with a range of 1 or more arrives in the end if there's a way. Only each tick's step
   is proved. One with a range of 0 may wait for ever if no way is mapped.
 - That a scout soon gives up on a small place that's cut off, however large the map is.
-- Which `fog_Problem` any call but `new` names, and that `possible_cells` lists its cells in rows.
+- Which `fog_Problem` any call but `new` and `remove_scout` names, and that `possible_cells` lists
+  its cells in rows.
 - That a narrow camera shows just a part of what a wide one does, in the demo.
 - The C interface, and the code that Stet generates for it. That includes that no list's items have
   bytes left over from other data, which rule 1's proof can't see, and that no export aborts on the
   bytes that it's passed.
 
-Rule 1 and the rules of sight are also tested, on pairs of games and on random maps.
+Rules 1 and 15 and the rules of sight are also tested, on pairs of games and on random maps.
 
 ## Speed
 hosts/c/load.c times a busy game, in which every side has a region for every rival. A side's maps
@@ -183,3 +216,13 @@ its goal is 200 cells away.
 | An unexplored strip between two mapped halves | 1.3 ms | 20 ms | 400 ms |
 
 With no goal, or one that's unexplored, it searches no more than any other scout does.
+
+hosts/c/fallen.c measures what 10,000 fallen scouts add, on 256 by 256 cells with 8 sides.
+
+| Who knows that they fell | Added to each tick | Added memory |
+|-|-|-|
+| Every side has found them | 2 ms, or 3 ms while every side still watches them | 27 MB |
+| Every side saw them alive, and only their own knows | 250 ms | 1.2 GB |
+
+A side that doesn't know goes on growing two regions for each, just as if it were alive. One that has
+only heard of a fall still grows one, which is what it would hand to a new ally.
