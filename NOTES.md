@@ -1,7 +1,14 @@
 # Notes
 
 ## Open questions
-None.
+**Where should `order_to_scout` send a scout when its side can't know where the target is?** The
+ticket asks for the target's true cell, on any side. But `goal` and the scout's walk would then give
+away any hidden rival or its remains, and the refusals would show which rivals exist. That breaks
+rules 1 and 15, and the brief, so for those targets alone the rules win:
+- A rival that's out of sight, and could be in several cells, is looked for where it was last seen.
+  Would you rather have the call refused, at least once the marker is gone?
+- A scout that the side has never seen or been told of is refused, just as if it didn't exist. That
+  includes an ally's until a tick has shown it, since alliances and new scouts count from the next.
 
 ## Rules that must always hold
 1. My view never changes because of something that neither I nor an ally saw or suffered.
@@ -45,6 +52,16 @@ Movement
   goal have to be mapped too, and ground from allies counts. With no such route, it does as any other.
 - A scout's number only has to be unique on its side. Rivals who see the scout see its number.
 
+Sending a scout to another
+- `order_to_scout` is `order`, with a cell that's fixed at the call. The target isn't affected.
+- It's the target's true cell if that's on the same side, even before its first tick, or if the side's
+  region for it is one cell. That covers one that's visible or known to have fallen, and one that's
+  out of sight with nowhere else to be.
+- Otherwise it's where the side or an ally last saw the target, whether or not the marker is still
+  there, and whether or not it has since fallen unseen.
+- It fails with `no_such_scout` if the scout to send doesn't exist or has fallen, or if the target is
+  neither one of that side's scouts nor listed in its view.
+
 Sight
 - A scout is 2 m tall, with its eyes at the top, and trees are 6 m.
 - A cell that's dx and dy away is in range if dx² + dy² ≤ range² + range. Height doesn't extend that
@@ -83,7 +100,7 @@ Alliances
 Falls
 - A scout that's removed falls where it stands, and never moves or looks again. From that call on,
   `order`, `goal` and `remove_scout` refuse it with `no_such_scout`, and `add_scout` with
-  `number_in_use`.
+  `number_in_use`. `order_to_scout` refuses to send it, but takes it as a target.
 - Its remains stay in that cell for ever. They block neither sight nor steps, and may share the cell.
 - In the next tick its own side learns, and so does each side that's then its ally. That news maps no
   ground, and clears no other scout's marker.
