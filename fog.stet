@@ -155,6 +155,15 @@ export fn World.order(edit self, id: ScoutId, goal: Cell) fails Problem {
   scout.send_to(goal)
 }
 
+// Orders a scout, just as `order` does, to the cell where a target or its remains are now, as far
+// as the scout's side knows. It doesn't follow a target that moves on. For a rival that's out of
+// sight, that's where it was last seen. A target that the side has never seen or been told of fails
+// with `no_such_scout`, whether or not there's such a scout.
+export fn World.order_to_scout(edit self, id: ScoutId, target: ScoutId) fails Problem {
+  goal = @whereabouts(id.side, target) else fail :no_such_scout
+  @order(id, goal)
+}
+
 // Returns where a scout is going, or none if it has arrived or given up. Only its own side should
 // be shown this.
 export fn World.goal(self, id: ScoutId) -> Cell? fails Problem {
@@ -327,6 +336,14 @@ export fn World.possible_cells(self, side: u32, scout: ScoutId) -> List<Cell> fa
   @check_side(side)
   track = @sides.known[side].tracks.get(scout) else fail :never_seen
   track.possible_cells()
+}
+
+// Returns where a side would look for a scout. Only its own are looked up in the real world, since
+// an order to any other's true cell could give away what the side hasn't seen.
+fn World.whereabouts(self, side: u32, target: ScoutId) -> Cell? {
+  if target.side == side { return @scouts.get(target)?.cell }
+  known = try @sides.known.get(side)
+  known.tracks.get(target)?.cell
 }
 
 fn World.check_side(self, side: u32) fails Problem {
