@@ -156,9 +156,9 @@ export fn World.order(edit self, id: ScoutId, goal: Cell) fails Problem {
 }
 
 // Orders a scout, just as `order` does, to the cell where a target or its remains are now, as far
-// as the scout's side knows. It doesn't follow a target that moves on. For a rival that's out of
-// sight, that's where it was last seen. A target that the side has never seen or been told of fails
-// with `no_such_scout`, whether or not there's such a scout.
+// as the scout's side knows. It doesn't follow a target that moves on. If `possible_cells` has
+// several for a rival, it goes to where that was last seen. A target that the side has never seen
+// or been told of fails with `no_such_scout`, whether or not there's such a scout.
 export fn World.order_to_scout(edit self, id: ScoutId, target: ScoutId) fails Problem {
   goal = @whereabouts(id.side, target) else fail :no_such_scout
   @order(id, goal)
@@ -343,7 +343,7 @@ export fn World.possible_cells(self, side: u32, scout: ScoutId) -> List<Cell> fa
 fn World.whereabouts(self, side: u32, target: ScoutId) -> Cell? {
   if target.side == side { return @scouts.get(target)?.cell }
   known = try @sides.known.get(side)
-  known.tracks.get(target)?.cell
+  known.tracks.get(target)?.whereabouts()
 }
 
 fn World.check_side(self, side: u32) fails Problem {

@@ -92,6 +92,10 @@ pub spec fn Track.is_overlap(self, a: Track, b: Track) -> Bool {
   }
 }
 
+// Returns the only cell that the scout could be in, or if there are several, where it was last
+// seen.
+pub fn Track.whereabouts(self) -> Cell { @region?.only_cell() else @cell }
+
 // Lists where the scout could be, in rows from the north.
 pub fn Track.possible_cells(self) -> List<Cell> {
   claim every cell: Cell { result.has(cell) == @allows(cell) }

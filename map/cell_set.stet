@@ -172,6 +172,21 @@ pub spec fn is_next_to(set: CellSet, eastward: CellSet, southward: CellSet, cell
       or set.has(neighbor(cell, :south)) and southward.has(cell))
 }
 
+// Returns a set's cell if it has just one. Unlike `cells`, it takes no memory for a large set.
+pub fn CellSet.only_cell(self) -> Cell? {
+  var found: Cell? = none
+  for y in 0..Int(@extent.height) {
+    for word in 0..words_per_row(@extent) {
+      bits = @words[word_index(@extent, Cell { x: word * 64, y })]
+      if bits == 0 { continue }
+      if found is not none or (bits & (bits - 1)) != 0 { return none }
+      found = Cell { x: word * 64 + bits.trailing_zeros(), y }
+    }
+  }
+
+  found
+}
+
 // Lists the cells in rows from the north.
 pub fn CellSet.cells(self) -> List<Cell> {
   claim every cell: Cell { result.has(cell) == @has(cell) }

@@ -36,6 +36,13 @@ test "a set has just what was added, and lists it in rows" (spots: List<Spot>) {
   expect set.cells() == cells_where(c => added.has(c))
 }
 
+test "a set has an only cell just when it has one cell" (spots: List<Spot>) {
+  for count in 0..=spots.size {
+    set = set_of(cells_at(spots[..count]))
+    expect set.only_cell() == if set.cells() is [only] { some(only) } else { none }
+  }
+}
+
 test "add_all makes the union" (first: List<Spot>, second: List<Spot>) {
   var set = set_of(cells_at(first))
   set.add_all(set_of(cells_at(second)))

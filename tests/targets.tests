@@ -135,6 +135,17 @@ test "a target that was removed since the last tick is where it fell" {
   expect world.goal(red) == cell(3, 0)
 }
 
+test "a lost rival with nowhere else to be is found where it is" {
+  var world = game_of([(red, 0), (blue, 2)], "...T~.......")
+  world.add_scout(second_red, cell(6, 0), 3)
+  world.tick()
+  world.order(blue, cell(3, 0))
+  run(edit world, 5)
+  expect world.view(0).lost == [blue] and world.possible_cells(0, blue) == [cell(3, 0)]
+  world.order_to_scout(red, blue)
+  expect world.goal(red) == cell(3, 0)
+}
+
 // In the rest, the target's true cell would break rule 1 or rule 15.
 
 test "a rival that was never seen is refused as if it didn't exist, alive or fallen" {
