@@ -58,6 +58,25 @@ test "so do games where a row's words meet, and at the end of a full word" {
   play(u32(each(0..8)), each(u16(64), 70), 5, left: 56, ticks: 25)
 }
 
+test "each scout can be sent to each other, and goes where the model says" {
+  set_time_limit(120s)
+  var rng = random.new(u32(each(0..40)))
+  var game = Game(9, 7, List.filled_by(9 * 7, _ => random_tile(edit rng)))
+  cells = game.model.land.keys()
+  for tick in 0..25 {
+    for _ in 0..if tick == 0 { 16 } else { 3 } {
+      game.apply(random_command(edit rng, cells, has_falls: true, has_sends: true))
+    }
+
+    var trial = copy game
+    for id, _ in game.positions {
+      for target, _ in game.positions { trial.apply(:send(id, target)) }
+    }
+
+    game.tick()
+  }
+}
+
 // The games above have short ranges and crowded maps, where few lines get far.
 test "a far-sighted scout on open ground sees what the model does" {
   set_time_limit(120s)

@@ -95,6 +95,14 @@ pub fn Model.view(self, side: Int) -> View {
   view
 }
 
+// Returns where a side's scout goes when it's sent to a target, or none if that's refused.
+pub fn Model.goal_for(self, side: Int, target: ScoutId, positions: Map<ScoutId, Cell>) -> Cell? {
+  true_cell = try positions.get(target)
+  if target.side == side or @regions[side].get(target)?.size == 1 { return true_cell }
+  sightings = @looks(side).filter(look => look.pieces.has(target))
+  (try sightings.max_by(look => look.tick)).pieces[target]
+}
+
 pub fn is_step(a: Tile, b: Tile) -> Bool {
   a.ground != :water and b.ground != :water and -2 <= Int(a.height) - b.height <= 2
 }

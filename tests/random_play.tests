@@ -1,6 +1,6 @@
 // Plays random games on the library and the model side by side.
 
-import fog { Cell, Ground, ScoutId, Tile, World }
+import fog { Cell, Ground, Problem, ScoutId, Tile, World }
 import random { Rng }
 import ./games { raw }
 import ./model { Model, side_count }
@@ -9,6 +9,7 @@ pub type Command =
   | add(ScoutId, Cell, u8)
   | remove(ScoutId)
   | order(ScoutId, Cell)
+  | send(ScoutId, ScoutId)
   | ally(u8, u8, Bool)
 
 pub data Game { world: World, model: Model, positions: Map<ScoutId, Cell> = Map() }
@@ -19,7 +20,7 @@ pub fn Game.new(width: u16, height: u16, tiles: [Tile]) -> Game {
   Game { world: World.new(width, height, tiles.map(raw), side_count), model: Model { land } }
 }
 
-// Leaves out a command that the library would refuse.
+// Leaves out a command that the library would refuse, apart from `send`.
 pub fn Game.apply(edit self, command: Command) {
   match command {
     :add(id, cell, range) => if not @positions.has(id) and @model.land[cell].ground != :water {
@@ -32,6 +33,7 @@ pub fn Game.apply(edit self, command: Command) {
       @model.removed_at[id] = @model.now
     }
     :order(id, goal) => if @is_alive(id) { @world.order(id, goal) }
+    :send(id, target) => @send(id, target)
     :ally(a, b, are_allied) => {
       @world.set_alliance(a, b, are_allied)
       for pair in [(Int(a), Int(b)), (Int(b), Int(a))] {
@@ -39,6 +41,19 @@ pub fn Game.apply(edit self, command: Command) {
       }
     }
   }
+}
+
+// Checks that the call leaves the game just as an order to the model's cell would, or unchanged.
+fn Game.send(edit self, id: ScoutId, target: ScoutId) {
+  var expected = copy @world
+  if @is_alive(id) and @model.goal_for(id.side, target, @positions) is some(goal) {
+    expected.order(id, goal)
+    @world.order_to_scout(id, target)
+  } else {
+    expect @world.order_to_scout(id, target) fails :no_such_scout
+  }
+
+  expect @world == expected
 }
 
 pub fn Game.is_alive(self, id: ScoutId) -> Bool {
@@ -67,10 +82,19 @@ pub fn random_tile(edit rng: Rng) -> Tile {
   Tile { height: u8(if rng.below(4) == 0 { rng.below(7) } else { rng.below(2) }), ground }
 }
 
-pub fn random_command(edit rng: Rng, cells: [Cell], has_falls: Bool = false) -> Command {
+pub fn random_command(
+  edit rng: Rng,
+  cells: [Cell],
+  has_falls: Bool = false,
+  has_sends: Bool = false,
+) -> Command {
   side = u8(rng.below(side_count))
   id = ScoutId { side, number: u32(rng.below(2)) }
   if has_falls and rng.below(10) == 0 { return :remove(id) }
+  if has_sends and rng.below(3) == 0 {
+    return :send(id, ScoutId { side: u32(rng.below(side_count)), number: u32(rng.below(2)) })
+  }
+
   cell = cells[rng.below(cells.size)]
   match rng.below(12) {
     0..=4 => :add(id, cell, u8(rng.below(5)))
@@ -98,4 +122,22 @@ pub fn all_regions(world: World) -> List<List<Cell>?> {
 
 fn region(world: World, id: ScoutId) -> List<Cell>? {
   world.possible_cells(0, id) catch :never_seen { return none }
+}
+
+pub type Sending = accepted(Cell?) | refused(Problem)
+
+// Returns what side 0 would be told if it sent each of its scouts to each scout in turn.
+pub fn all_sendings(world: World) -> List<Sending> {
+  ids = List.filled_by(side_count * 2, i => ScoutId { side: u32(i / 2), number: u32(i % 2) })
+  var trial = copy world, sendings = List<Sending>()
+  for id in ids.filter(own => own.side == 0) {
+    for target in ids { sendings.push(sending(edit trial, id, target)) }
+  }
+
+  sendings
+}
+
+fn sending(edit world: World, id: ScoutId, target: ScoutId) -> Sending {
+  world.order_to_scout(id, target) catch problem { return :refused(problem) }
+  :accepted(world.goal(id))
 }

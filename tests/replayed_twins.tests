@@ -3,7 +3,9 @@
 
 import fog { Cell, ScoutId, Tile }
 import random { Rng }
-import ./random_play { Command, Game, all_regions, own_scouts, random_command, random_tile }
+import ./random_play {
+  Command, Game, all_regions, all_sendings, own_scouts, random_command, random_tile,
+}
 
 const width = 14
 const height = 12
@@ -94,6 +96,7 @@ test "a whole game is the same for a side when all that it never saw is changed"
       expect a.world.view(0) == b.world.view(0)
       expect a.world.map(0) == b.world.map(0)
       expect all_regions(a.world) == all_regions(b.world)
+      expect all_sendings(a.world) == all_sendings(b.world)
       expect own_scouts(a) == own_scouts(b)
     }
 

@@ -2,18 +2,20 @@
 // the same in both, for as long as it and its allies have seen the same.
 
 import random { Rng }
-import ./random_play { Command, Game, all_regions, own_scouts, random_command, random_tile }
+import ./random_play {
+  Command, Game, all_regions, all_sendings, own_scouts, random_command, random_tile,
+}
 
 const width = 16
 const height = 10
 
 table is_by_side_0(command: Command) -> Bool {
-  :add(id, _, _) or :remove(id) or :order(id, _) => id.side == 0
-  :ally(a, b, _)                                 => a == 0 or b == 0
+  :add(id, _, _) or :remove(id) or :order(id, _) or :send(id, _) => id.side == 0
+  :ally(a, b, _) => a == 0 or b == 0
 }
 
 fn is_by_ally(game: Game, command: Command) -> Bool {
-  command is :add(id, _, _) | :remove(id) | :order(id, _)
+  command is :add(id, _, _) | :remove(id) | :order(id, _) | :send(id, _)
     and game.model.alliances.has((0, Int(id.side)))
 }
 
@@ -37,7 +39,7 @@ fn twins(edit rng: Rng) -> (Game, Game) {
 }
 
 // Returns the number of ticks in which the games were compared while a rival was out of sight.
-fn play_twins(seed: u32, has_falls: Bool) -> Int {
+fn play_twins(seed: u32, has_falls: Bool, has_sends: Bool) -> Int {
   var rng = random.new(seed)
   var (a, b) = twins(edit rng)
   everywhere = a.model.land.keys()
@@ -46,14 +48,15 @@ fn play_twins(seed: u32, has_falls: Bool) -> Int {
   var compared = 0
   for tick in 1..=40 {
     for _ in 0..if tick == 1 { 14 } else { 1 } {
-      command = random_command(edit rng, if tick == 1 { west } else { everywhere }, has_falls)
+      command =
+        random_command(edit rng, if tick == 1 { west } else { everywhere }, has_falls, has_sends)
       if command is :add(_, cell, _) and a.model.land[cell] != b.model.land[cell] { continue }
       a.apply(command)
       b.apply(command)
     }
 
     // An ally's secret orders are seen at once, which would end the comparison.
-    secret = random_command(edit rng, east, has_falls)
+    secret = random_command(edit rng, east, has_falls, has_sends)
     if not is_by_side_0(secret) and not is_by_ally(b, secret) { b.apply(secret) }
     a.tick()
     b.tick()
@@ -67,6 +70,7 @@ fn play_twins(seed: u32, has_falls: Bool) -> Int {
     expect view == b.world.view(0)
     expect a.world.map(0) == b.world.map(0)
     expect all_regions(a.world) == all_regions(b.world)
+    expect all_sendings(a.world) == all_sendings(b.world)
     if view.stale.size + view.lost.size > 0 { compared += 1 }
   }
 
@@ -75,9 +79,9 @@ fn play_twins(seed: u32, has_falls: Bool) -> Int {
 
 test "nothing that a side and its allies haven't seen changes what it's told" {
   set_time_limit(120s)
-  has_falls = each(false, true)
+  (has_falls, has_sends) = each((false, false), (true, false), (true, true))
   var compared = 0
-  for seed in 0..300 { compared += play_twins(u32(seed), has_falls) }
+  for seed in 0..300 { compared += play_twins(u32(seed), has_falls, has_sends) }
 
   // Twins that always parted at once would show nothing.
   expect compared > 500

@@ -3,7 +3,7 @@
 
 import fog { ScoutId }
 import random
-import ./random_play { Game, all_regions, random_command, random_tile }
+import ./random_play { Game, all_regions, all_sendings, random_command, random_tile }
 
 const width = 10
 const height = 8
@@ -40,6 +40,7 @@ fn play_twins(seed: u32) -> Int {
     expect view == halted.world.view(0)
     expect fell.world.map(0) == halted.world.map(0)
     expect all_regions(fell.world) == all_regions(halted.world)
+    expect all_sendings(fell.world) == all_sendings(halted.world)
     if view.lost.has(rival) or view.stale.any(marker => marker.scout == rival) { compared += 1 }
   }
 
