@@ -92,6 +92,22 @@ static void check_orders(void) {
   fog_drop_World(&world);
 }
 
+static void check_targets(void) {
+  fog_World world = new_world();
+  EXPECT_OK(fog_World_order_to_scout(&world, &red, &blue));
+  fog_CellOrNoneOrProblem goal = fog_World_goal(&world, &red);
+  EXPECT(goal.kind == fog_CellOrNoneOrProblem_ok && goal.ok.is_some && goal.ok.value.x == 2);
+  EXPECT_OK(fog_World_order_to_scout(&world, &red, &red));
+  EXPECT(!fog_World_goal(&world, &red).ok.is_some);
+
+  // Blue has never seen red, so it can't tell red from a scout that doesn't exist.
+  fog_ScoutId missing = {.side = UINT32_MAX, .number = UINT32_MAX};
+  EXPECT_REFUSED(fog_World_order_to_scout(&world, &blue, &red), fog_Problem_no_such_scout);
+  EXPECT_REFUSED(fog_World_order_to_scout(&world, &blue, &missing), fog_Problem_no_such_scout);
+  EXPECT_REFUSED(fog_World_order_to_scout(&world, &missing, &blue), fog_Problem_no_such_scout);
+  fog_drop_World(&world);
+}
+
 static bool is_blue(fog_ScoutId id) { return id.side == blue.side && id.number == blue.number; }
 
 static void check_sightings(void) {
@@ -153,6 +169,11 @@ static void check_longest_map(uint16_t width, uint16_t height) {
   fog_View view = fog_World_view(&world, red.side).ok;
   EXPECT(view.lost.size == 1 && is_blue(view.lost.data[0]));
   fog_drop_View(&view);
+
+  // Red is sent to where it last saw blue, which is at the edge of its sight.
+  EXPECT_OK(fog_World_order_to_scout(&world, &red, &blue));
+  fog_CellOrNoneOrProblem goal = fog_World_goal(&world, &red);
+  EXPECT(goal.ok.is_some && (width > height ? end.x - goal.ok.value.x : end.y - goal.ok.value.y) == 255);
   fog_drop_World(&world);
 }
 
@@ -213,6 +234,7 @@ int main(void) {
   check_no_leftovers();
   check_no_leftovers_in_view();
   check_orders();
+  check_targets();
   check_sightings();
   check_alliances();
   check_falls();
