@@ -23,7 +23,11 @@ fn play_turns(edit world: World, turns: [List<Call>], id: ScoutId, goal: Cell) {
     invariant world.is_within(turns.size - done, id, goal)
 
     for call in calls {
-      if call is :order(named, _) | :remove_scout(named) and named == id { continue }
+      if call is :order(named, _) | :order_to_scout(named, _) | :remove_scout(named)
+          and named == id {
+        continue
+      }
+
       _ = world.make(call)
     }
 

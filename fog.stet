@@ -5,7 +5,7 @@ pub module
 // A panic would abort the game's process.
 must only panic explicitly
 
-part deadline, secrecy, proofs/secrecy
+part deadline, secrecy, sending, proofs/secrecy
 
 import ./alliances { Alliances }
 import ./chart
@@ -160,6 +160,32 @@ export fn World.order(edit self, id: ScoutId, goal: Cell) fails Problem {
 // several for a rival, it goes to where that was last seen. A target that the side has never seen
 // or been told of fails with `no_such_scout`, whether or not there's such a scout.
 export fn World.order_to_scout(edit self, id: ScoutId, target: ScoutId) fails Problem {
+  claim never panics
+  claim terminates
+  claim succeeds == ((old self).is_alive(id) and (old self).knows_of(id.side, target))
+  claim if fails problem { problem == :no_such_scout }
+
+  // It's sent to the target's true cell if its side knows that, and otherwise to the last sighting.
+  claim if succeeds {
+    if (old self).can_place(id.side, target) {
+      @has_ordered(id, (old @scouts)[target].cell, old self)
+    } else {
+      @sides.known[id.side].last_sighting(target) is some((cell, _))
+        and @has_ordered(id, cell, old self)
+    }
+  }
+
+  // A scout that's sent to a visible piece, or to remains that its side knows of, never misses.
+  claim if succeeds {
+    known = @sides.known[id.side]
+    if known.known_fall(target) is not none
+        or known.last_sighting(target) is some((_, tick)) and tick == known.chart.now {
+      @has_ordered(id, (old @scouts)[target].cell, old self)
+    }
+  }
+
+  claim @changed_only(id, old self)
+
   goal = @whereabouts(id.side, target) else fail :no_such_scout
   @order(id, goal)
 }
@@ -361,6 +387,26 @@ spec fn World.is_alive(self, id: ScoutId) -> Bool {
 
 spec fn World.has_fallen(self, id: ScoutId) -> Bool {
   @scouts.get(id) is some(scout) and scout.has_fallen
+}
+
+// Whether a scout is a side's own, or is in one of the lists of its view.
+spec fn World.knows_of(self, side: u32, id: ScoutId) -> Bool {
+  if id.side == side { @scouts.has(id) } else { @sides.known.get(side)?.tracks.has(id) else false }
+}
+
+// Whether a scout is a side's own, or the side's region for it is just its true cell.
+spec fn World.can_place(self, side: u32, id: ScoutId) -> Bool {
+  @scouts.get(id) is some(scout)
+    and (id.side == side
+      or @sides.known.get(side)?.tracks.get(id) is some(track) and track.allows_only(scout.cell))
+}
+
+// Whether a scout has been given a goal, or has halted if it's there, and is otherwise as it was.
+spec fn World.has_ordered(self, id: ScoutId, goal: Cell, before: World) -> Bool {
+  before.scouts.get(id) is some(was)
+    and @scouts.get(id) is some(scout)
+    and (scout.cell, scout.sight_range) == (was.cell, was.sight_range)
+    and scout.goal == if goal == scout.cell { none } else { some(goal) }
 }
 
 spec fn World.keeps_remains(self, before: World) -> Bool {

@@ -92,11 +92,13 @@ type Call =
   | add_scout(ScoutId, Cell, u8)
   | remove_scout(ScoutId)
   | order(ScoutId, Cell)
+  | order_to_scout(ScoutId, ScoutId)
   | set_alliance(u32, u32, Bool)
 
 spec fn Call.is_by(self, side: u8) -> Bool {
   match self {
-    :add_scout(id, _, _) | :remove_scout(id) | :order(id, _) => id.side == side
+    :add_scout(id, _, _) | :remove_scout(id) | :order(id, _) | :order_to_scout(id, _) =>
+      id.side == side
     :set_alliance(a, b, _) => a == side or b == side
   }
 }
@@ -108,6 +110,7 @@ fn World.make(edit self, call: Call) -> Problem? {
       :add_scout(id, cell, range) => @add_scout(id, cell, range)
       :remove_scout(id) => @remove_scout(id)
       :order(id, goal) => @order(id, goal)
+      :order_to_scout(id, target) => @order_to_scout(id, target)
       :set_alliance(a, b, are_allied) => @set_alliance(a, b, are_allied)
     }
   } catch problem {
@@ -135,6 +138,10 @@ fn make_own_call(edit a: World, edit b: World, side: u8, call: Call) -> (Problem
   }
 
   prove if a.looks_like(b, side) { a.terrain.extent == b.terrain.extent }
+  proof if a.looks_like(b, side) and call is :order_to_scout(_, target) {
+    memory.like_memories_have_one_track(a.sides.known[side], b.sides.known[side], target)
+  }
+
   (a.make(call), b.make(call))
 }
 

@@ -28,6 +28,10 @@ pub spec fn Track.allows(self, cell: Cell) -> Bool {
   if @region is some(region) { region.has(cell) } else { cell == @cell }
 }
 
+pub spec fn Track.allows_only(self, cell: Cell) -> Bool {
+  every other: Cell { @allows(other) == (other == cell) }
+}
+
 // Whether the scout could be in a cell after one more tick.
 pub spec fn Track.reaches(self, cell: Cell, chart: Chart) -> Bool {
   chart.extent().has(cell)
@@ -94,7 +98,15 @@ pub spec fn Track.is_overlap(self, a: Track, b: Track) -> Bool {
 
 // Returns the only cell that the scout could be in, or if there are several, where it was last
 // seen.
-pub fn Track.whereabouts(self) -> Cell { @region?.only_cell() else @cell }
+pub fn Track.whereabouts(self) -> Cell {
+  claim every cell: Cell {
+    if @allows_only(cell) { result == cell }
+  }
+
+  claim result == @cell or @allows_only(result)
+
+  @region?.only_cell() else @cell
+}
 
 // Lists where the scout could be, in rows from the north.
 pub fn Track.possible_cells(self) -> List<Cell> {

@@ -174,11 +174,20 @@ pub spec fn is_next_to(set: CellSet, eastward: CellSet, southward: CellSet, cell
 
 // Returns a set's cell if it has just one. Unlike `cells`, it takes no memory for a large set.
 pub fn CellSet.only_cell(self) -> Cell? {
+  claim every cell: Cell {
+    (result == cell) == every other: Cell { @has(other) == (other == cell) }
+  }
+
   var found: Cell? = none
   for y in 0..Int(@extent.height) {
     for word in 0..words_per_row(@extent) {
+      invariant every cell: Cell {
+        (found == cell) == (@has(cell) and (cell.y < y or cell.y == y and cell.x < word * 64))
+      }
+
       bits = @words[word_index(@extent, Cell { x: word * 64, y })]
       if bits == 0 { continue }
+      proof lowest_cells(self, word, y, bits)
       if found is not none or (bits & (bits - 1)) != 0 { return none }
       found = Cell { x: word * 64 + bits.trailing_zeros(), y }
     }

@@ -86,6 +86,50 @@ proof fn word_spreads(set: CellSet, east: CellSet, south: CellSet, excluded: Cel
   }
 }
 
+// A word's lowest bit is a cell of the set. Its next bit is another, or else that's its only cell.
+proof fn lowest_cells(set: CellSet, word: Int, y: Int, bits: u64) {
+  spec (first, others) = (word * 64 + bits.trailing_zeros(), bits & (bits - 1))
+
+  require 0 <= word < words_per_row(set.extent), 0 <= y < set.extent.height
+  require bits == set.words[word_index(set.extent, Cell { x: word * 64, y })], bits != 0
+
+  claim set.has(Cell { x: first, y })
+  claim if others != 0 {
+    second = word * 64 + others.trailing_zeros()
+    second != first and set.has(Cell { x: second, y })
+  }
+
+  claim if others == 0 {
+    every x in word * 64..word * 64 + 64 { set.has(Cell { x, y }) == (x == first) }
+  }
+
+  i = word_index(set.extent, Cell { x: word * 64, y })
+  lowest_bits(bits)
+  bit_is_cell(set, first, y, i, bits.trailing_zeros())
+  if others != 0 {
+    bit_is_cell(set, word * 64 + others.trailing_zeros(), y, i, others.trailing_zeros())
+  } else {
+    prove every x in word * 64..word * 64 + 64 { set.has(Cell { x, y }) == (x == first) } by {
+      bit_is_cell(set, x, y, i, x % 64)
+    }
+  }
+}
+
+proof fn lowest_bits(bits: u64) {
+  spec (first, others) = (bits.trailing_zeros(), bits & (bits - 1))
+
+  require bits != 0
+
+  claim is_set(bits, first)
+  claim if others != 0 {
+    is_set(bits, others.trailing_zeros()) and others.trailing_zeros() != first
+  }
+
+  claim if others == 0 {
+    every bit in 0..64 { is_set(bits, bit) == (bit == first) }
+  }
+}
+
 // There's only one way to store a set, so no answer can depend on how it was made.
 pub proof fn same_cells(a: CellSet, b: CellSet) {
   require a.extent == b.extent, every cell: Cell { a.has(cell) == b.has(cell) }
