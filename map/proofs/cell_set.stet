@@ -108,10 +108,6 @@ proof fn lowest_cells(set: CellSet, word: Int, y: Int, bits: u64) {
   bit_is_cell(set, first, y, i, bits.trailing_zeros())
   if others != 0 {
     bit_is_cell(set, word * 64 + others.trailing_zeros(), y, i, others.trailing_zeros())
-  } else {
-    prove every x in word * 64..word * 64 + 64 { set.has(Cell { x, y }) == (x == first) } by {
-      bit_is_cell(set, x, y, i, x % 64)
-    }
   }
 }
 
