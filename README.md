@@ -70,6 +70,7 @@ int main(void) {
 | `add_scout` | Adds a scout, with a number of your choice and a sight range of up to 255 cells. |
 | `remove_scout` | Has a scout fall where it stands. Its remains stay there, and its number stays in use. |
 | `order`, `goal` | Sends a scout to a cell, and says where it's going. |
+| `order_to_scout` | Sends a scout to the cell where another scout or its remains are, as far as its side knows. |
 | `set_alliance` | Makes or ends an alliance, from the next tick. |
 | `tick` | Moves each scout by up to one cell, and has them all look around. |
 | `map` | Returns a side's map, with each cell unexplored, remembered or watched. |
@@ -80,9 +81,20 @@ A `fog_RawTile` is two bytes, its height and then its ground, so a map can be pa
 read from a file. Grass is 0, forest 1 and water 2. `new` refuses any other ground with
 `no_such_ground`, unless the count of tiles is wrong too, which is `wrong_tile_count`.
 
+`order_to_scout` fixes its cell when it's called, and from then on is an ordinary order. It goes by
+what the sent scout's side knows, so a player can't use it to find a hidden rival.
+
+| The target | Where the scout is sent |
+|-|-|
+| Is on its own side, is visible, or is listed as fallen | The target's cell |
+| Is stale or lost, and `possible_cells` has just one cell | That cell, which is the target's |
+| Is any other stale or lost scout | Where it was last seen, which is its marker if it has one |
+| Is on another side and in none of the view's lists, or doesn't exist | Nowhere: the call fails with `no_such_scout` |
+
 The library believes the side that it's given, so give each player only their own side's answers.
 `add_scout` refuses water that nobody has seen, so don't let a player choose where a scout starts.
-The refusals for a scout's id show whether it's alive, so give those only to its own side.
+The refusals for a scout's id show whether it's alive, so give those only to its own side. A
+target's id gives nothing away.
 Free each list and view with its `fog_drop_…`, and don't use a world on another thread while a
 call changes it. Bad input comes back as a `fog_Problem`. Running out of memory aborts the process,
 unless the call is in `fog_TRY`. NOTES.md has the rules of sight, movement, sharing and falls.
@@ -130,7 +142,7 @@ scouts walk the same way. So no other fall changes what it's told.
 
 **Falls**
 - Only `remove_scout` has a scout fall. It falls where it stands, and stays there for ever. `order`,
-  `goal`, `remove_scout` and `add_scout` then refuse it.
+  `goal`, `remove_scout` and `add_scout` then refuse it, and `order_to_scout` refuses to send it.
 - A scout that's listed as fallen has fallen, in that cell. It's in no other list, `possible_cells`
   gives just that cell, and no later call takes it off the list.
 - In a tick, a side learns of just its own and its allies' fallen, the remains in cells that they
@@ -148,6 +160,9 @@ scouts walk the same way. So no other fall changes what it's told.
 - So once the map shows such a route of n steps, that scout is at its goal, with its order done,
   after n ticks, whatever calls are made between them, apart from a new order to it or its removal
   (deadline.stet).
+- `order_to_scout` picks its cell by the table above, and changes only that scout's order. The game
+  is then the very same as if `order` had been given the cell that `goal` returns, or the scout's
+  own if there's none, so the scout walks the same way (sending.stet).
 - `set_alliance` makes or ends that one alliance, for both sides. A side gets from each new ally
   just what that ally's own scouts saw or suffered: the ground, the falls, the later sightings, and
   the overlap of regions.
@@ -174,8 +189,8 @@ added. A header from `stet build` calls every claim "not proved", since a build 
 - That a scout with a range of 1 or more arrives in the end if there's a way. Only each tick's step
   is proved. One with a range of 0 may wait for ever if no way is mapped.
 - That a scout soon gives up on a small place that's cut off, however large the map is.
-- Which `fog_Problem` any call but `new` and `remove_scout` names, and that `possible_cells` lists
-  its cells in rows.
+- Which `fog_Problem` any call but `new`, `remove_scout` and `order_to_scout` names, and that
+  `possible_cells` lists its cells in rows.
 - That a narrow camera shows just a part of what a wide one does, in the demo.
 - The C interface, and the code that Stet generates for it. That includes that no list's items have
   bytes left over from other data, which rule 1's proof can't see, and that no export aborts on the
@@ -216,6 +231,9 @@ its goal is 200 cells away.
 | An unexplored strip between two mapped halves | 1.3 ms | 20 ms | 400 ms |
 
 With no goal, or one that's unexplored, it searches no more than any other scout does.
+
+`order_to_scout` reads the region of a target that's out of sight, which takes up to 0.2 ms at 4,096
+by 4,096. For any other target, its time doesn't depend on the map's size.
 
 hosts/c/fallen.c measures what 10,000 fallen scouts add, on 256 by 256 cells with 8 sides.
 
