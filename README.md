@@ -103,19 +103,23 @@ A server may send the items of any list to a player byte for byte. Read the rest
 fields, since its padding, and the `value` of a goal that's none, may hold bytes from earlier calls.
 
 ## What's proved
-These hold for every game. `stet prove --list-claims` lists the claims behind them.
+These hold for every game. `stet prove --list-claims` lists the claims behind them. None of them
+covers how long a call takes, or running out of memory. If a call that changes a game runs out, that
+game is lost, even inside `fog_TRY`.
 
-**Nothing unseen changes what a side is told** (secrecy.stet). Take two games with the same map size
-and number of sides, in which a side makes the same calls and has the same alliances. They may
-differ in any other way. So long as that side and its allies see the same ground, pieces and remains
-in both, and have the same fallen of their own, and each new ally has seen and suffered the same
-before, the side gets the same maps, views, regions, goals and refusals, in the same order, and its
-scouts walk the same way. So no other fall changes what it's told.
-- It's proved for the start of a game and for each call. Joining those into a whole game is left to
-  the reader, and a new export has to be added there.
-- An ally's sight ranges count as seen. Ground counts as seen if it's seen in either game.
-- It leaves out the water that `add_scout` refuses, and how long a call takes. Nothing stops the
-  game from asking for another side's answers.
+**Nothing unseen changes what a side is told** (secrecy.stet). Two games give a side the same maps,
+views, regions, goals and refusals, in the same order, and its scouts walk the same way, so long as:
+- The games have the same map size and number of sides.
+- The side makes the same calls, and has the same alliances.
+- In each tick, it and its allies see the same ground, pieces and remains. Ground has to match if
+  it's seen in either game.
+- Its allies' scouts have the same sight ranges, and fall at the same times and places.
+- Each new ally saw the same before the alliance, and suffered the same falls.
+
+They may differ in any other way, such as a rival's unseen moves or fall. The one exception is that
+`add_scout` refuses water that nobody has seen. Nothing stops your game from showing a player another
+side's answers. The proof is in steps, for a new game and for each call, and no claim joins them into
+a whole game. A new call isn't covered until it's added there.
 
 **Sight** (sight_rule.stet)
 - After a tick, a side watches just the cells that its own living scouts or its allies' do, by the
@@ -125,9 +129,8 @@ scouts walk the same way. So no other fall changes what it's told.
   out of range, and a longer range never sees less.
 - Beyond those eight cells, it sees nothing outside an unbroken barrier that's taller than both it
   and what's there. Ground that stays hidden never changes what it sees.
-- The rule is stated for about a million lines in each quarter of the circle, and one is proved to
-  pass between any two corners that aren't in line. That these see all that every straight line
-  would is only tested.
+- The proofs follow about a million sight lines in each quarter of the circle. That those see all
+  that every straight line would is only tested.
 
 **Pieces, markers and regions**
 - Each visible piece really is in that cell, and the cell is watched. After a tick, every living
@@ -136,8 +139,9 @@ scouts walk the same way. So no other fall changes what it's told.
   last known cell hasn't been watched since.
 - If a side has ever seen a scout, or been told of it, `possible_cells` includes its true cell,
   whether it's alive or fallen.
-- Each tick, until a side learns that the scout has fallen, its region grows by exactly the steps
-  that the side's map allows, and loses exactly the cells that are watched or known to be water.
+- In each tick that a scout is out of sight, and isn't known to have fallen, its region grows by
+  exactly the steps that the side's map doesn't rule out. It loses exactly the cells that are watched
+  or known to be water. A new ally's knowledge may narrow it first.
 - All the ground on a side's map is real, and none is ever forgotten.
 
 **Falls**
@@ -145,43 +149,40 @@ scouts walk the same way. So no other fall changes what it's told.
   `goal`, `remove_scout` and `add_scout` then refuse it, and `order_to_scout` refuses to send it.
 - A scout that's listed as fallen has fallen, in that cell. It's in no other list, `possible_cells`
   gives just that cell, and no later call takes it off the list.
-- In a tick, a side learns of just its own and its allies' fallen, the remains in cells that they
-  watch, and the falls that a new ally suffered or found for itself. Each has the earliest tick in
-  which the side learned of it, or such an ally knew it for itself.
+- In a tick, a side learns of just these falls: its own and its allies', those whose remains are in a
+  cell that they watch, and those that a new ally suffered or found for itself.
+- A fall's tick is the one in which the side learned of it. If a new ally had suffered or found it
+  sooner, it's the tick in which that ally knew.
 - A side stores no region for its own fallen from the next tick on, or for remains that its own
   scouts found.
 
 **Orders and alliances**
 - No scout moves more than one cell in a tick, enters water or crosses a cliff.
-- Each tick, a scout with a goal takes the first step of a shortest route on its side's map, or
-  waits if that step's ground is unexplored. It gives up exactly when that map shows no way.
-- If a scout has a range of 0, and that map has a route over mapped ground alone, it takes the first
-  step of a shortest such route instead.
-- So once the map shows such a route of n steps, that scout is at its goal, with its order done,
-  after n ticks, whatever calls are made between them, apart from a new order to it or its removal
-  (deadline.stet).
-- `order_to_scout` picks its cell by the table above, and changes only that scout's order. The game
-  is then the very same as if `order` had been given the cell that `goal` returns, or the scout's
-  own if there's none, so the scout walks the same way (sending.stet).
-- `set_alliance` makes or ends that one alliance, for both sides. A side gets from each new ally
-  just what that ally's own scouts saw or suffered: the ground, the falls, the later sightings, and
-  the overlap of regions.
+- Each tick, a scout with a goal takes the first step of a shortest route on its side's map, counting
+  unexplored ground as walkable. It waits if either end of that step is unexplored. It gives up
+  exactly when the water and cliffs on that map leave no route.
+- A scout with a range of 0 takes a shortest route over mapped ground instead, if there is one. Once
+  the map shows such a route of n steps, it arrives within n ticks, unless it's given a new order or
+  removed (deadline.stet).
+- `order_to_scout` picks its cell by the table above, and changes only that scout's order. The scout
+  then walks just as if `order` had sent it to the cell that `goal` gives, or had halted it if there's
+  none (sending.stet).
+- `set_alliance` makes or ends that one alliance, for both sides.
+- A new ally hands over just what its own scouts saw or suffered. The side gains that ground and
+  those falls. For a scout that both know of, it keeps the later sighting, and the cells that are in
+  both regions.
 
 **Every call**
 - A valid call is accepted and any other is refused. A refused call changes nothing, and only `tick`
   changes a side's map, view or regions.
-- Every call ends, and none panics, except the tick after number 2^63 - 1. The checks of indexes and
-  arithmetic that are still in the build are proved never to fail. That doesn't cover running out
-  of memory, or how long a call takes.
+- Every call ends, and none panics, except the tick after number 2^63 - 1.
 - `new` accepts a map just when it has a tile for each cell and every ground is 0, 1 or 2, and says
   which was wrong. The game is played on the very tiles that were sent.
 
-out/fog.h lists five of `World`'s claims, those about every method, as "not proved". They say that
-the terrain never changes, that a refused call changes nothing, that only `tick` changes what a side
-knows, that remains stay where they are, and that only `remove_scout` has a scout fall. They are
-proved, and a release fails if one isn't. The prover gives a verdict on such a claim for each
-method, which the header doesn't show. They stay in that form so that they cover any method that's
-added. A header from `stet build` calls every claim "not proved", since a build proves none.
+out/fog.h shows five of `World`'s claims as "not proved": those that begin `every method` or `every
+pub method`. They are proved, and a release fails if one isn't. Their verdicts are given method by
+method, which the header doesn't show. A header from `stet build` calls every claim "not proved",
+since a build proves none.
 
 ## What's only tested
 - That the rules in the claims are the ones in NOTES.md. Random games are compared after every tick
