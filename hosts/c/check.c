@@ -92,6 +92,54 @@ static void check_orders(void) {
   fog_drop_World(&world);
 }
 
+static fog_World new_plain(int width, int height, int water_at) {
+  static fog_RawTile tiles[200 * 200];
+  for (int i = 0; i < width * height; i++) tiles[i].ground = i == water_at ? fog_Ground_water : fog_Ground_grass;
+  return fog_World_new(width, height, (fog_RawTileSlice){tiles, width * height}, 2).ok;
+}
+
+#define EXPECT_GOAL(world, id, has_one, goal_x) \
+  do { \
+    fog_CellOrNoneOrProblem goal = fog_World_goal(world, id); \
+    EXPECT(goal.kind == fog_CellOrNoneOrProblem_ok && goal.ok.is_some == (has_one)); \
+    EXPECT(goal.ok.value.x == (goal_x) && goal.ok.value.y == 0); \
+  } while (0)
+
+// A server may send a goal's fields to its player, so one that's none mustn't hold a rival's cell.
+static void check_new_scout_has_no_goal(fog_Cell hideout) {
+  fog_World world = new_plain(200, 200, -1);
+  EXPECT_OK(fog_World_add_scout(&world, &(fog_ScoutId){red.side, 1}, &(fog_Cell){2, 3}, 3));
+  EXPECT_OK(fog_World_add_scout(&world, &(fog_ScoutId){blue.side, 1}, &hideout, 3));
+  EXPECT_OK(fog_World_add_scout(&world, &(fog_ScoutId){blue.side, 2}, &hideout, 3));
+  EXPECT_OK(fog_World_add_scout(&world, &(fog_ScoutId){red.side, 2}, &(fog_Cell){3, 5}, 3));
+  fog_World_tick(&world);
+  fog_World_tick(&world);
+  fog_ScoutId latest = {red.side, 3};
+  EXPECT_OK(fog_World_add_scout(&world, &latest, &(fog_Cell){2, 2}, 3));
+  EXPECT_GOAL(&world, &latest, false, 0);
+  fog_drop_World(&world);
+}
+
+// Nothing is left of a goal once the scout arrives, gives up or is halted.
+static void check_goals_that_end(void) {
+  fog_World world = new_plain(12, 1, 8);
+  EXPECT_OK(fog_World_add_scout(&world, &red, &(fog_Cell){.x = 0}, 3));
+  fog_World_tick(&world);
+  EXPECT_OK(fog_World_order(&world, &red, &(fog_Cell){.x = 5}));
+  EXPECT_GOAL(&world, &red, true, 5);
+  for (int tick = 2; tick <= 6; tick++) fog_World_tick(&world);
+  EXPECT_GOAL(&world, &red, false, 0);
+
+  EXPECT_OK(fog_World_order(&world, &red, &(fog_Cell){.x = 11}));
+  fog_World_tick(&world);
+  EXPECT_GOAL(&world, &red, false, 0);
+
+  EXPECT_OK(fog_World_order(&world, &red, &(fog_Cell){.x = 1}));
+  EXPECT_OK(fog_World_order(&world, &red, &(fog_Cell){.x = 5}));
+  EXPECT_GOAL(&world, &red, false, 0);
+  fog_drop_World(&world);
+}
+
 static void check_targets(void) {
   fog_World world = new_world();
   EXPECT_OK(fog_World_order_to_scout(&world, &red, &blue));
@@ -234,6 +282,9 @@ int main(void) {
   check_no_leftovers();
   check_no_leftovers_in_view();
   check_orders();
+  check_new_scout_has_no_goal((fog_Cell){77, 120});
+  check_new_scout_has_no_goal((fog_Cell){165, 160});
+  check_goals_that_end();
   check_targets();
   check_sightings();
   check_alliances();
