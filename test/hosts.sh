@@ -12,6 +12,13 @@ if grep 'in its entry point' dist/c/fog.h; then
   exit 1
 fi
 
+# A none leaves its `value` as it was, which may be another side's secret.
+grep -q '"form":"record"' dist/c/fog.json
+if grep '"form":"optional"' dist/c/fog.json; then
+  echo 'FAILED: C is given an optional. Give it a record whose fields are always set.'
+  exit 1
+fi
+
 compile() {
   name=$1
   shift

@@ -1,8 +1,9 @@
-// A server may send a list's items to a player as they are, so each of their bytes has to be settled
-// by the game. One that's left over from earlier use of that memory could be another side's secret.
+// A server may send a list's items to a player as they are, and any other field of an answer, so each
+// of their bytes has to be settled by the game. One that's left over from earlier use of that memory
+// could be another side's secret.
 //
 // This plays random games twice over, with different junk in the heap, the stack and the arguments,
-// and compares every byte of every list.
+// and compares every byte of every list, and every other field.
 #include <stdio.h>
 #include <stdlib.h>
 #include <string.h>
@@ -57,13 +58,15 @@ static void play_tick(fog_World *world, unsigned seed, bool has_falls) {
   fog_World_tick(world);
 }
 
-typedef struct { fog_PlaceList map; fog_View view; fog_CellList regions[SCOUTS]; } Answers;
+typedef struct { fog_PlaceList map; fog_View view; fog_CellList regions[SCOUTS]; fog_CellOrNone goals[SCOUTS]; } Answers;
 
 static Answers ask(const fog_World *world, int side) {
   Answers answers = {.map = fog_World_map(world, side).ok, .view = fog_World_view(world, side).ok};
   for (int i = 0; i < SCOUTS; i++) {
     fog_CellListOrProblem region = fog_World_possible_cells(world, side, scout(i));
     if (region.kind == fog_CellListOrProblem_ok) answers.regions[i] = region.ok;
+    fog_CellOrNoneOrProblem goal = fog_World_goal(world, scout(i));
+    if (goal.kind == fog_CellOrNoneOrProblem_ok) answers.goals[i] = goal.ok;
   }
   return answers;
 }
@@ -76,22 +79,32 @@ static void drop(Answers *answers) {
   }
 }
 
+static void require_same(bool is_same, const char *name) {
+  if (is_same) return;
+  printf("failed: %s has leftover bytes\n", name);
+  exit(1);
+}
+
+#define EXPECT_SAME_FIELD(field) require_same(a->field == b->field, #field)
 #define EXPECT_SAME(list) \
   do { \
     size_t size = a->list.size; \
-    if (size != b->list.size || (size > 0 && memcmp(a->list.data, b->list.data, size * sizeof *a->list.data))) { \
-      printf("%s:%d: failed: %s has leftover bytes\n", __FILE__, __LINE__, #list); \
-      exit(1); \
-    } \
+    require_same(size == b->list.size && (size == 0 || !memcmp(a->list.data, b->list.data, size * sizeof *a->list.data)), #list); \
   } while (0)
 
 static void compare(const Answers *a, const Answers *b) {
   EXPECT_SAME(map);
+  EXPECT_SAME_FIELD(view.tick);
   EXPECT_SAME(view.visible);
   EXPECT_SAME(view.stale);
   EXPECT_SAME(view.lost);
   EXPECT_SAME(view.fallen);
-  for (int i = 0; i < SCOUTS; i++) EXPECT_SAME(regions[i]);
+  for (int i = 0; i < SCOUTS; i++) {
+    EXPECT_SAME(regions[i]);
+    EXPECT_SAME_FIELD(goals[i].is_some);
+    EXPECT_SAME_FIELD(goals[i].value.x);
+    EXPECT_SAME_FIELD(goals[i].value.y);
+  }
 }
 
 int main(void) {
@@ -127,5 +140,5 @@ int main(void) {
   // Lists that were always empty would show nothing.
   if (stale == 0 || lost == 0) return puts("failed: no rival went out of sight"), 1;
   if (fallen == 0) return puts("failed: no scout fell"), 1;
-  puts("No list has leftover bytes.");
+  puts("No answer has leftover bytes.");
 }
