@@ -33,6 +33,8 @@ rules 1 and 15, and the brief, so for those targets alone the rules win:
 14. I'm told that a scout has fallen only if it has, and in the cell where it fell. Once I'm told, it
     never comes back to life.
 15. A fall that neither I nor an ally saw, suffered or found changes nothing that I'm told.
+16. No field of my map, view, regions or goals holds anything that neither I nor an ally saw or
+    suffered.
 
 ## Other rules
 Movement

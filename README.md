@@ -100,7 +100,8 @@ call changes it. Bad input comes back as a `fog_Problem`. Running out of memory 
 unless the call is in `fog_TRY`. NOTES.md has the rules of sight, movement, sharing and falls.
 
 A server may send the items of any list to a player byte for byte. Read the rest of a result by its
-fields, since its padding, and the `value` of a goal that's none, may hold bytes from earlier calls.
+fields, and `ok` only if its `kind` says so. Its padding, and the `ok` of a call that was refused, may
+hold bytes from earlier calls. A goal that's none has `is_some` false and `value` (0, 0).
 
 ## What's proved
 These hold for every game. `stet prove --list-claims` lists the claims behind them. None of them
@@ -167,6 +168,7 @@ a whole game. A new call isn't covered until it's added there.
 - `order_to_scout` picks its cell by the table above, and changes only that scout's order. The scout
   then walks just as if `order` had sent it to the cell that `goal` gives, or had halted it if there's
   none (sending.stet).
+- `goal` gives a living scout's goal, or (0, 0) with `is_some` false if it has none.
 - `set_alliance` makes or ends that one alliance, for both sides.
 - A new ally hands over just what its own scouts saw or suffered. The side gains that ground and
   those falls. For a scout that both know of, it keeps the later sighting, and the cells that are in
@@ -193,9 +195,9 @@ since a build proves none.
 - Which `fog_Problem` any call but `new`, `remove_scout` and `order_to_scout` names, and that
   `possible_cells` lists its cells in rows.
 - That a narrow camera shows just a part of what a wide one does, in the demo.
-- The C interface, and the code that Stet generates for it. That includes that no list's items have
-  bytes left over from other data, which rule 1's proof can't see, and that no export aborts on the
-  bytes that it's passed.
+- The C interface, and the code that Stet generates for it. That includes that no list's items, and
+  no other field of an answer, have bytes left over from other data, which rule 1's proof can't see,
+  and that no export aborts on the bytes that it's passed.
 
 Rules 1 and 15 and the rules of sight are also tested, on pairs of games and on random maps.
 

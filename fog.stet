@@ -27,6 +27,12 @@ pub type Sighting = memory.Sighting
 pub type Fall = memory.Fall
 pub type View = memory.View
 
+// Where a scout is going. With no goal, `is_some` is false and `value` is (0, 0).
+//
+// Send a player its fields, and not its bytes. The padding after `is_some` isn't cleared, and may
+// hold another side's secrets from earlier calls.
+pub data CellOrNone { is_some: Bool, value: Cell }
+
 // Why a call was refused. A call that's refused changes nothing.
 pub type Problem =
   | wrong_tile_count
@@ -40,6 +46,10 @@ pub type Problem =
   | no_such_ground
 
 // One game: the real world, and what each side knows of it.
+//
+// A server may send a player the items of any list byte for byte. Read the rest of a result by its
+// fields, and `ok` only if its `kind` says so. Its padding, and the `ok` of a call that was
+// refused, may hold another side's secrets from earlier calls.
 //
 // A release's header lists the `every method` claims as not proved, but they are proved, for
 // each method. `stet prove --list-claims` shows that.
@@ -191,15 +201,24 @@ export fn World.order_to_scout(edit self, id: ScoutId, target: ScoutId) fails Pr
 }
 
 // Returns where a scout is going, or none if it has arrived or given up. Only its own side should
-// be shown this.
-export fn World.goal(self, id: ScoutId) -> Cell? fails Problem {
+// be shown this, and only by its fields, since its padding may hold bytes from earlier calls.
+export fn World.goal(self, id: ScoutId) -> CellOrNone fails Problem {
   claim never panics
   claim terminates
-  claim if @is_alive(id) { succeeds and result == @scouts[id].goal } else { fails }
+  claim succeeds == @is_alive(id)
+  claim if succeeds {
+    if result.is_some {
+      @scouts[id].goal == result.value
+    } else {
+      @scouts[id].goal is none and result.value == Cell { x: 0, y: 0 }
+    }
+  }
 
   scout = @scouts.get(id) else fail :no_such_scout
   check_alive(scout)
-  scout.goal
+
+  // C can read the `value` of a `Cell?` that's none, which is whatever was in that memory before.
+  CellOrNone { is_some: scout.goal is not none, value: scout.goal else Cell { x: 0, y: 0 } }
 }
 
 // Makes or ends an alliance between two sides, from the next tick. Allies share all that their own

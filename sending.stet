@@ -14,5 +14,6 @@ fn send_and_order(edit sent: World, edit ordered: World, id: ScoutId, target: Sc
   claim identical(sent, ordered)
 
   sent.order_to_scout(id, target)
-  ordered.order(id, sent.goal(id) else sent.scouts[id].cell)
+  goal = sent.goal(id)
+  ordered.order(id, if goal.is_some { goal.value } else { sent.scouts[id].cell })
 }

@@ -1,6 +1,6 @@
 // Helpers for tests that play a game through the library's exports.
 
-import fog { Place, RawTile, ScoutId, Tile, World }
+import fog { Cell, Place, RawTile, ScoutId, Tile, World }
 import ../map/drawn { drawn_terrain }
 
 pub const red = ScoutId { side: 0, number: 1 }
@@ -19,6 +19,14 @@ pub fn raw(tile: Tile) -> RawTile {
 
 pub fn run(edit world: World, ticks: Int) {
   for _ in 0..ticks { world.tick() }
+}
+
+// Returns a scout's goal, and checks that one that's none holds nothing.
+pub fn goal_of(world: World, id: ScoutId) -> Cell? {
+  goal = world.goal(id)
+  if goal.is_some { return goal.value }
+  expect goal.value == Cell { x: 0, y: 0 }
+  none
 }
 
 // Draws a side's map on one line. `o` is watched, `-` is remembered and `#` is unexplored.

@@ -1,14 +1,14 @@
 import ../map/drawn { cell }
-import ./games { blue, fog_of, red, run, world_of }
+import ./games { blue, fog_of, goal_of, red, run, world_of }
 
 test "a side remembers the ground that its scout has left behind" {
   var world = world_of("........")
   world.add_scout(red, cell(0, 0), 1)
   world.order(red, cell(4, 0))
   run(edit world, 4)
-  expect world.goal(red) == cell(4, 0)
+  expect goal_of(world, red) == cell(4, 0)
   run(edit world, 3)
-  expect world.goal(red) is none
+  expect goal_of(world, red) is none
   expect fog_of(world, 0) == "---ooo##"
 }
 
@@ -29,7 +29,7 @@ test "an order into water that nobody has seen is accepted" {
   world.add_scout(red, cell(0, 0), 1)
   world.order(red, cell(5, 0))
   run(edit world, 3)
-  expect world.goal(red) == cell(5, 0)
+  expect goal_of(world, red) == cell(5, 0)
 }
 
 test "a bad order leaves the last one standing" {
@@ -39,5 +39,5 @@ test "a bad order leaves the last one standing" {
   expect world.order(red, cell(3, 0)) fails :off_the_map
   expect world.order(blue, cell(1, 0)) fails :no_such_scout
   expect world.goal(blue) fails :no_such_scout
-  expect world.goal(red) == cell(2, 0)
+  expect goal_of(world, red) == cell(2, 0)
 }

@@ -2,7 +2,7 @@
 
 import fog { Cell, Ground, Problem, ScoutId, Tile, World }
 import random { Rng }
-import ./games { raw }
+import ./games { goal_of, raw }
 import ./model { Model, side_count }
 
 pub type Command =
@@ -108,7 +108,7 @@ pub fn own_scouts(game: Game) -> Map<ScoutId, (Cell, Cell?)> {
   Map.of_pairs(
     game.positions
       .filter((id, _) => id.side == 0 and game.is_alive(id))
-      .map((id, cell) => (id, (cell, game.world.goal(id))))
+      .map((id, cell) => (id, (cell, goal_of(game.world, id))))
   )
 }
 
@@ -139,5 +139,5 @@ pub fn all_sendings(world: World) -> List<Sending> {
 
 fn sending(edit world: World, id: ScoutId, target: ScoutId) -> Sending {
   world.order_to_scout(id, target) catch problem { return :refused(problem) }
-  :accepted(world.goal(id))
+  :accepted(goal_of(world, id))
 }

@@ -2,6 +2,7 @@
 
 import fog { ScoutId }
 import random
+import ./games { goal_of }
 import ./random_play { Command, Game, random_command, random_tile }
 import ./walking_model { Errand, allowed_walks, mapped_steps, walked_by }
 
@@ -9,7 +10,9 @@ const width = 12
 const height = 10
 
 fn errands(game: Game) -> Map<ScoutId, Errand> {
-  Map.of_pairs(game.positions.map((id, cell) => (id, Errand { cell, goal: game.world.goal(id) })))
+  Map.of_pairs(
+    game.positions.map((id, cell) => (id, Errand { cell, goal: goal_of(game.world, id) }))
+  )
 }
 
 // Each side's scout 0 is blind, and its scout 1 is short-sighted, so that its map has gaps.

@@ -2,7 +2,7 @@
 
 import fog { Piece, ScoutId, Sighting, World }
 import ../map/drawn { cell }
-import ./games { blue, green, red, run, world_of }
+import ./games { blue, goal_of, green, red, run, world_of }
 
 const second_red = ScoutId { side: 0, number: 2 }
 
@@ -15,7 +15,7 @@ fn game_of(scouts: [(ScoutId, Int)], picture: Str = "............") -> World {
 
 fn check_scout(world: World, id: ScoutId, x: Int, goal: Int?) {
   expect world.view(id.side).visible.has(Piece { scout: id, cell: cell(x, 0) })
-  expect world.goal(id) == goal.map(goal_x => cell(goal_x, 0))
+  expect goal_of(world, id) == goal.map(goal_x => cell(goal_x, 0))
 }
 
 fn check_refused(edit world: World, id: ScoutId, target: ScoutId) {
@@ -29,7 +29,7 @@ test "a scout is sent to a rival in sight, and no map or view changes" {
   world.tick()
   before = world
   world.order_to_scout(red, blue)
-  expect world.goal(red) == cell(3, 0) and world.goal(blue) is none
+  expect goal_of(world, red) == cell(3, 0) and goal_of(world, blue) is none
   for side in u32(0)..4 {
     expect world.map(side) == before.map(side) and world.view(side) == before.view(side)
   }
@@ -45,7 +45,7 @@ test "a scout doesn't follow its target, which keeps its own order" {
   world.order_to_scout(red, blue)
   for _ in 2..=3 {
     world.tick()
-    expect world.goal(red) == cell(3, 0)
+    expect goal_of(world, red) == cell(3, 0)
   }
 
   world.tick()
@@ -56,7 +56,7 @@ test "a scout doesn't follow its target, which keeps its own order" {
 test "a scout is sent to one of its own side before the first tick" {
   var world = game_of([(red, 0), (second_red, 9)])
   world.order_to_scout(red, second_red)
-  expect world.goal(red) == cell(9, 0)
+  expect goal_of(world, red) == cell(9, 0)
   world.tick()
   check_scout(world, red, 0, goal: 9)
   run(edit world, 9)
@@ -69,7 +69,7 @@ test "a scout is sent to an ally, in place of its earlier order" {
   world.tick()
   world.order(red, cell(0, 0))
   world.order_to_scout(red, green)
-  expect world.goal(red) == cell(8, 0)
+  expect goal_of(world, red) == cell(8, 0)
   run(edit world, 7)
   check_scout(world, red, 8, goal: none)
 }
@@ -84,7 +84,7 @@ test "a scout is sent back to remains that its side found" {
   run(edit world, 9)
   check_scout(world, red, 9, goal: none)
   world.order_to_scout(red, blue)
-  expect world.goal(red) == cell(2, 0)
+  expect goal_of(world, red) == cell(2, 0)
   run(edit world, 7)
   check_scout(world, red, 2, goal: none)
 }
@@ -95,7 +95,7 @@ test "a scout halts if it's sent to one in its own cell, or to itself" {
   for target in [blue, red] {
     world.order(red, cell(9, 0))
     world.order_to_scout(red, target)
-    expect world.goal(red) is none
+    expect goal_of(world, red) is none
   }
 
   world.tick()
@@ -106,7 +106,7 @@ test "a scout gives up on a target that it can't reach" {
   var world = game_of([(red, 0), (blue, 3)], "..~.........")
   world.tick()
   world.order_to_scout(red, blue)
-  expect world.goal(red) == cell(3, 0)
+  expect goal_of(world, red) == cell(3, 0)
   world.tick()
   check_scout(world, red, 0, goal: none)
 }
@@ -121,7 +121,7 @@ test "a missing scout or target is refused, and so is sending one that has falle
     check_refused(edit world, missing, missing)
   }
 
-  expect world.goal(red) == cell(9, 0)
+  expect goal_of(world, red) == cell(9, 0)
   world.remove_scout(red)
   check_refused(edit world, red, red)
 }
@@ -132,7 +132,7 @@ test "a target that was removed since the last tick is where it fell" {
   world.tick()
   world.remove_scout(target)
   world.order_to_scout(red, target)
-  expect world.goal(red) == cell(3, 0)
+  expect goal_of(world, red) == cell(3, 0)
 }
 
 test "a lost rival with nowhere else to be is found where it is" {
@@ -143,7 +143,7 @@ test "a lost rival with nowhere else to be is found where it is" {
   run(edit world, 5)
   expect world.view(0).lost == [blue] and world.possible_cells(0, blue) == [cell(3, 0)]
   world.order_to_scout(red, blue)
-  expect world.goal(red) == cell(3, 0)
+  expect goal_of(world, red) == cell(3, 0)
 }
 
 // In the rest, the target's true cell would break rule 1 or rule 15.
@@ -167,7 +167,7 @@ test "an ally's scout is refused until a tick has shown it" {
   check_refused(edit world, red, recruit)
   world.tick()
   world.order_to_scout(red, recruit)
-  expect world.goal(red) == cell(11, 0)
+  expect goal_of(world, red) == cell(11, 0)
 }
 
 test "a rival with a stale marker is looked for there, wherever it has gone or fallen" {
@@ -180,7 +180,7 @@ test "a rival with a stale marker is looked for there, wherever it has gone or f
   world.tick()
   expect world.view(0).stale == [Sighting { scout: blue, cell: cell(6, 0), tick: 1 }]
   world.order_to_scout(red, blue)
-  expect world.goal(red) == cell(6, 0)
+  expect goal_of(world, red) == cell(6, 0)
 }
 
 test "a lost rival is looked for where it was last seen, wherever it has gone or fallen" {
@@ -192,5 +192,5 @@ test "a lost rival is looked for where it was last seen, wherever it has gone or
   world.tick()
   expect world.view(0).lost == [blue]
   world.order_to_scout(red, blue)
-  expect world.goal(red) == cell(3, 0)
+  expect goal_of(world, red) == cell(3, 0)
 }
