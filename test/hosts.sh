@@ -46,6 +46,9 @@ sed -E 's/^(\|.{32}).*/\1|/' dist/wide.txt | diff - dist/narrow.txt
 compile cut_off -O2
 dist/cut_off
 
+compile steering -O2
+dist/steering
+
 # A large game, and then the widest sight and the most sides.
 compile load -O2
 dist/load 512 8 32 12 100
