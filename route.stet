@@ -4,7 +4,8 @@
 part proofs/route
 
 import ./chart { Chart }
-import ./map/grid { Cell, Direction, Extent, Grid, is_near_a_map, neighbor, opposite }
+import ./map/grid { Cell, Direction, Extent, is_near_a_map, neighbor, opposite }
+import ./map/sparse_grid { SparseGrid }
 
 // The steps on a chart that a route may take. The claims about routes are in terms of these, so
 // it's those of `hoped` and `mapped` that tie them to the chart.
@@ -142,7 +143,7 @@ data Step { to: Cell, direction: Direction }
 type Search {
   from: Cell,
   goal: Cell,
-  entered_by: Grid<Direction?>,
+  entered_by: SparseGrid<Direction>,
   direct: List<Step> = [],
   detours: List<Step> = [],
   lengths: ProofOnly<Lengths>,
@@ -158,7 +159,7 @@ fn Search.new(ways: Ways, from: Cell, goal: Cell) -> Search {
   Search {
     from,
     goal,
-    entered_by: Grid<Direction?>.filled(ways.extent(), none),
+    entered_by: SparseGrid<Direction>.blank(ways.extent()),
     lengths: proof_only(
       Lengths {
         to: SpecMap<Cell, Length>().with_entry(from, Length { steps: 0 }),
@@ -173,12 +174,18 @@ inline fn Search.add_steps_from(edit self, cell: Cell, ways: Ways) {
   claim identical(self, Search { ..old self, direct: @direct, detours: @detours })
   claim @is_sound(ways) and @covers_all(ways)
 
-  for done, direction in worst_first(cell, @goal) {
-    invariant identical(self, Search { ..old self, direct: @direct, detours: @detours })
-    invariant @is_at(cell, ways)
-    invariant every i in 0..done { @covers(cell, worst_first(cell, @goal)[i], ways) }
-
-    @add_step(cell, direction, ways)
+  // The last step is tried first, so a scout closes the longer of its two distances. They're
+  // written out since a step is much quicker to add when its direction is a constant.
+  if (@goal.x - cell.x).abs() >= (@goal.y - cell.y).abs() {
+    @add_step(cell, :north, ways)
+    @add_step(cell, :south, ways)
+    @add_step(cell, :west, ways)
+    @add_step(cell, :east, ways)
+  } else {
+    @add_step(cell, :west, ways)
+    @add_step(cell, :east, ways)
+    @add_step(cell, :north, ways)
+    @add_step(cell, :south, ways)
   }
 }
 
@@ -193,7 +200,7 @@ inline fn Search.add_step(edit self, cell: Cell, direction: Direction, ways: Way
   to = neighbor(cell, direction)
   if not ways.allow(cell, direction) or to == @from or @entered_by.at(to) is not none { return }
   step = Step { to, direction }
-  if distance(to, @goal) < distance(cell, @goal) { @direct.push(step) } else { @detours.push(step) }
+  if leads_toward(@goal, cell, direction) { @direct.push(step) } else { @detours.push(step) }
 }
 
 // Takes the most promising step into a cell that hasn't been entered, and returns that cell.
@@ -223,7 +230,7 @@ inline fn Search.enter_next(edit self, ways: ProofOnly<Ways>) -> Cell? {
     }
 
     prove before.is_step(step.to, step.direction, @lengths.best - 1 - gap(step.to, @goal), ways)
-    enter(edit @entered_by, step)
+    @entered_by.set(step.to, step.direction)
     @lengths = proof_only(
       Lengths {
         ..@lengths,
@@ -233,14 +240,6 @@ inline fn Search.enter_next(edit self, ways: ProofOnly<Ways>) -> Cell? {
     proof step_is_taken(self, before, step, ways)
     return step.to
   }
-}
-
-inline fn enter(edit entered_by: Grid<Direction?>, step: Step) {
-  proved require entered_by.extent.has(step.to), entered_by.at(step.to) is none
-  claim entered_by.items.count(way => way is none)
-    < (old entered_by).items.count(way => way is none)
-
-  entered_by.set(step.to, step.direction)
 }
 
 inline fn Search.turn_to_detours(edit self, ways: ProofOnly<Ways>) {
@@ -269,19 +268,11 @@ fn Search.traced_back(self, ways: ProofOnly<Ways>) -> Route {
   route
 }
 
-fn distance(a: Cell, b: Cell) -> Int {
-  proved require is_near_a_map(a), is_near_a_map(b)
-
-  (a.x - b.x).abs() + (a.y - b.y).abs()
-}
-
-// The last direction is tried first, so a scout closes the longer of its two distances.
-fn worst_first(from: Cell, goal: Cell) -> [Direction; 4] {
-  proved require is_near_a_map(from), is_near_a_map(goal)
-
-  if (goal.x - from.x).abs() >= (goal.y - from.y).abs() {
-    [:north, :south, :west, :east]
-  } else {
-    [:west, :east, :north, :south]
+inline fn leads_toward(goal: Cell, from: Cell, direction: Direction) -> Bool {
+  match direction {
+    :north => goal.y < from.y
+    :east => goal.x > from.x
+    :south => goal.y > from.y
+    :west => goal.x < from.x
   }
 }

@@ -13,7 +13,7 @@ spec fn Search.has_entered(self, cell: Cell) -> Bool {
   @entered_by.extent.has(cell) and (cell == @from or @entered_by.at(cell) is not none)
 }
 
-spec fn Search.unentered(self) -> Int { @entered_by.items.count(way => way is none) }
+spec fn Search.unentered(self) -> Int { @entered_by.extent.area() - @lengths.to.size() }
 
 spec fn Search.length_to(self, cell: Cell) -> Int { @lengths.to.get(cell)?.steps else 0 }
 
