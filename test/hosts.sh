@@ -49,6 +49,9 @@ dist/cut_off
 compile steering -O2
 dist/steering
 
+compile groups -O2
+dist/groups 512
+
 # A large game, and then the widest sight and the most sides.
 compile load -O2
 dist/load 512 8 32 12 100

@@ -1,0 +1,76 @@
+// Checks that a group that's sent to one cell doesn't hold up the game. It's timed against a few of its
+// scouts, so that the machine's speed doesn't matter.
+//
+// Usage: groups MAP_WIDTH
+#include <stdio.h>
+#include <stdlib.h>
+#include <time.h>
+#include "fog.h"
+
+static void require(bool is_true, const char *what) {
+  if (is_true) return;
+  fprintf(stderr, "FAILED: %s\n", what);
+  exit(1);
+}
+
+static double seconds(void) { return (double)clock() / CLOCKS_PER_SEC; }
+
+static void add_scout(fog_World *world, uint32_t number, fog_Cell cell, int range) {
+  fog_ScoutId id = {.number = number};
+  require(fog_World_add_scout(world, &id, &cell, range).kind == fog_NothingOrProblem_ok, "a scout is added");
+}
+
+static void order(fog_World *world, uint32_t number, fog_Cell goal) {
+  require(fog_World_order(world, &(fog_ScoutId){.number = number}, &goal).kind == fog_NothingOrProblem_ok, "an order is accepted");
+}
+
+// Scout 0 walks up the bank of an unexplored river, and so blocks the others' routes in every tick.
+static double time_crossing(int width, uint32_t scouts) {
+  size_t area = (size_t)width * width;
+  int river = width / 8 * 7;
+  fog_RawTile *tiles = calloc(area, sizeof *tiles);
+  require(tiles, "there's memory for the map");
+  for (size_t y = 1; y < (size_t)width; y++) tiles[y * width + river].ground = fog_Ground_water;
+  fog_World world = fog_World_new(width, width, (fog_RawTileSlice){tiles, area}, 1).ok;
+  free(tiles);
+
+  fog_Cell goal = {width - 1, river};
+  for (uint32_t i = 0; i < scouts; i++) {
+    add_scout(&world, i, i == 0 ? (fog_Cell){river - 1, river} : (fog_Cell){0, i}, 16);
+    order(&world, i, goal);
+  }
+
+  double start = seconds();
+  for (uint32_t i = 0; i < scouts; i++) {
+    while (fog_World_goal(&world, &(fog_ScoutId){.number = i}).ok.is_some) fog_World_tick(&world);
+  }
+  double time = seconds() - start;
+
+  fog_View view = fog_World_view(&world, 0).ok;
+  require(view.visible.size == scouts, "every scout is visible");
+  for (uint32_t i = 0; i < scouts; i++) {
+    require(view.visible.data[i].cell.x == goal.x && view.visible.data[i].cell.y == goal.y, "a scout arrives");
+  }
+  fog_drop_View(&view);
+  fog_drop_World(&world);
+  return time;
+}
+
+// If each scout searches by itself, 32 take about 22 times as long as two. This allows a fifth of that,
+// in the best of three tries.
+static void check_crossing(int width) {
+  bool is_quick = false;
+  for (int try = 0; try < 3 && !is_quick; try++) {
+    double pair = time_crossing(width, 2), group = time_crossing(width, 32);
+    printf("Two scouts crossed a river in %.1f s, and 32 in %.1f s.\n", pair, group);
+    is_quick = group <= 4.4 * pair;
+  }
+  require(is_quick, "a group crosses a river quickly");
+}
+
+int main(int argc, char **argv) {
+  require(argc == 2, "usage: groups MAP_WIDTH");
+  int width = atoi(argv[1]);
+  require(512 <= width && width <= 65535, "the width is at least 512");
+  check_crossing(width);
+}
