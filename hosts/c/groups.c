@@ -68,9 +68,66 @@ static void check_crossing(int width) {
   require(is_quick, "a group crosses a river quickly");
 }
 
+// Lookouts this far apart, with this range, map all of a plain.
+enum { WIDTH = 256, SPACING = 32, RANGE = 46 };
+
+// If each scout searches by itself, they take about 100 times as long as two.
+enum { GROUP = 200, MOST_TIMES_AS_LONG = 20 };
+
+// Returns where a cell is once the map has been mirrored and turned in one of eight ways.
+static fog_Cell turned(int turn, int x, int y) {
+  if (turn & 1) x = WIDTH - 1 - x;
+  if (turn & 2) y = WIDTH - 1 - y;
+  return turn & 4 ? (fog_Cell){y, x} : (fog_Cell){x, y};
+}
+
+// Returns the least time of three tries, in each of which scouts are sent to two goals in turn.
+static double time_orders(fog_World *world, uint32_t scouts, const fog_Cell goals[2]) {
+  double least = 0;
+  for (int try = 0; try < 3; try++) {
+    for (uint32_t i = 0; i < scouts; i++) order(world, i, goals[i % 2]);
+    double start = seconds();
+    fog_World_tick(world);
+    double time = seconds() - start;
+    if (try == 0 || time < least) least = time;
+  }
+  return least;
+}
+
+// Two groups, whose numbers alternate, are scattered on one side of a mapped river or cliff, and sent
+// to the other. It runs in any direction, and has a gap at its far end or none.
+static void check_random_barrier(int range) {
+  static fog_RawTile tiles[WIDTH][WIDTH];
+  int turn = rand() % 8, barrier = WIDTH / 2 + rand() % (WIDTH / 3), gap = rand() % 3;
+  fog_RawTile kind = rand() % 2 ? (fog_RawTile){.ground = fog_Ground_water} : (fog_RawTile){.height = 9};
+  for (int i = 0; i < WIDTH * WIDTH; i++) {
+    fog_Cell cell = turned(turn, i % WIDTH, i / WIDTH);
+    tiles[cell.y][cell.x] = i % WIDTH == barrier && i / WIDTH >= gap ? kind : (fog_RawTile){0};
+  }
+  fog_World world = fog_World_new(WIDTH, WIDTH, (fog_RawTileSlice){&tiles[0][0], WIDTH * WIDTH}, 1).ok;
+
+  uint32_t number = GROUP;
+  for (int y = SPACING / 2; y < WIDTH; y += SPACING) {
+    for (int x = 0; x < barrier; x += SPACING) add_scout(&world, number++, turned(turn, x, y), RANGE);
+    for (int x = WIDTH - 1; x > barrier; x -= SPACING) add_scout(&world, number++, turned(turn, x, y), RANGE);
+  }
+  fog_World_tick(&world);
+  while (number-- > GROUP) fog_World_remove_scout(&world, &(fog_ScoutId){.number = number});
+
+  for (uint32_t i = 0; i < GROUP; i++) add_scout(&world, i, turned(turn, rand() % barrier, WIDTH - 1 - rand() % 64), range);
+  fog_Cell goals[2];
+  for (int i = 0; i < 2; i++) goals[i] = turned(turn, WIDTH - 1 - rand() % 32, WIDTH - 1 - rand() % 64);
+  double two = time_orders(&world, 2, goals), all = time_orders(&world, GROUP, goals);
+  fog_drop_World(&world);
+  if (all <= MOST_TIMES_AS_LONG * two) return;
+  fprintf(stderr, "FAILED: %d scouts with range %d took %.0f times as long as two\n", GROUP, range, all / two);
+  exit(1);
+}
+
 int main(int argc, char **argv) {
   require(argc == 2, "usage: groups MAP_WIDTH");
   int width = atoi(argv[1]);
   require(512 <= width && width <= 65535, "the width is at least 512");
+  for (int i = 0; i < 24; i++) check_random_barrier(i % 2);
   check_crossing(width);
 }
