@@ -46,6 +46,8 @@ Movement
 - Scouts may share a cell, since being blocked by an unseen rival would reveal it.
 - A scout takes a shortest route on its side's map, treating unexplored ground as walkable. It plans
   again when that route is seen to be blocked, and stops where it is once the map shows no way.
+- Which of several shortest routes a scout takes may depend on its own side's other scouts that have
+  the same goal. An ally's scouts affect it only by what they add to the map.
 - A scout steps only onto ground that's on its side's map. So a new one may spend a tick looking, and
   one with a sight range of 0 waits, with its goal kept, until someone else has seen the next cell.
 - A scout with a range of 0 can't explore, so it puts mapped ground first. In each tick in which its

@@ -11,9 +11,10 @@ import ./alliances { Alliances }
 import ./chart
 import ./map/grid { Extent, Grid }
 import ./map/terrain { Terrain, is_land, is_move }
-import ./memory { Memory }
+import ./memory
 import ./scout { Scout }
 import ./sides { Sides }
+import ./walks { have_planned, have_walked }
 
 pub type Cell = grid.Cell
 pub type Ground = terrain.Ground
@@ -279,8 +280,8 @@ export fn World.tick(edit self) {
 
   @sides.share_maps(proof_only(@terrain), proof_only(@scouts))
   spec shared = @sides
-  proof plans_still_hold(@scouts, @sides.known, old @sides.known)
-  walk_all(edit @scouts, @sides.known, proof_only(@terrain))
+  proof walks.plans_still_hold(@scouts, @sides.known, old @sides.known)
+  walks.walk_all(edit @scouts, @sides.known, proof_only(@terrain))
   proof sides.moves_fit(@sides, @terrain, old @scouts, @scouts)
   @sides.look_around(@terrain, @scouts)
   proof sides.tick_shows_what_is_seen(old @sides, shared, @sides, @terrain, @scouts)
@@ -451,61 +452,5 @@ spec fn World.is_tick_by(self, before: World, shared: Sides) -> Bool {
 spec fn World.changed_only(self, id: ScoutId, before: World) -> Bool {
   identical(@sides, before.sides) and every other: ScoutId {
     other == id or identical(@scouts.get(other), before.scouts.get(other))
-  }
-}
-
-spec fn have_planned(scouts: Map<ScoutId, Scout>, known: [Memory]) -> Bool {
-  every id, scout in scouts {
-    id.side < known.size and scout.has_planned_on(known[id.side].chart)
-  }
-}
-
-proof fn plans_still_hold(scouts: Map<ScoutId, Scout>, known: [Memory], earlier: [Memory]) {
-  require have_planned(scouts, earlier), known.size == earlier.size
-  require every side in 0..known.size { known[side].chart.keeps(earlier[side].chart) }
-  claim have_planned(scouts, known)
-
-  prove every id, each in scouts { each.has_planned_on(known[id.side].chart) } by {
-    scout.plan_still_holds(each, known[id.side].chart, earlier[id.side].chart)
-  }
-}
-
-spec fn have_walked(
-  scouts: Map<ScoutId, Scout>,
-  before: Map<ScoutId, Scout>,
-  known: [Memory],
-) -> Bool {
-  every id: ScoutId {
-    if before.get(id) is some(was) {
-      id.side < known.size
-        and scouts.get(id) is some(scout)
-        and scout.is_walk_of(was, known[id.side].chart)
-    } else {
-      not scouts.has(id)
-    }
-  }
-}
-
-fn walk_all(edit scouts: Map<ScoutId, Scout>, known: [Memory], terrain: ProofOnly<Terrain>) {
-  proved require every memory in known { memory.chart.fits(terrain) }
-  proved require have_planned(scouts, known)
-  claim have_planned(scouts, known) and have_walked(scouts, old scouts, known)
-  claim every id: ScoutId { scouts.has(id) == (old scouts).has(id) }
-  claim every id, scout in scouts { is_move(terrain, (old scouts)[id].cell, scout.cell) }
-
-  for id, edit scout in scouts {
-    invariant every other, each_scout in scouts {
-      if _rest.has(other) {
-        identical(each_scout, (old scouts)[other])
-      } else {
-        each_scout.is_walk_of((old scouts)[other], known[other.side].chart)
-          and each_scout.has_planned_on(known[other.side].chart)
-          and is_move(terrain, (old scouts)[other].cell, each_scout.cell)
-      }
-    }
-
-    spec was = scout
-    scout.walk(known[id.side].chart)
-    prove scout.is_walk_of(was, known[id.side].chart)
   }
 }

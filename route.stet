@@ -9,7 +9,7 @@ import ./map/sparse_grid { SparseGrid }
 
 // The steps on a chart that a route may take. The claims about routes are in terms of these, so
 // it's those of `hoped` and `mapped` that tie them to the chart.
-pub type Ways { chart: read Chart, must_be_mapped: Bool }
+pub type Ways { pub readonly chart: read Chart, must_be_mapped: Bool }
 
 // Every step that the chart doesn't rule out.
 pub fn hoped(chart: Chart) -> Ways {
@@ -96,50 +96,104 @@ pub fn is_open(route: Route, ways: Ways, from: Cell) -> Bool {
   true
 }
 
+// Finds routes on one chart, which mustn't change meanwhile. It keeps the search that went back
+// from the last goal, so routes to one goal share that work if they're asked for together.
+pub type Planner { back_by_hoped: Search? = none, back_by_mapped: Search? = none }
+
+pub fn Planner.new() -> Planner {
+  claim every chart: Chart { result.is_on(chart) }
+
+  Planner {}
+}
+
+// Whether all that it has kept is true of a chart.
+pub spec fn Planner.is_on(self, chart: Chart) -> Bool {
+  is_kept(@back_by_hoped, hoped(chart)) and is_kept(@back_by_mapped, mapped(chart))
+}
+
 // Returns a shortest route of steps that are allowed, or none if there's no such route.
-pub fn shortest(ways: Ways, from: Cell, goal: Cell) -> Route? {
-  proved require ways.extent().has(from), ways.extent().has(goal), from != goal
-  claim if result is some(route) {
-    leads(route, ways, from, goal) and takes_at_least(route.size, ways, from, goal)
-  } else {
-    is_cut_off(ways, from, goal)
+pub fn Planner.shortest(edit self, ways: Ways, from: Cell, goal: Cell) -> Route? {
+  proved require @is_on(ways.chart), ways.extent().has(from), ways.extent().has(goal), from != goal
+  claim @is_on(ways.chart) and is_answer(result, ways, from, goal)
+
+  edit kept = if ways.must_be_mapped { @back_by_mapped } else { @back_by_hoped }
+  if edit kept is some(back) and back.from == goal {
+    back.aim_at(from, proof_only(ways))
+    return search_both_ways(ways, edit back, is_shared: true)
   }
 
-  // A second search goes back from the goal, so that an island is ruled out without covering all
-  // the rest of the map. It gets one turn in eight, which adds little to a long search.
-  var search = Search(ways, from, goal), cell = from
-  var back = Search(ways, goal, from), back_cell = goal, turn = 0
-  while cell != goal {
-    // Each cell has been entered by a shortest way, and each step out of the others is dealt with.
-    invariant search.is_at(cell, ways) and search.from == from and search.goal == goal
-    invariant cell == goal or not search.has_entered(goal)
-    invariant back.is_at(back_cell, ways) and back.from == goal and back.goal == from
-    invariant back_cell == from or not back.has_entered(from)
-    decreases search.unentered()
+  var back = Search(ways, goal, from)
+  route = search_both_ways(ways, edit back, is_shared: false)
+  kept = back
+  route
+}
 
-    search.add_steps_from(cell, ways)
-    cell = search.enter_next(proof_only(ways)) else {
+// Whether it's a shortest route, or none because there's no route.
+pub spec fn is_answer(answer: Route?, ways: Ways, from: Cell, goal: Cell) -> Bool {
+  route = answer else return is_cut_off(ways, from, goal)
+  leads(route, ways, from, goal) and takes_at_least(route.size, ways, from, goal)
+}
+
+// Finds a route from the cell that `back` is aimed at to the one that it began in.
+//
+// For one scout, the search back only rules out an island without covering all the rest of the map.
+// It gets one turn in eight, which adds little to a long search. Once it's shared it gets one in
+// two, and gives the route to each scout that it reaches first. So a group costs a few searches at
+// most, and still little if each of its scouts has just a pond to go around.
+fn search_both_ways(ways: Ways, edit back: Search, is_shared: Bool) -> Route? {
+  proved require back.is_valid(ways), back.from != back.goal
+  claim back.is_valid(ways) and is_answer(result, ways, old back.goal, old back.from)
+
+  (from, goal) = (back.goal, back.from)
+  var search = Search(ways, from, goal), credit = 0
+  var has_met = back.entered_by.at(from) is not none
+  while not (has_met and is_shared) {
+    invariant search.is_valid(ways) and (search.from, search.goal) == (from, goal)
+    invariant back.is_valid(ways) and (back.from, back.goal) == (goal, from)
+    invariant not search.has_entered(goal) and has_met == back.has_entered(from)
+    decreases search.work_left()
+
+    if search.is_finished() {
       proof finished_search_is_cut_off(search, ways)
       return none
     }
 
-    turn = (turn + 1) % 8
-    if turn != 0 or back_cell == from { continue }
-    back.add_steps_from(back_cell, ways)
-    back_cell = back.enter_next(proof_only(ways)) else {
+    if search.advance(ways) { return search.traced_back(proof_only(ways)) }
+    if has_met { continue }
+    credit += if is_shared { 4 } else { 1 }
+    if credit < back.price_of_turn() { continue }
+    credit = 0
+    if back.is_finished() {
       proof finished_search_is_cut_off(back, ways)
       return none
     }
+
+    has_met = back.advance(ways)
   }
 
-  proof no_route_is_shorter(search, ways)
-  search.traced_back(proof_only(ways))
+  turned_around(back.traced_back(proof_only(ways)), proof_only(ways), proof_only(goal))
 }
 
-data Step { to: Cell, direction: Direction }
+// Returns the same way, from its end to its start.
+fn turned_around(route: Route, ways: ProofOnly<Ways>, from: ProofOnly<Cell>) -> Route {
+  claim result.size == route.size
+  claim every goal: Cell {
+    if leads(route, ways, from, goal) { leads(result, ways, goal, from) }
+  }
 
-// This is A*. A step either nears the goal or makes the route two steps longer, so two stacks do
-// the job of its priority queue.
+  var back = Route()
+  for direction in reverse route { back.push(opposite(direction)) }
+  back
+}
+
+// `walked` is how far the search has come to the cell that the step leaves.
+data Step { to: Cell, direction: Direction, walked: u32 }
+
+// This is A*, which enters each cell by a shortest way from `from`. That holds whatever its goal
+// is, so it can be aimed at another and carry on.
+//
+// Two stacks do the job of a priority queue. `direct` has steps of the least cost, and a step that
+// nears the goal costs no more than the one before it. The rest wait in `detours`.
 type Search {
   from: Cell,
   goal: Cell,
@@ -151,104 +205,95 @@ type Search {
 
 fn Search.new(ways: Ways, from: Cell, goal: Cell) -> Search {
   proved require ways.extent().has(from), ways.extent().has(goal), from != goal
-  claim result.is_at(from, ways)
-    and result.from == from
-    and result.goal == goal
-    and not result.has_entered(goal)
+  claim result.is_valid(ways) and (result.from, result.goal) == (from, goal)
+  claim not result.has_entered(goal)
 
-  Search {
+  var search = Search {
     from,
     goal,
     entered_by: SparseGrid<Direction>.blank(ways.extent()),
     lengths: proof_only(
-      Lengths {
-        to: SpecMap<Cell, Length>().with_entry(from, Length { steps: 0 }),
-        best: gap(from, goal),
-      }
+      Lengths { to: SpecMap<Cell, u32>().with_entry(from, 0), best: gap(from, goal) }
     ),
   }
+
+  search.add_steps_from(from, 0, ways)
+  search
 }
 
-inline fn Search.add_steps_from(edit self, cell: Cell, ways: Ways) {
-  proved require @is_at(cell, ways)
-  claim identical(self, Search { ..old self, direct: @direct, detours: @detours })
-  claim @is_sound(ways) and @covers_all(ways)
+fn Search.aim_at(edit self, goal: Cell, ways: ProofOnly<Ways>) {
+  proved require @is_valid(ways), ways.extent().has(goal)
+  claim @is_valid(ways) and (@from, @goal) == (old @from, goal)
+
+  @goal = goal
+  @detours.extend(@direct)
+  @direct.clear()
+  @lengths = proof_only(Lengths { ..@lengths, best: 0 })
+}
+
+fn Search.is_finished(self) -> Bool { @direct.is_empty() and @detours.is_empty() }
+
+// A turn that has to go through all the detours costs more. Otherwise a search that's often aimed
+// elsewhere could take far more time than the ones that it's meant to save.
+fn Search.price_of_turn(self) -> Int {
+  if @direct.is_empty() { 8 + @detours.size / 2 } else { 8 }
+}
+
+// Tries the most promising step, and returns whether that entered the goal.
+inline fn Search.advance(edit self, ways: Ways) -> Bool {
+  proved require @is_valid(ways), not @is_finished(), not @has_entered(@goal)
+  claim @is_valid(ways) and (@from, @goal) == (old @from, old @goal)
+  claim result == @has_entered(@goal) and 0 <= @work_left() < (old self).work_left()
+
+  if @direct.is_empty() { @turn_to_best_detours(proof_only(ways)) }
+  step = @direct.pop() else return false
+  if @entered_by.at(step.to) is not none { return false }
+  @entered_by.set(step.to, step.direction)
+  @lengths =
+    proof_only(Lengths { ..@lengths, to: @lengths.to.with_entry(step.to, step.walked + 1) })
+  @add_steps_from(step.to, step.walked + 1, ways)
+  step.to == @goal
+}
+
+fn Search.turn_to_best_detours(edit self, ways: ProofOnly<Ways>) {
+  proved require @is_valid(ways), @direct.is_empty()
+
+  @detours.retain(step => @entered_by.at(step.to) is none)
+  best = cost(@detours.min_by(step => cost(step, @goal)) else return, @goal)
+  for step in @detours {
+    if cost(step, @goal) == best { @direct.push(step) }
+  }
+
+  @detours.retain(step => cost(step, @goal) != best)
+  @lengths = proof_only(Lengths { ..@lengths, best })
+}
+
+inline fn Search.add_steps_from(edit self, cell: Cell, walked: u32, ways: Ways) {
+  proved require @is_at(cell, walked, ways)
 
   // The last step is tried first, so a scout closes the longer of its two distances. They're
   // written out since a step is much quicker to add when its direction is a constant.
   if (@goal.x - cell.x).abs() >= (@goal.y - cell.y).abs() {
-    @add_step(cell, :north, ways)
-    @add_step(cell, :south, ways)
-    @add_step(cell, :west, ways)
-    @add_step(cell, :east, ways)
+    @add_step(cell, :north, walked, ways)
+    @add_step(cell, :south, walked, ways)
+    @add_step(cell, :west, walked, ways)
+    @add_step(cell, :east, walked, ways)
   } else {
-    @add_step(cell, :west, ways)
-    @add_step(cell, :east, ways)
-    @add_step(cell, :north, ways)
-    @add_step(cell, :south, ways)
+    @add_step(cell, :west, walked, ways)
+    @add_step(cell, :east, walked, ways)
+    @add_step(cell, :north, walked, ways)
+    @add_step(cell, :south, walked, ways)
   }
 }
 
-inline fn Search.add_step(edit self, cell: Cell, direction: Direction, ways: Ways) {
-  proved require @is_at(cell, ways)
-  claim identical(self, Search { ..old self, direct: @direct, detours: @detours })
-  claim @is_at(cell, ways) and @covers(cell, direction, ways)
-  claim every way: Direction {
-    if (old self).covers(cell, way, ways) { @covers(cell, way, ways) }
-  }
+inline fn Search.add_step(edit self, cell: Cell, direction: Direction, walked: u32, ways: Ways) {
+  proved require @is_at(cell, walked, ways)
 
   to = neighbor(cell, direction)
-  if not ways.allow(cell, direction) or to == @from or @entered_by.at(to) is not none { return }
-  step = Step { to, direction }
+  if not @entered_by.extent.has(to) or @entered_by.at(to) is not none { return }
+  if to == @from or not ways.allow(cell, direction) { return }
+  step = Step { to, direction, walked }
   if leads_toward(@goal, cell, direction) { @direct.push(step) } else { @detours.push(step) }
-}
-
-// Takes the most promising step into a cell that hasn't been entered, and returns that cell.
-inline fn Search.enter_next(edit self, ways: ProofOnly<Ways>) -> Cell? {
-  proved require @is_sound(ways), @covers_all(ways)
-  claim @from == old @from and @goal == old @goal
-  claim every cell: Cell {
-    @has_entered(cell) == ((old self).has_entered(cell) or result == cell)
-  }
-
-  claim if result is some(cell) {
-    @is_at(cell, ways) and 0 <= @unentered() < (old self).unentered()
-  } else {
-    @is_sound(ways) and @covers_all(ways) and @direct.is_empty() and @detours.is_empty()
-  }
-
-  loop {
-    invariant @is_sound(ways) and @covers_all(ways)
-    decreases @direct.size + @detours.size
-
-    if @direct.is_empty() { @turn_to_detours(ways) }
-    spec before = self
-    step = try @direct.pop()
-    if @entered_by.at(step.to) is not none {
-      proof step_is_spare(self, before, step, ways)
-      continue
-    }
-
-    prove before.is_step(step.to, step.direction, @lengths.best - 1 - gap(step.to, @goal), ways)
-    @entered_by.set(step.to, step.direction)
-    @lengths = proof_only(
-      Lengths {
-        ..@lengths,
-        to: @lengths.to.with_entry(step.to, Length { steps: @lengths.best - gap(step.to, @goal) }),
-      }
-    )
-    proof step_is_taken(self, before, step, ways)
-    return step.to
-  }
-}
-
-inline fn Search.turn_to_detours(edit self, ways: ProofOnly<Ways>) {
-  proved require @is_sound(ways), @covers_all(ways), @direct.is_empty()
-  claim @from == old @from and @goal == old @goal and identical(@entered_by, old @entered_by)
-  claim @is_sound(ways) and @covers_all(ways) and @direct == old @detours and @detours.is_empty()
-
-  swap(edit @direct, edit @detours)
-  @lengths = proof_only(Lengths { ..@lengths, best: @lengths.best + 2 })
 }
 
 fn Search.traced_back(self, ways: ProofOnly<Ways>) -> Route {
@@ -266,6 +311,13 @@ fn Search.traced_back(self, ways: ProofOnly<Ways>) -> Route {
   }
 
   route
+}
+
+// The length of a route that takes a step, if nothing is in the way after that.
+inline fn cost(step: Step, goal: Cell) -> Int {
+  proved require is_near_a_map(step.to), is_near_a_map(goal)
+
+  Int(step.walked) + 1 + (goal.x - step.to.x).abs() + (goal.y - step.to.y).abs()
 }
 
 inline fn leads_toward(goal: Cell, from: Cell, direction: Direction) -> Bool {

@@ -6,7 +6,7 @@ import ./chart { Chart }
 import ./map/grid { Cell, Direction, neighbor }
 import ./map/terrain { Terrain, is_move }
 import ./route {
-  AnyRoute, Route, Ways, heads_for, hoped, is_cut_off, leads, mapped, takes_at_least,
+  AnyRoute, Planner, Route, Ways, heads_for, hoped, is_cut_off, leads, mapped, takes_at_least,
 }
 
 // The game chooses each scout's number, which only has to differ from the others on its side. If
@@ -53,9 +53,9 @@ pub fn Scout.fall(edit self) {
 
 // Takes up to one step toward its goal, going only by its side's chart. A chart never loses an
 // obstacle, so a route that's still open is still a shortest one.
-pub fn Scout.walk(edit self, chart: Chart) {
-  proved require @has_planned_on(chart)
-  claim @has_planned_on(chart) and @has_walked(old self, chart)
+pub fn Scout.walk(edit self, chart: Chart, edit planner: Planner) {
+  proved require @has_planned_on(chart), planner.is_on(chart)
+  claim @has_planned_on(chart) and @has_walked(old self, chart) and planner.is_on(chart)
   claim every terrain: Terrain {
     if chart.fits(terrain) { is_move(terrain, old @cell, @cell) }
   }
@@ -64,7 +64,7 @@ pub fn Scout.walk(edit self, chart: Chart) {
 
   // A scout that can't explore keeps to mapped ground if it can. That way is found afresh each
   // tick, since new ground may open a shorter one.
-  if @sight_range == 0 and first_mapped_step(chart, @cell, goal) is some(direction) {
+  if @sight_range == 0 and first_mapped_step(chart, @cell, goal, edit planner) is some(direction) {
     @cell = neighbor(@cell, direction)
     @route.clear()
     if @cell == goal { @goal = none }
@@ -72,7 +72,7 @@ pub fn Scout.walk(edit self, chart: Chart) {
   }
 
   if @route.is_empty() or not route.is_open(@route, hoped(chart), @cell) {
-    @route = route.shortest(hoped(chart), @cell, goal) else []
+    @route = planner.shortest(hoped(chart), @cell, goal) else []
   }
 
   prove @route.is_empty() and is_cut_off(hoped(chart), @cell, goal)
@@ -98,8 +98,10 @@ pub fn Scout.walk(edit self, chart: Chart) {
 }
 
 // Returns how a shortest route over mapped ground begins, or none if there's no such route.
-fn first_mapped_step(chart: Chart, from: Cell, goal: Cell) -> Direction? {
+fn first_mapped_step(chart: Chart, from: Cell, goal: Cell, edit planner: Planner) -> Direction? {
   proved require chart.extent().has(from), chart.extent().has(goal), from != goal
+  proved require planner.is_on(chart)
+  claim planner.is_on(chart)
   claim if result is some(way) {
     begins_shortest_route(way, mapped(chart), from, goal) and chart.shows_way(from, way)
   } else {
@@ -113,27 +115,7 @@ fn first_mapped_step(chart: Chart, from: Cell, goal: Cell) -> Direction? {
     return none
   }
 
-  (try route.shortest(mapped(chart), from, goal)).last()
-}
-
-// The same walk, for claims. They can then say that it depends only on the scout and the chart.
-// It's optional since a proof takes a call that doesn't return as none.
-pub fn Scout.after_walk(self, chart: Chart) -> Scout? {
-  proved require @has_planned_on(chart)
-  claim never panics
-  claim terminates
-
-  var scout = copy self
-  scout.walk(chart)
-  scout
-}
-
-// Whether a scout has walked as it should, and as any scout in its place would on that chart.
-pub spec fn Scout.is_walk_of(self, before: Scout, chart: Chart) -> Bool {
-  opaque
-  @has_walked(before, chart)
-    and before.has_planned_on(chart)
-    and identical(some(self), before.after_walk(chart))
+  (try planner.shortest(mapped(chart), from, goal)).last()
 }
 
 // Whether a scout has done as it should in a tick. It gives up just when the chart shows no way.

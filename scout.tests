@@ -18,7 +18,8 @@ fn walk(terrain: Terrain, take chart: Chart, from: Cell, goal: Cell) -> List<Cel
   while scout.goal is not none {
     look(edit known, terrain, scout.cell, 1)
     before = scout.cell
-    scout.walk(known)
+    var planner = Planner()
+    scout.walk(known, edit planner)
     if scout.cell != before { cells.push(scout.cell) }
   }
 
@@ -50,9 +51,9 @@ test "a scout goes up a slope to get above a cliff" {
 }
 
 test "a scout waits until the next cell has been seen" {
-  var scout = Scout(cell(0, 0), 1)
+  var scout = Scout(cell(0, 0), 1), planner = Planner()
   scout.send_to(cell(1, 0))
-  scout.walk(Chart.blank(Extent { width: 2, height: 1 }))
+  scout.walk(Chart.blank(Extent { width: 2, height: 1 }), edit planner)
   expect scout.cell == cell(0, 0) and scout.goal == cell(1, 0)
 }
 

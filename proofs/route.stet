@@ -2,10 +2,9 @@
 
 part of route
 
-// `to` has the length of the way found to each cell that has been entered. No route to the goal is
-// shorter than `best`.
-spec data Lengths { to: SpecMap<Cell, Length>, best: Int }
-spec data Length { steps: Int }
+// `to` has the length of the way found to each cell that has been entered. No step that's waiting
+// costs less than `best`.
+spec data Lengths { to: SpecMap<Cell, u32>, best: Int }
 
 spec fn gap(a: Cell, b: Cell) -> Int { max(a.x - b.x, b.x - a.x) + max(a.y - b.y, b.y - a.y) }
 
@@ -13,12 +12,12 @@ spec fn Search.has_entered(self, cell: Cell) -> Bool {
   @entered_by.extent.has(cell) and (cell == @from or @entered_by.at(cell) is not none)
 }
 
-spec fn Search.unentered(self) -> Int { @entered_by.extent.area() - @lengths.to.size() }
+spec fn Search.length_to(self, cell: Cell) -> u32 { @lengths.to.get(cell) else 0 }
 
-spec fn Search.length_to(self, cell: Cell) -> Int { @lengths.to.get(cell)?.steps else 0 }
-
-// The length of a route through a cell, if nothing is in the way after that.
-spec fn Search.length_through(self, cell: Cell) -> Int { @length_to(cell) + gap(cell, @goal) }
+// Entering a cell adds four steps at most.
+spec fn Search.work_left(self) -> Int {
+  4 * (@entered_by.extent.area() - @lengths.to.size()) + @direct.size + @detours.size
+}
 
 // Whether a step is an open one, from an entered cell that's `length` steps from the start.
 spec fn Search.is_step(self, to: Cell, way: Direction, length: Int, ways: Ways) -> Bool {
@@ -29,39 +28,38 @@ spec fn Search.is_step(self, to: Cell, way: Direction, length: Int, ways: Ways) 
     and @length_to(neighbor(to, opposite(way))) == length
 }
 
-// Whether each entered cell and each waiting step has the length that it should.
+// Whether each entered cell was entered by a shortest way, and each waiting step is in its stack.
 spec fn Search.is_sound(self, ways: Ways) -> Bool {
   @entered_by.extent == ways.extent()
     and ways.extent().has(@from)
     and ways.extent().has(@goal)
     and @entered_by.at(@from) is none
     and @length_to(@from) == 0
+    and (every cell: Cell { @lengths.to.has(cell) == @has_entered(cell) })
     and every cell: Cell {
       if @has_entered(cell) {
-        0 <= @length_to(cell)
-          and @length_through(cell) <= @lengths.best
+        @length_to(cell) < @lengths.to.size()
+          and takes_at_least(@length_to(cell), ways, cell, @from)
           and if @entered_by.at(cell) is some(way) {
-            @is_step(cell, way, @length_to(cell) - 1, ways)
+            @is_step(cell, way, Int(@length_to(cell)) - 1, ways)
           }
       }
     }
     and every step in @direct {
-      @is_step(step.to, step.direction, @lengths.best - 1 - gap(step.to, @goal), ways)
+      @is_step(step.to, step.direction, step.walked, ways)
+        and step.walked + 1 + gap(step.to, @goal) == @lengths.best
     }
     and every step in @detours {
-      @is_step(step.to, step.direction, @lengths.best + 1 - gap(step.to, @goal), ways)
+      @is_step(step.to, step.direction, step.walked, ways)
+        and step.walked + 1 + gap(step.to, @goal) >= @lengths.best
     }
 }
 
-// Whether a step from an entered cell is ruled out, is no short cut, or is waiting.
+// Whether a step from an entered cell is ruled out, leads to another, or is waiting.
 spec fn Search.covers(self, cell: Cell, way: Direction, ways: Ways) -> Bool {
   if @has_entered(cell) and ways.allow(cell, way) {
-    to = neighbor(cell, way)
-    if @has_entered(to) {
-      @length_to(to) <= @length_to(cell) + 1
-    } else {
-      @direct.has(Step { to, direction: way }) or @detours.has(Step { to, direction: way })
-    }
+    step = Step { to: neighbor(cell, way), direction: way, walked: @length_to(cell) }
+    @has_entered(step.to) or @direct.has(step) or @detours.has(step)
   }
 }
 
@@ -71,93 +69,21 @@ spec fn Search.covers_all(self, ways: Ways) -> Bool {
   }
 }
 
+spec fn Search.is_valid(self, ways: Ways) -> Bool { @is_sound(ways) and @covers_all(ways) }
+
+spec fn is_kept(kept: Search?, ways: Ways) -> Bool {
+  if kept is some(search) { search.is_valid(ways) }
+}
+
 // Whether a search has just entered a cell, and has dealt with the steps from all the others.
-spec fn Search.is_at(self, latest: Cell, ways: Ways) -> Bool {
+spec fn Search.is_at(self, latest: Cell, walked: u32, ways: Ways) -> Bool {
   @is_sound(ways)
     and @has_entered(latest)
-    and @length_through(latest) == @lengths.best
+    and @length_to(latest) == walked
+    and walked + gap(latest, @goal) == @lengths.best
     and every cell: Cell {
       every way: Direction { cell == latest or @covers(cell, way, ways) }
     }
-}
-
-proof fn step_is_spare(search: Search, before: Search, step: Step, ways: Ways) {
-  require before.is_sound(ways), before.covers_all(ways), before.has_entered(step.to)
-  require identical(before, Search { ..search, direct: before.direct }),
-    before.direct == search.direct + [step]
-  claim search.is_sound(ways) and search.covers_all(ways)
-}
-
-proof fn step_is_taken(search: Search, before: Search, step: Step, ways: Ways) {
-  require before.is_sound(ways), before.covers_all(ways), not before.has_entered(step.to)
-  require search.from == before.from,
-    search.goal == before.goal,
-    search.lengths.best == before.lengths.best
-  require before.direct == search.direct + [step], search.detours == before.detours
-  require search.entered_by.extent == before.entered_by.extent
-  require every cell: Cell {
-    if ways.extent().has(cell) {
-      search.entered_by.at(cell)
-        == if cell == step.to { some(step.direction) } else { before.entered_by.at(cell) }
-    }
-  }
-
-  require every cell: Cell {
-    search.length_to(cell)
-      == if cell == step.to {
-        before.lengths.best - gap(cell, before.goal)
-      } else {
-        before.length_to(cell)
-      }
-  }
-
-  claim search.is_at(step.to, ways)
-
-  prove before.is_step(
-    step.to,
-    step.direction,
-    before.lengths.best - 1 - gap(step.to, before.goal),
-    ways,
-  )
-  prove every cell: Cell {
-    search.has_entered(cell) == (cell == step.to or before.has_entered(cell))
-  }
-
-  prove search.is_sound(ways)
-  prove every cell: Cell {
-    every way: Direction { cell == step.to or search.covers(cell, way, ways) }
-  } by {
-    prove before.covers(cell, way, ways)
-  }
-}
-
-// No route gets to a cell in fewer steps than this.
-spec fn Search.least_length(self, cell: Cell) -> Int {
-  if @has_entered(cell) { @length_to(cell) } else { @lengths.best - gap(cell, @goal) }
-}
-
-proof fn no_route_is_shorter(search: Search, ways: Ways) {
-  require search.is_at(search.goal, ways)
-  claim takes_at_least(search.length_to(search.goal), ways, search.from, search.goal)
-
-  prove every route: AnyRoute {
-    if leads(route.steps, ways, search.from, search.goal) {
-      route.steps.size >= search.length_to(search.goal)
-    }
-  } by {
-    route_is_no_shorter(search, ways, route.steps, search.from)
-  }
-}
-
-proof fn route_is_no_shorter(search: Search, ways: Ways, route: [Direction], cell: Cell) {
-  require search.is_at(search.goal, ways), leads(route, ways, cell, search.goal)
-  claim search.least_length(cell) + route.size >= search.length_to(search.goal)
-
-  if route.last() is some(way) {
-    route_is_no_shorter(search, ways, route[..route.size - 1], neighbor(cell, way))
-    prove cell == search.goal or search.covers(cell, way, ways)
-    prove search.least_length(neighbor(cell, way)) <= search.least_length(cell) + 1
-  }
 }
 
 // A step is open both ways or neither, so no route leaves a finished search, or gets into it.

@@ -16,7 +16,7 @@ pub proof fn stays_within(scout: Scout, steps: Int, goal: Cell, chart: Chart, ea
 }
 
 pub proof fn walk_brings_nearer(scout: Scout, before: Scout, steps: Int, goal: Cell, chart: Chart) {
-  require before.is_within(steps, goal, chart), scout.is_walk_of(before, chart), steps > 0
+  require before.is_within(steps, goal, chart), scout.has_walked(before, chart), steps > 0
   claim scout.is_within(steps - 1, goal, chart)
 
   // It has stepped along a shortest mapped route, or else it was already there.

@@ -41,3 +41,23 @@ test "a bad order leaves the last one standing" {
   expect world.goal(blue) fails :no_such_scout
   expect goal_of(world, red) == cell(2, 0)
 }
+
+test "an order to the next cell goes around a cliff" {
+  var world = world_of(".4\n13")
+  world.add_scout(red, cell(0, 0), 3)
+  world.tick()
+  world.order(red, cell(1, 0))
+  for step in [cell(0, 1), cell(1, 1), cell(1, 0)] {
+    world.tick()
+    expect world.view(0).visible[0].cell == step
+  }
+}
+
+test "an order to the next cell is given up if that's water" {
+  var world = world_of(".~")
+  world.add_scout(red, cell(0, 0), 3)
+  world.tick()
+  world.order(red, cell(1, 0))
+  world.tick()
+  expect world.view(0).visible[0].cell == cell(0, 0) and goal_of(world, red) is none
+}

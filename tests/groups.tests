@@ -1,0 +1,94 @@
+// Scouts that are sent to one cell share the work of finding routes, but only with their own side.
+
+import fog { Cell, ScoutId, World }
+import random { Rng }
+import ../map/drawn { cell }
+import ./games { blue, goal_of, red, run, world_of }
+import ./random_play { Game, own_scouts, random_tile }
+import ./walking_model { Errand, allowed_walks, walked_by }
+
+fn cell_of(world: World, id: ScoutId) -> Cell? {
+  world.view(id.side).visible.first_where(piece => piece.scout == id)?.cell
+}
+
+test "rivals with the same start and goal each go by their own map" {
+  var world = world_of(".........\n.~~~~~~~.\n.......~.")
+  world.add_scout(red, cell(0, 2), 1)
+  world.add_scout(blue, cell(0, 2), 10)
+  world.tick()
+  world.order(red, cell(8, 2))
+  world.order(blue, cell(8, 2))
+  run(edit world, 6)
+  expect cell_of(world, red) == cell(6, 2) and cell_of(world, blue) == cell(4, 0)
+  run(edit world, 6)
+  expect cell_of(world, red) == cell(0, 2) and cell_of(world, blue) == cell(8, 2)
+  run(edit world, 11)
+  expect goal_of(world, red) == cell(8, 2)
+  world.tick()
+  expect cell_of(world, red) == cell(8, 2) and goal_of(world, red) is none
+}
+
+const width = 16
+const height = 12
+const group_size = 12
+
+// Returns a game on rough ground, and its dry cells.
+fn rough_game(edit rng: Rng) -> (Game, List<Cell>) {
+  game = Game(width, height, List.filled_by(width * height, _ => random_tile(edit rng)))
+  (game, game.model.land.filter((_, tile) => tile.ground != :water).keys())
+}
+
+fn any_of(cells: [Cell], edit rng: Rng) -> Cell { cells[rng.below(cells.size)] }
+
+fn member(side: u32, number: Int) -> ScoutId { ScoutId { side, number: u32(number) } }
+
+test "each scout of a group walks as the model allows" {
+  set_time_limit(120s)
+  var rng = random.new(u32(each(0..30)))
+  var (game, dry) = rough_game(edit rng)
+  ids = List.filled_by(2 * group_size, i => member(u32(i % 2), i))
+  for id in ids {
+    game.apply(:add(id, any_of(dry, edit rng), u8(rng.below(3))))
+  }
+
+  for tick in 0..24 {
+    if tick % 6 == 0 {
+      goals = [any_of(dry, edit rng), any_of(game.model.land.keys(), edit rng)]
+      for id in ids { game.apply(:order(id, goals[rng.below(4) / 3])) }
+    }
+
+    before = ids.map(id => Errand { cell: game.positions[id], goal: goal_of(game.world, id) })
+    game.tick()
+    maps = [walked_by(game.model, 0), walked_by(game.model, 1)]
+    for i, id in ids {
+      after = Errand { cell: game.positions[id], goal: goal_of(game.world, id) }
+      expect allowed_walks(game.model, maps[id.side], before[i], game.model.ranges[id]).has(after)
+    }
+  }
+}
+
+test "a group walks the same way whatever a rival does, and in whatever order it was added" {
+  set_time_limit(120s)
+  var rng = random.new(u32(each(0..30)))
+  var (alone, dry) = rough_game(edit rng)
+  var rivaled = copy alone
+  starts = List.filled_by(group_size, _ => (any_of(dry, edit rng), u8(rng.below(3))))
+  for i, (start, range) in starts { alone.apply(:add(member(0, i), start, range)) }
+  for i, (start, range) in reverse starts {
+    rivaled.apply(:add(member(1, i), any_of(dry, edit rng), 5))
+    rivaled.apply(:add(member(0, i), start, range))
+  }
+
+  for tick in 0..24 {
+    goal = any_of(dry, edit rng)
+    for i in 0..if tick % 4 == 0 { group_size } else { 0 } {
+      alone.apply(:order(member(0, i), goal))
+      rivaled.apply(:order(member(0, i), goal))
+      rivaled.apply(:order(member(1, i), goal))
+    }
+
+    alone.tick()
+    rivaled.tick()
+    expect own_scouts(alone) == own_scouts(rivaled)
+  }
+}
