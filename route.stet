@@ -158,7 +158,11 @@ fn search_both_ways(ways: Ways, edit back: Search, is_shared: Bool) -> Route? {
       return none
     }
 
-    if search.advance(ways) { return search.traced_back(proof_only(ways)) }
+    if search.advance(ways) {
+      proof way_back_is_no_shorter(search.length_to(goal), ways, goal, from)
+      return search.traced_back(proof_only(ways))
+    }
+
     if has_met { continue }
     credit += if is_shared { 4 } else { 1 }
     if credit < back.price_of_turn() { continue }
@@ -171,18 +175,24 @@ fn search_both_ways(ways: Ways, edit back: Search, is_shared: Bool) -> Route? {
     has_met = back.advance(ways)
   }
 
-  turned_around(back.traced_back(proof_only(ways)), proof_only(ways), proof_only(goal))
+  turned_around(back.traced_back(proof_only(ways)), proof_only(ways), proof_only((goal, from)))
 }
 
 // Returns the same way, from its end to its start.
-fn turned_around(route: Route, ways: ProofOnly<Ways>, from: ProofOnly<Cell>) -> Route {
-  claim result.size == route.size
-  claim every goal: Cell {
-    if leads(route, ways, from, goal) { leads(result, ways, goal, from) }
-  }
+fn turned_around(route: Route, ways: ProofOnly<Ways>, ends: ProofOnly<(Cell, Cell)>) -> Route {
+  proved require leads(route, ways, ends.0, ends.1)
+  claim leads(result, ways, ends.1, ends.0) and result.size == route.size
 
   var back = Route()
-  for direction in reverse route { back.push(opposite(direction)) }
+  spec var cell = ends.0
+  for left, direction in reverse route {
+    invariant leads(route[..left], ways, cell, ends.1) and leads(back, ways, cell, ends.0)
+    invariant back.size + left == route.size
+
+    back.push(opposite(direction))
+    spec cell = neighbor(cell, direction)
+  }
+
   back
 }
 
@@ -217,6 +227,7 @@ fn Search.new(ways: Ways, from: Cell, goal: Cell) -> Search {
     ),
   }
 
+  proof no_route_is_negative(ways, from)
   search.add_steps_from(from, 0, ways)
   search
 }
@@ -246,30 +257,59 @@ inline fn Search.advance(edit self, ways: Ways) -> Bool {
   claim result == @has_entered(@goal) and 0 <= @work_left() < (old self).work_left()
 
   if @direct.is_empty() { @turn_to_best_detours(proof_only(ways)) }
+  proof entered_cells_fit(self, ways)
+  spec before = self
   step = @direct.pop() else return false
-  if @entered_by.at(step.to) is not none { return false }
+  prove before.is_step(step.to, step.direction, step.walked, ways)
+  if @entered_by.at(step.to) is not none {
+    proof step_is_spare(self, before, step, ways)
+    return false
+  }
+
+  walked = step.walked + 1
   @entered_by.set(step.to, step.direction)
-  @lengths =
-    proof_only(Lengths { ..@lengths, to: @lengths.to.with_entry(step.to, step.walked + 1) })
-  @add_steps_from(step.to, step.walked + 1, ways)
+  @lengths = proof_only(Lengths { ..@lengths, to: @lengths.to.with_entry(step.to, walked) })
+  proof step_is_taken(self, before, step, walked, ways)
+  proof entered_cells_fit(self, ways)
+  @add_steps_from(step.to, walked, ways)
   step.to == @goal
 }
 
+// Makes the detours of the least cost direct, and drops any into a cell that has been entered.
 fn Search.turn_to_best_detours(edit self, ways: ProofOnly<Ways>) {
-  proved require @is_valid(ways), @direct.is_empty()
+  proved require @is_valid(ways), @direct.is_empty(), not @detours.is_empty()
+  claim @is_valid(ways) and @has_same_cells(old self) and @goal == old @goal
+  claim @direct.size + @detours.size <= old @detours.size and @detours.size < old @detours.size
 
-  @detours.retain(step => @entered_by.at(step.to) is none)
-  best = cost(@detours.min_by(step => cost(step, @goal)) else return, @goal)
-  for step in @detours {
-    if cost(step, @goal) == best { @direct.push(step) }
+  best = least_cost(@detours, @goal)
+  var worse = List<Step>()
+  for done, step in @detours {
+    invariant identical(self, Search { ..old self, direct: @direct })
+    invariant every each: Step {
+      (@direct.has(each) or worse.has(each))
+        == (@detours[..done].has(each) and not @has_entered(each.to))
+    }
+
+    invariant every each in @direct { each.cost_to(@goal) == best }
+    invariant every each in worse { each.cost_to(@goal) > best }
+    invariant @direct.size + worse.size <= done
+    invariant worse.size < done or every i in 0..done { @detours[i].cost_to(@goal) > best }
+
+    if @entered_by.at(step.to) is not none { continue }
+    if cost(step, @goal) == best { @direct.push(step) } else { worse.push(step) }
   }
 
-  @detours.retain(step => cost(step, @goal) != best)
+  // This keeps the list's memory for the next detours.
+  @detours.clear()
+  @detours.extend(worse)
   @lengths = proof_only(Lengths { ..@lengths, best })
+  proof steps_are_regrouped(self, old self, ways)
 }
 
 inline fn Search.add_steps_from(edit self, cell: Cell, walked: u32, ways: Ways) {
   proved require @is_at(cell, walked, ways)
+  claim identical(self, Search { ..old self, direct: @direct, detours: @detours })
+  claim @is_valid(ways) and @direct.size + @detours.size <= old @direct.size + old @detours.size + 4
 
   // The last step is tried first, so a scout closes the longer of its two distances. They're
   // written out since a step is much quicker to add when its direction is a constant.
@@ -288,6 +328,12 @@ inline fn Search.add_steps_from(edit self, cell: Cell, walked: u32, ways: Ways) 
 
 inline fn Search.add_step(edit self, cell: Cell, direction: Direction, walked: u32, ways: Ways) {
   proved require @is_at(cell, walked, ways)
+  claim identical(self, Search { ..old self, direct: @direct, detours: @detours })
+  claim @is_at(cell, walked, ways) and @covers(cell, direction, ways)
+  claim @direct.size + @detours.size <= old @direct.size + old @detours.size + 1
+  claim every way: Direction {
+    if (old self).covers(cell, way, ways) { @covers(cell, way, ways) }
+  }
 
   to = neighbor(cell, direction)
   if not @entered_by.extent.has(to) or @entered_by.at(to) is not none { return }
@@ -311,6 +357,23 @@ fn Search.traced_back(self, ways: ProofOnly<Ways>) -> Route {
   }
 
   route
+}
+
+fn least_cost(steps: [Step], goal: Cell) -> Int {
+  proved require not steps.is_empty(), is_near_a_map(goal)
+  proved require every step in steps { is_near_a_map(step.to) }
+  claim every step in steps { step.cost_to(goal) >= result }
+  claim any step in steps { step.cost_to(goal) == result }
+
+  var least = cost(steps[0], goal)
+  for done, step in steps {
+    invariant every i in 0..done { steps[i].cost_to(goal) >= least }
+    invariant any each in steps { each.cost_to(goal) == least }
+
+    least = min(least, cost(step, goal))
+  }
+
+  least
 }
 
 // The length of a route that takes a step, if nothing is in the way after that.

@@ -1,6 +1,8 @@
 // Moves every scout in a tick. A side's scouts with the same goal share the work of finding routes,
 // and different sides share nothing.
 
+part proofs/walks
+
 import ./chart { Chart }
 import ./map/grid { Cell }
 import ./map/terrain { Terrain, is_move }
@@ -14,36 +16,157 @@ pub fn walk_all(edit scouts: Map<ScoutId, Scout>, known: [Memory], terrain: Proo
   claim have_planned(scouts, known) and have_walked(scouts, old scouts, known)
   claim every id: ScoutId { scouts.has(id) == (old scouts).has(id) }
   claim every id, scout in scouts { is_move(terrain, (old scouts)[id].cell, scout.cell) }
+  claim every id, was in old scouts {
+    if was.has_fallen { identical(scouts[id], was) }
+  }
 
   errands = errands_of(scouts)
   for side, memory in known {
-    turns = in_turn(errands, side)
-    party = walk_together(turns.map(turn => scouts[turn.id]), memory.chart)
-    for i, scout in take party { scouts[turns[i].id] = scout }
+    invariant every id: ScoutId {
+      if id.side < side and (old scouts).get(id)?.goal is not none {
+        scouts.get(id) is some(scout)
+          and is_done(scout, id, old scouts, known[id.side].chart, terrain)
+      } else {
+        identical(scouts.get(id), (old scouts).get(id))
+      }
+    }
+
+    walk_side(
+      edit scouts,
+      in_turn(errands, side),
+      memory.chart,
+      proof_only(side),
+      proof_only(old scouts),
+      terrain,
+    )
+  }
+
+  prove every id, was in old scouts {
+    if was.goal is none { was.has_walked(was, known[id.side].chart) }
+  } by {
+    if was.goal is none { unfold was.has_walked(was, known[id.side].chart) }
   }
 }
 
 data Errand { id: ScoutId, goal: Cell }
 
 fn errands_of(scouts: Map<ScoutId, Scout>) -> List<Errand> {
-  scouts.filter_map((id, scout) => Errand { id, goal: try scout.goal })
+  claim every errand: Errand {
+    result.has(errand) == (scouts.get(errand.id)?.goal == errand.goal)
+  }
+
+  claim result.all_distinct(errand => errand.id)
+
+  var errands = List<Errand>()
+  for id, scout in scouts {
+    invariant every errand: Errand {
+      errands.has(errand)
+        == (not _rest.has(errand.id) and scouts.get(errand.id)?.goal == errand.goal)
+    }
+
+    invariant errands.all_distinct(errand => errand.id)
+
+    if scout.goal is some(goal) { errands.push(Errand { id, goal }) }
+  }
+
+  errands
 }
 
 // Returns a side's errands, with those to one goal together. A scout's route may depend on who went
 // before it, so nothing but the side's own orders may decide this order.
 fn in_turn(errands: [Errand], side: Int) -> List<Errand> {
-  errands
-    .filter(errand => errand.id.side == side)
-    .sorted_by(errand => (errand.goal.y, errand.goal.x, errand.id.number))
+  proved require errands.all_distinct(errand => errand.id)
+  claim every errand: Errand {
+    result.has(errand) == (errands.has(errand) and errand.id.side == side)
+  }
+
+  claim result.strictly_sorted(goes_before)
+
+  var turns = errands.filter(errand => errand.id.side == side)
+  prove turns.all_distinct(errand => errand.id)
+  turns.sort_by(errand => (errand.goal.y, errand.goal.x, errand.id.number))
+  prove turns.all_distinct(errand => errand.id)
+  turns
+}
+
+fn walk_side(
+  edit scouts: Map<ScoutId, Scout>,
+  turns: [Errand],
+  chart: Chart,
+  side: ProofOnly<Int>,
+  before: ProofOnly<Map<ScoutId, Scout>>,
+  terrain: ProofOnly<Terrain>,
+) {
+  proved require are_turns(turns, before, side), chart.fits(terrain)
+  proved require every id, was in before {
+    if id.side == side {
+      identical(scouts.get(id), some(was)) and was.has_planned_on(chart)
+    }
+  }
+
+  claim every id: ScoutId {
+    if id.side == side and before.get(id)?.goal is not none {
+      scouts.get(id) is some(scout) and is_done(scout, id, before, chart, terrain)
+    } else {
+      identical(scouts.get(id), (old scouts).get(id))
+    }
+  }
+
+  proof turns_differ(turns, before, side)
+  party = turns.map(turn => scouts[turn.id])
+  spec unwalked = party
+  walked = walk_together(party, chart)
+  prove every i in 0..turns.size { is_done(walked[i], turns[i].id, before, chart, terrain) } by {
+    prove is_turn(
+      walked[i],
+      Turn { errands: turns, party: unwalked, place: i },
+      turns[i].id,
+      before,
+      chart,
+    )
+    unfold has_taken_turn(walked[i], turns[i].id, before, chart)
+  }
+
+  put_back(edit scouts, turns, walked)
+  prove every id: ScoutId {
+    if id.side == side and before.get(id)?.goal is some(goal) { turns.has(Errand { id, goal }) }
+  }
 }
 
 // Returns some of a side's scouts, once each has walked in turn.
 fn walk_together(take party: List<Scout>, chart: Chart) -> List<Scout> {
   proved require every scout in party { scout.has_planned_on(chart) }
+  claim result.size == (old party).size
+  claim every i, scout in result { is_walk(scout, (old party)[i], chart) }
 
   var planner = Planner()
-  for edit scout in party { scout.walk(chart, edit planner) }
+  for done, edit scout in party {
+    invariant planner.is_on(chart)
+    invariant every i, each in party {
+      if i < done { is_walk(each, (old party)[i], chart) } else { identical(each, (old party)[i]) }
+    }
+
+    scout.walk(chart, edit planner)
+  }
+
   party
+}
+
+fn put_back(edit scouts: Map<ScoutId, Scout>, turns: [Errand], take party: List<Scout>) {
+  proved require party.size == turns.size, turns.all_distinct(turn => turn.id)
+  claim every i, turn in turns { identical(scouts.get(turn.id), some((old party)[i])) }
+  claim every id: ScoutId {
+    turns.any(turn => turn.id == id) or identical(scouts.get(id), (old scouts).get(id))
+  }
+
+  for done, scout in take party {
+    invariant every i in 0..done { identical(scouts.get(turns[i].id), some((old party)[i])) }
+    invariant every id: ScoutId {
+      turns.any(turn => turn.id == id) or identical(scouts.get(id), (old scouts).get(id))
+    }
+
+    scouts[turns[done].id] = scout
+  }
 }
 
 pub spec fn have_planned(scouts: Map<ScoutId, Scout>, known: [Memory]) -> Bool {
@@ -69,40 +192,18 @@ pub spec fn have_walked(
   before: Map<ScoutId, Scout>,
   known: [Memory],
 ) -> Bool {
-  (every id: ScoutId {
+  every id: ScoutId {
     if before.get(id) is some(was) {
       id.side < known.size
         and scouts.get(id) is some(scout)
         and scout.has_walked(was, known[id.side].chart)
+        and if was.goal is none {
+          identical(scout, was)
+        } else {
+          has_taken_turn(scout, id, before, known[id.side].chart)
+        }
     } else {
       not scouts.has(id)
     }
-  })
-    and every side, memory in known {
-      have_taken_turns(scouts, before, in_turn(errands_of(before), side), memory.chart)
-    }
-}
-
-spec fn have_taken_turns(
-  scouts: Map<ScoutId, Scout>,
-  before: Map<ScoutId, Scout>,
-  turns: [Errand],
-  chart: Chart,
-) -> Bool {
-  (every turn in turns {
-    scouts.has(turn.id) and before.get(turn.id) is some(was) and was.has_planned_on(chart)
-  })
-    and identical(
-      some(turns.map(turn => scouts[turn.id])),
-      after_walks(turns.map(turn => before[turn.id]), chart),
-    )
-}
-
-// The same walks, for claims. It's optional since a proof takes a call that doesn't return as none.
-fn after_walks(party: [Scout], chart: Chart) -> List<Scout>? {
-  proved require every scout in party { scout.has_planned_on(chart) }
-  claim never panics
-  claim terminates
-
-  walk_together(party, chart)
+  }
 }

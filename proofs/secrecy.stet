@@ -36,6 +36,9 @@ proof fn steps_are_alike(
 
   sides.sharing_is_alike(ours, theirs, old_a.sides, old_b.sides, side)
   chart.like_charts_are_identical(ours.known[side].chart, theirs.known[side].chart)
+  walks.walks_are_alike(
+    a.scouts, b.scouts, old_a.scouts, old_b.scouts, ours.known, theirs.known, side,
+  )
 
   if a.shows_nothing_else(b, side) and b.shows_nothing_else(a, side) {
     sides.looking_is_alike(
