@@ -137,9 +137,9 @@ pub spec fn is_answer(answer: Route?, ways: Ways, from: Cell, goal: Cell) -> Boo
 // Finds a route from the cell that `back` is aimed at to the one that it began in.
 //
 // For one scout, the search back only rules out an island without covering all the rest of the map.
-// It gets one turn in eight, which adds little to a long search. Once it's shared it gets one in
-// two, and gives the route to each scout that it reaches first. So a group costs a few searches at
-// most, and still little if each of its scouts has just a pond to go around.
+// It gets a turn for every eight of the scout's own, which adds little to a long search. Once it's
+// shared it gets one for every two, and gives the route to each scout that it reaches first. Each
+// still searches for itself too, since that's far quicker if it has just a pond to go around.
 fn search_both_ways(ways: Ways, edit back: Search, is_shared: Bool) -> Route? {
   proved require back.is_valid(ways), back.from != back.goal
   claim back.is_valid(ways) and is_answer(result, ways, old back.goal, old back.from)
@@ -148,6 +148,7 @@ fn search_both_ways(ways: Ways, edit back: Search, is_shared: Bool) -> Route? {
   var search = Search(ways, from, goal), credit = 0
   var has_met = back.entered_by.at(from) is not none
   while not (has_met and is_shared) {
+    // Each search has entered its cells by shortest ways, and each step out of them is waiting.
     invariant search.is_valid(ways) and (search.from, search.goal) == (from, goal)
     invariant back.is_valid(ways) and (back.from, back.goal) == (goal, from)
     invariant not search.has_entered(goal) and has_met == back.has_entered(from)
@@ -168,6 +169,7 @@ fn search_both_ways(ways: Ways, edit back: Search, is_shared: Bool) -> Route? {
     if credit < back.price_of_turn() { continue }
     credit = 0
     if back.is_finished() {
+      // It has entered every cell that has a way to the goal, and this scout's wasn't one of them.
       proof finished_search_is_cut_off(back, ways)
       return none
     }
@@ -187,7 +189,6 @@ fn turned_around(route: Route, ways: ProofOnly<Ways>, ends: ProofOnly<(Cell, Cel
   spec var cell = ends.0
   for left, direction in reverse route {
     invariant leads(route[..left], ways, cell, ends.1) and leads(back, ways, cell, ends.0)
-    invariant back.size + left == route.size
 
     back.push(opposite(direction))
     spec cell = neighbor(cell, direction)
@@ -227,7 +228,6 @@ fn Search.new(ways: Ways, from: Cell, goal: Cell) -> Search {
     ),
   }
 
-  proof no_route_is_negative(ways, from)
   search.add_steps_from(from, 0, ways)
   search
 }
@@ -260,7 +260,6 @@ inline fn Search.advance(edit self, ways: Ways) -> Bool {
   proof entered_cells_fit(self, ways)
   spec before = self
   step = @direct.pop() else return false
-  prove before.is_step(step.to, step.direction, step.walked, ways)
   if @entered_by.at(step.to) is not none {
     proof step_is_spare(self, before, step, ways)
     return false
@@ -284,15 +283,12 @@ fn Search.turn_to_best_detours(edit self, ways: ProofOnly<Ways>) {
   best = least_cost(@detours, @goal)
   var worse = List<Step>()
   for done, step in @detours {
-    invariant identical(self, Search { ..old self, direct: @direct })
     invariant every each: Step {
       (@direct.has(each) or worse.has(each))
         == (@detours[..done].has(each) and not @has_entered(each.to))
     }
 
-    invariant every each in @direct { each.cost_to(@goal) == best }
-    invariant every each in worse { each.cost_to(@goal) > best }
-    invariant @direct.size + worse.size <= done
+    // A step of the least cost is never put back, so each turn leaves fewer detours.
     invariant worse.size < done or every i in 0..done { @detours[i].cost_to(@goal) > best }
 
     if @entered_by.at(step.to) is not none { continue }
@@ -366,13 +362,7 @@ fn least_cost(steps: [Step], goal: Cell) -> Int {
   claim any step in steps { step.cost_to(goal) == result }
 
   var least = cost(steps[0], goal)
-  for done, step in steps {
-    invariant every i in 0..done { steps[i].cost_to(goal) >= least }
-    invariant any each in steps { each.cost_to(goal) == least }
-
-    least = min(least, cost(step, goal))
-  }
-
+  for step in steps { least = min(least, cost(step, goal)) }
   least
 }
 

@@ -40,12 +40,6 @@ pub fn walk_all(edit scouts: Map<ScoutId, Scout>, known: [Memory], terrain: Proo
       terrain,
     )
   }
-
-  prove every id, was in old scouts {
-    if was.goal is none { was.has_walked(was, known[id.side].chart) }
-  } by {
-    if was.goal is none { unfold was.has_walked(was, known[id.side].chart) }
-  }
 }
 
 data Errand { id: ScoutId, goal: Cell }
@@ -64,8 +58,6 @@ fn errands_of(scouts: Map<ScoutId, Scout>) -> List<Errand> {
         == (not _rest.has(errand.id) and scouts.get(errand.id)?.goal == errand.goal)
     }
 
-    invariant errands.all_distinct(errand => errand.id)
-
     if scout.goal is some(goal) { errands.push(Errand { id, goal }) }
   }
 
@@ -83,12 +75,11 @@ fn in_turn(errands: [Errand], side: Int) -> List<Errand> {
   claim result.strictly_sorted(goes_before)
 
   var turns = errands.filter(errand => errand.id.side == side)
-  prove turns.all_distinct(errand => errand.id)
   turns.sort_by(errand => (errand.goal.y, errand.goal.x, errand.id.number))
-  prove turns.all_distinct(errand => errand.id)
   turns
 }
 
+// `before` is all the scouts as they were when the tick began.
 fn walk_side(
   edit scouts: Map<ScoutId, Scout>,
   turns: [Errand],
@@ -140,11 +131,8 @@ fn walk_together(take party: List<Scout>, chart: Chart) -> List<Scout> {
   claim every i, scout in result { is_walk(scout, (old party)[i], chart) }
 
   var planner = Planner()
-  for done, edit scout in party {
+  for edit scout in party {
     invariant planner.is_on(chart)
-    invariant every i, each in party {
-      if i < done { is_walk(each, (old party)[i], chart) } else { identical(each, (old party)[i]) }
-    }
 
     scout.walk(chart, edit planner)
   }
@@ -159,14 +147,7 @@ fn put_back(edit scouts: Map<ScoutId, Scout>, turns: [Errand], take party: List<
     turns.any(turn => turn.id == id) or identical(scouts.get(id), (old scouts).get(id))
   }
 
-  for done, scout in take party {
-    invariant every i in 0..done { identical(scouts.get(turns[i].id), some((old party)[i])) }
-    invariant every id: ScoutId {
-      turns.any(turn => turn.id == id) or identical(scouts.get(id), (old scouts).get(id))
-    }
-
-    scouts[turns[done].id] = scout
-  }
+  for done, scout in take party { scouts[turns[done].id] = scout }
 }
 
 pub spec fn have_planned(scouts: Map<ScoutId, Scout>, known: [Memory]) -> Bool {

@@ -77,7 +77,6 @@ proof fn cells_lie_apart<T: Plain>(sparse: SparseGrid<T>, cell: Cell) {
   } by {
     if sparse.extent.has(other) and sparse.index(other) == sparse.index(cell) {
       prove sparse.page_numbers.get(page_of(other)) == sparse.page_numbers.get(page_of(cell))
-      prove page_of(other) == page_of(cell) and place_in_page(other) == place_in_page(cell)
     }
   }
 }

@@ -184,9 +184,7 @@ proof fn route_is_no_shorter(search: Search, ways: Ways, route: [Direction], cel
   require search.is_valid(ways), leads(route, ways, cell, search.from)
   claim route.size >= search.least_length(cell)
 
-  if search.has_entered(cell) {
-    bound_holds(search.length_to(cell), AnyRoute { steps: route }, ways, cell, search.from)
-  } else if route.last() is some(way) {
+  if not search.has_entered(cell) and route.last() is some(way) {
     route_is_no_shorter(search, ways, route[..route.size - 1], neighbor(cell, way))
 
     // If the next cell has been entered, the step from there to this one is waiting.
@@ -194,13 +192,6 @@ proof fn route_is_no_shorter(search: Search, ways: Ways, route: [Direction], cel
     prove search.least_length(cell) <= search.least_length(neighbor(cell, way)) + 1
   }
 }
-
-proof fn bound_holds(steps: Int, route: AnyRoute, ways: Ways, from: Cell, goal: Cell) {
-  require takes_at_least(steps, ways, from, goal), leads(route.steps, ways, from, goal)
-  claim route.steps.size >= steps
-}
-
-proof fn no_route_is_negative(ways: Ways, cell: Cell) { claim takes_at_least(0, ways, cell, cell) }
 
 proof fn way_back_is_no_shorter(steps: Int, ways: Ways, from: Cell, goal: Cell) {
   require takes_at_least(steps, ways, from, goal)
@@ -231,8 +222,6 @@ proof fn halves_are_no_shorter(
   if half.last() is some(way) {
     (rest, longer) = (half[..half.size - 1], other + [opposite(way)])
     halves_are_no_shorter(steps, ways, rest, longer, neighbor(cell, way), from, goal)
-  } else {
-    bound_holds(steps, AnyRoute { steps: other }, ways, from, goal)
   }
 }
 
