@@ -29,7 +29,8 @@ rules 1 and 15, and the brief, so for those targets alone the rules win:
     unless memory runs out.
 12. If my map shows a walkable way of n steps over mapped ground, my scout with range 0 arrives
     within n ticks, unless I give it another order or it's removed.
-13. Ground that neither I nor an ally saw never changes how my scouts walk.
+13. Each step is the first of a shortest route on my own map, and nothing that neither I nor an ally
+    saw changes how my scouts walk.
 14. I'm told that a scout has fallen only if it has, and in the cell where it fell. Once I'm told, it
     never comes back to life.
 15. A fall that neither I nor an ally saw, suffered or found changes nothing that I'm told.

@@ -191,7 +191,8 @@ since a build proves none.
   with a plain model, which works out sight by angles and routes by a breadth-first search.
 - That a scout with a range of 1 or more arrives in the end if there's a way. Only each tick's step
   is proved. One with a range of 0 may wait for ever if no way is mapped.
-- That a scout soon gives up on a small place that's cut off, however large the map is.
+- That a scout soon gives up on a small place that's cut off, however large the map is. Also that an
+  order to a nearby cell is cheap, and that a group with one goal costs far less than a search each.
 - Which `fog_Problem` any call but `new`, `remove_scout` and `order_to_scout` names, and that
   `possible_cells` lists its cells in rows.
 - That a narrow camera shows just a part of what a wide one does, in the demo.
@@ -218,14 +219,23 @@ A tick has no limit on its time, so a player could tell from a slow one that a r
 something costly. Two things make a tick slower than the table says, and both grow with the map's
 area.
 - A route may take a search of most of the map, if a long river or cliff is in the way. Half of the
-  map takes about 10 ms for each scout at 1,024 by 1,024, and 200 ms at 4,096 by 4,096.
+  map takes about 10 ms at 1,024 by 1,024, and 200 ms at 4,096 by 4,096. A side's scouts with the same
+  goal share that work. **Scouts with different goals may each search in every tick,** as they do
+  while a river that's being explored keeps blocking their routes.
 - Each new alliance takes about 3 ms at the first of those sizes, and 50 ms at the second. If 255
   sides all ally at once on 256 by 256 cells, that tick takes about 9 s.
+
+hosts/c/groups.c times 32 scouts that are sent to one cell across such a river. The whole crossing
+takes about 1 s on 512 by 512 cells and 4 s on 1,024 by 1,024, where no tick takes over 15 ms. With a
+goal each, the smaller one takes 14 s, and over 100 of its ticks take more than 50 ms.
+
+An order to a nearby cell searches only the ground around it. In hosts/c/steering.c, 256 scouts on
+1,024 by 1,024 cells take 0.7 ms a tick under one long order, and 0.8 ms with a new one in every tick.
 
 A scout with a range of 0 adds a search of its side's mapped ground to **every** tick in which it has
 a goal that's mapped, whether it moves or waits. Other scouts search only when they get an order or
 find their route blocked. hosts/c/carts.c times what each such scout adds to a tick, on a plain where
-its goal is 200 cells away.
+its goal is 200 cells away. Those with the same goal share the search.
 
 | Between it and its goal | 256 by 256 | 1,024 by 1,024 | 4,096 by 4,096 |
 |-|-|-|-|
