@@ -96,8 +96,15 @@ The library believes the side that it's given, so give each player only their ow
 The refusals for a scout's id show whether it's alive, so give those only to its own side. A
 target's id gives nothing away.
 Free each list and view with its `fog_drop_…`, and don't use a world on another thread while a
-call changes it. Bad input comes back as a `fog_Problem`. Running out of memory aborts the process,
-unless the call is in `fog_TRY`. NOTES.md has the rules of sight, movement, sharing and falls.
+call changes it. Bad input comes back as a `fog_Problem`. NOTES.md has the rules of sight, movement,
+sharing and falls.
+
+Running out of memory aborts the process, unless the call is in `fog_TRY`. Then all that's in that
+call's heap is lost, so **any call that runs out in the game's heap loses the game, even one that only
+reads it.** `possible_cells` takes 16 bytes for each cell of a region, and can do that to a game of
+1,024 by 1,024 cells in a heap of 64 MB. The next tick then gives `fog_HEAP_LOST`. Give such a call a
+heap of its own, and free its result in that heap, and the game survives. A call that changes a game
+has to use the game's heap, so a game that runs out in a tick is always lost.
 
 A server may send the items of any list to a player byte for byte. Read the rest of a result by its
 fields, and `ok` only if its `kind` says so. Its padding, and the `ok` of a call that was refused, may
@@ -105,8 +112,7 @@ hold bytes from earlier calls. A goal that's none has `is_some` false and `value
 
 ## What's proved
 These hold for every game. `stet prove --list-claims` lists the claims behind them. None of them
-covers how long a call takes, or running out of memory. If a call that changes a game runs out, that
-game is lost, even inside `fog_TRY`.
+covers how long a call takes, or running out of memory.
 
 **Nothing unseen changes what a side is told** (secrecy.stet). Two games give a side the same maps,
 views, regions, goals and refusals, in the same order, and its scouts walk the same way, so long as:
@@ -203,27 +209,33 @@ since a build proves none.
 Rules 1 and 15 and the rules of sight are also tested, on pairs of games and on random maps.
 
 ## Speed
-hosts/c/load.c times a busy game, in which every side has a region for every rival. A side's maps
-take about 23 bytes for each cell, from the start. A region takes a bit for each cell, and a side
-keeps up to two for each rival. These times are for one core.
+hosts/c/load.c times a busy game on rolling hills, in which every side has a region for every rival. A
+side's maps take about 23 bytes for each cell, from the start. A region takes a bit for each cell, and
+a side keeps up to two for each rival. These times are for one core.
 
 | Map | Scouts | Sight range | An average tick | Memory |
 |-|-|-|-|-|
 | 128 by 128 | 4 sides of 16 | 10 | 1 ms | 5 MB |
 | 256 by 256 | 8 sides of 32 | 12 | 10 ms | 40 MB |
 | 1,024 by 1,024 | 8 sides of 32 | 16 | 65 ms | 500 MB |
-| 1,024 by 1,024 | 8 sides of 32 | 255 | 500 ms | 500 MB |
+| 1,024 by 1,024 | 8 sides of 32 | 255 | 600 to 1,100 ms | 500 MB |
 | 4,096 by 4,096 | 4 sides of 16 | 16 | 170 ms | 2 GB |
 
 A tick has no limit on its time, so a player could tell from a slow one that a rival had done
-something costly. Two things make a tick slower than the table says, and both grow with the map's
-area.
+something costly. Four things make a tick slower than the table says. The first two grow with the
+map's area.
 - A route may take a search of most of the map, if a long river or cliff is in the way. Half of the
   map takes about 10 ms at 1,024 by 1,024, and 200 ms at 4,096 by 4,096. A side's scouts with the same
   goal share that work. **Scouts with different goals may each search in every tick,** as they do
   while a river that's being explored keeps blocking their routes.
 - Each new alliance takes about 3 ms at the first of those sizes, and 50 ms at the second. If 255
   sides all ally at once on 256 by 256 cells, that tick takes about 9 s.
+- Long sight is slower over smooth ground, where little is hidden. With 8 sides of 32 and range 255 on
+  1,024 by 1,024 cells, a tick takes up to 1.1 s on the hills, but 3.2 to 4.9 s in one wide valley, of
+  height |y - 512| × 500 / 1024.
+- A narrow, tall map is slower than its area suggests, since each row costs as much as one of 64
+  cells. With two scouts, a tick takes up to 2.5 ms on 1 by 65,535 cells, against 0.02 to 0.13 ms on
+  65,535 by 1.
 
 hosts/c/groups.c times 32 scouts that are sent to one cell across such a river. The whole crossing
 takes about 1 s on 512 by 512 cells and 4 s on 1,024 by 1,024, where no tick takes over 15 ms. With a
