@@ -1,14 +1,7 @@
 # Notes
 
 ## Open questions
-**Where should `order_to_scout` send a scout when its side can't know where the target is?** The
-ticket asks for the target's true cell, on any side. But `goal` and the scout's walk would then give
-away any hidden rival or its remains, and the refusals would show which rivals exist. That breaks
-rules 1 and 15, and the brief, so for those targets alone the rules win:
-- A rival that's out of sight, and could be in several cells, is looked for where it was last seen.
-  Would you rather have the call refused, at least once the marker is gone?
-- A scout that the side has never seen or been told of is refused, just as if it didn't exist. That
-  includes an ally's until a tick has shown it, since alliances and new scouts count from the next.
+None.
 
 ## Rules that must always hold
 1. My view never changes because of something that neither I nor an ally saw or suffered.
@@ -65,7 +58,8 @@ Sending a scout to another
 - Otherwise it's where the side or an ally last saw the target, whether or not the marker is still
   there, and whether or not it has since fallen unseen.
 - It fails with `no_such_scout` if the scout to send doesn't exist or has fallen, or if the target is
-  neither one of that side's scouts nor listed in its view.
+  neither one of that side's scouts nor listed in its view. That includes an ally's until a tick has
+  shown it, since alliances and new scouts count from the next.
 
 Sight
 - A scout is 2 m tall, with its eyes at the top, and trees are 6 m.

@@ -194,3 +194,13 @@ test "a lost rival is looked for where it was last seen, wherever it has gone or
   world.order_to_scout(red, blue)
   expect goal_of(world, red) == cell(3, 0)
 }
+
+test "a scout is sent to where a lost rival was last seen, though it has long since gone" {
+  var world = game_of([(red, 0), (blue, 3)])
+  world.tick()
+  world.order(blue, cell(11, 0))
+  run(edit world, 8)
+  expect world.view(0).lost == [blue]
+  world.order_to_scout(red, blue)
+  expect goal_of(world, red) == cell(3, 0)
+}
