@@ -4,7 +4,8 @@
 None.
 
 ## Rules that must always hold
-1. My view never changes because of something that neither I nor an ally saw or suffered.
+1. Nothing that neither I nor an ally saw, suffered or found, such as a rival's move or fall, changes
+   what I'm told or how my scouts walk. No field of my map, view, regions or goals holds any of it.
 2. A stale marker disappears when I or an ally see its cell empty, and not before, unless we find
    that rival somewhere else, or I learn that it has fallen.
 3. A rival's true cell, alive or fallen, is always inside the region that I'm told it could be in.
@@ -22,44 +23,31 @@ None.
     unless memory runs out.
 12. If my map shows a walkable way of n steps over mapped ground, my scout with range 0 arrives
     within n ticks, unless I give it another order or it's removed.
-13. Each step is the first of a shortest route on my own map, and nothing that neither I nor an ally
-    saw changes how my scouts walk.
+13. Each step is the first of a shortest route on my own map.
 14. I'm told that a scout has fallen only if it has, and in the cell where it fell. Once I'm told, it
     never comes back to life.
-15. A fall that neither I nor an ally saw, suffered or found changes nothing that I'm told.
-16. No field of my map, view, regions or goals holds anything that neither I nor an ally saw or
-    suffered.
 
 ## Other rules
+README.md gives the rest.
+
 Movement
-- The terrain is sent once and never changes.
-- The game chooses where scouts start, and players don't. `add_scout` refuses water even where the
-  side has never seen it, so a player who could try cells would map the lakes for free.
 - A scout steps north, east, south or west, and every kind of dry ground takes one tick. A difference
   in height of more than 2 m is a cliff.
 - Scouts may share a cell, since being blocked by an unseen rival would reveal it.
-- A scout takes a shortest route on its side's map, treating unexplored ground as walkable. It plans
-  again when that route is seen to be blocked, and stops where it is once the map shows no way.
+- A scout keeps to its route until that's seen to be blocked, and then plans again. If it gives up,
+  it stops where it is.
 - Which of several shortest routes a scout takes may depend on its own side's other scouts that have
   the same goal. An ally's scouts affect it only by what they add to the map.
-- A scout steps only onto ground that's on its side's map. So a new one may spend a tick looking, and
-  one with a sight range of 0 waits, with its goal kept, until someone else has seen the next cell.
-- A scout with a range of 0 can't explore, so it puts mapped ground first. In each tick in which its
-  side's map has a walkable route to its goal over mapped ground alone, it takes the first step of a
-  shortest such route, even where unexplored ground might offer a shorter one. Its own cell and its
-  goal have to be mapped too, and ground from allies counts. With no such route, it does as any other.
-- A scout's number only has to be unique on its side. Rivals who see the scout see its number.
+- A scout that waits for ground to be mapped keeps its goal. A new one may spend a tick looking, and
+  one with a range of 0 waits until someone else has seen the next cell.
+- A scout with a range of 0 chooses its route over mapped ground afresh in each tick, even where
+  unexplored ground might offer a shorter one. Its own cell and its goal have to be mapped too, and
+  ground from allies counts.
 
-Sending a scout to another
-- `order_to_scout` is `order`, with a cell that's fixed at the call. The target isn't affected.
-- It's the target's true cell if that's on the same side, even before its first tick, or if the side's
-  region for it is one cell. That covers one that's visible or known to have fallen, and one that's
-  out of sight with nowhere else to be.
-- Otherwise it's where the side or an ally last saw the target, whether or not the marker is still
-  there, and whether or not it has since fallen unseen.
-- It fails with `no_such_scout` if the scout to send doesn't exist or has fallen, or if the target is
-  neither one of that side's scouts nor listed in its view. That includes an ally's until a tick has
-  shown it, since alliances and new scouts count from the next.
+Adding a scout
+- A scout's number only has to be unique on its side. Rivals who see the scout see its number.
+- A new scout looks around, and can be seen, from the next tick. Until then, `order_to_scout` takes
+  it as a target for its own side, but not for an ally.
 
 Sight
 - A scout is 2 m tall, with its eyes at the top, and trees are 6 m.
@@ -81,35 +69,24 @@ Sight
 - Sight isn't always mutual.
 
 Markers and regions
-- A marker also disappears when its cell is seen with only other scouts in it. A rival that has lost
-  its marker is listed as lost, and keeps its region.
-- Each tick, a region grows by one step and loses the cells that are watched. Only water and cliffs
-  on the side's map stop it.
 - A region isn't redrawn for what's learned later, such as a river that's found after it has passed.
   It may be too large, and never too small.
 - A scout that a side has never seen or been told of has no region.
 
 Alliances
-- An alliance is mutual. Each side gets all that the other's own scouts have ever seen, and keeps it
-  when the alliance ends. A former ally's scouts then become rivals like any others.
+- When an alliance ends, each side keeps all that it was given. A former ally's scouts then become
+  rivals like any others.
 - An ally's ally shares nothing, since a side passes on only what its own scouts saw.
-- Where new allies both know of a rival, each keeps the later sighting, and the cells that both
-  regions have. Otherwise the region is taken over as it is, whatever the receiver watched earlier.
+- If only one of two new allies knows of a rival, the other takes over its region as it is, whatever
+  that side watched earlier.
 
 Falls
-- A scout that's removed falls where it stands, and never moves or looks again. From that call on,
-  `order`, `goal` and `remove_scout` refuse it with `no_such_scout`, and `add_scout` with
-  `number_in_use`. `order_to_scout` refuses to send it, but takes it as a target.
-- Its remains stay in that cell for ever. They block neither sight nor steps, and may share the cell.
-- In the next tick its own side learns, and so does each side that's then its ally. That news maps no
-  ground, and clears no other scout's marker.
-- Any other side learns when it or an ally watches that cell, even if it never saw the scout alive.
-  Until then it's told just what it would be if the scout had halted there.
-- A new ally is told of a side's own fallen, and of the remains that the side's own scouts found. For
-  a fall that the side only heard of, the new ally gets the sighting and the region that the side's
+- From the call that removes a scout, `order`, `goal` and `remove_scout` refuse it with
+  `no_such_scout`, and so does `order_to_scout` if it's the one to send. `add_scout` refuses it with
+  `number_in_use`.
+- Remains block neither sight nor steps, and may share a cell.
+- A side learns of a fall by watching its cell even if it never saw the scout alive. Until it learns,
+  it's told just what it would be if the scout had halted there.
+- News of a side's own fall, or an ally's, maps no ground, and clears no other scout's marker.
+- For a fall that a side only heard of, a new ally gets the sighting and the region that the side's
   own scouts would have had.
-- A fall's tick is the one in which the side learned of it. A new ally passes on the tick in which it
-  knew for itself, and the earlier of the two is kept. Nothing else changes it.
-- A scout that's listed as fallen is in no other list, and its region is just its cell, whatever a new
-  ally knew and whichever alliance ends.
-- A side stores no region for its own fallen, or for remains that its own scouts found.

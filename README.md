@@ -66,7 +66,7 @@ int main(void) {
 
 | `fog_World_…` | What it does |
 |-|-|
-| `new` | Begins a game on up to 65,535 by 65,535 cells, with up to 255 sides. |
+| `new` | Begins a game on up to 65,535 by 65,535 cells, with up to 255 sides. Its terrain never changes. |
 | `add_scout` | Adds a scout, with a number of your choice and a sight range of up to 255 cells. |
 | `remove_scout` | Has a scout fall where it stands. Its remains stay there, and its number stays in use. |
 | `order`, `goal` | Sends a scout to a cell, and says where it's going. |
@@ -88,7 +88,7 @@ what the sent scout's side knows, so a player can't use it to find a hidden riva
 |-|-|
 | Is on its own side, is visible, or is listed as fallen | The target's cell |
 | Is stale or lost, and `possible_cells` has just one cell | That cell, which is the target's |
-| Is any other stale or lost scout | Where it was last seen, which is its marker if it has one |
+| Is any other stale or lost scout, even if it has fallen unseen | Where the side or an ally last saw it, which is its marker if it has one |
 | Is on another side and in none of the view's lists, or doesn't exist | Nowhere: the call fails with `no_such_scout` |
 
 The library believes the side that it's given, so give each player only their own side's answers.
@@ -206,7 +206,7 @@ since a build proves none.
   no other field of an answer, have bytes left over from other data, which rule 1's proof can't see,
   and that no export aborts on the bytes that it's passed.
 
-Rules 1 and 15 and the rules of sight are also tested, on pairs of games and on random maps.
+Rule 1 and the rules of sight are also tested, on pairs of games and on random maps.
 
 ## Speed
 hosts/c/load.c times a busy game on rolling hills, in which every side has a region for every rival. A

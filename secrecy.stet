@@ -1,5 +1,5 @@
-// Rules 1 and 15: a side's view never changes because of something that neither it nor an ally saw
-// or suffered.
+// Rule 1: nothing that neither a side nor an ally saw, suffered or found changes what that side is
+// told, or how its scouts walk.
 //
 // Take any two games that look alike to a side, however else they differ. It's given the same
 // answers in both. They look alike when they begin, and after each call they still do, unless the

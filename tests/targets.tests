@@ -146,7 +146,7 @@ test "a lost rival with nowhere else to be is found where it is" {
   expect goal_of(world, red) == cell(3, 0)
 }
 
-// In the rest, the target's true cell would break rule 1 or rule 15.
+// In the rest, the target's true cell would break rule 1.
 
 test "a rival that was never seen is refused as if it didn't exist, alive or fallen" {
   var world = game_of([(red, 0), (blue, 9)])

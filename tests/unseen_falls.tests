@@ -1,5 +1,5 @@
-// Rule 15. A rival falls in one game, and only halts in its twin. Side 0 has to be told the same in
-// both, until it learns of the fall.
+// Rule 1, for falls. A rival falls in one game, and only halts in its twin. Side 0 has to be told
+// the same in both, until it learns of the fall.
 
 import fog { ScoutId }
 import random
