@@ -4,6 +4,7 @@ import fog { Cell, Place, RawTile, ScoutId, Tile, World }
 import ../map/drawn { drawn_terrain }
 
 pub const red = ScoutId { side: 0, number: 1 }
+pub const second_red = ScoutId { side: 0, number: 2 }
 pub const blue = ScoutId { side: 1, number: 1 }
 pub const green = ScoutId { side: 2, number: 1 }
 

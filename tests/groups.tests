@@ -1,9 +1,9 @@
 // Scouts that are sent to one cell share the work of finding routes, but only with their own side.
 
-import fog { Cell, ScoutId, World }
+import fog { Cell, Fall, ScoutId, World }
 import random { Rng }
 import ../map/drawn { cell }
-import ./games { blue, goal_of, red, run, world_of }
+import ./games { blue, goal_of, red, run, second_red, world_of }
 import ./random_play { Game, own_scouts, random_tile }
 import ./walking_model { Errand, allowed_walks, walked_by }
 
@@ -26,6 +26,48 @@ test "rivals with the same start and goal each go by their own map" {
   expect goal_of(world, red) == cell(8, 2)
   world.tick()
   expect cell_of(world, red) == cell(8, 2) and goal_of(world, red) is none
+}
+
+test "a scout that's cut off gives up, and another with the same goal arrives" {
+  var world = world_of("....~....")
+  world.add_scout(red, cell(0, 0), 9)
+  world.add_scout(second_red, cell(8, 0), 9)
+  world.tick()
+  for id in [red, second_red] { world.order(id, cell(6, 0)) }
+  world.tick()
+  expect cell_of(world, red) == cell(0, 0) and goal_of(world, red) is none
+  expect cell_of(world, second_red) == cell(7, 0) and goal_of(world, second_red) == cell(6, 0)
+  world.tick()
+  expect cell_of(world, second_red) == cell(6, 0) and goal_of(world, second_red) is none
+}
+
+test "a scout walks on when the rest of its group fall or are sent elsewhere" {
+  third_red = ScoutId { side: 0, number: 3 }
+  var world = world_of("............")
+  for (id, x) in [(red, 0), (second_red, 1), (third_red, 11)] { world.add_scout(id, cell(x, 0), 3) }
+  world.tick()
+  for id in [red, second_red, third_red] { world.order(id, cell(6, 0)) }
+  world.tick()
+  world.remove_scout(red)
+  world.order(third_red, cell(11, 0))
+  run(edit world, 4)
+  expect cell_of(world, second_red) == cell(6, 0) and goal_of(world, second_red) is none
+  expect cell_of(world, third_red) == cell(11, 0) and goal_of(world, third_red) is none
+  expect world.view(0).fallen == [Fall { scout: red, cell: cell(1, 0), tick: 3 }]
+}
+
+test "a scout with range 0 keeps up with one that maps the way" {
+  var world = world_of("......")
+  world.add_scout(red, cell(0, 0), 0)
+  world.add_scout(second_red, cell(0, 0), 1)
+  world.tick()
+  for id in [red, second_red] { world.order(id, cell(5, 0)) }
+  for x in 1..=5 {
+    world.tick()
+    for id in [red, second_red] {
+      expect cell_of(world, id) == cell(x, 0) and (goal_of(world, id) is none) == (x == 5)
+    }
+  }
 }
 
 const width = 16

@@ -50,3 +50,21 @@ test "bad input is refused" {
   world.tick()
   expect fog_of(world, 0) == "oo#" and fog_of(world, 1) == "###"
 }
+
+test "a call with two faults is refused for its side or its scout" {
+  var world = world_of("..~", side_count: 2)
+  world.add_scout(red, cell(0, 0), 3)
+  expect world.add_scout(ScoutId { side: 2, number: 1 }, cell(9, 0), 3) fails :no_such_side
+  expect world.add_scout(red, cell(each(9, 2), 0), 3) fails :number_in_use
+  expect world.order(blue, cell(9, 0)) fails :no_such_scout
+  expect world.set_alliance(2, 2, true) fails :no_such_side
+}
+
+test "a game may have no sides" {
+  var world = world_of("...", side_count: 0)
+  world.tick()
+  expect world.add_scout(red, cell(0, 0), 3) fails :no_such_side
+  expect world.map(0) fails :no_such_side
+  expect world.view(0) fails :no_such_side
+  expect world.possible_cells(0, red) fails :no_such_side
+}

@@ -1,3 +1,4 @@
+import fog { CellOrNone }
 import ../map/drawn { cell }
 import ./games { blue, fog_of, goal_of, red, run, world_of }
 
@@ -60,4 +61,15 @@ test "an order to the next cell is given up if that's water" {
   world.order(red, cell(1, 0))
   world.tick()
   expect world.view(0).visible[0].cell == cell(0, 0) and goal_of(world, red) is none
+}
+
+test "only `is_some` tells a goal of (0, 0) from none" {
+  var world = world_of("...")
+  world.add_scout(red, cell(2, 0), 3)
+  world.tick()
+  world.order(red, cell(0, 0))
+  expect world.goal(red) == CellOrNone { is_some: true, value: cell(0, 0) }
+  run(edit world, 2)
+  expect world.view(0).visible[0].cell == cell(0, 0)
+  expect world.goal(red) == CellOrNone { is_some: false, value: cell(0, 0) }
 }

@@ -1,6 +1,6 @@
-import fog { Piece, ScoutId, Sighting, World }
+import fog { Piece, Sighting, World }
 import ../map/drawn { cell }
-import ./games { blue, green, red, run, world_of }
+import ./games { blue, green, red, run, second_red, world_of }
 
 // Red has seen blue at x = 6 in tick 1, and has walked off to x = 2.
 fn after_red_leaves() -> World {
@@ -69,7 +69,6 @@ test "seeing only the treetops doesn't clear a marker in a forest" {
 
 test "scouts may share a cell, and are listed by side and number" {
   var world = world_of(".")
-  second_red = ScoutId { side: 0, number: 2 }
   for id in [blue, second_red, red] { world.add_scout(id, cell(0, 0), 0) }
   world.tick()
   expect world.view(1).visible.map(piece => piece.scout) == [red, second_red, blue]

@@ -2,9 +2,7 @@
 
 import fog { Piece, ScoutId, Sighting, World }
 import ../map/drawn { cell }
-import ./games { blue, goal_of, green, red, run, world_of }
-
-const second_red = ScoutId { side: 0, number: 2 }
+import ./games { blue, goal_of, green, red, run, second_red, world_of }
 
 // Begins a game of four sides. Each scout is given with its x, and has a range of 3.
 fn game_of(scouts: [(ScoutId, Int)], picture: Str = "............") -> World {
