@@ -209,7 +209,7 @@ since a build proves none.
 Rule 1 and the rules of sight are also tested, on pairs of games and on random maps.
 
 ## Speed
-hosts/c/load.c times a busy game on rolling hills, in which every side has a region for every rival. A
+test/c/load.c times a busy game on rolling hills, in which every side has a region for every rival. A
 side's maps take about 23 bytes for each cell, from the start. A region takes a bit for each cell, and
 a side keeps up to two for each rival. These times are for one core.
 
@@ -237,16 +237,16 @@ map's area.
   cells. With two scouts, a tick takes up to 2.5 ms on 1 by 65,535 cells, against 0.02 to 0.13 ms on
   65,535 by 1.
 
-hosts/c/groups.c times 32 scouts that are sent to one cell across such a river. The whole crossing
+test/c/groups.c times 32 scouts that are sent to one cell across such a river. The whole crossing
 takes about 1 s on 512 by 512 cells and 4 s on 1,024 by 1,024, where no tick takes over 15 ms. With a
 goal each, the smaller one takes 14 s, and over 100 of its ticks take more than 50 ms.
 
-An order to a nearby cell searches only the ground around it. In hosts/c/steering.c, 256 scouts on
+An order to a nearby cell searches only the ground around it. In test/c/steering.c, 256 scouts on
 1,024 by 1,024 cells take 0.7 ms a tick under one long order, and 0.8 ms with a new one in every tick.
 
 A scout with a range of 0 adds a search of its side's mapped ground to **every** tick in which it has
 a goal that's mapped, whether it moves or waits. Other scouts search only when they get an order or
-find their route blocked. hosts/c/carts.c times what each such scout adds to a tick, on a plain where
+find their route blocked. test/c/carts.c times what each such scout adds to a tick, on a plain where
 its goal is 200 cells away. Those with the same goal share the search.
 
 | Between it and its goal | 256 by 256 | 1,024 by 1,024 | 4,096 by 4,096 |
@@ -260,7 +260,7 @@ With no goal, or one that's unexplored, it searches no more than any other scout
 `order_to_scout` reads the region of a target that's out of sight, which takes up to 0.2 ms at 4,096
 by 4,096. For any other target, its time doesn't depend on the map's size.
 
-hosts/c/fallen.c measures what 10,000 fallen scouts add, on 256 by 256 cells with 8 sides.
+test/c/fallen.c measures what 10,000 fallen scouts add, on 256 by 256 cells with 8 sides.
 
 | Who knows that they fell | Added to each tick | Added memory |
 |-|-|-|

@@ -1,5 +1,6 @@
 #!/bin/sh
-# Builds the library for C, and runs each C caller. It runs in the package's folder.
+# Builds the library for C, and runs the demo and each program in test/c. It runs in the package's
+# folder.
 set -eu
 
 stet build --lib c fog.stet -o dist/c
@@ -19,23 +20,17 @@ if grep '"form":"optional"' dist/c/fog.json; then
   exit 1
 fi
 
+# Takes the program's name in dist, and then its sources and flags.
 compile() {
   name=$1
   shift
-  cc -Wall -Wextra -Werror "$@" -iquote dist/c "hosts/c/$name.c" dist/c/fog_rt.c dist/c/libfog.a \
-    -pthread -lm -o "dist/$name"
+  cc -Wall -Wextra -Werror -iquote dist/c "$@" dist/c/fog_rt.c dist/c/libfog.a -pthread -lm \
+    -o "dist/$name"
 }
 
-compile leftovers -O1 -fsanitize=undefined -fno-sanitize-recover
-dist/leftovers
+sanitized='-O1 -fsanitize=undefined -fno-sanitize-recover'
 
-compile any_bytes -O1 -fsanitize=undefined -fno-sanitize-recover
-dist/any_bytes
-
-compile check -O1 -fsanitize=undefined -fno-sanitize-recover
-dist/check
-
-compile demo -O1 -fsanitize=undefined -fno-sanitize-recover
+compile demo hosts/c/demo.c $sanitized
 dist/demo > dist/wide.txt
 diff test/demo.txt dist/wide.txt
 
@@ -43,23 +38,25 @@ diff test/demo.txt dist/wide.txt
 dist/demo 16 > dist/narrow.txt
 sed -E 's/^(\|.{32}).*/\1|/' dist/wide.txt | diff - dist/narrow.txt
 
-compile cut_off -O2
+# These check what crosses between the languages.
+for check in leftovers any_bytes check; do
+  compile $check test/c/$check.c $sanitized
+  dist/$check
+done
+
+# These measure time and memory.
+for timer in cut_off steering groups load carts fallen; do
+  compile $timer test/c/$timer.c -O2
+done
+
 dist/cut_off
-
-compile steering -O2
 dist/steering
-
-compile groups -O2
 dist/groups 512
 
 # A large game, and then the widest sight and the most sides.
-compile load -O2
 dist/load 512 8 32 12 100
 dist/load 1024 2 4 255 10
 dist/load 64 255 1 8 5
 
-compile carts -O2
 dist/carts 512
-
-compile fallen -O2
 dist/fallen 1000
