@@ -40,13 +40,13 @@ sed -E 's/^(\|.{32}).*/\1|/' dist/wide.txt | diff - dist/narrow.txt
 
 # These check what crosses between the languages.
 for check in leftovers any_bytes check; do
-  compile $check test/c/$check.c $sanitized
+  compile $check test/c/$check.c test/c/support.c $sanitized
   dist/$check
 done
 
 # These measure time and memory.
 for timer in cut_off steering groups load carts fallen; do
-  compile $timer test/c/$timer.c -O2
+  compile $timer test/c/$timer.c test/c/support.c -O2
 done
 
 dist/cut_off

@@ -2,8 +2,7 @@
 // ground is above 2, and otherwise give a game that can be played, on the very tiles that were saved.
 #include <stdio.h>
 #include <stdlib.h>
-#include <string.h>
-#include "fog.h"
+#include "support.h"
 
 enum { MOST_WIDTH = 12, MAPS = 2000, TICKS = 20 };
 
@@ -11,12 +10,6 @@ enum { MOST_WIDTH = 12, MAPS = 2000, TICKS = 20 };
 typedef struct { uint8_t height, ground; } Saved;
 
 _Static_assert(sizeof *(fog_RawTileSlice){0}.data == sizeof(Saved), "a tile is two bytes");
-
-static void require(bool is_true, const char *what) {
-  if (is_true) return;
-  fprintf(stderr, "FAILED: %s\n", what);
-  exit(1);
-}
 
 // Puts a scout on each dry cell, and sends them all over the map.
 static void play(fog_World *world, int width, int height, const Saved *file) {

@@ -3,8 +3,7 @@
 // Usage: carts MAP_WIDTH
 #include <stdio.h>
 #include <stdlib.h>
-#include <time.h>
-#include "fog.h"
+#include "support.h"
 
 // Lookouts this far apart, with this range, map all of a plain.
 enum { CARTS = 16, TICKS = 4, SPACING = 64, RANGE = 46 };
@@ -13,53 +12,30 @@ typedef enum { OPEN, RIVER, GAP } Obstacle;
 
 static int width;
 
-static void require(bool is_true, const char *what) {
-  if (is_true) return;
-  fprintf(stderr, "FAILED: %s\n", what);
-  exit(1);
-}
-
-static void add_scout(fog_World *world, uint32_t number, fog_Cell cell, int range) {
-  fog_ScoutId id = {.number = number};
-  require(fog_World_add_scout(world, &id, &cell, range).kind == fog_NothingOrProblem_ok, "a scout is added");
-}
-
 // The plain may be cut in half, by a river that leaves only the last row, or by unexplored ground.
 static fog_World mapped_plain(Obstacle obstacle) {
   size_t area = (size_t)width * width;
   fog_RawTile *tiles = calloc(area, sizeof *tiles);
   require(tiles, "there's memory for the map");
   for (size_t y = 0; obstacle == RIVER && y + 1 < (size_t)width; y++) tiles[y * width + width / 2].ground = fog_Ground_water;
-  fog_World world = fog_World_new(width, width, (fog_RawTileSlice){tiles, area}, 1).ok;
+  fog_World world = new_world(width, width, tiles, 1);
   free(tiles);
 
   uint32_t number = CARTS;
   for (int x = SPACING / 2; x < width; x += SPACING) {
     if (obstacle == GAP && x == width / 2 + SPACING / 2) continue;
-    for (int y = SPACING / 2; y < width; y += SPACING) add_scout(&world, number++, (fog_Cell){x, y}, RANGE);
+    for (int y = SPACING / 2; y < width; y += SPACING) add_scout(&world, red_scout(number++), (fog_Cell){x, y}, RANGE);
   }
   return world;
 }
 
-// Returns the least processor time that one of the next few ticks takes.
-static double milliseconds_of_tick(fog_World *world) {
-  clock_t least = 0;
-  for (int tick = 0; tick < TICKS; tick++) {
-    clock_t start = clock();
-    fog_World_tick(world);
-    clock_t time = clock() - start;
-    if (tick == 0 || time < least) least = time;
-  }
-  return 1e3 * least / CLOCKS_PER_SEC;
-}
-
 static void time_carts(Obstacle obstacle, const char *name) {
   fog_World world = mapped_plain(obstacle);
-  for (int i = 0; i < CARTS; i++) add_scout(&world, i, (fog_Cell){width / 2 - 100, i}, 0);
-  double idle = milliseconds_of_tick(&world);
+  for (int i = 0; i < CARTS; i++) add_scout(&world, red_scout(i), (fog_Cell){width / 2 - 100, i}, 0);
+  double idle = QUICKEST_OF(TICKS, time_tick(&world));
 
-  for (int i = 0; i < CARTS; i++) fog_World_order(&world, &(fog_ScoutId){.number = i}, &(fog_Cell){width / 2 + 100, i});
-  double busy = milliseconds_of_tick(&world);
+  for (int i = 0; i < CARTS; i++) order(&world, red_scout(i), (fog_Cell){width / 2 + 100, i});
+  double busy = QUICKEST_OF(TICKS, time_tick(&world));
 
   fog_View view = fog_World_view(&world, 0).ok;
   for (int i = 0; i < CARTS; i++) {

@@ -1,16 +1,9 @@
 // Calls each export from C, to check what crosses between the languages.
 #include <stdio.h>
-#include <stdlib.h>
 #include <string.h>
-#include "fog.h"
+#include "support.h"
 
-#define EXPECT(condition) \
-  do { \
-    if (!(condition)) { \
-      printf("%s:%d: failed: %s\n", __FILE__, __LINE__, #condition); \
-      exit(1); \
-    } \
-  } while (0)
+#define EXPECT(condition) require(condition, "%s:%d: %s", __FILE__, __LINE__, #condition)
 #define EXPECT_OK(call) EXPECT((call).kind == fog_NothingOrProblem_ok)
 #define EXPECT_REFUSED(call, problem) \
   do { \
@@ -22,18 +15,17 @@ enum { WIDTH = 8 };
 static const fog_ScoutId red = {.side = 0, .number = 7}, blue = {.side = 1, .number = 4000000000u};
 
 // The map is one row: grass, with a forest at x = 3 and water at x = 7.
-static fog_World new_world(void) {
+static fog_World two_on_a_row(void) {
   fog_RawTile tiles[WIDTH] = {[3] = {.height = 1, .ground = fog_Ground_forest}, [7] = {.ground = fog_Ground_water}};
-  fog_WorldOrProblem made = fog_World_new(WIDTH, 1, (fog_RawTileSlice){tiles, WIDTH}, 2);
-  EXPECT(made.kind == fog_WorldOrProblem_ok);
-  EXPECT_OK(fog_World_add_scout(&made.ok, &red, &(fog_Cell){.x = 0}, 6));
-  EXPECT_OK(fog_World_add_scout(&made.ok, &blue, &(fog_Cell){.x = 2}, 1));
-  fog_World_tick(&made.ok);
-  return made.ok;
+  fog_World world = new_world(WIDTH, 1, tiles, 2);
+  EXPECT_OK(fog_World_add_scout(&world, &red, &(fog_Cell){.x = 0}, 6));
+  EXPECT_OK(fog_World_add_scout(&world, &blue, &(fog_Cell){.x = 2}, 1));
+  fog_World_tick(&world);
+  return world;
 }
 
 static void check_map(void) {
-  fog_World world = new_world();
+  fog_World world = two_on_a_row();
   fog_PlaceListOrProblem map = fog_World_map(&world, red.side);
   EXPECT(map.kind == fog_PlaceListOrProblem_ok && map.ok.size == WIDTH);
   EXPECT(map.ok.data[2].kind == fog_Place_watched);
@@ -82,7 +74,7 @@ static void check_no_leftovers_in_view(void) {
 }
 
 static void check_orders(void) {
-  fog_World world = new_world();
+  fog_World world = two_on_a_row();
   EXPECT_OK(fog_World_order(&world, &blue, &(fog_Cell){.x = 4}));
   fog_World_tick(&world);
   fog_CellOrNoneOrProblem goal = fog_World_goal(&world, &blue);
@@ -141,7 +133,7 @@ static void check_goals_that_end(void) {
 }
 
 static void check_targets(void) {
-  fog_World world = new_world();
+  fog_World world = two_on_a_row();
   EXPECT_OK(fog_World_order_to_scout(&world, &red, &blue));
   fog_CellOrNoneOrProblem goal = fog_World_goal(&world, &red);
   EXPECT(goal.kind == fog_CellOrNoneOrProblem_ok && goal.ok.is_some && goal.ok.value.x == 2);
@@ -159,7 +151,7 @@ static void check_targets(void) {
 static bool is_blue(fog_ScoutId id) { return id.side == blue.side && id.number == blue.number; }
 
 static void check_sightings(void) {
-  fog_World world = new_world();
+  fog_World world = two_on_a_row();
   fog_ViewOrProblem view = fog_World_view(&world, red.side);
   EXPECT(view.kind == fog_ViewOrProblem_ok && view.ok.tick == 1 && view.ok.visible.size == 2);
   EXPECT(is_blue(view.ok.visible.data[1].scout) && view.ok.visible.data[1].cell.x == 2);
@@ -182,7 +174,7 @@ static void check_sightings(void) {
 }
 
 static void check_alliances(void) {
-  fog_World world = new_world();
+  fog_World world = two_on_a_row();
   EXPECT_OK(fog_World_set_alliance(&world, red.side, blue.side, true));
   fog_World_tick(&world);
   fog_ViewOrProblem view = fog_World_view(&world, blue.side);
@@ -192,7 +184,7 @@ static void check_alliances(void) {
 }
 
 static void check_falls(void) {
-  fog_World world = new_world();
+  fog_World world = two_on_a_row();
   EXPECT_OK(fog_World_remove_scout(&world, &blue));
   EXPECT_REFUSED(fog_World_remove_scout(&world, &blue), fog_Problem_no_such_scout);
   EXPECT_REFUSED(fog_World_remove_scout(&world, &(fog_ScoutId){.side = UINT32_MAX}), fog_Problem_no_such_scout);
@@ -229,7 +221,7 @@ static void check_longest_map(uint16_t width, uint16_t height) {
 static void check_refusals(void) {
   EXPECT_REFUSED(fog_World_new(65535, 65535, (fog_RawTileSlice){NULL, 0}, 2), fog_Problem_wrong_tile_count);
 
-  fog_World world = new_world();
+  fog_World world = two_on_a_row();
   fog_ScoutId spare = {.side = 0, .number = 8};
   fog_Cell far = {.x = INT64_MAX, .y = INT64_MIN};
   EXPECT_REFUSED(fog_World_add_scout(&world, &red, &(fog_Cell){.x = 1}, 1), fog_Problem_number_in_use);

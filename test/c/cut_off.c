@@ -3,59 +3,37 @@
 #include <stdio.h>
 #include <stdlib.h>
 #include <string.h>
-#include <time.h>
-#include "fog.h"
+#include "support.h"
 
 // A search of the whole map takes well over 100 times as long as a step.
 enum { WIDTH = 1024, SCOUTS = 32, MOST_TIMES_AS_LONG = 20 };
 
 static fog_RawTile tiles[WIDTH][WIDTH];
 
-static void require(bool is_true, const char *what) {
-  if (is_true) return;
-  fprintf(stderr, "FAILED: %s\n", what);
-  exit(1);
-}
-
-static void add_scout(fog_World *world, uint32_t number, fog_Cell cell, int range) {
-  fog_ScoutId id = {.number = number};
-  require(fog_World_add_scout(world, &id, &cell, range).kind == fog_NothingOrProblem_ok, "a scout is added");
-}
-
-// Returns the least processor time of three tries, in each of which the scouts have to be done after
-// one tick.
-static clock_t time_order(fog_World *world, fog_Cell goal, fog_Cell other_goal) {
-  clock_t least = 0;
-  for (int try = 0; try < 3; try++) {
-    for (uint32_t i = 0; i < SCOUTS; i++) fog_World_order(world, &(fog_ScoutId){.number = i}, try % 2 ? &other_goal : &goal);
-    clock_t start = clock();
-    fog_World_tick(world);
-    clock_t time = clock() - start;
-    if (try == 0 || time < least) least = time;
-    require(!fog_World_goal(world, &(fog_ScoutId){.number = 0}).ok.is_some, "a scout arrives or gives up");
-  }
-  return least;
+// Orders the scouts to a cell, and times the one tick in which they have to be done.
+static double time_order(fog_World *world, fog_Cell goal) {
+  for (uint32_t i = 0; i < SCOUTS; i++) order(world, red_scout(i), goal);
+  double time = time_tick(world);
+  require(!fog_World_goal(world, &(fog_ScoutId){.number = 0}).ok.is_some, "a scout arrives or gives up");
+  return time;
 }
 
 static void check_order(fog_World *world, fog_Cell from, fog_Cell goal, const char *place) {
-  for (uint32_t i = 0; i < SCOUTS; i++) add_scout(world, i, from, 1);
+  for (uint32_t i = 0; i < SCOUTS; i++) add_scout(world, red_scout(i), from, 1);
   fog_World_tick(world);
-  clock_t step = time_order(world, (fog_Cell){from.x + 1, from.y}, from);
-  clock_t cut_off = time_order(world, goal, goal);
-  if (cut_off <= MOST_TIMES_AS_LONG * step) return;
-  fprintf(stderr, "FAILED: an order to %s took %.0f times as long as a step\n", place, (double)cut_off / step);
-  exit(1);
-}
 
-static fog_World new_world(void) {
-  return fog_World_new(WIDTH, WIDTH, (fog_RawTileSlice){&tiles[0][0], WIDTH * WIDTH}, 1).ok;
+  fog_Cell there_and_back[] = {{from.x + 1, from.y}, from};
+  int steps = 0;
+  double step = QUICKEST_OF(3, time_order(world, there_and_back[steps++ % 2]));
+  double cut_off = QUICKEST_OF(3, time_order(world, goal));
+  require(cut_off <= MOST_TIMES_AS_LONG * step, "an order to %s is quick, but took %.0f times as long as a step", place, cut_off / step);
 }
 
 static void check_island(void) {
   memset(tiles, 0, sizeof tiles);
   for (int i = 0; i < 9; i++) tiles[19 + i / 3][19 + i % 3].ground = i == 4 ? fog_Ground_grass : fog_Ground_water;
-  fog_World world = new_world();
-  add_scout(&world, SCOUTS, (fog_Cell){15, 15}, 10);
+  fog_World world = new_world(WIDTH, WIDTH, &tiles[0][0], 1);
+  add_scout(&world, red_scout(SCOUTS), (fog_Cell){15, 15}, 10);
   check_order(&world, (fog_Cell){15, 15}, (fog_Cell){20, 20}, "an island");
   fog_drop_World(&world);
 }
@@ -84,13 +62,13 @@ static fog_Cell make_place(fog_Cell corner) {
 static void check_random_place(void) {
   for (int i = 0; i < WIDTH * WIDTH; i++) tiles[i / WIDTH][i % WIDTH] = (fog_RawTile){.height = LEVEL};
   fog_Cell corner = {random_start(), random_start()}, goal = make_place(corner);
-  fog_World world = new_world();
+  fog_World world = new_world(WIDTH, WIDTH, &tiles[0][0], 1);
 
   // Lookouts map all of the place but the middle of a lake.
   uint32_t number = SCOUTS;
   for (int64_t y = corner.y - 1; y <= corner.y + WINDOW; y++) {
     for (int64_t x = corner.x - 1; x <= corner.x + WINDOW; x++) {
-      if (is_on_map(x, y) && tiles[y][x].ground != fog_Ground_water) add_scout(&world, number++, (fog_Cell){x, y}, 1);
+      if (is_on_map(x, y) && tiles[y][x].ground != fog_Ground_water) add_scout(&world, red_scout(number++), (fog_Cell){x, y}, 1);
     }
   }
 

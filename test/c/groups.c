@@ -4,25 +4,7 @@
 // Usage: groups MAP_WIDTH
 #include <stdio.h>
 #include <stdlib.h>
-#include <time.h>
-#include "fog.h"
-
-static void require(bool is_true, const char *what) {
-  if (is_true) return;
-  fprintf(stderr, "FAILED: %s\n", what);
-  exit(1);
-}
-
-static double seconds(void) { return (double)clock() / CLOCKS_PER_SEC; }
-
-static void add_scout(fog_World *world, uint32_t number, fog_Cell cell, int range) {
-  fog_ScoutId id = {.number = number};
-  require(fog_World_add_scout(world, &id, &cell, range).kind == fog_NothingOrProblem_ok, "a scout is added");
-}
-
-static void order(fog_World *world, uint32_t number, fog_Cell goal) {
-  require(fog_World_order(world, &(fog_ScoutId){.number = number}, &goal).kind == fog_NothingOrProblem_ok, "an order is accepted");
-}
+#include "support.h"
 
 // Scout 0 walks up the bank of an unexplored river, and so blocks the others' routes in every tick.
 static double time_crossing(int width, uint32_t scouts) {
@@ -31,20 +13,20 @@ static double time_crossing(int width, uint32_t scouts) {
   fog_RawTile *tiles = calloc(area, sizeof *tiles);
   require(tiles, "there's memory for the map");
   for (size_t y = 1; y < (size_t)width; y++) tiles[y * width + river].ground = fog_Ground_water;
-  fog_World world = fog_World_new(width, width, (fog_RawTileSlice){tiles, area}, 1).ok;
+  fog_World world = new_world(width, width, tiles, 1);
   free(tiles);
 
   fog_Cell goal = {width - 1, river};
   for (uint32_t i = 0; i < scouts; i++) {
-    add_scout(&world, i, i == 0 ? (fog_Cell){river - 1, river} : (fog_Cell){0, i}, 16);
-    order(&world, i, goal);
+    add_scout(&world, red_scout(i), i == 0 ? (fog_Cell){river - 1, river} : (fog_Cell){0, i}, 16);
+    order(&world, red_scout(i), goal);
   }
 
-  double start = seconds();
+  double start = milliseconds();
   for (uint32_t i = 0; i < scouts; i++) {
     while (fog_World_goal(&world, &(fog_ScoutId){.number = i}).ok.is_some) fog_World_tick(&world);
   }
-  double time = seconds() - start;
+  double time = milliseconds() - start;
 
   fog_View view = fog_World_view(&world, 0).ok;
   require(view.visible.size == scouts, "every scout is visible");
@@ -62,7 +44,7 @@ static void check_crossing(int width) {
   bool is_quick = false;
   for (int try = 0; try < 3 && !is_quick; try++) {
     double pair = time_crossing(width, 2), group = time_crossing(width, 32);
-    printf("Two scouts crossed a river in %.1f s, and 32 in %.1f s.\n", pair, group);
+    printf("Two scouts crossed a river in %.1f s, and 32 in %.1f s.\n", pair / 1e3, group / 1e3);
     is_quick = group <= 4.4 * pair;
   }
   require(is_quick, "a group crosses a river quickly");
@@ -81,17 +63,10 @@ static fog_Cell turned(int turn, int x, int y) {
   return turn & 4 ? (fog_Cell){y, x} : (fog_Cell){x, y};
 }
 
-// Returns the least time of three tries, in each of which scouts are sent to two goals in turn.
+// Sends scouts to two goals in turn, and times the next tick.
 static double time_orders(fog_World *world, uint32_t scouts, const fog_Cell goals[2]) {
-  double least = 0;
-  for (int try = 0; try < 3; try++) {
-    for (uint32_t i = 0; i < scouts; i++) order(world, i, goals[i % 2]);
-    double start = seconds();
-    fog_World_tick(world);
-    double time = seconds() - start;
-    if (try == 0 || time < least) least = time;
-  }
-  return least;
+  for (uint32_t i = 0; i < scouts; i++) order(world, red_scout(i), goals[i % 2]);
+  return time_tick(world);
 }
 
 // Two groups, whose numbers alternate, are scattered on one side of a mapped river or cliff, and sent
@@ -104,24 +79,23 @@ static void check_random_barrier(int range) {
     fog_Cell cell = turned(turn, i % WIDTH, i / WIDTH);
     tiles[cell.y][cell.x] = i % WIDTH == barrier && i / WIDTH >= gap ? kind : (fog_RawTile){0};
   }
-  fog_World world = fog_World_new(WIDTH, WIDTH, (fog_RawTileSlice){&tiles[0][0], WIDTH * WIDTH}, 1).ok;
+  fog_World world = new_world(WIDTH, WIDTH, &tiles[0][0], 1);
 
   uint32_t number = GROUP;
   for (int y = SPACING / 2; y < WIDTH; y += SPACING) {
-    for (int x = 0; x < barrier; x += SPACING) add_scout(&world, number++, turned(turn, x, y), RANGE);
-    for (int x = WIDTH - 1; x > barrier; x -= SPACING) add_scout(&world, number++, turned(turn, x, y), RANGE);
+    for (int x = 0; x < barrier; x += SPACING) add_scout(&world, red_scout(number++), turned(turn, x, y), RANGE);
+    for (int x = WIDTH - 1; x > barrier; x -= SPACING) add_scout(&world, red_scout(number++), turned(turn, x, y), RANGE);
   }
   fog_World_tick(&world);
-  while (number-- > GROUP) fog_World_remove_scout(&world, &(fog_ScoutId){.number = number});
+  while (number-- > GROUP) remove_scout(&world, red_scout(number));
 
-  for (uint32_t i = 0; i < GROUP; i++) add_scout(&world, i, turned(turn, rand() % barrier, WIDTH - 1 - rand() % 64), range);
+  for (uint32_t i = 0; i < GROUP; i++) add_scout(&world, red_scout(i), turned(turn, rand() % barrier, WIDTH - 1 - rand() % 64), range);
   fog_Cell goals[2];
   for (int i = 0; i < 2; i++) goals[i] = turned(turn, WIDTH - 1 - rand() % 32, WIDTH - 1 - rand() % 64);
-  double two = time_orders(&world, 2, goals), all = time_orders(&world, GROUP, goals);
+  double two = QUICKEST_OF(3, time_orders(&world, 2, goals));
+  double all = QUICKEST_OF(3, time_orders(&world, GROUP, goals));
   fog_drop_World(&world);
-  if (all <= MOST_TIMES_AS_LONG * two) return;
-  fprintf(stderr, "FAILED: %d scouts with range %d took %.0f times as long as two\n", GROUP, range, all / two);
-  exit(1);
+  require(all <= MOST_TIMES_AS_LONG * two, "%d scouts with range %d are quick, but took %.0f times as long as two", GROUP, range, all / two);
 }
 
 int main(int argc, char **argv) {

@@ -7,38 +7,19 @@
 #include <stdio.h>
 #include <stdlib.h>
 #include <string.h>
-#include "fog.h"
+#include "support.h"
 
 enum { WIDTH = 20, AREA = WIDTH * WIDTH, SIDES = 3, SCOUTS = 12, GAMES = 40, TICKS = 40 };
 
-static uint8_t junk;
-
-// Each block follows its size, so that a resize knows which part is new.
-typedef union { size_t size; max_align_t alignment; } Header;
-
-static void *resize(void *block, size_t size) {
-  Header *header = block ? (Header *)block - 1 : NULL;
-  size_t old_size = header ? header->size : 0;
-  header = realloc(header, sizeof *header + size);
-  if (!header) abort();
-  header->size = size;
-  if (size > old_size) memset((uint8_t *)(header + 1) + old_size, junk, size - old_size);
-  return header + 1;
-}
-
-static void *allocate(size_t size) { return resize(NULL, size); }
-static void *allocate_zeros(size_t size) { return memset(allocate(size), 0, size); }
-static void release(void *block) { free(block ? (Header *)block - 1 : NULL); }
-
 __attribute__((noinline)) static void use_junk_of(int twin) {
-  junk = twin ? 0xa5 : 0x5a;
+  test_heap.junk = twin ? 0xa5 : 0x5a;
   volatile uint8_t stack[8192];
-  for (size_t i = 0; i < sizeof stack; i++) stack[i] = junk;
+  for (size_t i = 0; i < sizeof stack; i++) stack[i] = test_heap.junk;
 }
 
 static const fog_ScoutId *scout(int index) {
   static fog_ScoutId id;
-  memset(&id, junk, sizeof id);
+  memset(&id, test_heap.junk, sizeof id);
   id.side = index % SIDES;
   id.number = index;
   return &id;
@@ -79,11 +60,7 @@ static void drop(Answers *answers) {
   }
 }
 
-static void require_same(bool is_same, const char *name) {
-  if (is_same) return;
-  printf("failed: %s has leftover bytes\n", name);
-  exit(1);
-}
+static void require_same(bool is_same, const char *name) { require(is_same, "%s has no leftover bytes", name); }
 
 #define EXPECT_SAME_FIELD(field) require_same(a->field == b->field, #field)
 #define EXPECT_SAME(list) \
@@ -108,8 +85,7 @@ static void compare(const Answers *a, const Answers *b) {
 }
 
 int main(void) {
-  static const fog_Allocator allocator = {allocate, allocate_zeros, resize, release};
-  fog_use_allocator(&allocator);
+  use_test_heap();
 
   size_t stale = 0, lost = 0, fallen = 0;
   for (int game = 0; game < GAMES; game++) {
@@ -118,7 +94,7 @@ int main(void) {
     fog_World worlds[2];
     for (int twin = 0; twin < 2; twin++) {
       use_junk_of(twin);
-      worlds[twin] = fog_World_new(WIDTH, WIDTH, (fog_RawTileSlice){tiles, AREA}, SIDES).ok;
+      worlds[twin] = new_world(WIDTH, WIDTH, tiles, SIDES);
     }
 
     for (int tick = 0; tick < TICKS; tick++) {
@@ -138,7 +114,7 @@ int main(void) {
   }
 
   // Lists that were always empty would show nothing.
-  if (stale == 0 || lost == 0) return puts("failed: no rival went out of sight"), 1;
-  if (fallen == 0) return puts("failed: no scout fell"), 1;
+  require(stale > 0 && lost > 0, "some rivals go out of sight");
+  require(fallen > 0, "some scouts fall");
   puts("No answer has leftover bytes.");
 }

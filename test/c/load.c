@@ -4,26 +4,13 @@
 #include <math.h>
 #include <stdio.h>
 #include <stdlib.h>
-#include <time.h>
-#include "fog.h"
+#include "support.h"
 
 static int width, side_count, scout_count;
 
-static void require(bool is_true, const char *what) {
-  if (is_true) return;
-  fprintf(stderr, "FAILED: %s\n", what);
-  exit(1);
-}
-
-static double milliseconds(void) {
-  struct timespec now;
-  clock_gettime(CLOCK_MONOTONIC, &now);
-  return now.tv_sec * 1e3 + now.tv_nsec / 1e6;
-}
-
 static fog_Cell random_cell(void) { return (fog_Cell){.x = rand() % width, .y = rand() % width}; }
 
-static fog_World new_world(void) {
+static fog_World rolling_hills(void) {
   size_t area = (size_t)width * width;
   fog_RawTile *tiles = malloc(area * sizeof *tiles);
   require(tiles, "there's memory for the map");
@@ -35,10 +22,9 @@ static fog_World new_world(void) {
     tiles[i].ground = height < 5 ? fog_Ground_water : is_forest ? fog_Ground_forest : fog_Ground_grass;
   }
 
-  fog_WorldOrProblem made = fog_World_new(width, width, (fog_RawTileSlice){tiles, area}, side_count);
-  require(made.kind == fog_WorldOrProblem_ok, "the world is made");
+  fog_World world = new_world(width, width, tiles, side_count);
   free(tiles);
-  return made.ok;
+  return world;
 }
 
 static void place_scout(fog_World *world, fog_ScoutId id, int range) {
@@ -50,9 +36,7 @@ static void place_scout(fog_World *world, fog_ScoutId id, int range) {
 }
 
 static void keep_walking(fog_World *world, fog_ScoutId id) {
-  if (fog_World_goal(world, &id).ok.is_some) return;
-  fog_Cell goal = random_cell();
-  require(fog_World_order(world, &id, &goal).kind == fog_NothingOrProblem_ok, "an order is accepted");
+  if (!fog_World_goal(world, &id).ok.is_some) order(world, id, random_cell());
 }
 
 // Every side is allied with every other for one tick, so that each has a region for every rival.
@@ -81,7 +65,7 @@ int main(int argc, char **argv) {
   require(0 < width && width <= 65535 && 1 < side_count && side_count <= 255, "the sizes are in range");
   require(scout_count > 0 && 0 <= range && range <= 255 && ticks > 2, "the counts are in range");
 
-  fog_World world = new_world();
+  fog_World world = rolling_hills();
   for (int i = 0; i < side_count * scout_count; i++) {
     place_scout(&world, (fog_ScoutId){.side = i % side_count, .number = i}, range);
   }
@@ -93,9 +77,7 @@ int main(int argc, char **argv) {
       keep_walking(&world, (fog_ScoutId){.side = i % side_count, .number = i});
     }
 
-    double start = milliseconds();
-    fog_World_tick(&world);
-    double time = milliseconds() - start;
+    double time = time_tick(&world);
     total += time;
     slowest = fmax(slowest, time);
   }

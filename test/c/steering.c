@@ -2,33 +2,24 @@
 // one long order, and that no order to a nearby cell costs in proportion to the map.
 #include <stdio.h>
 #include <stdlib.h>
-#include <time.h>
-#include "fog.h"
+#include "support.h"
 
 enum { WIDTH = 1024, SCOUTS = 256, TICKS = 100, MOST_TIMES_AS_LONG = 3 };
 
-static void require(bool is_true, const char *what) {
-  if (is_true) return;
-  fprintf(stderr, "FAILED: %s\n", what);
-  exit(1);
-}
-
-// Each scout is ordered `ahead` cells to the east, once in `period` ticks. Returns the processor time
-// of the ticks.
-static clock_t time_march(int ahead, int period) {
+// Each scout is ordered `ahead` cells to the east, once in `period` ticks. Returns the milliseconds of
+// an average tick, with its orders.
+static double time_march(int ahead, int period) {
   static fog_RawTile grass[WIDTH * WIDTH];
-  fog_World world = fog_World_new(WIDTH, WIDTH, (fog_RawTileSlice){grass, WIDTH * WIDTH}, 1).ok;
-  for (uint32_t i = 0; i < SCOUTS; i++) fog_World_add_scout(&world, &(fog_ScoutId){.number = i}, &(fog_Cell){0, 4 * i}, 3);
+  fog_World world = new_world(WIDTH, WIDTH, grass, 1);
+  for (uint32_t i = 0; i < SCOUTS; i++) add_scout(&world, red_scout(i), (fog_Cell){0, 4 * i}, 3);
   fog_World_tick(&world);
 
-  clock_t start = clock();
+  double start = milliseconds();
   for (int tick = 0; tick < TICKS; tick++) {
-    for (uint32_t i = 0; i < SCOUTS && tick % period == 0; i++) {
-      fog_World_order(&world, &(fog_ScoutId){.number = i}, &(fog_Cell){tick + ahead, 4 * i});
-    }
+    for (uint32_t i = 0; i < SCOUTS && tick % period == 0; i++) order(&world, red_scout(i), (fog_Cell){tick + ahead, 4 * i});
     fog_World_tick(&world);
   }
-  clock_t time = clock() - start;
+  double time = (milliseconds() - start) / TICKS;
 
   fog_View view = fog_World_view(&world, 0).ok;
   require(view.visible.size == SCOUTS, "every scout is visible");
@@ -40,32 +31,18 @@ static clock_t time_march(int ahead, int period) {
   return time;
 }
 
-// Returns the least of three tries.
-static double milliseconds_of_tick(int ahead, int period) {
-  clock_t least = 0;
-  for (int try = 0; try < 3; try++) {
-    clock_t time = time_march(ahead, period);
-    if (try == 0 || time < least) least = time;
-  }
-  return 1e3 * least / CLOCKS_PER_SEC / TICKS;
-}
-
 static void check_held_key(void) {
-  double once = milliseconds_of_tick(TICKS, TICKS), one = milliseconds_of_tick(1, 1), five = milliseconds_of_tick(5, 1);
+  double once = QUICKEST_OF(3, time_march(TICKS, TICKS));
+  double one = QUICKEST_OF(3, time_march(1, 1));
+  double five = QUICKEST_OF(3, time_march(5, 1));
   printf("A tick took %.2f ms under one order, %.2f ms steered by one cell, and %.2f ms by five.\n", once, one, five);
   require(one <= MOST_TIMES_AS_LONG * once && five <= MOST_TIMES_AS_LONG * once, "steering is cheap");
 }
 
-static size_t bytes_allocated;
-
-static void *allocate(size_t size) { return bytes_allocated += size, malloc(size); }
-static void *allocate_zeros(size_t size) { return bytes_allocated += size, calloc(1, size); }
-static void *resize(void *block, size_t size) { return bytes_allocated += size, realloc(block, size); }
-
 static size_t bytes_for_tick(fog_World *world) {
-  bytes_allocated = 0;
+  size_t before = test_heap.bytes_allocated;
   fog_World_tick(world);
-  return bytes_allocated;
+  return test_heap.bytes_allocated - before;
 }
 
 // Scouts of any short range are sent up to five cells each way, among ponds and crags, and may find
@@ -76,7 +53,7 @@ static void check_nearby_orders(void) {
   for (int i = 0; i < WIDTH * WIDTH; i++) {
     tiles[i] = (fog_RawTile){.height = rand() % 16 ? 0 : 9, .ground = rand() % 16 ? fog_Ground_grass : fog_Ground_water};
   }
-  fog_World world = fog_World_new(WIDTH, WIDTH, (fog_RawTileSlice){tiles, WIDTH * WIDTH}, 1).ok;
+  fog_World world = new_world(WIDTH, WIDTH, tiles, 1);
 
   int orders = 0;
   for (uint32_t i = 0; i < 500; i++) {
@@ -96,8 +73,7 @@ static void check_nearby_orders(void) {
 }
 
 int main(void) {
-  static const fog_Allocator allocator = {allocate, allocate_zeros, resize, free};
-  fog_use_allocator(&allocator);
+  use_test_heap();
   check_nearby_orders();
   check_held_key();
 }
