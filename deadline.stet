@@ -13,14 +13,13 @@ spec fn World.is_within(self, steps: Int, id: ScoutId, goal: Cell) -> Bool {
     and cart.is_within(steps, goal, @sides.known[id.side].chart)
 }
 
-// Plays a tick for each turn, after that turn's calls. They can be any that don't order or remove
-// this scout.
-fn play_turns(edit world: World, turns: [List<Call>], id: ScoutId, goal: Cell) {
-  proved require world.is_within(turns.size, id, goal)
+// Plays a tick after each list of calls. They can be any that don't order or remove this scout.
+fn play_ticks(edit world: World, calls_by_tick: [List<Call>], id: ScoutId, goal: Cell) {
+  proved require world.is_within(calls_by_tick.size, id, goal)
   claim world.scouts.get(id) is some(cart) and cart.cell == goal and cart.goal is none
 
-  for done, calls in turns {
-    invariant world.is_within(turns.size - done, id, goal)
+  for done, calls in calls_by_tick {
+    invariant world.is_within(calls_by_tick.size - done, id, goal)
 
     for call in calls {
       if call is :order(named, _) | :order_to_scout(named, _) | :remove_scout(named)
@@ -33,7 +32,7 @@ fn play_turns(edit world: World, turns: [List<Call>], id: ScoutId, goal: Cell) {
 
     spec before = world
     world.tick()
-    proof tick_brings_nearer(world, before, turns.size - done, id, goal)
+    proof tick_brings_nearer(world, before, calls_by_tick.size - done, id, goal)
   }
 }
 

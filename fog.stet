@@ -14,7 +14,7 @@ import ./map/terrain { Terrain, is_land, is_move }
 import ./memory
 import ./scout { Scout }
 import ./sides { Sides }
-import ./walks { have_planned, have_walked }
+import ./walks { have_planned, have_same_scouts, have_walked }
 
 pub type Cell = grid.Cell
 pub type Ground = terrain.Ground

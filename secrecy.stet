@@ -13,13 +13,7 @@ pub spec fn World.looks_like(self, other: World, side: u8) -> Bool {
   side < @sides.known.size == other.sides.known.size
     and @sides.known[side].is_like(other.sides.known[side])
     and @sides.alliances.are_same_for(side, other.sides.alliances)
-    and @has_same_scouts(other, side)
-}
-
-spec fn World.has_same_scouts(self, other: World, side: u8) -> Bool {
-  every id: ScoutId {
-    if id.side == side { identical(@scouts.get(id), other.scouts.get(id)) }
-  }
+    and have_same_scouts(@scouts, other.scouts, side)
 }
 
 // Whether a side's own scouts have seen the same in two games.
@@ -150,7 +144,7 @@ fn tick_both(edit a: World, edit b: World, side: u8) {
   spec began_alike = (old a).looks_like(old b, side) and (old a).hands_over_the_same(old b, side)
 
   // Scouts move before they look, so where they go doesn't depend even on what they then see.
-  claim if began_alike { a.has_same_scouts(b, side) }
+  claim if began_alike { have_same_scouts(a.scouts, b.scouts, side) }
   claim if began_alike and a.shows_nothing_else(b, side) and b.shows_nothing_else(a, side) {
     a.looks_like(b, side)
   }

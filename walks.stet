@@ -1,7 +1,7 @@
 // Moves every scout in a tick. A side's scouts with the same goal share the work of finding routes,
 // and different sides share nothing.
 
-part proofs/walks
+part claims/walks, proofs/walks
 
 import ./chart { Chart }
 import ./map/grid { Cell }
@@ -25,7 +25,8 @@ pub fn walk_all(edit scouts: Map<ScoutId, Scout>, known: [Memory], terrain: Proo
     invariant every id: ScoutId {
       if id.side < side and (old scouts).get(id)?.goal is not none {
         scouts.get(id) is some(scout)
-          and is_done(scout, id, old scouts, known[id.side].chart, terrain)
+          and is_legal_walk(scout, (old scouts)[id], known[id.side].chart)
+          and is_decided_by_own_side(scout, id, old scouts, known[id.side].chart)
       } else {
         identical(scouts.get(id), (old scouts).get(id))
       }
@@ -33,15 +34,15 @@ pub fn walk_all(edit scouts: Map<ScoutId, Scout>, known: [Memory], terrain: Proo
 
     walk_side(
       edit scouts,
-      in_turn(errands, side),
+      in_walking_order(errands, side),
       memory.chart,
       proof_only(side),
       proof_only(old scouts),
-      terrain,
     )
   }
 }
 
+// A scout that has somewhere to go.
 data Errand { id: ScoutId, goal: Cell }
 
 fn errands_of(scouts: Map<ScoutId, Scout>) -> List<Errand> {
@@ -66,7 +67,7 @@ fn errands_of(scouts: Map<ScoutId, Scout>) -> List<Errand> {
 
 // Returns a side's errands, with those to one goal together. A scout's route may depend on who went
 // before it, so nothing but the side's own orders may decide this order.
-fn in_turn(errands: [Errand], side: Int) -> List<Errand> {
+fn in_walking_order(errands: [Errand], side: Int) -> List<Errand> {
   proved require errands.all_distinct(errand => errand.id)
   claim every errand: Errand {
     result.has(errand) == (errands.has(errand) and errand.id.side == side)
@@ -74,21 +75,23 @@ fn in_turn(errands: [Errand], side: Int) -> List<Errand> {
 
   claim result.strictly_sorted(goes_before)
 
-  var turns = errands.filter(errand => errand.id.side == side)
-  turns.sort_by(errand => (errand.goal.y, errand.goal.x, errand.id.number))
-  turns
+  var own = errands.filter(errand => errand.id.side == side)
+  own.sort_by(errand => (errand.goal.y, errand.goal.x, errand.id.number))
+  own
 }
 
-// `before` is all the scouts as they were when the tick began.
+// Walks the scouts that have a side's errands. `before` is all the scouts as the tick began.
+//
+// They're copied into a party and then put back, so that `walk_party` is given nothing but the
+// side's own scouts and chart. That's how the proof of rule 1 knows that no rival sways a walk.
 fn walk_side(
   edit scouts: Map<ScoutId, Scout>,
-  turns: [Errand],
+  errands: [Errand],
   chart: Chart,
   side: ProofOnly<Int>,
   before: ProofOnly<Map<ScoutId, Scout>>,
-  terrain: ProofOnly<Terrain>,
 ) {
-  proved require are_turns(turns, before, side), chart.fits(terrain)
+  proved require are_errands_of(errands, before, side)
   proved require every id, was in before {
     if id.side == side {
       identical(scouts.get(id), some(was)) and was.has_planned_on(chart)
@@ -97,38 +100,37 @@ fn walk_side(
 
   claim every id: ScoutId {
     if id.side == side and before.get(id)?.goal is not none {
-      scouts.get(id) is some(scout) and is_done(scout, id, before, chart, terrain)
+      scouts.get(id) is some(scout)
+        and is_legal_walk(scout, before[id], chart)
+        and is_decided_by_own_side(scout, id, before, chart)
     } else {
       identical(scouts.get(id), (old scouts).get(id))
     }
   }
 
-  proof turns_differ(turns, before, side)
-  party = turns.map(turn => scouts[turn.id])
+  proof one_errand_each(errands, before, side)
+  party = errands.map(errand => scouts[errand.id])
   spec unwalked = party
-  walked = walk_together(party, chart)
-  prove every i in 0..turns.size { is_done(walked[i], turns[i].id, before, chart, terrain) } by {
-    prove is_turn(
-      walked[i],
-      Turn { errands: turns, party: unwalked, place: i },
-      turns[i].id,
-      before,
-      chart,
-    )
-    unfold has_taken_turn(walked[i], turns[i].id, before, chart)
+  walked = walk_party(party, chart)
+  prove every place in 0..errands.size {
+    is_decided_by_own_side(walked[place], errands[place].id, before, chart)
+  } by {
+    replay = Replay { errands, party: unwalked, place }
+    prove replay.gives(walked[place], errands[place].id, before, chart)
+    unfold is_decided_by_own_side(walked[place], errands[place].id, before, chart)
   }
 
-  put_back(edit scouts, turns, walked)
+  put_back(edit scouts, errands, walked)
   prove every id: ScoutId {
-    if id.side == side and before.get(id)?.goal is some(goal) { turns.has(Errand { id, goal }) }
+    if id.side == side and before.get(id)?.goal is some(goal) { errands.has(Errand { id, goal }) }
   }
 }
 
-// Returns some of a side's scouts, once each has walked in turn.
-fn walk_together(take party: List<Scout>, chart: Chart) -> List<Scout> {
+// Returns some of a side's scouts, once they have walked one after another.
+fn walk_party(take party: List<Scout>, chart: Chart) -> List<Scout> {
   proved require every scout in party { scout.has_planned_on(chart) }
   claim result.size == (old party).size
-  claim every i, scout in result { is_walk(scout, (old party)[i], chart) }
+  claim every i, scout in result { is_legal_walk(scout, (old party)[i], chart) }
 
   var planner = Planner()
   for edit scout in party {
@@ -140,51 +142,12 @@ fn walk_together(take party: List<Scout>, chart: Chart) -> List<Scout> {
   party
 }
 
-fn put_back(edit scouts: Map<ScoutId, Scout>, turns: [Errand], take party: List<Scout>) {
-  proved require party.size == turns.size, turns.all_distinct(turn => turn.id)
-  claim every i, turn in turns { identical(scouts.get(turn.id), some((old party)[i])) }
+fn put_back(edit scouts: Map<ScoutId, Scout>, errands: [Errand], take party: List<Scout>) {
+  proved require party.size == errands.size, errands.all_distinct(errand => errand.id)
+  claim every i, errand in errands { identical(scouts.get(errand.id), some((old party)[i])) }
   claim every id: ScoutId {
-    turns.any(turn => turn.id == id) or identical(scouts.get(id), (old scouts).get(id))
+    errands.any(errand => errand.id == id) or identical(scouts.get(id), (old scouts).get(id))
   }
 
-  for done, scout in take party { scouts[turns[done].id] = scout }
-}
-
-pub spec fn have_planned(scouts: Map<ScoutId, Scout>, known: [Memory]) -> Bool {
-  every id, scout in scouts {
-    id.side < known.size and scout.has_planned_on(known[id.side].chart)
-  }
-}
-
-pub proof fn plans_still_hold(scouts: Map<ScoutId, Scout>, known: [Memory], earlier: [Memory]) {
-  require have_planned(scouts, earlier), known.size == earlier.size
-  require every side in 0..known.size { known[side].chart.keeps(earlier[side].chart) }
-  claim have_planned(scouts, known)
-
-  prove every id, each in scouts { each.has_planned_on(known[id.side].chart) } by {
-    scout.plan_still_holds(each, known[id.side].chart, earlier[id.side].chart)
-  }
-}
-
-// Whether each scout has walked as it should, and as it would in any game in which its side had the
-// same scouts and chart.
-pub spec fn have_walked(
-  scouts: Map<ScoutId, Scout>,
-  before: Map<ScoutId, Scout>,
-  known: [Memory],
-) -> Bool {
-  every id: ScoutId {
-    if before.get(id) is some(was) {
-      id.side < known.size
-        and scouts.get(id) is some(scout)
-        and scout.has_walked(was, known[id.side].chart)
-        and if was.goal is none {
-          identical(scout, was)
-        } else {
-          has_taken_turn(scout, id, before, known[id.side].chart)
-        }
-    } else {
-      not scouts.has(id)
-    }
-  }
+  for i, scout in take party { scouts[errands[i].id] = scout }
 }

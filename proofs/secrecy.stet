@@ -3,7 +3,7 @@
 part of fog
 
 proof fn ticks_are_alike(a: World, b: World, old_a: World, old_b: World, side: u8) {
-  spec is_alike = a.has_same_scouts(b, side)
+  spec is_alike = have_same_scouts(a.scouts, b.scouts, side)
     and if a.shows_nothing_else(b, side) and b.shows_nothing_else(a, side) { a.looks_like(b, side) }
 
   require old_a.looks_like(old_b, side), old_a.hands_over_the_same(old_b, side)
@@ -31,7 +31,7 @@ proof fn steps_are_alike(
 ) {
   require old_a.looks_like(old_b, side), old_a.hands_over_the_same(old_b, side)
   require a.is_tick_by(old_a, ours), b.is_tick_by(old_b, theirs)
-  claim a.has_same_scouts(b, side)
+  claim have_same_scouts(a.scouts, b.scouts, side)
   claim if a.shows_nothing_else(b, side) and b.shows_nothing_else(a, side) { a.looks_like(b, side) }
 
   sides.sharing_is_alike(ours, theirs, old_a.sides, old_b.sides, side)

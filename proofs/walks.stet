@@ -1,91 +1,24 @@
-// Why a side's walks depend only on its own scouts and its chart.
+// Why plans stay good as charts grow, and a side's walks depend only on its own scouts and chart.
 
 part of walks
 
-spec fn goes_before(a: Errand, b: Errand) -> Bool {
-  (a.goal.y, a.goal.x, a.id.number) < (b.goal.y, b.goal.x, b.id.number)
-}
+pub proof fn plans_still_hold(scouts: Map<ScoutId, Scout>, known: [Memory], earlier: [Memory]) {
+  require have_planned(scouts, earlier), known.size == earlier.size
+  require every side in 0..known.size { known[side].chart.keeps(earlier[side].chart) }
+  claim have_planned(scouts, known)
 
-// Whether these are just the errands of a side's scouts, in turn.
-spec fn are_turns(turns: [Errand], scouts: Map<ScoutId, Scout>, side: Int) -> Bool {
-  turns.strictly_sorted(goes_before) and every errand: Errand {
-    turns.has(errand) == (errand.id.side == side and scouts.get(errand.id)?.goal == errand.goal)
+  prove every id, each in scouts { each.has_planned_on(known[id.side].chart) } by {
+    scout.plan_still_holds(each, known[id.side].chart, earlier[id.side].chart)
   }
 }
 
-proof fn turns_differ(turns: [Errand], scouts: Map<ScoutId, Scout>, side: Int) {
-  require are_turns(turns, scouts, side)
-  claim every turn in turns {
-    turn.id.side == side and scouts.get(turn.id)?.goal == turn.goal
+proof fn one_errand_each(errands: [Errand], scouts: Map<ScoutId, Scout>, side: Int) {
+  require are_errands_of(errands, scouts, side)
+  claim every errand in errands {
+    errand.id.side == side and scouts.get(errand.id)?.goal == errand.goal
   }
 
-  claim turns.all_distinct(turn => turn.id)
-}
-
-spec fn is_walk(scout: Scout, was: Scout, chart: Chart) -> Bool {
-  scout.has_walked(was, chart) and scout.has_planned_on(chart) and every terrain: Terrain {
-    if chart.fits(terrain) { is_move(terrain, was.cell, scout.cell) }
-  }
-}
-
-spec fn is_done(
-  scout: Scout,
-  id: ScoutId,
-  before: Map<ScoutId, Scout>,
-  chart: Chart,
-  terrain: Terrain,
-) -> Bool {
-  before.get(id) is some(was)
-    and scout.has_walked(was, chart)
-    and scout.has_planned_on(chart)
-    and is_move(terrain, was.cell, scout.cell)
-    and has_taken_turn(scout, id, before, chart)
-}
-
-// A side's errands and its scouts that have them, in turn, and one scout's place among those.
-spec data Turn { errands: List<Errand>, party: List<Scout>, place: Int }
-
-// Whether a scout is just what `walk_together` made of it, among its side's scouts in turn.
-spec fn has_taken_turn(
-  scout: Scout,
-  id: ScoutId,
-  before: Map<ScoutId, Scout>,
-  chart: Chart,
-) -> Bool {
-  opaque
-  any turn: Turn { is_turn(scout, turn, id, before, chart) }
-}
-
-spec fn is_turn(
-  scout: Scout,
-  turn: Turn,
-  id: ScoutId,
-  before: Map<ScoutId, Scout>,
-  chart: Chart,
-) -> Bool {
-  are_turns(turn.errands, before, id.side)
-    and turn.errands.get(turn.place)?.id == id
-    and turn.party.size == turn.errands.size <= 1 << 48
-    and (every i, was in turn.party {
-      identical(before.get(turn.errands[i].id), some(was)) and was.has_planned_on(chart)
-    })
-    and after_walks(turn.party, chart) is some(walked)
-    and identical(walked.get(turn.place), some(scout))
-}
-
-// The same walks, for claims. It's optional since a proof takes a call that doesn't return as none.
-fn after_walks(party: [Scout], chart: Chart) -> List<Scout>? {
-  proved require every scout in party { scout.has_planned_on(chart) }
-  claim never panics
-  claim terminates
-
-  walk_together(party, chart)
-}
-
-pub spec fn are_same_for(side: u8, a: Map<ScoutId, Scout>, b: Map<ScoutId, Scout>) -> Bool {
-  every id: ScoutId {
-    if id.side == side { identical(a.get(id), b.get(id)) }
-  }
+  claim errands.all_distinct(errand => errand.id)
 }
 
 pub proof fn walks_are_alike(
@@ -99,8 +32,8 @@ pub proof fn walks_are_alike(
 ) {
   require have_walked(a, old_a, ours), have_walked(b, old_b, theirs)
   require side < ours.size == theirs.size, identical(ours[side].chart, theirs[side].chart)
-  require are_same_for(side, old_a, old_b)
-  claim are_same_for(side, a, b)
+  require have_same_scouts(old_a, old_b, side)
+  claim have_same_scouts(a, b, side)
 
   prove every id: ScoutId {
     if id.side == side and old_a.get(id)?.goal is not none { identical(a.get(id), b.get(id)) }
@@ -111,6 +44,7 @@ pub proof fn walks_are_alike(
   }
 }
 
+// The side has the same errands in both games, so both replays are of the same party.
 proof fn scouts_are_alike(
   a: Scout,
   b: Scout,
@@ -120,22 +54,20 @@ proof fn scouts_are_alike(
   chart: Chart,
   side: u8,
 ) {
-  require has_taken_turn(a, id, old_a, chart), has_taken_turn(b, id, old_b, chart)
-  require id.side == side, are_same_for(side, old_a, old_b)
+  require is_decided_by_own_side(a, id, old_a, chart), is_decided_by_own_side(b, id, old_b, chart)
+  require id.side == side, have_same_scouts(old_a, old_b, side)
   claim identical(a, b)
 
-  unfold has_taken_turn(a, id, old_a, chart)
-  unfold has_taken_turn(b, id, old_b, chart)
-  prove every ours: Turn {
-    every theirs: Turn {
-      if is_turn(a, ours, id, old_a, chart) and is_turn(b, theirs, id, old_b, chart) {
-        identical(a, b)
-      }
+  unfold is_decided_by_own_side(a, id, old_a, chart)
+  unfold is_decided_by_own_side(b, id, old_b, chart)
+  prove every ours: Replay {
+    every theirs: Replay {
+      if ours.gives(a, id, old_a, chart) and theirs.gives(b, id, old_b, chart) { identical(a, b) }
     }
   } by {
-    if is_turn(a, ours, id, old_a, chart) and is_turn(b, theirs, id, old_b, chart) {
+    if ours.gives(a, id, old_a, chart) and theirs.gives(b, id, old_b, chart) {
       same_members_sorted(ours.errands, theirs.errands, goes_before)
-      turns_differ(ours.errands, old_a, side)
+      one_errand_each(ours.errands, old_a, side)
       prove ours.place == theirs.place
       prove every i in 0..ours.party.size { identical(ours.party[i], theirs.party[i]) }
       prove identical(ours.party, theirs.party)
