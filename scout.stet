@@ -5,8 +5,9 @@ part proofs/scout
 import ./chart { Chart }
 import ./map/grid { Cell, Direction, neighbor }
 import ./map/terrain { Terrain, is_move }
+import ./planner { Planner }
 import ./route {
-  AnyRoute, Planner, Route, Ways, heads_for, hoped, is_cut_off, leads, mapped, takes_at_least,
+  AnyRoute, Route, Ways, heads_for, hoped, is_cut_off, leads, mapped, takes_at_least,
 }
 
 // The game chooses each scout's number, which only has to differ from the others on its side. If

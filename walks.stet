@@ -7,7 +7,7 @@ import ./chart { Chart }
 import ./map/grid { Cell }
 import ./map/terrain { Terrain, is_move }
 import ./memory { Memory }
-import ./route { Planner }
+import ./planner { Planner }
 import ./scout { Scout, ScoutId }
 
 pub fn walk_all(edit scouts: Map<ScoutId, Scout>, known: [Memory], terrain: ProofOnly<Terrain>) {
