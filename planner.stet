@@ -1,8 +1,11 @@
-// Finds routes, by a search from each end.
+// Finds routes, by two searches that take turns. One goes forward from the scout, and the other
+// goes back from its goal.
 
 import ./chart { Chart }
 import ./map/grid { Cell }
-import ./route { Route, Ways, hoped, is_answer, mapped, turned_around, way_back_is_no_shorter }
+import ./route {
+  Route, Ways, hoped, is_answer, is_cut_off, mapped, turned_around, way_back_is_no_shorter,
+}
 import ./search { Search, finished_search_is_cut_off }
 
 // Finds routes on one chart, which mustn't change meanwhile. It keeps the search that went back
@@ -30,59 +33,125 @@ pub fn Planner.shortest(edit self, ways: Ways, from: Cell, goal: Cell) -> Route?
   claim @is_on(ways.chart) and is_answer(result, ways, from, goal)
 
   edit kept = if ways.must_be_mapped { @back_by_mapped } else { @back_by_hoped }
-  if edit kept is some(back) and back.from == goal {
-    back.aim_at(from, proof_only(ways))
-    return search_both_ways(ways, edit back, is_shared: true)
+  if edit kept is some(back) and back.start == goal {
+    return later_route(edit back, ways, from, goal)
   }
 
-  var back = Search(ways, goal, from)
-  route = search_both_ways(ways, edit back, is_shared: false)
+  var back = Search(ways, start: goal, target: from)
+  route = first_route(edit back, ways, from, goal)
   kept = back
   route
 }
 
-// Finds a route from the cell that `back` is aimed at to the one that it began in.
-//
-// For one scout, the search back only rules out an island without covering all the rest of the map.
-// It gets a turn for every eight of the scout's own, which adds little to a long search. Once it's
-// shared it gets one for every two, and gives the route to each scout that it reaches first. Each
-// still searches for itself too, since that's far quicker if it has just a pond to go around.
-fn search_both_ways(ways: Ways, edit back: Search, is_shared: Bool) -> Route? {
-  proved require back.is_valid(ways), back.from != back.goal
-  claim back.is_valid(ways) and is_answer(result, ways, old back.goal, old back.from)
+// Each turn forward earns the search back some credit, and it takes a turn when it can pay for one.
+const usual_price = 8
+const credit_for_first_route = usual_price / 8  // It gets a turn for every eight forward.
+const credit_for_later_route = usual_price / 2  // It gets a turn for every two.
 
-  (from, goal) = (back.goal, back.from)
-  var search = Search(ways, from, goal), credit = 0
-  var has_met = back.entered_by.at(from) is not none
-  while not (has_met and is_shared) {
-    // Each search has entered its cells by shortest ways, and each step out of them is waiting.
-    invariant search.is_valid(ways) and (search.from, search.goal) == (from, goal)
-    invariant back.is_valid(ways) and (back.from, back.goal) == (goal, from)
-    invariant not search.has_entered(goal) and has_met == back.has_entered(from)
-    decreases search.work_left()
+// A turn that has to go through all the detours costs more. Otherwise a search that's often aimed
+// elsewhere could take far more time than the ones that it's meant to save.
+fn price_of_turn(back: Search) -> Int { usual_price + back.detours_to_sort() / 2 }
 
-    if search.is_finished() {
-      proof finished_search_is_cut_off(search, ways)
-      return none
+// Finds the first route to a goal, which is always the forward search's. The search back is only
+// there to rule out an island without covering all the rest of the map, so it gets few turns.
+fn first_route(edit back: Search, ways: Ways, from: Cell, goal: Cell) -> Route? {
+  proved require is_under_way(back, ways, goal, from)
+  claim back.is_valid(ways) and is_answer(result, ways, from, goal)
+
+  var forward = Search(ways, start: from, target: goal)
+  match take_turns(edit forward, edit back, ways, credit_for_first_route) {
+    :forward_arrived => forward.traced_back(proof_only(ways))
+    :back_arrived => finish_alone(edit forward, ways)
+    :cut_off => none
+  }
+}
+
+// Finds another route to the same goal, from whichever search arrives first. The search back
+// carries on from all the ground that it has covered. The scout still searches for itself too,
+// since that's far quicker if it has just a pond to go around.
+fn later_route(edit back: Search, ways: Ways, from: Cell, goal: Cell) -> Route? {
+  proved require back.is_valid(ways), back.start == goal, ways.extent().has(from), from != goal
+  claim back.is_valid(ways) and is_answer(result, ways, from, goal)
+
+  back.aim_at(from, proof_only(ways))
+  if not back.has_arrived() {
+    var forward = Search(ways, start: from, target: goal)
+    match take_turns(edit forward, edit back, ways, credit_for_later_route) {
+      :forward_arrived => return forward.traced_back(proof_only(ways))
+      :back_arrived => {}
+      :cut_off => return none
+    }
+  }
+
+  way_back = back.traced_back(proof_only(ways))
+  proof way_back_is_no_shorter(way_back.size, ways, goal, from)
+  turned_around(way_back, proof_only(ways), proof_only((goal, from)))
+}
+
+type Outcome = forward_arrived | back_arrived | cut_off
+
+// Advances two searches toward each other's starts, until either arrives or has nowhere to go.
+inline fn take_turns(
+  edit forward: Search,
+  edit back: Search,
+  ways: Ways,
+  credit_per_turn: u8,
+) -> Outcome {
+  spec from = old forward.start
+  spec goal = old back.start
+  proved require is_under_way(forward, ways, forward.start, back.start)
+  proved require is_under_way(back, ways, back.start, forward.start)
+  claim is_between(forward, ways, from, goal) and is_between(back, ways, goal, from)
+  claim forward.has_entered(goal) == (result == :forward_arrived)
+  claim back.has_entered(from) == (result == :back_arrived)
+  claim if result == :cut_off { is_cut_off(ways, from, goal) }
+
+  var credit = 0
+  loop {
+    invariant is_under_way(forward, ways, from, goal) and is_under_way(back, ways, goal, from)
+    decreases forward.work_left()
+
+    if forward.is_finished() {
+      proof finished_search_is_cut_off(forward, ways)
+      return :cut_off
     }
 
-    if search.advance(ways) {
-      proof way_back_is_no_shorter(search.length_to(goal), ways, goal, from)
-      return search.traced_back(proof_only(ways))
-    }
+    if forward.advance(ways) { return :forward_arrived }
 
-    if has_met { continue }
-    credit += if is_shared { 4 } else { 1 }
-    if credit < back.price_of_turn() { continue }
+    credit += credit_per_turn
+    if credit < price_of_turn(back) { continue }
     credit = 0
     if back.is_finished() {
       // It has entered every cell that has a way to the goal, and this scout's wasn't one of them.
       proof finished_search_is_cut_off(back, ways)
-      return none
+      return :cut_off
     }
 
-    has_met = back.advance(ways)
+    if back.advance(ways) { return :back_arrived }
+  }
+}
+
+fn finish_alone(edit search: Search, ways: Ways) -> Route? {
+  proved require is_under_way(search, ways, search.start, search.target)
+  claim is_answer(result, ways, old search.start, old search.target)
+
+  while not search.is_finished() {
+    invariant is_under_way(search, ways, old search.start, old search.target)
+    decreases search.work_left()
+
+    if search.advance(ways) { return search.traced_back(proof_only(ways)) }
   }
 
-  turned_around(back.traced_back(proof_only(ways)), proof_only(ways), proof_only((goal, from)))
+  proof finished_search_is_cut_off(search, ways)
+  none
+}
+
+// Whether a search is a valid one from one cell to another.
+spec fn is_between(search: Search, ways: Ways, start: Cell, target: Cell) -> Bool {
+  search.is_valid(ways) and (search.start, search.target) == (start, target)
+}
+
+// Whether it also has yet to arrive.
+spec fn is_under_way(search: Search, ways: Ways, start: Cell, target: Cell) -> Bool {
+  is_between(search, ways, start, target) and not search.has_entered(target)
 }

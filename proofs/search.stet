@@ -19,15 +19,15 @@ proof fn cells_fit(cells: [Cell], extent: Extent) {
 
 proof fn steps_are_regrouped(search: Search, before: Search, ways: Ways) {
   require before.is_valid(ways), before.direct.is_empty()
-  require search.has_same_cells(before), search.goal == before.goal
+  require search.has_same_cells(before), search.target == before.target
   require every step: Step {
     (search.direct.has(step) or search.detours.has(step))
       == (before.detours.has(step) and not before.has_entered(step.to))
   }
 
-  require every step in search.direct { step.cost_to(search.goal) == search.lengths.best }
+  require every step in search.direct { step.cost_to(search.target) == search.lengths.best }
 
-  require every step in search.detours { step.cost_to(search.goal) > search.lengths.best }
+  require every step in search.detours { step.cost_to(search.target) > search.lengths.best }
 
   claim search.is_valid(ways)
 }
@@ -41,8 +41,8 @@ proof fn step_is_spare(search: Search, before: Search, step: Step, ways: Ways) {
 
 proof fn step_is_taken(search: Search, before: Search, step: Step, walked: u32, ways: Ways) {
   require before.is_valid(ways), not before.has_entered(step.to), walked == step.walked + 1
-  require search.from == before.from,
-    search.goal == before.goal,
+  require search.start == before.start,
+    search.target == before.target,
     search.lengths.best == before.lengths.best
   require before.direct == search.direct + [step], search.detours == before.detours
   require search.entered_by.extent == before.entered_by.extent
@@ -58,7 +58,7 @@ proof fn step_is_taken(search: Search, before: Search, step: Step, walked: u32, 
   claim search.lengths.to.size() == before.lengths.to.size() + 1
 
   prove before.is_step(step.to, step.direction, step.walked, ways)
-  prove walked + gap(step.to, before.goal) == before.lengths.best
+  prove walked + gap(step.to, before.target) == before.lengths.best
 
   no_route_is_shorter(before, step.to, ways)
   prove every cell: Cell {
@@ -76,22 +76,24 @@ proof fn step_is_taken(search: Search, before: Search, step: Step, walked: u32, 
 
 // No route from a cell to where the search began has fewer steps than this.
 spec fn Search.least_length(self, cell: Cell) -> Int {
-  if @has_entered(cell) { @length_to(cell) } else { @lengths.best - gap(cell, @goal) }
+  if @has_entered(cell) { @length_to(cell) } else { @lengths.best - gap(cell, @target) }
 }
 
 proof fn no_route_is_shorter(search: Search, cell: Cell, ways: Ways) {
   require search.is_valid(ways)
-  claim takes_at_least(search.least_length(cell), ways, cell, search.from)
+  claim takes_at_least(search.least_length(cell), ways, cell, search.start)
 
   prove every route: AnyRoute {
-    if leads(route.steps, ways, cell, search.from) { route.steps.size >= search.least_length(cell) }
+    if leads(route.steps, ways, cell, search.start) {
+      route.steps.size >= search.least_length(cell)
+    }
   } by {
     route_is_no_shorter(search, ways, route.steps, cell)
   }
 }
 
 proof fn route_is_no_shorter(search: Search, ways: Ways, route: [Direction], cell: Cell) {
-  require search.is_valid(ways), leads(route, ways, cell, search.from)
+  require search.is_valid(ways), leads(route, ways, cell, search.start)
   claim route.size >= search.least_length(cell)
 
   if not search.has_entered(cell) and route.last() is some(way) {
@@ -105,16 +107,17 @@ proof fn route_is_no_shorter(search: Search, ways: Ways, route: [Direction], cel
 
 // A step is open both ways or neither, so no route leaves a finished search, or gets into it.
 pub proof fn finished_search_is_cut_off(search: Search, ways: Ways) {
-  require search.is_sound(ways), search.covers_all(ways), not search.has_entered(search.goal)
+  require search.is_sound(ways), search.covers_all(ways), not search.has_entered(search.target)
   require search.direct.is_empty(), search.detours.is_empty()
-  claim is_cut_off(ways, search.from, search.goal) and is_cut_off(ways, search.goal, search.from)
+  claim is_cut_off(ways, search.start, search.target)
+    and is_cut_off(ways, search.target, search.start)
 
-  prove every route: AnyRoute { not leads(route.steps, ways, search.from, search.goal) } by {
-    route_keeps_to_one_side(search, ways, route.steps, search.from, search.goal)
+  prove every route: AnyRoute { not leads(route.steps, ways, search.start, search.target) } by {
+    route_keeps_to_one_side(search, ways, route.steps, search.start, search.target)
   }
 
-  prove every route: AnyRoute { not leads(route.steps, ways, search.goal, search.from) } by {
-    route_keeps_to_one_side(search, ways, route.steps, search.goal, search.from)
+  prove every route: AnyRoute { not leads(route.steps, ways, search.target, search.start) } by {
+    route_keeps_to_one_side(search, ways, route.steps, search.target, search.start)
   }
 }
 
