@@ -3,7 +3,7 @@
 import fog { Cell, RawTile, ScoutId, World }
 import random
 import ../map/drawn { cell }
-import ./games { blue, goal_of, red, run, world_of }
+import ./games { blue, cell_of, goal_of, red, run, world_of }
 
 const cart = ScoutId { side: 0, number: 99 }
 
@@ -27,15 +27,15 @@ fn send_cart(edit world: World, from: Cell, goal: Cell, sight_range: u8 = 0) {
 }
 
 // Returns where the cart is after some more ticks, and where it's then going.
-fn cart_after(edit world: World, ticks: Int) -> (Cell?, Cell?) {
+fn cart_after(edit world: World, ticks: Int) -> (Cell, Cell?) {
   run(edit world, ticks)
-  (world.view(0).visible.first_where(piece => piece.scout == cart)?.cell, goal_of(world, cart))
+  (cell_of(world, cart), goal_of(world, cart))
 }
 
 fn ticks_to_arrive(edit world: World) -> Int? {
   goal = try goal_of(world, cart)
   for ticks in 1..=50 {
-    if cart_after(edit world, 1) == (some(goal), none) { return ticks }
+    if cart_after(edit world, 1) == (goal, none) { return ticks }
   }
 
   none

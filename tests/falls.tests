@@ -2,14 +2,7 @@
 
 import fog { Fall, Piece, ScoutId, Sighting, View, World }
 import ../map/drawn { cell }
-import ./games { blue, fog_of, green, red, run, world_of }
-
-// Begins a game of four sides. Each scout is given with its x and its range.
-fn game_of(scouts: [(ScoutId, Int, u8)], picture: Str = "............") -> World {
-  var world = world_of(picture, side_count: 4)
-  for (id, x, range) in scouts { world.add_scout(id, cell(x, 0), range) }
-  world
-}
+import ./games { blue, fog_of, green, red, row_of, run }
 
 // Checks that a side lists blue as fallen, and in no other way.
 fn check_fallen(world: World, side: u8, x: Int, tick: Int) {
@@ -43,7 +36,7 @@ fn check_blue_is_refused(edit world: World) {
 }
 
 test "a fallen scout is refused at once, and is listed as fallen from the next tick" {
-  var world = game_of([(red, 0, 3), (blue, 2, 3)])
+  var world = row_of([(red, 0, 3), (blue, 2, 3)])
   world.tick()
   world.order(blue, cell(8, 0))
   before = world
@@ -65,13 +58,13 @@ test "a fallen scout is refused at once, and is listed as fallen from the next t
 }
 
 test "a scout that never existed can't be removed" {
-  var world = game_of([(red, 0, 3), (blue, 2, 3)])
+  var world = row_of([(red, 0, 3), (blue, 2, 3)])
   expect world.remove_scout(ScoutId { side: 1, number: 2 }) fails :no_such_scout
   expect world.remove_scout(ScoutId { side: 9, number: 1 }) fails :no_such_scout
 }
 
 test "remains block neither sight nor steps" {
-  var world = game_of([(red, 0, 3), (blue, 1, 1)])
+  var world = row_of([(red, 0, 3), (blue, 1, 1)])
   world.remove_scout(blue)
   world.tick()
   expect fog_of(world, 0) == "oooo########"
@@ -81,7 +74,7 @@ test "remains block neither sight nor steps" {
 }
 
 test "the region of a scout that fell unseen grows until its remains are found" {
-  var world = game_of([(red, 0, 2), (blue, 2, 2)])
+  var world = row_of([(red, 0, 2), (blue, 2, 2)])
   world.tick()
   world.order(blue, cell(5, 0))
   run(edit world, 3)
@@ -100,7 +93,7 @@ test "the region of a scout that fell unseen grows until its remains are found" 
 }
 
 test "remains in a forest are found only from beside them" {
-  var world = game_of([(red, 2, 4), (blue, 3, 1)], "...T........")
+  var world = row_of([(red, 2, 4), (blue, 3, 1)], "...T........")
   world.tick()
   world.order(red, cell(0, 0))
   run(edit world, 2)
@@ -115,7 +108,7 @@ test "remains in a forest are found only from beside them" {
 
 test "scouts may fall before they ever look, and are listed by side and number" {
   seventh = ScoutId { side: 1, number: 7 }
-  var world = game_of([(red, 4, 1), (seventh, 5, 3), (blue, 5, 3)])
+  var world = row_of([(red, 4, 1), (seventh, 5, 3), (blue, 5, 3)])
   world.remove_scout(seventh)
   world.remove_scout(blue)
   world.tick()
@@ -129,7 +122,7 @@ test "scouts may fall before they ever look, and are listed by side and number" 
 }
 
 test "news of a fall reaches an ally, but maps no ground and clears no other marker" {
-  var world = game_of([(red, 0, 0), (blue, 5, 1), (green, 5, 0)])
+  var world = row_of([(red, 0, 0), (blue, 5, 1), (green, 5, 0)])
   world.set_alliance(0, 1, true)
   world.tick()
   world.remove_scout(blue)
@@ -143,7 +136,7 @@ test "news of a fall reaches an ally, but maps no ground and clears no other mar
 }
 
 test "a new ally is told of a side's own fallen, but not of a fall that it only heard of" {
-  var world = game_of([(red, 4, 1), (blue, 5, 1)])
+  var world = row_of([(red, 4, 1), (blue, 5, 1)])
   world.set_alliance(0, 1, true)
   world.tick()
   world.order(red, cell(0, 0))
@@ -166,7 +159,7 @@ test "a new ally is told of a side's own fallen, but not of a fall that it only 
 }
 
 test "a former ally isn't told of a fall, and once it is, parting doesn't undo that" {
-  var world = game_of([(blue, 5, 1)])
+  var world = row_of([(blue, 5, 1)])
   world.set_alliance(0, 1, true)
   world.tick()
   world.remove_scout(blue)
@@ -184,7 +177,7 @@ test "a former ally isn't told of a fall, and once it is, parting doesn't undo t
 }
 
 test "new allies who have both found the remains keep the earlier tick" {
-  var world = game_of([(red, 2, 1), (blue, 5, 1), (green, 11, 1)])
+  var world = row_of([(red, 2, 1), (blue, 5, 1), (green, 11, 1)])
   world.tick()
   world.remove_scout(blue)
   for id in [red, green] { world.order(id, cell(5, 0)) }
@@ -203,7 +196,7 @@ test "new allies who have both found the remains keep the earlier tick" {
 }
 
 test "a side passes on the tick in which it found remains, and not the one in which it heard" {
-  var world = game_of([(red, 1, 1), (blue, 5, 1)])
+  var world = row_of([(red, 1, 1), (blue, 5, 1)])
   world.set_alliance(0, 1, true)
   world.remove_scout(blue)
   world.tick()
@@ -216,7 +209,7 @@ test "a side passes on the tick in which it found remains, and not the one in wh
 }
 
 test "a new ally's older sighting doesn't bring a scout back to life" {
-  var world = game_of([(red, 4, 1), (blue, 5, 1)])
+  var world = row_of([(red, 4, 1), (blue, 5, 1)])
   world.tick()
   world.order(red, cell(0, 0))
   world.order(blue, cell(7, 0))

@@ -14,12 +14,25 @@ pub fn world_of(picture: Str, side_count: u8 = 3) -> World {
   World.new(terrain.extent.width, terrain.extent.height, terrain.items.map(raw), side_count)
 }
 
+// Begins a game of four sides on one row. Each scout is given with its x and its range.
+pub fn row_of(scouts: [(ScoutId, Int, u8)], picture: Str = "............") -> World {
+  var world = world_of(picture, side_count: 4)
+  for (id, x, range) in scouts { world.add_scout(id, Cell { x, y: 0 }, range) }
+  world
+}
+
 pub fn raw(tile: Tile) -> RawTile {
   RawTile { height: tile.height, ground: u8(Int(tile.ground)) }
 }
 
 pub fn run(edit world: World, ticks: Int) {
   for _ in 0..ticks { world.tick() }
+}
+
+// Returns where a living scout really is, which its own side can see from its first tick.
+pub fn cell_of(world: World, id: ScoutId) -> Cell {
+  own = world.view(id.side).visible.first_where(piece => piece.scout == id)
+  own?.cell else panic("a side can't see its own scout")
 }
 
 // Returns a scout's goal, and checks that one that's none holds nothing.

@@ -1,15 +1,11 @@
 // Scouts that are sent to one cell share the work of finding routes, but only with their own side.
 
-import fog { Cell, Fall, ScoutId, World }
+import fog { Cell, Fall, ScoutId }
 import random { Rng }
 import ../map/drawn { cell }
-import ./games { blue, goal_of, red, run, second_red, world_of }
+import ./games { blue, cell_of, goal_of, red, row_of, run, second_red, world_of }
 import ./random_play { Game, own_scouts, random_tile }
 import ./walking_model { Errand, allowed_walks, walked_by }
-
-fn cell_of(world: World, id: ScoutId) -> Cell? {
-  world.view(id.side).visible.first_where(piece => piece.scout == id)?.cell
-}
 
 test "rivals with the same start and goal each go by their own map" {
   var world = world_of(".........\n.~~~~~~~.\n.......~.")
@@ -29,9 +25,7 @@ test "rivals with the same start and goal each go by their own map" {
 }
 
 test "a scout that's cut off gives up, and another with the same goal arrives" {
-  var world = world_of("....~....")
-  world.add_scout(red, cell(0, 0), 9)
-  world.add_scout(second_red, cell(8, 0), 9)
+  var world = row_of([(red, 0, 9), (second_red, 8, 9)], "....~....")
   world.tick()
   for id in [red, second_red] { world.order(id, cell(6, 0)) }
   world.tick()
@@ -43,8 +37,7 @@ test "a scout that's cut off gives up, and another with the same goal arrives" {
 
 test "a scout walks on when the rest of its group fall or are sent elsewhere" {
   third_red = ScoutId { side: 0, number: 3 }
-  var world = world_of("............")
-  for (id, x) in [(red, 0), (second_red, 1), (third_red, 11)] { world.add_scout(id, cell(x, 0), 3) }
+  var world = row_of([(red, 0, 3), (second_red, 1, 3), (third_red, 11, 3)])
   world.tick()
   for id in [red, second_red, third_red] { world.order(id, cell(6, 0)) }
   world.tick()
@@ -57,9 +50,7 @@ test "a scout walks on when the rest of its group fall or are sent elsewhere" {
 }
 
 test "a scout with range 0 keeps up with one that maps the way" {
-  var world = world_of("......")
-  world.add_scout(red, cell(0, 0), 0)
-  world.add_scout(second_red, cell(0, 0), 1)
+  var world = row_of([(red, 0, 0), (second_red, 0, 1)], "......")
   world.tick()
   for id in [red, second_red] { world.order(id, cell(5, 0)) }
   for x in 1..=5 {

@@ -1,6 +1,6 @@
 import fog { CellOrNone }
 import ../map/drawn { cell }
-import ./games { blue, fog_of, goal_of, red, run, world_of }
+import ./games { blue, cell_of, fog_of, goal_of, red, run, world_of }
 
 test "a side remembers the ground that its scout has left behind" {
   var world = world_of("........")
@@ -50,7 +50,7 @@ test "an order to the next cell goes around a cliff" {
   world.order(red, cell(1, 0))
   for step in [cell(0, 1), cell(1, 1), cell(1, 0)] {
     world.tick()
-    expect world.view(0).visible[0].cell == step
+    expect cell_of(world, red) == step
   }
 }
 
@@ -60,7 +60,7 @@ test "an order to the next cell is given up if that's water" {
   world.tick()
   world.order(red, cell(1, 0))
   world.tick()
-  expect world.view(0).visible[0].cell == cell(0, 0) and goal_of(world, red) is none
+  expect cell_of(world, red) == cell(0, 0) and goal_of(world, red) is none
 }
 
 test "only `is_some` tells a goal of (0, 0) from none" {
@@ -70,6 +70,6 @@ test "only `is_some` tells a goal of (0, 0) from none" {
   world.order(red, cell(0, 0))
   expect world.goal(red) == CellOrNone { is_some: true, value: cell(0, 0) }
   run(edit world, 2)
-  expect world.view(0).visible[0].cell == cell(0, 0)
+  expect cell_of(world, red) == cell(0, 0)
   expect world.goal(red) == CellOrNone { is_some: false, value: cell(0, 0) }
 }

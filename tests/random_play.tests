@@ -2,7 +2,7 @@
 
 import fog { Cell, Ground, Problem, ScoutId, Tile, World }
 import random { Rng }
-import ./games { goal_of, raw }
+import ./games { cell_of, goal_of, raw }
 import ./model { Model, side_count }
 
 pub type Command =
@@ -60,13 +60,11 @@ pub fn Game.is_alive(self, id: ScoutId) -> Bool {
   @positions.has(id) and not @model.removed_at.has(id)
 }
 
-// Each side can see its own scouts, which is how a test finds out where they really are.
+// The model doesn't plan routes, so it's told where the library has moved the scouts.
 pub fn Game.tick(edit self) {
   @world.tick()
   for id, edit cell in @positions {
-    if @model.removed_at.has(id) { continue }
-    own = @world.view(id.side).visible.first_where(piece => piece.scout == id)
-    cell = own?.cell else panic("a side can't see its own scout")
+    if not @model.removed_at.has(id) { cell = cell_of(@world, id) }
   }
 
   @model.tick(@positions)

@@ -1,18 +1,11 @@
 // Scouts that are sent to other scouts. Each game is on one row, so a cell is given by its x.
 
-import fog { Piece, ScoutId, Sighting, World }
+import fog { ScoutId, Sighting, World }
 import ../map/drawn { cell }
-import ./games { blue, goal_of, green, red, run, second_red, world_of }
-
-// Begins a game of four sides. Each scout is given with its x, and has a range of 3.
-fn game_of(scouts: [(ScoutId, Int)], picture: Str = "............") -> World {
-  var world = world_of(picture, side_count: 4)
-  for (id, x) in scouts { world.add_scout(id, cell(x, 0), 3) }
-  world
-}
+import ./games { blue, cell_of, goal_of, green, red, row_of, run, second_red }
 
 fn check_scout(world: World, id: ScoutId, x: Int, goal: Int?) {
-  expect world.view(id.side).visible.has(Piece { scout: id, cell: cell(x, 0) })
+  expect cell_of(world, id) == cell(x, 0)
   expect goal_of(world, id) == goal.map(goal_x => cell(goal_x, 0))
 }
 
@@ -23,7 +16,7 @@ fn check_refused(edit world: World, id: ScoutId, target: ScoutId) {
 }
 
 test "a scout is sent to a rival in sight, and no map or view changes" {
-  var world = game_of([(red, 0), (blue, 3)])
+  var world = row_of([(red, 0, 3), (blue, 3, 3)])
   world.tick()
   before = world
   world.order_to_scout(red, blue)
@@ -37,7 +30,7 @@ test "a scout is sent to a rival in sight, and no map or view changes" {
 }
 
 test "a scout doesn't follow its target, which keeps its own order" {
-  var world = game_of([(red, 0), (blue, 3)])
+  var world = row_of([(red, 0, 3), (blue, 3, 3)])
   world.tick()
   world.order(blue, cell(9, 0))
   world.order_to_scout(red, blue)
@@ -52,7 +45,7 @@ test "a scout doesn't follow its target, which keeps its own order" {
 }
 
 test "a scout is sent to one of its own side before the first tick" {
-  var world = game_of([(red, 0), (second_red, 9)])
+  var world = row_of([(red, 0, 3), (second_red, 9, 3)])
   world.order_to_scout(red, second_red)
   expect goal_of(world, red) == cell(9, 0)
   world.tick()
@@ -62,7 +55,7 @@ test "a scout is sent to one of its own side before the first tick" {
 }
 
 test "a scout is sent to an ally, in place of its earlier order" {
-  var world = game_of([(red, 1), (green, 8)])
+  var world = row_of([(red, 1, 3), (green, 8, 3)])
   world.set_alliance(0, 2, true)
   world.tick()
   world.order(red, cell(0, 0))
@@ -73,7 +66,7 @@ test "a scout is sent to an ally, in place of its earlier order" {
 }
 
 test "a scout is sent back to remains that its side found" {
-  var world = game_of([(red, 0), (blue, 2)])
+  var world = row_of([(red, 0, 3), (blue, 2, 3)])
   world.tick()
   world.remove_scout(blue)
   world.tick()
@@ -88,7 +81,7 @@ test "a scout is sent back to remains that its side found" {
 }
 
 test "a scout halts if it's sent to one in its own cell, or to itself" {
-  var world = game_of([(red, 5), (blue, 5)])
+  var world = row_of([(red, 5, 3), (blue, 5, 3)])
   world.tick()
   for target in [blue, red] {
     world.order(red, cell(9, 0))
@@ -101,7 +94,7 @@ test "a scout halts if it's sent to one in its own cell, or to itself" {
 }
 
 test "a scout gives up on a target that it can't reach" {
-  var world = game_of([(red, 0), (blue, 3)], "..~.........")
+  var world = row_of([(red, 0, 3), (blue, 3, 3)], "..~.........")
   world.tick()
   world.order_to_scout(red, blue)
   expect goal_of(world, red) == cell(3, 0)
@@ -110,7 +103,7 @@ test "a scout gives up on a target that it can't reach" {
 }
 
 test "a missing scout or target is refused, and so is sending one that has fallen" {
-  var world = game_of([(red, 0)])
+  var world = row_of([(red, 0, 3)])
   world.tick()
   world.order(red, cell(9, 0))
   for missing in [ScoutId { side: 0, number: 7 }, ScoutId { side: 9, number: 1 }] {
@@ -126,7 +119,7 @@ test "a missing scout or target is refused, and so is sending one that has falle
 
 test "a target that was removed since the last tick is where it fell" {
   target = each(second_red, blue)
-  var world = game_of([(red, 0), (target, 3)])
+  var world = row_of([(red, 0, 3), (target, 3, 3)])
   world.tick()
   world.remove_scout(target)
   world.order_to_scout(red, target)
@@ -134,7 +127,7 @@ test "a target that was removed since the last tick is where it fell" {
 }
 
 test "a lost rival with nowhere else to be is found where it is" {
-  var world = game_of([(red, 0), (blue, 2)], "...T~.......")
+  var world = row_of([(red, 0, 3), (blue, 2, 3)], "...T~.......")
   world.add_scout(second_red, cell(6, 0), 3)
   world.tick()
   world.order(blue, cell(3, 0))
@@ -147,7 +140,7 @@ test "a lost rival with nowhere else to be is found where it is" {
 // In the rest, the target's true cell would break rule 1.
 
 test "a rival that was never seen is refused as if it didn't exist, alive or fallen" {
-  var world = game_of([(red, 0), (blue, 9)])
+  var world = row_of([(red, 0, 3), (blue, 9, 3)])
   world.order(red, cell(1, 0))
   if each(false, true) { world.remove_scout(blue) }
   run(edit world, each(0, 1))
@@ -155,7 +148,7 @@ test "a rival that was never seen is refused as if it didn't exist, alive or fal
 }
 
 test "an ally's scout is refused until a tick has shown it" {
-  var world = game_of([(red, 0), (green, 8)])
+  var world = row_of([(red, 0, 3), (green, 8, 3)])
   world.tick()
   world.set_alliance(0, 2, true)
   check_refused(edit world, red, green)
@@ -169,7 +162,7 @@ test "an ally's scout is refused until a tick has shown it" {
 }
 
 test "a rival with a stale marker is looked for there, wherever it has gone or fallen" {
-  var world = game_of([(red, 3), (blue, 6)])
+  var world = row_of([(red, 3, 3), (blue, 6, 3)])
   world.tick()
   world.order(red, cell(0, 0))
   world.order(blue, cell(each(6, 7, 9), 0))
@@ -182,22 +175,13 @@ test "a rival with a stale marker is looked for there, wherever it has gone or f
 }
 
 test "a lost rival is looked for where it was last seen, wherever it has gone or fallen" {
-  var world = game_of([(red, 0), (blue, 3)])
+  var world = row_of([(red, 0, 3), (blue, 3, 3)])
   world.tick()
-  world.order(blue, cell(each(4, 7), 0))
-  run(edit world, 4)
+  (x, ticks) = each((4, 4), (7, 4), (11, 7))
+  world.order(blue, cell(x, 0))
+  run(edit world, ticks)
   if each(false, true) { world.remove_scout(blue) }
   world.tick()
-  expect world.view(0).lost == [blue]
-  world.order_to_scout(red, blue)
-  expect goal_of(world, red) == cell(3, 0)
-}
-
-test "a scout is sent to where a lost rival was last seen, though it has long since gone" {
-  var world = game_of([(red, 0), (blue, 3)])
-  world.tick()
-  world.order(blue, cell(11, 0))
-  run(edit world, 8)
   expect world.view(0).lost == [blue]
   world.order_to_scout(red, blue)
   expect goal_of(world, red) == cell(3, 0)
