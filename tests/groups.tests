@@ -1,10 +1,10 @@
 // Scouts that are sent to one cell share the work of finding routes, but only with their own side.
 
-import fog { Cell, Fall, ScoutId }
-import random { Rng }
+import fog { Fall, ScoutId }
 import ../map/drawn { cell }
+import ./answers { own_scouts }
+import ./dice { Dice }
 import ./games { blue, cell_of, goal_of, red, row_of, run, second_red, world_of }
-import ./random_play { Game, own_scouts, random_tile }
 import ./walking_model { Errand, allowed_walks, walked_by }
 
 test "rivals with the same start and goal each go by their own map" {
@@ -65,29 +65,20 @@ const width = 16
 const height = 12
 const group_size = 12
 
-// Returns a game on rough ground, and its dry cells.
-fn rough_game(edit rng: Rng) -> (Game, List<Cell>) {
-  game = Game(width, height, List.filled_by(width * height, _ => random_tile(edit rng)))
-  (game, game.model.land.filter((_, tile) => tile.ground != :water).keys())
-}
-
-fn any_of(cells: [Cell], edit rng: Rng) -> Cell { cells[rng.below(cells.size)] }
-
 fn member(side: u32, number: Int) -> ScoutId { ScoutId { side, number: u32(number) } }
 
 test "each scout of a group walks as the model allows" {
   set_time_limit(120s)
-  var rng = random.new(u32(each(0..30)))
-  var (game, dry) = rough_game(edit rng)
+  var dice = Dice(each(0..30))
+  var game = dice.game(width, height)
+  dry = game.dry_cells()
   ids = List.filled_by(2 * group_size, i => member(u32(i % 2), i))
-  for id in ids {
-    game.apply(:add(id, any_of(dry, edit rng), u8(rng.below(3))))
-  }
+  for id in ids { game.apply(:add(id, dice.one_of(dry), u8(dice.below(3)))) }
 
   for tick in 0..24 {
     if tick % 6 == 0 {
-      goals = [any_of(dry, edit rng), any_of(game.model.land.keys(), edit rng)]
-      for id in ids { game.apply(:order(id, goals[rng.below(4) / 3])) }
+      goals = [dice.one_of(dry), dice.one_of(game.model.land.keys())]
+      for id in ids { game.apply(:order(id, goals[dice.below(4) / 3])) }
     }
 
     before = ids.map(id => Errand { cell: game.positions[id], goal: goal_of(game.world, id) })
@@ -102,18 +93,19 @@ test "each scout of a group walks as the model allows" {
 
 test "a group walks the same way whatever a rival does, and in whatever order it was added" {
   set_time_limit(120s)
-  var rng = random.new(u32(each(0..30)))
-  var (alone, dry) = rough_game(edit rng)
+  var dice = Dice(each(0..30))
+  var alone = dice.game(width, height)
+  dry = alone.dry_cells()
   var rivaled = copy alone
-  starts = List.filled_by(group_size, _ => (any_of(dry, edit rng), u8(rng.below(3))))
+  starts = List.filled_by(group_size, _ => (dice.one_of(dry), u8(dice.below(3))))
   for i, (start, range) in starts { alone.apply(:add(member(0, i), start, range)) }
   for i, (start, range) in reverse starts {
-    rivaled.apply(:add(member(1, i), any_of(dry, edit rng), 5))
+    rivaled.apply(:add(member(1, i), dice.one_of(dry), 5))
     rivaled.apply(:add(member(0, i), start, range))
   }
 
   for tick in 0..24 {
-    goal = any_of(dry, edit rng)
+    goal = dice.one_of(dry)
     for i in 0..if tick % 4 == 0 { group_size } else { 0 } {
       alone.apply(:order(member(0, i), goal))
       rivaled.apply(:order(member(0, i), goal))

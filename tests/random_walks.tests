@@ -1,9 +1,9 @@
 // Random games in which half of the scouts have a range of 0, and maps grow while they walk.
 
 import fog { ScoutId }
-import random
+import ./dice { Dice }
 import ./games { goal_of }
-import ./random_play { Command, Game, random_command, random_tile }
+import ./modeled_game { Command, Game }
 import ./walking_model { Errand, allowed_walks, mapped_steps, walked_by }
 
 const width = 12
@@ -21,14 +21,13 @@ fn with_short_range(command: Command) -> Command {
 }
 
 // Returns the number of steps that scouts with range 0 took by a mapped way.
-fn play(seed: u32) -> Int {
-  var rng = random.new(seed)
-  var game = Game(width, height, List.filled_by(width * height, _ => random_tile(edit rng)))
+fn play(take dice: Dice) -> Int {
+  var game = dice.game(width, height)
   cells = game.model.land.keys()
   var due_at = Map<ScoutId, Int>(), mapped_walks = 0
   for tick in 1..=60 {
     for _ in 0..if tick == 1 { 30 } else { 2 } {
-      command = with_short_range(random_command(edit rng, cells))
+      command = with_short_range(dice.command(cells))
       game.apply(command)
       if command is :order(id, _) { _ = due_at.swap_remove(id) }
     }
@@ -59,7 +58,7 @@ fn play(seed: u32) -> Int {
 test "scouts walk as the model allows, and one with range 0 is never late by a mapped way" {
   set_time_limit(120s)
   var mapped_walks = 0
-  for seed in 0..40 { mapped_walks += play(u32(seed)) }
+  for seed in 0..40 { mapped_walks += play(Dice(seed)) }
 
   // Games in which no way was ever mapped would show nothing.
   expect mapped_walks > 1000

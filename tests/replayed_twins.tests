@@ -2,10 +2,9 @@
 // never sees. That's then changed, wherever it is, and the game is played again.
 
 import fog { Cell, ScoutId, Tile }
-import random { Rng }
-import ./random_play {
-  Command, Game, all_regions, all_sendings, own_scouts, random_command, random_tile,
-}
+import ./answers { check_same_answers }
+import ./dice { Dice, Mix }
+import ./modeled_game { Command, Game }
 
 const width = 14
 const height = 12
@@ -16,16 +15,13 @@ data Script { tiles: List<Tile>, commands: List<List<Command>> }
 
 fn cell_at(i: Int) -> Cell { Cell { x: i % width, y: i / width } }
 
-fn random_script(edit rng: Rng, has_falls: Bool) -> Script {
+fn random_script(edit dice: Dice) -> Script {
   cells = List.filled_by(width * height, cell_at)
   Script {
-    tiles: cells.map(_ => random_tile(edit rng)),
+    tiles: cells.map(_ => dice.tile()),
     commands: List.filled_by(
       ticks,
-      tick => List.filled_by(
-        if tick == 0 { 12 } else { 1 },
-        _ => random_command(edit rng, cells, has_falls),
-      ),
+      tick => List.filled_by(if tick == 0 { 12 } else { 1 }, _ => dice.command(cells)),
     ),
   }
 }
@@ -47,7 +43,7 @@ fn is_unseen(game: Game, id: ScoutId) -> Bool {
 
 // Returns a script with new ground in every cell that side 0 never saw, and without the scouts that
 // it never saw.
-fn with_secrets_changed(script: Script, game: Game, edit rng: Rng) -> Script {
+fn with_secrets_changed(script: Script, game: Game, edit dice: Dice) -> Script {
   looks = game.model.looks(0)
   Script {
     tiles: List.filled_by(
@@ -55,7 +51,7 @@ fn with_secrets_changed(script: Script, game: Game, edit rng: Rng) -> Script {
       i => if looks.any(look => look.ground.has(cell_at(i))) {
         script.tiles[i]
       } else {
-        random_tile(edit rng)
+        dice.tile()
       },
     ),
     commands: script.commands.map(
@@ -68,8 +64,8 @@ fn with_secrets_changed(script: Script, game: Game, edit rng: Rng) -> Script {
 
 // A change may be noticed after all, if it rises into sight or turns a rival aside. Each time one
 // is, this puts back the ground that the next side saw, and last of all it gives up.
-fn unnoticed_twin(script: Script, game: Game, edit rng: Rng) -> Script {
-  var twin = with_secrets_changed(script, game, edit rng)
+fn unnoticed_twin(script: Script, game: Game, edit dice: Dice) -> Script {
+  var twin = with_secrets_changed(script, game, edit dice)
   for side in [0, 0, 0, 1, 2, 3, 0] {
     other = played(twin)
     if other.model.looks(0) == game.model.looks(0) { return twin }
@@ -83,21 +79,17 @@ fn unnoticed_twin(script: Script, game: Game, edit rng: Rng) -> Script {
 
 test "a whole game is the same for a side when all that it never saw is changed" {
   set_time_limit(120s)
-  has_falls = each(false, true)
+  mix = each(Mix.plain, Mix.with_falls)
   var changed_cells = 0, removed_scouts = 0
   for seed in 0..40 {
-    var rng = random.new(u32(seed))
-    script = random_script(edit rng, has_falls)
-    twin = unnoticed_twin(script, played(script), edit rng)
+    var dice = Dice(seed, mix)
+    script = random_script(edit dice)
+    twin = unnoticed_twin(script, played(script), edit dice)
     var a = Game(width, height, script.tiles), b = Game(width, height, twin.tiles)
     for tick in 0..ticks {
       a.play(script.commands[tick])
       b.play(twin.commands[tick])
-      expect a.world.view(0) == b.world.view(0)
-      expect a.world.map(0) == b.world.map(0)
-      expect all_regions(a.world) == all_regions(b.world)
-      expect all_sendings(a.world) == all_sendings(b.world)
-      expect own_scouts(a) == own_scouts(b)
+      check_same_answers(a, b)
     }
 
     changed_cells += a.model.land.count((cell, tile) => tile != b.model.land[cell])

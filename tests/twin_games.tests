@@ -1,10 +1,9 @@
 // Rule 1. Two games differ in their ground, and in what the other sides do. Side 0 has to be told
 // the same in both, for as long as it and its allies have seen the same.
 
-import random { Rng }
-import ./random_play {
-  Command, Game, all_regions, all_sendings, own_scouts, random_command, random_tile,
-}
+import ./answers { check_same_answers, own_scouts }
+import ./dice { Dice, Mix }
+import ./modeled_game { Command, Game }
 
 const width = 16
 const height = 10
@@ -25,12 +24,12 @@ fn saw_the_same(a: Game, b: Game, until: Int) -> Bool {
     == b.model.looks(0).filter(look => look.tick <= until)
 }
 
-fn twins(edit rng: Rng) -> (Game, Game) {
-  tiles = List.filled_by(width * height, _ => random_tile(edit rng))
+fn twins(edit dice: Dice) -> (Game, Game) {
+  tiles = List.filled_by(width * height, _ => dice.tile())
 
   // Side 0 starts in the west, and the ground differs in the east.
-  other_tiles = List.filled_by(tiles.size, i => if i % width >= 10 and rng.below(2) == 0 {
-    random_tile(edit rng)
+  other_tiles = List.filled_by(tiles.size, i => if i % width >= 10 and dice.below(2) == 0 {
+    dice.tile()
   } else {
     tiles[i]
   })
@@ -39,24 +38,22 @@ fn twins(edit rng: Rng) -> (Game, Game) {
 }
 
 // Returns the number of ticks in which the games were compared while a rival was out of sight.
-fn play_twins(seed: u32, has_falls: Bool, has_sends: Bool) -> Int {
-  var rng = random.new(seed)
-  var (a, b) = twins(edit rng)
+fn play_twins(take dice: Dice) -> Int {
+  var (a, b) = twins(edit dice)
   everywhere = a.model.land.keys()
   west = everywhere.filter(cell => cell.x < 6)
   east = everywhere.filter(cell => cell.x >= 10)
   var compared = 0
   for tick in 1..=40 {
     for _ in 0..if tick == 1 { 14 } else { 1 } {
-      command =
-        random_command(edit rng, if tick == 1 { west } else { everywhere }, has_falls, has_sends)
+      command = dice.command(if tick == 1 { west } else { everywhere })
       if command is :add(_, cell, _) and a.model.land[cell] != b.model.land[cell] { continue }
       a.apply(command)
       b.apply(command)
     }
 
     // An ally's secret orders are seen at once, which would end the comparison.
-    secret = random_command(edit rng, east, has_falls, has_sends)
+    secret = dice.command(east)
     if not is_by_side_0(secret) and not is_by_ally(b, secret) { b.apply(secret) }
     a.tick()
     b.tick()
@@ -66,11 +63,8 @@ fn play_twins(seed: u32, has_falls: Bool, has_sends: Bool) -> Int {
     expect own_scouts(a) == own_scouts(b)
 
     if not saw_the_same(a, b, until: tick) { break }
+    check_same_answers(a, b)
     view = a.world.view(0)
-    expect view == b.world.view(0)
-    expect a.world.map(0) == b.world.map(0)
-    expect all_regions(a.world) == all_regions(b.world)
-    expect all_sendings(a.world) == all_sendings(b.world)
     if view.stale.size + view.lost.size > 0 { compared += 1 }
   }
 
@@ -79,9 +73,9 @@ fn play_twins(seed: u32, has_falls: Bool, has_sends: Bool) -> Int {
 
 test "nothing that a side and its allies haven't seen changes what it's told" {
   set_time_limit(120s)
-  (has_falls, has_sends) = each((false, false), (true, false), (true, true))
+  mix = each(Mix.all)
   var compared = 0
-  for seed in 0..300 { compared += play_twins(u32(seed), has_falls, has_sends) }
+  for seed in 0..300 { compared += play_twins(Dice(seed, mix)) }
 
   // Twins that always parted at once would show nothing.
   expect compared > 500

@@ -2,24 +2,23 @@
 // the same in both, until it learns of the fall.
 
 import fog { ScoutId }
-import random
-import ./random_play { Game, all_regions, all_sendings, random_command, random_tile }
+import ./answers { check_same_answers }
+import ./dice { Dice }
 
 const width = 10
 const height = 8
 
 // Returns the number of ticks in which the games were compared while side 0 had a region for it.
-fn play_twins(seed: u32) -> Int {
-  var rng = random.new(seed)
-  var fell = Game(width, height, List.filled_by(width * height, _ => random_tile(edit rng)))
+fn play_twins(take dice: Dice) -> Int {
+  var fell = dice.game(width, height)
   cells = fell.model.land.keys()
 
   // It's blind, so that its own side sees the same whether it has fallen or not.
   rival = ScoutId { side: 1, number: 0 }
-  fell.apply(:add(rival, cells[rng.below(cells.size)], 0))
+  fell.apply(:add(rival, dice.one_of(cells), 0))
   if not fell.is_alive(rival) { return 0 }
   for _ in 0..8 {
-    for _ in 0..4 { fell.apply(random_command(edit rng, cells)) }
+    for _ in 0..4 { fell.apply(dice.command(cells)) }
     fell.tick()
   }
 
@@ -27,7 +26,7 @@ fn play_twins(seed: u32) -> Int {
   fell.apply(:remove(rival))
   halted.apply(:order(rival, halted.positions[rival]))
   for _ in 0..20 {
-    command = random_command(edit rng, cells)
+    command = dice.command(cells)
     if not (command is :order(id, _) and id == rival) {
       fell.apply(command)
       halted.apply(command)
@@ -36,11 +35,8 @@ fn play_twins(seed: u32) -> Int {
     fell.tick()
     halted.tick()
     if fell.model.looks(0).any(look => look.remains.has(rival)) { break }
+    check_same_answers(fell, halted)
     view = fell.world.view(0)
-    expect view == halted.world.view(0)
-    expect fell.world.map(0) == halted.world.map(0)
-    expect all_regions(fell.world) == all_regions(halted.world)
-    expect all_sendings(fell.world) == all_sendings(halted.world)
     if view.lost.has(rival) or view.stale.any(marker => marker.scout == rival) { compared += 1 }
   }
 
@@ -50,7 +46,7 @@ fn play_twins(seed: u32) -> Int {
 test "until a side learns of a fall, it's told what it would be if the scout had halted" {
   set_time_limit(120s)
   var compared = 0
-  for seed in 0..150 { compared += play_twins(u32(seed)) }
+  for seed in 0..150 { compared += play_twins(Dice(seed)) }
 
   // Twins in which side 0 never knew the rival, or found it at once, would show little.
   expect compared > 200
