@@ -5,6 +5,7 @@ import ./dice { scouts_per_side }
 import ./games { goal_of }
 import ./model { side_count }
 import ./modeled_game { Game }
+import ./walking_model { Errand }
 
 // Checks that side 0 gets the same answer to every question in two games. If the library gains an
 // answer, add it here.
@@ -17,12 +18,8 @@ pub fn check_same_answers(a: Game, b: Game) {
 }
 
 // Returns where side 0's living scouts are, and where they're going.
-pub fn own_scouts(game: Game) -> Map<ScoutId, (Cell, Cell?)> {
-  Map.of_pairs(
-    game.positions
-      .filter((id, _) => id.side == 0 and game.is_alive(id))
-      .map((id, cell) => (id, (cell, goal_of(game.world, id))))
-  )
+pub fn own_scouts(game: Game) -> Map<ScoutId, Errand> {
+  game.errands().filter((id, _) => id.side == 0)
 }
 
 // Returns where side 0 thinks that each scout could be.

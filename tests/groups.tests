@@ -5,7 +5,6 @@ import ../map/drawn { cell }
 import ./answers { own_scouts }
 import ./dice { Dice }
 import ./games { blue, cell_of, goal_of, red, row_of, run, second_red, world_of }
-import ./walking_model { Errand, allowed_walks, walked_by }
 
 test "rivals with the same start and goal each go by their own map" {
   var world = world_of(".........\n.~~~~~~~.\n.......~.")
@@ -81,13 +80,7 @@ test "each scout of a group walks as the model allows" {
       for id in ids { game.apply(:order(id, goals[dice.below(4) / 3])) }
     }
 
-    before = ids.map(id => Errand { cell: game.positions[id], goal: goal_of(game.world, id) })
-    game.tick()
-    maps = [walked_by(game.model, 0), walked_by(game.model, 1)]
-    for i, id in ids {
-      after = Errand { cell: game.positions[id], goal: goal_of(game.world, id) }
-      expect allowed_walks(game.model, maps[id.side], before[i], game.model.ranges[id]).has(after)
-    }
+    game.tick_and_check_walks()
   }
 }
 

@@ -1,8 +1,9 @@
 // A game that's played on the library and the model side by side.
 
 import fog { Cell, ScoutId, Tile, World }
-import ./games { cell_of, raw }
+import ./games { cell_of, goal_of, raw }
 import ./model { Model, side_count }
+import ./walking_model { Errand, allowed_walks, walked_by }
 
 pub type Command =
   | add(ScoutId, Cell, u8)
@@ -59,6 +60,12 @@ pub fn Game.is_alive(self, id: ScoutId) -> Bool {
   @positions.has(id) and not @model.removed_at.has(id)
 }
 
+// Returns where each living scout is, and where it's going.
+pub fn Game.errands(self) -> Map<ScoutId, Errand> {
+  living = @positions.filter((id, _) => @is_alive(id))
+  Map.of_pairs(living.map((id, cell) => (id, Errand { cell, goal: goal_of(@world, id) })))
+}
+
 pub fn Game.dry_cells(self) -> List<Cell> {
   @model.land.filter((_, tile) => tile.ground != :water).keys()
 }
@@ -71,4 +78,14 @@ pub fn Game.tick(edit self) {
   }
 
   @model.tick(@positions)
+}
+
+// Plays a tick, and checks that each scout walks as the model allows.
+pub fn Game.tick_and_check_walks(edit self) {
+  before = @errands()
+  @tick()
+  maps = List.filled_by(side_count, side => walked_by(@model, side))
+  for id, after in @errands() {
+    expect allowed_walks(@model, maps[id.side], before[id], @model.ranges[id]).has(after)
+  }
 }

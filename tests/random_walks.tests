@@ -2,18 +2,11 @@
 
 import fog { ScoutId }
 import ./dice { Dice }
-import ./games { goal_of }
-import ./modeled_game { Command, Game }
-import ./walking_model { Errand, allowed_walks, mapped_steps, walked_by }
+import ./modeled_game { Command }
+import ./walking_model { mapped_steps, walked_by }
 
 const width = 12
 const height = 10
-
-fn errands(game: Game) -> Map<ScoutId, Errand> {
-  Map.of_pairs(
-    game.positions.map((id, cell) => (id, Errand { cell, goal: goal_of(game.world, id) }))
-  )
-}
 
 // Each side's scout 0 is blind, and its scout 1 is short-sighted, so that its map has gaps.
 fn with_short_range(command: Command) -> Command {
@@ -32,16 +25,15 @@ fn play(take dice: Dice) -> Int {
       if command is :order(id, _) { _ = due_at.swap_remove(id) }
     }
 
-    before = errands(game)
-    game.tick()
-    for id, after in errands(game) {
-      (was, range) = (before[id], game.model.ranges[id])
-      mapped = walked_by(game.model, id.side)
-      expect allowed_walks(game.model, mapped, was, range).has(after)
+    before = game.errands()
+    game.tick_and_check_walks()
 
-      // Rule 12, without the model's choice of steps.
-      goal = was.goal else continue
-      if range == 0 and mapped_steps(mapped, goal).get(was.cell) is some(steps) {
+    // Rule 12, without the model's choice of steps.
+    for id, after in game.errands() {
+      goal = before[id].goal else continue
+      if game.model.ranges[id] == 0
+          and mapped_steps(walked_by(game.model, id.side), goal).get(before[id].cell)
+            is some(steps) {
         due_at[id] = min(due_at.get(id) else Int.max_value(), tick - 1 + steps)
         mapped_walks += 1
       }
