@@ -114,7 +114,7 @@ hold bytes from earlier calls. A goal that's none has `is_some` false and `value
 These hold for every game. `stet prove --list-claims` lists the claims behind them. None of them
 covers how long a call takes, or running out of memory.
 
-**Nothing unseen changes what a side is told** (secrecy.stet). Two games give a side the same maps,
+**Nothing unseen changes what a side is told** (claims/secrecy.stet). Two games give a side the same maps,
 views, regions, goals and refusals, in the same order, and its scouts walk the same way, so long as:
 - The games have the same map size and number of sides.
 - The side makes the same calls, and has the same alliances.
@@ -170,10 +170,10 @@ a whole game. A new call isn't covered until it's added there.
   exactly when the water and cliffs on that map leave no route.
 - A scout with a range of 0 takes a shortest route over mapped ground instead, if there is one. Once
   the map shows such a route of n steps, it arrives within n ticks, unless it's given a new order or
-  removed (deadline.stet).
+  removed (claims/deadline.stet).
 - `order_to_scout` picks its cell by the table above, and changes only that scout's order. The scout
   then walks just as if `order` had sent it to the cell that `goal` gives, or had halted it if there's
-  none (sending.stet).
+  none (claims/sending.stet).
 - `goal` gives a living scout's goal, or (0, 0) with `is_some` false if it has none.
 - `set_alliance` makes or ends that one alliance, for both sides.
 - A new ally hands over just what its own scouts saw or suffered. The side gains that ground and

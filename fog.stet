@@ -5,7 +5,7 @@ pub module
 // A panic would abort the game's process.
 must only panic explicitly
 
-part deadline, secrecy, sending, proofs/secrecy
+part claims/calls, claims/deadline, claims/secrecy, claims/sending, proofs/secrecy
 
 import ./alliances { Alliances }
 import ./chart

@@ -9,14 +9,14 @@ part of fog
 // of at most `steps` steps.
 spec fn World.is_within(self, steps: Int, id: ScoutId, goal: Cell) -> Bool {
   id.side < @sides.known.size
-    and @scouts.get(id) is some(cart)
-    and cart.is_within(steps, goal, @sides.known[id.side].chart)
+    and @scouts.get(id) is some(scout)
+    and scout.is_within(steps, goal, @sides.known[id.side].chart)
 }
 
 // Plays a tick after each list of calls. They can be any that don't order or remove this scout.
 fn play_ticks(edit world: World, calls_by_tick: [List<Call>], id: ScoutId, goal: Cell) {
   proved require world.is_within(calls_by_tick.size, id, goal)
-  claim world.scouts.get(id) is some(cart) and cart.cell == goal and cart.goal is none
+  claim world.scouts.get(id) is some(scout) and scout.cell == goal and scout.goal is none
 
   for done, calls in calls_by_tick {
     invariant world.is_within(calls_by_tick.size - done, id, goal)
