@@ -30,6 +30,9 @@ pub type View = memory.View
 
 // Where a scout is going. With no goal, `is_some` is false and `value` is (0, 0).
 //
+// It has the name and the layout that C gets for a `Cell?`, which `goal` once returned. Keep both,
+// since games' C code relies on them.
+//
 // Send a player its fields, and not its bytes. The padding after `is_some` isn't cleared, and may
 // hold another side's secrets from earlier calls.
 pub data CellOrNone { is_some: Bool, value: Cell }
@@ -151,13 +154,7 @@ export fn World.order(edit self, id: ScoutId, goal: Cell) fails Problem {
   claim never panics
   claim terminates
   claim succeeds == ((old self).is_alive(id) and @terrain.extent.has(goal))
-  claim if succeeds {
-    (old @scouts).get(id) is some(before)
-      and @scouts.get(id) is some(scout)
-      and (scout.cell, scout.sight_range) == (before.cell, before.sight_range)
-      and scout.goal == if goal == scout.cell { none } else { some(goal) }
-  }
-
+  claim if succeeds { @has_ordered(id, goal, old self) }
   claim @changed_only(id, old self)
 
   edit scout = @scouts.get(id) else fail :no_such_scout
@@ -201,8 +198,9 @@ export fn World.order_to_scout(edit self, id: ScoutId, target: ScoutId) fails Pr
   @order(id, goal)
 }
 
-// Returns where a scout is going, or none if it has arrived or given up. Only its own side should
-// be shown this, and only by its fields, since its padding may hold bytes from earlier calls.
+// Returns where a scout is going. `is_some` is false if it has no order, or has arrived or given
+// up. Only its own side should be shown this, and only by its fields, since its padding may hold
+// bytes from earlier calls.
 export fn World.goal(self, id: ScoutId) -> CellOrNone fails Problem {
   claim never panics
   claim terminates
