@@ -5,7 +5,8 @@ pub type Alliances { pairs: Set<(u8, u8)> = Set(), pairs_at_last_tick: Set<(u8, 
   // An alliance is mutual.
   claim every (side, other) in @pairs { @pairs.has((other, side)) }
 
-pub fn Alliances.new() -> Alliances { Alliances {} }
+// With these, a side's only friend is itself, so they also stand for what it sees firsthand.
+pub fn no_allies() -> Alliances { Alliances {} }
 
 pub fn Alliances.has(self, side: u8, other: u8) -> Bool { @pairs.has((side, other)) }
 

@@ -1,4 +1,4 @@
-import ./alliances { Alliances }
+import ./alliances { no_allies }
 import ./map/drawn { cell, drawn_terrain }
 import ./map/grid { Direction, Extent, Grid }
 import ./map/terrain { Ground, Terrain, Tile, can_walk }
@@ -8,7 +8,7 @@ import ./sight { Sight }
 fn look(edit chart: Chart, terrain: Terrain, from: Cell, range: u8) {
   var sight = Sight.blind(terrain.extent)
   sight.look_around(terrain, from, range)
-  chart.advance(Report.of(sight, 0, Alliances(), terrain, Map()))
+  chart.advance(Report.of(sight, 0, no_allies(), terrain, Map()))
 }
 
 // Returns each cell that a scout enters until it arrives or gives up. It sees only the next cells.

@@ -2,7 +2,7 @@
 
 part proofs/sides
 
-import ./alliances { Alliances }
+import ./alliances { Alliances, no_allies }
 import ./chart
 import ./map/grid { Cell, Extent }
 import ./map/terrain { Terrain, is_land, is_move }
@@ -18,7 +18,7 @@ pub type Sides {
   // What each side's own scouts have seen. A new ally is given only this, so that it learns nothing
   // that a third side saw.
   pub readonly firsthand: List<Memory>,
-  pub readonly alliances: Alliances = Alliances(),
+  pub readonly alliances: Alliances = no_allies(),
 }
   claim @firsthand.size == @known.size <= 255
   // Every memory is at the same tick.
@@ -163,11 +163,11 @@ pub fn Sides.look_around(edit self, terrain: Terrain, scouts: Map<ScoutId, Scout
   // A side learns what it and its allies see, and keeps as firsthand only what it sees itself.
   claim @has_looked(old self, terrain, scouts)
 
-  own = sights(@known.size, terrain, scouts)
-  inform_each(edit @firsthand, own, Alliances(), terrain, scouts)
+  own = sights(u8(@known.size), terrain, scouts)
+  inform_each(edit @firsthand, own, no_allies(), terrain, scouts)
   shared = List.filled_by(own.size, side => pooled(u8(side), own, @alliances))
   prove every side, sight in shared {
-    is_shared_sight(sight, u8(side), @alliances, terrain, scouts)
+    is_sight_of_friends(sight, u8(side), @alliances, terrain, scouts)
   } by {
     pooled_is_shared(sight, u8(side), own, @alliances, terrain, scouts)
   }
@@ -187,18 +187,18 @@ pub spec fn Sides.has_looked(
     and @known.size == before.known.size
     and every side in 0..@known.size {
       (any sight: Sight {
-        is_sight_of(sight, side, terrain, scouts)
+        is_sight_of_friends(sight, u8(side), no_allies(), terrain, scouts)
           and is_informed(
             @firsthand[side],
             before.firsthand[side],
             sight,
             u8(side),
-            Alliances(),
+            no_allies(),
             scouts,
           )
       })
         and any sight: Sight {
-          is_shared_sight(sight, u8(side), @alliances, terrain, scouts)
+          is_sight_of_friends(sight, u8(side), @alliances, terrain, scouts)
             and is_informed(@known[side], before.known[side], sight, u8(side), @alliances, scouts)
         }
     }
@@ -214,7 +214,7 @@ pub spec fn Sides.watch_what_friends_do(
   every side, memory in @known {
     every cell: Cell {
       (memory.chart.last_watched(cell) == memory.chart.now)
-        == is_watched_for(u8(side), @alliances, terrain, scouts, cell)
+        == is_watched_by_friends(u8(side), @alliances, terrain, scouts, cell)
     }
   }
 }
@@ -233,7 +233,7 @@ pub spec fn Sides.map_what_friends_saw(
       (memory.chart.tile(cell) is not none)
         == (before.known[side].chart.tile(cell) is not none
           or before.is_handed_over(u8(side), cell)
-          or is_seen_for(u8(side), @alliances, terrain, scouts, cell))
+          or is_seen_by_friends(u8(side), @alliances, terrain, scouts, cell))
     }
   }
 }
@@ -267,7 +267,7 @@ pub spec fn Sides.know_falls_that_friends_do(
               or has_come and is_fall_plain_to(u8(side), @alliances, terrain, scouts, id))
           and @firsthand[side].knows_fall_by(id, tick)
             == (before.firsthand[side].knows_fall_by(id, tick)
-              or has_come and is_fall_plain_to(u8(side), Alliances(), terrain, scouts, id))
+              or has_come and is_fall_plain_to(u8(side), no_allies(), terrain, scouts, id))
       }
     }
   }
@@ -292,7 +292,7 @@ spec fn is_fall_plain_to(
   scouts.get(id) is some(scout)
     and scout.has_fallen
     and (alliances.are_friends(side, id.side)
-      or is_watched_for(side, alliances, terrain, scouts, scout.cell))
+      or is_watched_by_friends(side, alliances, terrain, scouts, scout.cell))
 }
 
 // Whether each scout that's in a watched cell is shown as visible, or as fallen if it has.
@@ -419,17 +419,21 @@ spec fn is_pooled(sight: Sight, side: u8, own: [Sight], alliances: Alliances, co
 }
 
 // Returns what each side's own scouts can see.
-fn sights(side_count: Size, terrain: Terrain, scouts: Map<ScoutId, Scout>) -> List<Sight> {
+fn sights(side_count: u8, terrain: Terrain, scouts: Map<ScoutId, Scout>) -> List<Sight> {
   proved require are_placed(scouts, terrain, side_count)
   claim result.size == side_count
-  claim every side, sight in result { is_sight_of(sight, side, terrain, scouts) }
+  claim every side, sight in result {
+    is_sight_of_friends(sight, u8(side), no_allies(), terrain, scouts)
+  }
 
   var by_side = List.filled(side_count, Sight.blind(terrain.extent))
   for id, scout in scouts {
     invariant every side, sight in by_side {
       sight.is_on(terrain.extent) and every cell: Cell {
-        (not sight.ground.has(cell) or is_seen_by(side, terrain, scouts, cell))
-          and (not sight.watched.has(cell) or is_watched_by(side, terrain, scouts, cell))
+        (not sight.ground.has(cell)
+            or is_seen_by_friends(u8(side), no_allies(), terrain, scouts, cell))
+          and (not sight.watched.has(cell)
+            or is_watched_by_friends(u8(side), no_allies(), terrain, scouts, cell))
       }
     }
 
@@ -449,45 +453,8 @@ fn sights(side_count: Size, terrain: Terrain, scouts: Map<ScoutId, Scout>) -> Li
   by_side
 }
 
-// Whether a sight has just what a side's own scouts see.
-spec fn is_sight_of(
-  sight: Sight,
-  side: Int,
-  terrain: Terrain,
-  scouts: Map<ScoutId, Scout>,
-) -> Bool {
-  sight.is_on(terrain.extent) and every cell: Cell {
-    sight.ground.has(cell) == is_seen_by(side, terrain, scouts, cell)
-      and sight.watched.has(cell) == is_watched_by(side, terrain, scouts, cell)
-  }
-}
-
-pub spec fn is_seen_by(
-  side: Int,
-  terrain: Terrain,
-  scouts: Map<ScoutId, Scout>,
-  cell: Cell,
-) -> Bool {
-  any id, scout in scouts {
-    id.side == side and not scout.has_fallen and sees(terrain, scout.cell, scout.sight_range, cell)
-  }
-}
-
-pub spec fn is_watched_by(
-  side: Int,
-  terrain: Terrain,
-  scouts: Map<ScoutId, Scout>,
-  cell: Cell,
-) -> Bool {
-  any id, scout in scouts {
-    id.side == side
-      and not scout.has_fallen
-      and watches(terrain, scout.cell, scout.sight_range, cell)
-  }
-}
-
 // Whether a sight has just what a side's scouts and its allies' scouts see.
-spec fn is_shared_sight(
+spec fn is_sight_of_friends(
   sight: Sight,
   side: u8,
   alliances: Alliances,
@@ -495,12 +462,12 @@ spec fn is_shared_sight(
   scouts: Map<ScoutId, Scout>,
 ) -> Bool {
   sight.is_on(terrain.extent) and every cell: Cell {
-    sight.ground.has(cell) == is_seen_for(side, alliances, terrain, scouts, cell)
-      and sight.watched.has(cell) == is_watched_for(side, alliances, terrain, scouts, cell)
+    sight.ground.has(cell) == is_seen_by_friends(side, alliances, terrain, scouts, cell)
+      and sight.watched.has(cell) == is_watched_by_friends(side, alliances, terrain, scouts, cell)
   }
 }
 
-pub spec fn is_seen_for(
+pub spec fn is_seen_by_friends(
   side: u8,
   alliances: Alliances,
   terrain: Terrain,
@@ -514,7 +481,7 @@ pub spec fn is_seen_for(
   }
 }
 
-pub spec fn is_watched_for(
+pub spec fn is_watched_by_friends(
   side: u8,
   alliances: Alliances,
   terrain: Terrain,
@@ -539,12 +506,12 @@ pub spec fn shows_nothing_else(
   other_scouts: Map<ScoutId, Scout>,
 ) -> Bool {
   (every cell: Cell {
-    if is_seen_for(side, alliances, terrain, scouts, cell) {
+    if is_seen_by_friends(side, alliances, terrain, scouts, cell) {
       other_terrain.get(cell) == terrain.get(cell)
     }
   })
     and every id, scout in scouts {
-      if is_watched_for(side, alliances, terrain, scouts, scout.cell)
+      if is_watched_by_friends(side, alliances, terrain, scouts, scout.cell)
           or (scout.has_fallen and alliances.are_friends(side, id.side)) {
         other_scouts.get(id) is some(twin)
           and (twin.cell, twin.has_fallen) == (scout.cell, scout.has_fallen)

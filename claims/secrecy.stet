@@ -42,7 +42,7 @@ spec fn World.shows_nothing_else(self, other: World, side: u8) -> Bool {
 
 // The same for a side's own scouts alone.
 spec fn World.shows_nothing_else_firsthand(self, other: World, side: u8) -> Bool {
-  sides.shows_nothing_else(side, Alliances(), @terrain, @scouts, other.terrain, other.scouts)
+  sides.shows_nothing_else(side, no_allies(), @terrain, @scouts, other.terrain, other.scouts)
 }
 
 // A side is given the same answers in games that look alike to it, and the same refusals.

@@ -58,15 +58,18 @@ proof fn pooled_is_shared(
     sight.is_on(terrain.extent),
     own.size <= 255
   require are_placed(scouts, terrain, own.size),
-    every i, seen in own { is_sight_of(seen, i, terrain, scouts) }
-  claim is_shared_sight(sight, side, alliances, terrain, scouts)
+    every i, seen in own {
+      is_sight_of_friends(seen, u8(i), no_allies(), terrain, scouts)
+    }
+
+  claim is_sight_of_friends(sight, side, alliances, terrain, scouts)
 
   prove every cell: Cell {
-    sight.ground.has(cell) == is_seen_for(side, alliances, terrain, scouts, cell)
+    sight.ground.has(cell) == is_seen_by_friends(side, alliances, terrain, scouts, cell)
   }
 
   prove every cell: Cell {
-    sight.watched.has(cell) == is_watched_for(side, alliances, terrain, scouts, cell)
+    sight.watched.has(cell) == is_watched_by_friends(side, alliances, terrain, scouts, cell)
   }
 }
 
@@ -372,8 +375,8 @@ pub proof fn looking_is_alike(
 
   prove every ours: Sight {
     every theirs: Sight {
-      if is_shared_sight(ours, side, a.alliances, terrain_a, scouts_a)
-          and is_shared_sight(theirs, side, b.alliances, terrain_b, scouts_b)
+      if is_sight_of_friends(ours, side, a.alliances, terrain_a, scouts_a)
+          and is_sight_of_friends(theirs, side, b.alliances, terrain_b, scouts_b)
           and is_informed(a.known[side], old_a.known[side], ours, side, a.alliances, scouts_a)
           and is_informed(b.known[side], old_b.known[side], theirs, side, b.alliances, scouts_b) {
         a.known[side].is_like(b.known[side])
@@ -419,11 +422,11 @@ proof fn seen_in_both(
   require shows_nothing_else(side, ours, terrain_a, scouts_a, terrain_b, scouts_b)
   require shows_nothing_else(side, theirs, terrain_b, scouts_b, terrain_a, scouts_a)
   claim every cell: Cell {
-    (if is_seen_for(side, ours, terrain_a, scouts_a, cell) {
-      is_seen_for(side, theirs, terrain_b, scouts_b, cell)
+    (if is_seen_by_friends(side, ours, terrain_a, scouts_a, cell) {
+      is_seen_by_friends(side, theirs, terrain_b, scouts_b, cell)
     })
-      and if is_watched_for(side, ours, terrain_a, scouts_a, cell) {
-        is_watched_for(side, theirs, terrain_b, scouts_b, cell)
+      and if is_watched_by_friends(side, ours, terrain_a, scouts_a, cell) {
+        is_watched_by_friends(side, theirs, terrain_b, scouts_b, cell)
       }
   }
 
@@ -522,20 +525,20 @@ pub proof fn own_looking_is_alike(
   require a.fit(terrain_a, scouts_a), b.fit(terrain_b, scouts_b)
   require are_placed(scouts_a, terrain_a, a.known.size),
     are_placed(scouts_b, terrain_b, b.known.size)
-  require shows_nothing_else(side, Alliances(), terrain_a, scouts_a, terrain_b, scouts_b)
-  require shows_nothing_else(side, Alliances(), terrain_b, scouts_b, terrain_a, scouts_a)
+  require shows_nothing_else(side, no_allies(), terrain_a, scouts_a, terrain_b, scouts_b)
+  require shows_nothing_else(side, no_allies(), terrain_b, scouts_b, terrain_a, scouts_a)
   claim side < a.known.size == b.known.size and a.firsthand[side].is_like(b.firsthand[side])
 
   prove every ours: Sight {
     every theirs: Sight {
-      if is_sight_of(ours, side, terrain_a, scouts_a)
-          and is_sight_of(theirs, side, terrain_b, scouts_b)
+      if is_sight_of_friends(ours, side, no_allies(), terrain_a, scouts_a)
+          and is_sight_of_friends(theirs, side, no_allies(), terrain_b, scouts_b)
           and is_informed(
             a.firsthand[side],
             old_a.firsthand[side],
             ours,
             side,
-            Alliances(),
+            no_allies(),
             scouts_a,
           )
           and is_informed(
@@ -543,17 +546,15 @@ pub proof fn own_looking_is_alike(
             old_b.firsthand[side],
             theirs,
             side,
-            Alliances(),
+            no_allies(),
             scouts_b,
           ) {
         a.firsthand[side].is_like(b.firsthand[side])
       }
     }
   } by {
-    prove is_shared_sight(ours, side, Alliances(), terrain_a, scouts_a)
-    prove is_shared_sight(theirs, side, Alliances(), terrain_b, scouts_b)
-    seen_in_both(side, Alliances(), Alliances(), terrain_a, terrain_b, scouts_a, scouts_b)
-    seen_in_both(side, Alliances(), Alliances(), terrain_b, terrain_a, scouts_b, scouts_a)
+    seen_in_both(side, no_allies(), no_allies(), terrain_a, terrain_b, scouts_a, scouts_b)
+    seen_in_both(side, no_allies(), no_allies(), terrain_b, terrain_a, scouts_b, scouts_a)
     news_is_alike(
       a.firsthand[side],
       b.firsthand[side],
@@ -562,8 +563,8 @@ pub proof fn own_looking_is_alike(
       ours,
       theirs,
       side,
-      Alliances(),
-      Alliances(),
+      no_allies(),
+      no_allies(),
       terrain_a,
       terrain_b,
       scouts_a,
