@@ -7,7 +7,6 @@ must only panic explicitly
 
 part claims/calls, claims/deadline, claims/secrecy, claims/sending, proofs/secrecy
 
-import ./alliances { no_allies }
 import ./chart
 import ./map/grid { Extent, Grid }
 import ./map/terrain { Terrain, is_land, is_move }

@@ -350,7 +350,7 @@ fn inform(
 // Whether a memory has moved on by a tick, with the ground that's in sight, a sighting of each
 // living scout in a watched cell, and each fall that's there or is a friend's. It has no other new
 // ground, sighting or fall, and its regions have grown.
-spec fn is_informed(
+pub spec fn is_informed(
   memory: Memory,
   before: Memory,
   sight: Sight,
@@ -454,7 +454,7 @@ fn sights(side_count: u8, terrain: Terrain, scouts: Map<ScoutId, Scout>) -> List
 }
 
 // Whether a sight has just what a side's scouts and its allies' scouts see.
-spec fn is_sight_of_friends(
+pub spec fn is_sight_of_friends(
   sight: Sight,
   side: u8,
   alliances: Alliances,
@@ -493,33 +493,6 @@ pub spec fn is_watched_by_friends(
       and not scout.has_fallen
       and watches(terrain, scout.cell, scout.sight_range, cell)
   }
-}
-
-// Whether the ground, the pieces and the remains that a side and its allies see are in another
-// world too, where their scouts have the same ranges, and their fallen lie in the same cells.
-pub spec fn shows_nothing_else(
-  side: u8,
-  alliances: Alliances,
-  terrain: Terrain,
-  scouts: Map<ScoutId, Scout>,
-  other_terrain: Terrain,
-  other_scouts: Map<ScoutId, Scout>,
-) -> Bool {
-  (every cell: Cell {
-    if is_seen_by_friends(side, alliances, terrain, scouts, cell) {
-      other_terrain.get(cell) == terrain.get(cell)
-    }
-  })
-    and every id, scout in scouts {
-      if is_watched_by_friends(side, alliances, terrain, scouts, scout.cell)
-          or (scout.has_fallen and alliances.are_friends(side, id.side)) {
-        other_scouts.get(id) is some(twin)
-          and (twin.cell, twin.has_fallen) == (scout.cell, scout.has_fallen)
-          and if alliances.are_friends(side, id.side) and not scout.has_fallen {
-            twin.sight_range == scout.sight_range
-          }
-      }
-    }
 }
 
 // Whether each scout is on one of the sides, and stands on dry land.

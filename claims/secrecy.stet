@@ -8,6 +8,9 @@
 
 part of fog
 
+import ../alliances { Alliances, no_allies }
+import ../sides { is_seen_by_friends, is_watched_by_friends }
+
 // Whether a side knows the same in two games, and has the same scouts, orders and allies.
 pub spec fn World.looks_like(self, other: World, side: u8) -> Bool {
   side < @sides.known.size == other.sides.known.size
@@ -37,12 +40,39 @@ spec fn World.hands_over_the_same(self, other: World, side: u8) -> Bool {
 // Whether all that a side and its allies can see in one game is there in the other too, and so are
 // their own fallen.
 spec fn World.shows_nothing_else(self, other: World, side: u8) -> Bool {
-  sides.shows_nothing_else(side, @sides.alliances, @terrain, @scouts, other.terrain, other.scouts)
+  shows_nothing_else(side, @sides.alliances, @terrain, @scouts, other.terrain, other.scouts)
 }
 
 // The same for a side's own scouts alone.
 spec fn World.shows_nothing_else_firsthand(self, other: World, side: u8) -> Bool {
-  sides.shows_nothing_else(side, no_allies(), @terrain, @scouts, other.terrain, other.scouts)
+  shows_nothing_else(side, no_allies(), @terrain, @scouts, other.terrain, other.scouts)
+}
+
+// Whether the ground, the pieces and the remains that a side and its allies see are in another
+// world too, where their scouts have the same ranges, and their fallen lie in the same cells.
+spec fn shows_nothing_else(
+  side: u8,
+  alliances: Alliances,
+  terrain: Terrain,
+  scouts: Map<ScoutId, Scout>,
+  other_terrain: Terrain,
+  other_scouts: Map<ScoutId, Scout>,
+) -> Bool {
+  (every cell: Cell {
+    if is_seen_by_friends(side, alliances, terrain, scouts, cell) {
+      other_terrain.get(cell) == terrain.get(cell)
+    }
+  })
+    and every id, scout in scouts {
+      if is_watched_by_friends(side, alliances, terrain, scouts, scout.cell)
+          or (scout.has_fallen and alliances.are_friends(side, id.side)) {
+        other_scouts.get(id) is some(twin)
+          and (twin.cell, twin.has_fallen) == (scout.cell, scout.has_fallen)
+          and if alliances.are_friends(side, id.side) and not scout.has_fallen {
+            twin.sight_range == scout.sight_range
+          }
+      }
+    }
 }
 
 // A side is given the same answers in games that look alike to it, and the same refusals.
