@@ -1,6 +1,6 @@
 #!/bin/sh
-# Builds the library for C, and runs the demo and each program in test/c. It runs in the package's
-# folder.
+# Builds the library for C, and runs the demo, README.md's example and each program in test/c. It
+# runs in the package's folder.
 set -eu
 
 stet build --lib c fog.stet -o dist/c
@@ -37,6 +37,13 @@ diff test/demo.txt dist/wide.txt
 # A narrow camera shows exactly the left part of what a wide one does.
 dist/demo 16 > dist/narrow.txt
 sed -E 's/^(\|.{32}).*/\1|/' dist/wide.txt | diff - dist/narrow.txt
+
+# README.md's example prints what README.md says.
+readme_block() { sed -n "/^\`\`\`$1\$/,/^\`\`\`\$/p" README.md | sed '1d;$d'; }
+readme_block c > dist/example.c
+compile example dist/example.c $sanitized
+dist/example > dist/example.txt
+readme_block text | diff - dist/example.txt
 
 # These check what crosses between the languages.
 for check in leftovers any_bytes check; do
