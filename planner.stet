@@ -136,7 +136,6 @@ fn finish_alone(edit search: Search, ways: Ways) -> Route? {
   claim is_answer(result, ways, old search.start, old search.target)
 
   while not search.is_finished() {
-    invariant is_under_way(search, ways, old search.start, old search.target)
     decreases search.work_left()
 
     if search.advance(ways) { return search.traced_back(proof_only(ways)) }

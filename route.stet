@@ -88,7 +88,6 @@ pub fn is_open(route: Route, ways: Ways, from: Cell) -> Bool {
 
   var cell = from
   for left, direction in reverse route {
-    invariant ways.extent().has(cell)
     invariant every goal: Cell {
       heads_for(route, from.x, from.y, goal) == heads_for(route[..left], cell.x, cell.y, goal)
         and leads(route, ways, from, goal) == leads(route[..left], ways, cell, goal)

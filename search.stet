@@ -99,6 +99,7 @@ fn Search.turn_to_best_detours(edit self, ways: ProofOnly<Ways>) {
   best = least_cost(@detours, @target)
   var worse = List<Step>()
   for done, step in @detours {
+    // Every detour is kept, in one stack or the other, unless its cell has been entered.
     invariant every each: Step {
       (@direct.has(each) or worse.has(each))
         == (@detours[..done].has(each) and not @has_entered(each.to))

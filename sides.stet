@@ -196,6 +196,5 @@ fn inform(
   claim is_informed(memory, old memory, sight, side, alliances, scouts)
 
   memory.advance(Report.of(sight, side, alliances, terrain, scouts))
-  prove memory.chart.fits(terrain)
   proof chart.allows_the_truth(memory.chart, terrain)
 }

@@ -113,6 +113,7 @@ pub proof fn finished_search_is_cut_off(search: Search, ways: Ways) {
     and is_cut_off(ways, search.target, search.start)
 
   prove every route: AnyRoute { not leads(route.steps, ways, search.start, search.target) } by {
+    // The start has been entered and the target hasn't, so a route would have to get out.
     route_keeps_to_one_side(search, ways, route.steps, search.start, search.target)
   }
 

@@ -196,8 +196,6 @@ pub proof fn tick_tells_of_falls(
     }
   }
 
-  unfold shared.has_shared(before)
-  unfold after.has_looked(shared, terrain, scouts)
   prove every side in 0..after.known.size {
     every id: ScoutId {
       every tick: Int {
