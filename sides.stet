@@ -99,7 +99,7 @@ pub fn Sides.look_around(edit self, terrain: Terrain, scouts: Map<ScoutId, Scout
   // A side learns what it and its allies see, and keeps as firsthand only what it sees itself.
   claim @has_looked(old self, terrain, scouts)
 
-  own = sights(u8(@known.size), terrain, scouts)
+  own = sights(@known.size, terrain, scouts)
   inform_each(edit @firsthand, own, no_allies(), terrain, scouts)
   shared = List.filled_by(own.size, side => pooled(u8(side), own, @alliances))
   prove every side, sight in shared {
@@ -112,8 +112,8 @@ pub fn Sides.look_around(edit self, terrain: Terrain, scouts: Map<ScoutId, Scout
 }
 
 // Returns what each side's own scouts can see.
-fn sights(side_count: u8, terrain: Terrain, scouts: Map<ScoutId, Scout>) -> List<Sight> {
-  proved require are_placed(scouts, terrain, side_count)
+fn sights(side_count: Size, terrain: Terrain, scouts: Map<ScoutId, Scout>) -> List<Sight> {
+  proved require side_count <= 255, are_placed(scouts, terrain, side_count)
   claim result.size == side_count
   claim every side, sight in result {
     is_sight_of_friends(sight, u8(side), no_allies(), terrain, scouts)
